@@ -1,0 +1,56 @@
+// The frame around the screens of someone who is signed in.
+import avatar { Avatar }
+import icons { Icon }
+import router
+import ../../src/years { Home }
+import ./layout { Layout }
+
+// For a screen that's about no particular year. Its links lead to the newest.
+pub view Shell(children: view()) in Layout {
+  live home = await Server.years.home()
+
+  <Frame home={@home} year={@home.years.first()?.number}>children()</Frame>
+}
+
+pub view YearShell(year: Int, children: view()) at "/years/{year}" in Layout {
+  live home = await Server.years.home()
+
+  <Frame home={@home} year={year}>children()</Frame>
+}
+
+view Frame(home: Home, year: Int?, children: view()) {
+  task live { await Server.follow_changes() }
+
+  <div class="shell side">
+    <header>
+      <a class="brand" href="/"><Icon name={icons.utility_pole}/>"Spares We Can Share"</a>
+      <nav>
+        if year is some(number) {
+          <NavLink to="/years/{number}" icon={icons.inbox} label="Requests"/>
+        }
+        if home.is_officer { <NavLink to="/people" icon={icons.users} label="People"/> }
+      </nav>
+      <div class="row account">
+        <a href="/account" aria-label="Your account">
+          <Avatar name={home.name}/>
+          <span class="wide-only">{home.name}</span>
+        </a>
+        <button
+          class="ghost icon"
+          aria-label="Sign out"
+          title="Sign out"
+          on.click={Server.sign_out("/")}
+        >
+          <Icon name={icons.log_out}/>
+        </button>
+      </div>
+    </header>
+    <main class="flow">children()</main>
+  </div>
+}
+
+view NavLink(to: Href, icon: icons.Drawing, label: Str) {
+  <a href={to} aria-current={if "/{router.segments().join("/")}" == "{to}" { "page" }}>
+    <Icon name={icon}/>{label}
+  </a>
+}
