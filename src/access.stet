@@ -14,4 +14,6 @@ fn find_plan(db: State, year: Int) -> Plan {
   db.plans.get(year) else fail calls.not_found("Planning for {year} hasn't been started.")
 }
 
+pub fn plan(db: State, _officer: Staff, year: Int) -> Plan { find_plan(db, year) }
+
 pub fn plan_to_change(db: State, _officer: Staff, year: Int) -> Plan { find_plan(db, year) }

@@ -46,7 +46,11 @@ fn set_up_users(name: Str) -> Customer {
   Customer {
     people: [user],
     staff: [copy admin, copy clerk],  // They may see every user's data.
-    staff_only: ["/_calls/people/*", "/_calls/years/* except /_calls/years/home"],
+    staff_only: [
+      "/_calls/people/*",
+      "/_calls/sizes/*",
+      "/_calls/years/* except /_calls/years/home",
+    ],
     refused: [(signed_out, "/_calls/account/my_name"), (clerk, only_for_admins)],
     leavers: [(leaver, admin.new_call(Server.people.set_disabled(leaver_id, true)))],
   }

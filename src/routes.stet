@@ -5,6 +5,7 @@ import ./account
 import ./account_mail
 import ./people
 import ./reset
+import ./sizes
 import ./state { database }
 import ./years
 
@@ -18,6 +19,7 @@ pub fn config() -> http.Config {
 // A file's add_routes serves its queries and mutations.
 pub fn add(edit router: backend.Router) {
   account.add_routes(edit router)
+  sizes.add_routes(edit router)
   years.add_routes(edit router)
   people.add_routes(edit router)
   reset.add_routes(edit router)

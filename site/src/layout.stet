@@ -62,3 +62,9 @@ pub view FormButtons(label: Str, on.cancel) {
     <button type="button" on.click={on.cancel()}>"Cancel"</button>
   </footer>
 }
+
+pub view IconButton(icon: icons.Drawing, label: Str, ...button) {
+  <button type="button" class="ghost icon small" aria-label={label} title={label} ...>
+    <Icon name={icon}/>
+  </button>
+}

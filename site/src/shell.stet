@@ -27,6 +27,9 @@ view Frame(home: Home, year: Int?, children: view()) {
       <nav>
         if year is some(number) {
           <NavLink to="/years/{number}" icon={icons.inbox} label="Requests"/>
+          if home.is_officer {
+            <NavLink to="/years/{number}/sizes" icon={icons.warehouse} label="Stock"/>
+          }
         }
         if home.is_officer { <NavLink to="/people" icon={icons.users} label="People"/> }
       </nav>

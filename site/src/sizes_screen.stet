@@ -1,0 +1,137 @@
+// The sizes that districts can ask for, with their prices and the stock on hand.
+import calls
+import editing { Draft }
+import fields
+import icons { Icon }
+import locale
+import extra/data_table
+import widgets/dialog
+import ../../share/transformers { Mounting, Usd }
+import ../../src/sizes { ListedSize }
+import ./layout { Blank, Field, FormButtons, FormDialog, IconButton }
+import ./shell { YearShell }
+
+data SizeRow { size: ListedSize, stock_value: Usd }
+SizeRow is fields.Fields
+
+view SizesScreen(year: Int) at "/years/{year}/sizes" in YearShell {
+  live listed = await Server.sizes.list(year)
+  var is_adding = false
+
+  <title>"Sizes and stock"</title>
+  <header>
+    <hgroup>
+      <h1>"Sizes and stock"</h1>
+      <p>"What districts can ask for in {year}. Stock on hand comes off the order."</p>
+    </hgroup>
+    <button class="primary" on.click={@is_adding = true}>
+      <Icon name={icons.plus}/>"Add a size"
+    </button>
+  </header>
+  if @listed.is_empty() {
+    <Blank icon={icons.warehouse} title="No sizes yet">
+      <p>"Add each transformer size that you buy, so that engineers can ask for it."</p>
+    </Blank>
+  } else {
+    <SizeTable year={year} listed={@listed}/>
+  }
+  if @is_adding {
+    <NewSizeDialog year={year} on.close={@is_adding = false}/>
+  }
+}
+
+view SizeTable(year: Int, listed: List<ListedSize>) {
+  live rows =
+    listed.map(size => SizeRow { size, stock_value: size.supply.price * size.supply.stock })
+  live columns = [
+    data_table.column("size.name", "Size", sortable: false),
+    data_table.column("size.supply.price", "Price each"),
+    data_table.column("size.supply.stock", "On hand"),
+    data_table.column("stock_value", "Stock value"),
+    data_table.actions_column("Changes", width: 104),
+  ]
+  live table = data_table.table(@rows, row => row.size.id, @columns, is_paged: false)
+
+  <data_table.Table table={@table} label="Sizes">
+    view cell(row, field) {
+      match field {
+        "size.supply.price" => "{locale.money(row.size.supply.price, "USD")}"
+        "stock_value" => "{locale.money(row.stock_value, "USD")}"
+        "actions" => <SizeButtons year={year} size={row.size}/>
+        else => "{@table.cell_text(row, field)}"
+      }
+    }
+  </data_table.Table>
+}
+
+view SizeButtons(year: Int, size: ListedSize) {
+  live decision = calls.deciding_on(size)
+  var is_editing = false
+
+  <IconButton icon={icons.pencil} label="Edit {size.name}" on.click={@is_editing = true}/>
+  <IconButton
+    icon={icons.trash}
+    label="Remove {size.name}"
+    on.click={
+      detail = "It will be taken out of every district's draft for {year}."
+      if await dialog.confirm(
+        "Remove {size.name}?",
+        detail: detail,
+        accept: "Remove",
+        is_destructive: true,
+      ) {
+        await Server.sizes.remove(year, @decision.seen)
+      }
+    }
+  />
+  if @is_editing {
+    <SupplyDialog year={year} size={size} on.close={@is_editing = false}/>
+  }
+}
+
+view NewSizeDialog(year: Int, on.close) {
+  <FormDialog title="Add a size" on.close={on.close()}>
+    <form
+      on.submit={
+        _ = await Server.sizes.add(year, form)
+        on.close()
+      }
+    >
+      <Field label="Rating in kVA" name="kva" inputmode="decimal" required autofocus/>
+      <label>
+        "Mounting"
+        <select name="mounting">
+          for mounting in Mounting.all { <option value={mounting.name}>{mounting.label}</option> }
+        </select>
+      </label>
+      <Field label="Price each, in dollars" name="price" inputmode="decimal" required/>
+      <Field label="Stock on hand" name="stock" inputmode="numeric" value="0" required/>
+      <FormButtons label="Add" on.cancel={on.close()}/>
+    </form>
+  </FormDialog>
+}
+
+view SupplyDialog(year: Int, size: ListedSize, on.close) {
+  var draft = Draft.of(size.supply)
+
+  <FormDialog title={size.name} on.close={on.close()}>
+    <form
+      edits={edit @draft}
+      key={size.id}
+      on.submit={
+        await Server.sizes.update(year, size.id, form)
+        on.close()
+      }
+    >
+      <Field label="Price each, in dollars" inputmode="decimal" value={edit @draft.price} required/>
+      <Field
+        label="Stock on hand"
+        inputmode="numeric"
+        value={edit @draft.stock}
+        required
+        autofocus
+      />
+      <FormButtons label="Save" on.cancel={on.close()}/>
+    </form>
+  </FormDialog>
+}
