@@ -16,4 +16,8 @@ fn find_plan(db: State, year: Int) -> Plan {
 
 pub fn plan(db: State, _officer: Staff, year: Int) -> Plan { find_plan(db, year) }
 
+pub fn newest_plan(db: State, _officer: Staff) -> Plan? {
+  db.plans.all().reversed().limit(1).values().first()
+}
+
 pub fn plan_to_change(db: State, _officer: Staff, year: Int) -> Plan { find_plan(db, year) }

@@ -47,6 +47,7 @@ fn set_up_users(name: Str) -> Customer {
     people: [user],
     staff: [copy admin, copy clerk],  // They may see every user's data.
     staff_only: [
+      "/_calls/districts/*",
       "/_calls/people/*",
       "/_calls/sizes/*",
       "/_calls/years/* except /_calls/years/home",

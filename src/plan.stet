@@ -2,15 +2,40 @@
 // stays as it was when prices or districts change.
 import calls
 import time
+import unicode
 import ../share/transformers { Price, Rating, Stock }
 
-// The limit keeps a plan quick to load, and its sums far from overflowing.
+// These limits keep a plan quick to load, and its sums far from overflowing.
 pub const max_sizes = 100
+pub const max_districts = 200
+
+pub type Name = Text
+  where not it.is_blank() and it.char_count() <= 60, "Enter a name of up to 60 characters."
 
 pub data TransformerSize { id: Text, rating: Rating, price: Price, stock: Stock }
 
-pub data Plan { due: time.Date, sizes: List<TransformerSize> = [] }
+// A district keeps its id from year to year.
+pub data District { id: Text, name: Name }
+
+pub data Plan { due: time.Date, sizes: List<TransformerSize> = [], districts: List<District> = [] }
 
 pub fn Plan.size_position(self, id: Str) -> Size {
   @sizes.find_where(size => size.id == id) else fail calls.not_found("That size has been removed.")
+}
+
+pub fn Plan.has_district(self, id: Str) -> Bool { @districts.any(district => district.id == id) }
+
+pub fn Plan.district_position(self, id: Str) -> Size {
+  @districts.find_where(district => district.id == id)
+    else fail calls.not_found("That district isn't in this year's plan.")
+}
+
+// Returns the name without the spaces around it, and refuses one that's among those `taken`.
+pub fn unused_name(typed: Name, taken: [Text]) -> Name {
+  name = Name.of(Text(unicode.trim(typed))) else fail calls.invalid("Enter a name.", field: "name")
+  if taken.any(other => unicode.name_key(other) == unicode.name_key(name)) {
+    fail calls.invalid("The name {name} is already in use.", field: "name")
+  }
+
+  name
 }

@@ -14,6 +14,9 @@ pub type State {
   // By user id. Show these to others, and not email addresses.
   pub names: store.Table<Text, UserName> = store.Table(),
   pub plans: store.Table<Int, Plan> = store.Table(),  // by year
+
+  // The id of the district that each engineer works in, by user id.
+  pub postings: store.Table<Text, Text> = store.Table(),
 }
 
 pub State is store.Tables
@@ -39,7 +42,7 @@ pub State is saved_state.Stored {
   // This runs after every change, whichever mutation, job or sign-up made it. If a rule is broken,
   // nothing is saved. Each `proved require` has `stet prove` show that no mutation breaks its rule.
   fn rules(before: State, after: State, edit tx: saved_state.Tx) {
-    State { names, plans } = after
+    State { names, plans, postings } = after
     is_officer = tx.role >= Role.officer.rank()
 
     only_own_name = names.all_changes(before.names, (member_id, _, _) => member_id == tx.user_id)
@@ -48,5 +51,9 @@ pub State is saved_state.Stored {
     officers_plan = plans.all_changes(before.plans, (_, _, _) => is_officer)
     kept_officers_plan = tx.keeps_rule("only an officer changes a year's plan", officers_plan)
     proved require kept_officers_plan
+
+    officers_post = postings.all_changes(before.postings, (_, _, _) => is_officer)
+    kept_officers_post = tx.keeps_rule("only an officer says who works where", officers_post)
+    proved require kept_officers_post
   }
 }

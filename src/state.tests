@@ -22,3 +22,8 @@ test "only an officer changes a year's plan" {
     is_allowed(State {}, user_id, db => db.plans.put(2028, Plan { due: day("2027-04-30") }))
   expect is_saved == (user_id == "olga")
 }
+
+test "only an officer says who works where" {
+  user_id = each("ann", "olga")
+  expect is_allowed(State {}, user_id, db => db.postings.put("ann", "coast")) == (user_id == "olga")
+}

@@ -29,6 +29,7 @@ view Frame(home: Home, year: Int?, children: view()) {
           <NavLink to="/years/{number}" icon={icons.inbox} label="Requests"/>
           if home.is_officer {
             <NavLink to="/years/{number}/sizes" icon={icons.warehouse} label="Stock"/>
+            <NavLink to="/years/{number}/districts" icon={icons.map_pin} label="Districts"/>
           }
         }
         if home.is_officer { <NavLink to="/people" icon={icons.users} label="People"/> }

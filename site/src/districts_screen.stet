@@ -1,0 +1,103 @@
+// The districts in a year's plan, and who works in each.
+import calls
+import editing { Draft }
+import fields
+import icons
+import extra/data_table
+import widgets/dialog
+import ../../src/districts { ListedDistrict }
+import ./layout { Blank, Field, FormButtons, FormDialog, IconButton }
+import ./name_form { NewNameForm }
+import ./shell { YearShell }
+
+data DistrictRow { district: ListedDistrict }
+DistrictRow is fields.Fields
+
+view DistrictsScreen(year: Int) at "/years/{year}/districts" in YearShell {
+  live listed = await Server.districts.list(year)
+
+  <title>"Districts"</title>
+  <header>
+    <hgroup>
+      <h1>"Districts"</h1>
+      <p>
+        "Each hands in one request for {year}. Give them engineers under "
+        <a href="/people">"People"</a> "."
+      </p>
+    </hgroup>
+    <NewNameForm
+      label="New district"
+      button="Add district"
+      on.add={_ = await Server.districts.add(year, value)}
+    />
+  </header>
+  if @listed.is_empty() {
+    <Blank icon={icons.map_pin} title="No districts yet">
+      <p>"Add each district that asks for transformers."</p>
+    </Blank>
+  } else {
+    <DistrictTable year={year} listed={@listed}/>
+  }
+}
+
+view DistrictTable(year: Int, listed: List<ListedDistrict>) {
+  live rows = listed.map(district => DistrictRow { district })
+  live columns = [
+    data_table.column("district.name", "District"),
+    data_table.column("engineers", "Engineers", cell_class: "wrap", has_data: false),
+    data_table.actions_column("Changes", width: 104),
+  ]
+  live table = data_table.table(@rows, row => row.district.id, @columns, is_paged: false)
+
+  <data_table.Table table={@table} label="Districts">
+    view cell(row, field) {
+      match field {
+        "engineers" if row.district.engineers.is_empty() => <span class="status warning">
+          "No engineer yet"
+        </span>
+        "engineers" => "{row.district.engineers.join(", ")}"
+        "actions" => <DistrictButtons year={year} district={row.district}/>
+        else => "{row.district.name}"
+      }
+    }
+  </data_table.Table>
+}
+
+view DistrictButtons(year: Int, district: ListedDistrict) {
+  live decision = calls.deciding_on(district)
+  var is_renaming = false
+
+  <IconButton icon={icons.pencil} label="Rename {district.name}" on.click={@is_renaming = true}/>
+  <IconButton
+    icon={icons.trash}
+    label="Remove {district.name}"
+    on.click={
+      question = "Remove {district.name}?"
+      detail = "Its draft will be deleted, and its engineers will have no district."
+      if await dialog.confirm(question, detail: detail, accept: "Remove", is_destructive: true) {
+        await Server.districts.remove(year, @decision.seen)
+      }
+    }
+  />
+  if @is_renaming {
+    <RenameDialog year={year} district={district} on.close={@is_renaming = false}/>
+  }
+}
+
+view RenameDialog(year: Int, district: ListedDistrict, on.close) {
+  var draft = Draft.of(district.name)
+
+  <FormDialog title="Rename {district.name}" on.close={on.close()}>
+    <form
+      edits={edit @draft}
+      key={district.id}
+      on.submit={
+        await Server.districts.rename(year, district.id, form)
+        on.close()
+      }
+    >
+      <Field label="Name" value={edit @draft} required/>
+      <FormButtons label="Save" on.cancel={on.close()}/>
+    </form>
+  </FormDialog>
+}

@@ -1,0 +1,51 @@
+import test_tabs
+import server/scenarios { TestClient }
+import ./main { play }
+import ./sizes { table_rows }
+import ./years { started }
+
+with scenarios
+
+// Adds a district to 2028, and returns its id.
+pub fn add_district(officer: TestClient, name: Name) -> Text {
+  officer.send(Server.districts.add(2028, name))
+}
+
+test "an officer adds, renames and removes districts" with test_tabs {
+  play(() => {
+    tab = started().open_tab("/years/2028/districts")
+    expect tab.is_visible("No districts yet")
+    for name in ["Valley", " coast ", "Hills"] {
+      tab.type("New district", name)
+      tab.click("Add district")
+    }
+
+    tab.click("Rename Valley")
+    tab.type("Name", "Bay")
+    tab.click("Save")
+    tab.click("Remove Hills")
+    tab.click("Remove")
+    expect table_rows(tab) == ["Bay | No engineer yet", "coast | No engineer yet"]
+  })
+}
+
+test "two districts can't have the same name, though one can change its capitals" {
+  play(() => {
+    officer = started()
+    (coast, _) = (add_district(officer, "Côte"), add_district(officer, "Hills"))
+    expect add_district(officer, " CÔTE") fails e
+      and e.message == "The name CÔTE is already in use."
+    expect officer.send(Server.districts.rename(2028, coast, Edit.of("Côte", "hills"))) fails e
+      and e.message == "The name hills is already in use."
+    expect officer.send(Server.districts.rename(2028, coast, Edit.of("Côte", "CÔTE"))) == "CÔTE"
+  })
+}
+
+test "a year has room for two hundred districts" {
+  play(() => {
+    officer = started()
+    for number in 1..=200 { _ = add_district(officer, "District {number}") }
+    expect add_district(officer, "One more") fails e
+      and e.message == "A year can have 200 districts at most."
+  })
+}
