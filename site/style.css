@@ -46,3 +46,5 @@ fieldset[name=code] { display: contents }
 .blank { padding-block: 3.5rem }
 .blank > svg { width: 2.25rem; height: 2.25rem; color: var(--primary-text) }
 .blank > p { max-width: 32rem }
+.identity { display: flex; align-items: center; gap: .75rem }
+.identity small { display: block }

@@ -1,12 +1,14 @@
-// What staff and admins do to other people's accounts. Each can change those of a lower rank, and
-// admins can also demote or disable each other. Nobody can change their own, so an admin is always
-// left.
+// What officers and admins do to other people's accounts. Each can change those of a lower rank,
+// and admins can also demote or disable each other. Nobody can change their own, so an admin is
+// always left.
 //
 // Nothing here sets a password or an address, since whoever can do that can sign in as anyone, and
 // read what's private to them. People choose their own passwords, by a link that's mailed to them.
+import calls
 import server/backend { After, Staff, Tx }
 import server/members
 import server/password_reset
+import ./access
 import ./account
 import ./account { UserName }
 import ./account_mail
@@ -31,6 +33,7 @@ pub data Person {
   name: Text,
   email: Text,
   role: Role,
+  district_id: Text?,
   is_invited: Bool,
   is_disabled: Bool,
   may_change: Bool,
@@ -42,6 +45,7 @@ export query list(staff: Staff) -> List<Person> {
     name: account.name_of(database.state(), member.id),
     email: member.name,
     role: roles.with_rank(member.role),
+    district_id: database.state().postings.get(member.id),
     is_invited: member.invited,
     is_disabled: member.disabled,
     may_change: member.role < staff.role
@@ -49,15 +53,53 @@ export query list(staff: Staff) -> List<Person> {
   })
 }
 
+pub data DistrictChoice { key id: Text, name: Text }
+
+// The districts that an engineer can be given, which are the newest year's.
+export query districts(staff: Staff, db: State) -> List<DistrictChoice> {
+  plan = access.newest_plan(db, staff) else return []
+  plan.districts.map(district => DistrictChoice { id: district.id, name: district.name })
+}
+
+export mutation set_district(
+  staff: Staff,
+  edit db: State,
+  edit tx: Tx,
+  id: Text,
+  district_id: Text?,
+) {
+  member = tx.members.get(id) else fail calls.not_found("That person has been removed.")
+  post(edit db, staff, member.id, roles.with_rank(member.role), district_id)
+}
+
+fn post(edit db: State, staff: Staff, user_id: Str, role: Role, district_id: Text?) {
+  id = district_id else return db.postings.remove(user_id)
+  if role is not :engineer {
+    fail calls.invalid("Only an engineer can work in a district.")
+  }
+
+  if access.newest_plan(db, staff)?.has_district(id) != true {
+    fail calls.invalid("That district has been removed.")
+  }
+
+  db.postings.put(user_id, id)
+}
+
 // Adds a member, and mails them a link. Until they've used it, inviting them again sends a new one.
 // Checking the mail settings needs a port, which a transaction can't use. So this returns `After`,
 // and Invitation's `save` is the transaction.
-export mutation invite(_: Staff, name: UserName, email: Text, role: Role) -> After<Invitation, ()> {
+export mutation invite(
+  _: Staff,
+  name: UserName,
+  email: Text,
+  role: Role,
+  district_id: Text? = none,
+) -> After<Invitation, ()> {
   account_mail.check_can_send()
-  After(Invitation { name, email, role })
+  After(Invitation { name, email, role, district_id })
 }
 
-data Invitation { name: UserName, email: Text, role: Role }
+data Invitation { name: UserName, email: Text, role: Role, district_id: Text? }
 
 Invitation is backend.Change {
   fn save(self, staff: Staff, edit db: State, edit tx: Tx) {
@@ -65,6 +107,7 @@ Invitation is backend.Change {
     member = password_reset.invite(edit tx, @email, members.as_staff(staff), database)
     members.set_role(edit tx, member.id, @role.rank(), members.as_staff(staff), database)
     db.names.put(member.id, @name)
+    post(edit db, staff, member.id, @role, @district_id)
   }
 }
 

@@ -1,20 +1,23 @@
 import test_tabs { open_tab }
 import server/scenarios { TestClient, anonymous, checkpoint }
-import ./account { mailed_code, signed_in }
+import ./account { joined, mailed_code, signed_in }
+import ./districts { add_district }
 import ./main { play }
 import ./people
 import ./reset
 import ./roles { Role }
+import ./sizes { table_rows }
+import ./years { started }
 
 // Returns someone whom the admin has invited, and their account's id.
-pub fn invited(name: Str, role: Role = :engineer) -> (TestClient, Text) {
+pub fn invited(name: Str, role: Role = :engineer, district_id: Text? = none) -> (TestClient, Text) {
   (admin, since) = (signed_in("admin"), checkpoint())
-  admin.send(Server.people.invite(name, "{name}@example.com", role))
+  admin.send(Server.people.invite(name, "{name}@example.com", role, district_id))
   anonymous().send(Server.reset.set_password(mailed_code(name, since), "a-password"))
   (signed_in(name), id_of(admin, name))
 }
 
-fn id_of(staff: TestClient, name: Str) -> Text {
+pub fn id_of(staff: TestClient, name: Str) -> Text {
   everyone = staff.send(Server.people.list())
   copy (everyone.first_where(it => it.email == "{name}@example.com") else panic("not listed")).id
 }
@@ -24,6 +27,7 @@ test "an admin invites someone as an officer, demotes them, and disables them"
   play(() => {
     (office, since) = (signed_in("admin").open_tab("/account"), checkpoint())
     office.click("People")
+    office.click("Invite someone")
     office.type("Their name", "ann")
     office.type("Their email", "ann@example.com")
     office.type("Their role", "officer")
@@ -32,9 +36,11 @@ test "an admin invites someone as an officer, demotes them, and disables them"
 
     ann = signed_in("ann")
     expect ann.send(Server.people.list()).size == 2
-    office.click("Make ann@example.com engineer")
+    office.click("Change ann@example.com")
+    office.click("Make engineer")
     expect ann.send(Server.people.list()) fails e and e.kind is :forbidden
-    office.click("Disable ann@example.com")
+    office.click("Change ann@example.com")
+    office.click("Disable")
     expect ann.send(Server.people.list()) fails e and e.kind is :signed_out
   })
 }
@@ -56,5 +62,43 @@ test "an admin can disable another, even the first, but not themselves" with sce
     ann.send(Server.people.set_disabled(id_of(ann, "admin"), true))
     expect first.send(Server.people.list()) fails e and e.kind is :signed_out
     expect ann.send(Server.people.set_disabled(ann_id, true)) fails e and e.kind is :forbidden
+  })
+}
+
+test "an officer gives districts to an invitee and to someone who joined"
+    with scenarios, test_tabs {
+  play(() => {
+    officer = started()
+    (coast, hills, _) =
+      (add_district(officer, "Coast"), add_district(officer, "Hills"), joined("bo"))
+    tab = officer.open_tab("/people")
+    tab.click("Invite someone")
+    tab.type("Their name", "ann")
+    tab.type("Their email", "ann@example.com")
+    tab.type("Their district", coast)
+    tab.click("Invite")
+    expect tab.value("District of ann@example.com") == coast
+    tab.type("District of bo@example.com", hills)
+    tab.click("Districts")
+    expect table_rows(tab) == ["Coast | ann", "Hills | bo"]
+  })
+}
+
+test "only an engineer works in a district, and only while it exists" with scenarios {
+  play(() => {
+    officer = started()
+    coast = add_district(officer, "Coast")
+    ((_, ann_id), (_, bo_id)) =
+      (invited("ann", district_id: coast), invited("bo", district_id: coast))
+    officer.send(Server.people.set_role(ann_id, :officer))
+    expect officer.send(Server.people.set_district(ann_id, coast)) fails e
+      and e.message == "Only an engineer can work in a district."
+
+    listed = copy officer.send(Server.districts.list(2028))[0]
+    expect listed.engineers == ["bo"]
+    officer.send(Server.districts.remove(2028, calls.Seen.of(listed)))
+    expect officer.send(Server.people.list()).all(person => person.district_id is none)
+    expect officer.send(Server.people.set_district(bo_id, coast)) fails e
+      and e.message == "That district has been removed."
   })
 }

@@ -1,77 +1,107 @@
-// The staff's list of accounts. For anyone else the query is refused, and they get the error page.
+// The officers' list of accounts. For anyone else the query is refused, and they get the error
+// page.
+import avatar { Avatar }
+import fields
+import icons { Icon }
+import extra/data_table
+import widgets/menus
 import ../../src/account
-import ../../src/people { Person }
+import ../../src/people { DistrictChoice, Person }
 import ../../src/roles { Role }
-import ./layout { Field }
+import ./invite_dialog { DistrictOptions, InviteDialog, role_title }
 import ./shell { Shell }
+
+data PersonRow { person: Person }
+PersonRow is fields.Fields
 
 view PeopleScreen() at "/people" in Shell {
   live everyone = await Server.people.list()
+  live districts = await Server.people.districts()
   live is_admin = await Server.account.is_admin()
+  var is_inviting = false
+
+  live rows = @everyone.map(person => PersonRow { person })
+  live columns = [
+    data_table.column("person.name", "Name", also_shows: ["person.email"]),
+    data_table.column("person.role", "Role"),
+    data_table.column("district", "District", has_data: false),
+    data_table.actions_column("Changes"),
+  ]
+  live table = data_table.table(@rows, row => row.person.id, @columns, default_sort: "person.name")
 
   <title>"People"</title>
-  <h1>"People"</h1>
-  <ul class="list">
-    for person in @everyone { <PersonRow person={person} is_admin={@is_admin}/> }
-  </ul>
-  <h2>"Invite someone"</h2>
-  <form
-    class="card"
-    on.submit={
-      await Server.people.invite(form)
-      form.reset()
-    }
-  >
-    <Field label="Their name" name="name" required autocomplete="off"/>
-    <Field label="Their email" name="email" type="email" required autocomplete="off"/>
-    <label>
-      "Their role"
-      <select name="role">
-        for role in Role.all.filter(it => @is_admin or it is :engineer) key role {
-          <option value={role}>{role.name}</option>
+  <header>
+    <hgroup>
+      <h1>"People"</h1>
+      <p>"An engineer sees nothing until they have a district."</p>
+    </hgroup>
+    <data_table.Search table={@table}/>
+    <button class="primary" on.click={@is_inviting = true}>
+      <Icon name={icons.user_plus}/>"Invite someone"
+    </button>
+  </header>
+  <data_table.Table table={@table} label="People">
+    view cell(row, field) {
+      match field {
+        "person.name" => <Identity person={row.person}/>
+        "person.role" => <Standing person={row.person}/>
+        "district" => if row.person.role is :engineer {
+          <DistrictSelect person={row.person} districts={@districts}/>
         }
-      </select>
-    </label>
-    if @is_admin {
-      <p class="muted">"An admin can demote or disable any other admin, including you."</p>
+        else => if row.person.may_change { <PersonMenu person={row.person} is_admin={@is_admin}/> }
+      }
     }
-    <button class="primary">"Invite"</button>
-  </form>
+  </data_table.Table>
+  if @table.page_count > 1 { <data_table.Footer table={@table}/> }
+  if @is_inviting {
+    <InviteDialog districts={@districts} is_admin={@is_admin} on.close={@is_inviting = false}/>
+  }
 }
 
-view PersonRow(person: Person, is_admin: Bool) {
-  <li tabindex="-1">
-    <div>
-      "{person.name} ({person.email})"
-      <small>
-        {person.role.name}
-        if person.is_invited { ", invited" }
-      </small>
-    </div>
-    if person.may_change {
-      for role in Role.all.filter(it => is_admin and it != person.role) key role {
-        <button
-          aria-label="Make {person.email} {role.name}"
-          on.click={await Server.people.set_role(person.id, role)}
-        >
-          "Make {role.name}"
-        </button>
-      }
-      verb = if person.is_disabled { "Enable" } else { "Disable" }
-      <button
-        aria-label="{verb} {person.email}"
-        on.click={await Server.people.set_disabled(person.id, not person.is_disabled)}
-      >
-        {verb}
-      </button>
-      if person.is_invited {
-        <button
-          aria-label="Delete {person.email}"
-          on.click={await Server.people.withdraw(person.id)}
-        >
-          "Delete"
-        </button>
-      }
+view Identity(person: Person) {
+  <div class="identity">
+    <Avatar name={person.name}/>
+    <div>{person.name} <small class="muted">{person.email}</small></div>
+  </div>
+}
+
+view Standing(person: Person) {
+  "{role_title(person.role)} "
+  if person.is_invited { <span class="badge">"Invited"</span> }
+  if person.is_disabled { <span class="badge danger">"Disabled"</span> }
+}
+
+view DistrictSelect(person: Person, districts: List<DistrictChoice>) {
+  // The choice shows while it's being saved, and goes back if it's refused.
+  live chosen: Text? = match Server.people.set_district.pending_for(person.id) {
+    some(pending) => pending.district_id
+    none => person.district_id
+  }
+
+  <select
+    aria-label="District of {person.email}"
+    value={@chosen}
+    on.change={Server.people.set_district(person.id, value)}
+  >
+    <DistrictOptions districts={districts}/>
+  </select>
+}
+
+view PersonMenu(person: Person, is_admin: Bool) {
+  <menus.Menu class="ghost icon small" aria-label="Change {person.email}">
+    view label() { <Icon name={icons.ellipsis}/> }
+    for role in Role.all.filter(it => is_admin and it != person.role) key role {
+      <menus.MenuItem on.click={await Server.people.set_role(person.id, role)}>
+        "Make {role.name}"
+      </menus.MenuItem>
     }
-  </li>
+    <menus.MenuItem on.click={await Server.people.set_disabled(person.id, not person.is_disabled)}>
+      if person.is_disabled { "Enable" } else { "Disable" }
+    </menus.MenuItem>
+    if person.is_invited {
+      <menus.MenuItem on.click={await Server.people.withdraw(person.id)}>
+        "Withdraw invitation"
+      </menus.MenuItem>
+    }
+  </menus.Menu>
 }
