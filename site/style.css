@@ -34,7 +34,7 @@
 fieldset[name=code] { display: contents }
 
 /* ## The frame */
-.brand svg { color: var(--spares) }
+.brand svg { color: #ffd489 }
 .account { flex-wrap: nowrap; justify-content: space-between }
 .account > a { display: flex; align-items: center; gap: .5rem; min-width: 0; color: inherit; text-decoration: none }
 .account > a > .wide-only { overflow: hidden; text-overflow: ellipsis; white-space: nowrap }
@@ -48,3 +48,17 @@ fieldset[name=code] { display: contents }
 .blank > p { max-width: 32rem }
 .identity { display: flex; align-items: center; gap: .75rem }
 .identity small { display: block }
+.key::before { content: ""; display: inline-block; width: .65em; height: .65em; margin-inline-end: .5em; border-radius: 2px }
+.key.planned::before { background: var(--planned) }
+.key.spares::before { background: var(--spares) }
+
+/* ## A request */
+.worksheet { display: grid; grid-template-columns: minmax(0, 1fr) 21rem; gap: 1.5rem; align-items: start; max-width: none }
+@media (max-width: 68rem) { .worksheet { grid-template-columns: minmax(0, 1fr) } }
+.count-field { display: inline-grid; justify-items: end }
+.count-field input { width: clamp(3.75rem, 12vw, 6rem); text-align: end; font-variant-numeric: tabular-nums }
+.totals { display: grid; gap: 1rem }
+.totals > div { display: grid; grid-template-columns: 1fr auto; align-items: baseline }
+.totals dt { font-weight: 600; color: var(--foreground) }
+.totals dd { font-size: 1.5rem; font-weight: 650; font-variant-numeric: tabular-nums }
+.totals small { grid-column: 1 / -1; color: var(--muted-foreground) }

@@ -3,12 +3,20 @@ import calls
 import server/backend { Password, Session, User }
 import ../share/joining { anyone_may_join }
 import ./account_mail
+import ./request { Stamp }
 import ./roles { Role }
 import ./state { database, State }
 
 pub type UserName = state.UserName
 
 pub fn name_of(db: State, user_id: Str) -> Text { db.names.get(user_id) else "" }
+
+// A Stamp, as it's shown.
+pub data Byline { name: Text, at: Moment }
+
+pub fn byline(db: State, stamp: Stamp) -> Byline {
+  Byline { name: name_of(db, stamp.user_id), at: stamp.at }
+}
 
 export query my_name(user: User, db: State) -> Text { name_of(db, user.id) }
 

@@ -64,5 +64,6 @@ export mutation remove(officer: Staff, edit db: State, year: Int, seen: Seen<Lis
   seen.check_unchanged(listed(db, plan.districts[at]))
   _ = plan.districts.remove(at)
   db.plans.put(year, plan)
+  db.drafts.remove((year, id))
   for user_id in engineer_ids(db, id) { db.postings.remove(user_id) }
 }

@@ -8,6 +8,7 @@ import ./people
 import ./reset
 import ./sizes
 import ./state { database }
+import ./worksheet
 import ./years
 
 // To keep one user from filling the server, add `calls_per_tenant` (`stet doc OVERLOAD`).
@@ -21,6 +22,7 @@ pub fn config() -> http.Config {
 pub fn add(edit router: backend.Router) {
   account.add_routes(edit router)
   sizes.add_routes(edit router)
+  worksheet.add_routes(edit router)
   years.add_routes(edit router)
   districts.add_routes(edit router)
   people.add_routes(edit router)

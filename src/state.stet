@@ -1,9 +1,11 @@
 // What the server saves, and the rules that it follows. Rows are held in memory, and each change is
 // synced to a log on disk before the reply is sent.
 import server/members
+import server/private_rows { Private }
 import server/saved_state
 import server/store
 import ./plan { Plan }
+import ./request { SavedDraft }
 import ./roles { Role }
 
 // A form shows the message that follows each `where`.
@@ -17,6 +19,9 @@ pub type State {
 
   // The id of the district that each engineer works in, by user id.
   pub postings: store.Table<Text, Text> = store.Table(),
+
+  // By year and district id. The district owns each row, and only access.stet can look inside.
+  pub drafts: store.Table<(Int, Text), Private<SavedDraft>> = store.Table(),
 }
 
 pub State is store.Tables
@@ -42,7 +47,7 @@ pub State is saved_state.Stored {
   // This runs after every change, whichever mutation, job or sign-up made it. If a rule is broken,
   // nothing is saved. Each `proved require` has `stet prove` show that no mutation breaks its rule.
   fn rules(before: State, after: State, edit tx: saved_state.Tx) {
-    State { names, plans, postings } = after
+    State { names, plans, postings, drafts } = after
     is_officer = tx.role >= Role.officer.rank()
 
     only_own_name = names.all_changes(before.names, (member_id, _, _) => member_id == tx.user_id)
@@ -55,5 +60,14 @@ pub State is saved_state.Stored {
     officers_post = postings.all_changes(before.postings, (_, _, _) => is_officer)
     kept_officers_post = tx.keeps_rule("only an officer says who works where", officers_post)
     proved require kept_officers_post
+
+    posting = if is_officer { none } else { before.postings.get(tx.user_id) }
+    own_drafts = drafts.all_changes(before.drafts, ((year, district_id), _, draft) => {
+      goes_with_district = draft is none and plans.get(year)?.has_district(district_id) == false
+      posting == district_id or goes_with_district
+    })
+
+    kept_own_drafts = tx.keeps_rule("only a district's engineers change its draft", own_drafts)
+    proved require kept_own_drafts
   }
 }

@@ -1,6 +1,29 @@
 // These tests break each rule in `State.rules` on purpose. The mutations never do, so nothing else
 // would notice if a rule were weakened or removed.
+import ./plan { District }
+import ./request { Line, Needs }
 import ./years { day }
+
+// Ann works in Coast, and Bo in Hills. Olga worked in Coast before she became an officer.
+fn sample() -> State {
+  var db = State {}
+  districts = ["coast", "hills"].map(id => District { id, name: id })
+  db.plans.put(2028, Plan { due: day("2027-04-30"), districts })
+  for (user_id, district_id) in [("ann", "coast"), ("bo", "hills"), ("olga", "coast")] {
+    db.postings.put(user_id, district_id)
+  }
+
+  db.drafts.put(coast, draft_of(1))
+  db
+}
+
+const coast: (Int, Text) = (2028, "coast")
+
+fn spares(count: Int) -> Needs { Needs { lines: [Line { size_id: "small", spares: count }] } }
+
+fn draft_of(count: Int) -> Private<SavedDraft> {
+  Private("coast", SavedDraft { needs: spares(count) })
+}
 
 // Olga is the only officer.
 fn is_allowed(before: State, user_id: Str, make_edit: fn(edit State)) -> Bool {
@@ -26,4 +49,11 @@ test "only an officer changes a year's plan" {
 test "only an officer says who works where" {
   user_id = each("ann", "olga")
   expect is_allowed(State {}, user_id, db => db.postings.put("ann", "coast")) == (user_id == "olga")
+}
+
+test "only a district's engineers change its draft" {
+  user_id = each("ann", "bo", "olga", "stranger")
+  is_edited = is_allowed(sample(), user_id, db => db.drafts.put(coast, draft_of(2)))
+  expect is_edited == (user_id == "ann")
+  expect is_allowed(sample(), user_id, db => db.drafts.remove(coast)) == (user_id == "ann")
 }

@@ -11,6 +11,7 @@ import ./requests_screen
 import ./reset_screens
 import ./sign_in { SignInForm }
 import ./sizes_screen
+import ./worksheet_screen
 
 // The page's settings, which an ordinary app leaves as they are.
 const config = site.Config {}

@@ -13,7 +13,8 @@ view HomeScreen() at "/" in Shell {
   task go_to_newest {
     restart on @newest
 
-    if @newest is some(year) { router.replace("/years/{year}") }
+    year = @newest else return
+    router.replace(if @home.is_officer { "/years/{year}" } else { "/years/{year}/ours" })
   }
 
   if @newest is none {

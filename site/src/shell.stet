@@ -26,6 +26,9 @@ view Frame(home: Home, year: Int?, children: view()) {
       <a class="brand" href="/"><Icon name={icons.utility_pole}/>"Spares We Can Share"</a>
       <nav>
         if year is some(number) {
+          if not home.is_officer {
+            <NavLink to="/years/{number}/ours" icon={icons.clipboard_pen} label="Our request"/>
+          }
           <NavLink to="/years/{number}" icon={icons.inbox} label="Requests"/>
           if home.is_officer {
             <NavLink to="/years/{number}/sizes" icon={icons.warehouse} label="Stock"/>

@@ -1,0 +1,34 @@
+// What a district asks for in one year.
+import calls
+import ./plan { Plan }
+
+pub type Count = Int where 0 <= it <= 9_999, "Enter 0 to 9,999."
+pub type Note = Text where it.char_count() <= 2_000, "Keep the note to 2,000 characters."
+
+pub data Line { key size_id: Text, planned: Count = 0, spares: Count = 0 }
+pub data Needs { lines: List<Line> = [], note: Note = "" }
+
+// Who did something, and when.
+pub data Stamp { user_id: Text, at: Moment }
+
+pub data SavedDraft { needs: Needs = Needs {}, saved: Stamp? = none }
+
+// A size that has no line is one that the district doesn't ask for.
+pub fn Needs.line(self, size_id: Str) -> Line {
+  @lines.first_where(line => line.size_id == size_id) else Line { size_id }
+}
+
+// Returns these needs with one line for each of the plan's sizes, in its order.
+pub fn Needs.fitted_to(self, plan: Plan) -> Needs {
+  Needs { lines: plan.sizes.map(size => @line(size.id)), note: @note }
+}
+
+// Refuses needs from which `fitted_to` would drop a line.
+pub fn Needs.check_fit(self, plan: Plan) {
+  var unused = Set.of(plan.sizes.map(size => Text(size.id)))
+  for line in @lines {
+    if not unused.swap_remove(line.size_id) {
+      fail calls.invalid("The list of sizes has changed. Reload the page to see it.")
+    }
+  }
+}

@@ -1,0 +1,97 @@
+import calls { Seen }
+import test_tabs { css }
+import server/scenarios { becomes_true, kill, start }
+import ./account { joined }
+import ./main { play }
+import ./sizes { add_size }
+import ./utility { engineer, small_utility, Utility }
+import ./people
+
+with scenarios
+
+test "an engineer's draft adds up as it's typed, and outlasts a restart" with test_tabs {
+  play(() => {
+    ann = small_utility().ann
+    tab = ann.client.open_tab("/")
+    expect tab.texts(css("h1")) == ["Coast's request for 2028"]
+    tab.type("Planned 25 kVA pole-mount", "4")
+    tab.type("Spares 25 kVA pole-mount", "6")
+    tab.type("Planned 50 kVA pole-mount", "1")
+    tab.type("Spares 50 kVA pole-mount", "2.5")
+    tab.click("Save draft")
+    expect ann.draft().lines[0].planned == 0
+    tab.type("Spares 50 kVA pole-mount", "2")
+    expect tab.texts(css(".totals dd")) == ["5", "8"]
+    tab.click("Save draft")
+    expect tab.is_visible("Your draft is saved.") and tab.is_visible("Saved by ann now")
+
+    kill()
+    start([])
+    expect ann.draft().lines.map(line => (line.planned, line.spares)) == [(4, 6), (1, 2)]
+  })
+}
+
+test "a size that's added meanwhile joins the form, and what was typed stays" with test_tabs {
+  play(() => {
+    utility = small_utility()
+    tab = utility.ann.client.open_tab("/")
+    tab.type("Spares 50 kVA pole-mount", "7")
+    _ = add_size(utility.officer, 37.5, 2600)
+    expect becomes_true(5s, () => tab.is_visible("37.5 kVA pole-mount"))
+    tab.type("Spares 37.5 kVA pole-mount", "1")
+
+    // Both of them have changed the new row, so the first press is stopped to ask which stands.
+    tab.click("Save draft")
+    tab.click("Keep mine")
+    tab.click("Save draft")
+    expect utility.ann.draft().lines.map(line => line.spares) == [0, 1, 7]
+  })
+}
+
+test "two engineers share a draft, and neither overwrites the other unseen" {
+  play(() => {
+    ann = small_utility().ann
+    cy = engineer("cy", ann.district_id)
+    from_old_screen = cy.fill_in([(9, 9)])
+    ann.save(ann.fill_in([(4, 6)]))
+    expect cy.save(from_old_screen) fails e and e.code == "changed_elsewhere"
+    expect cy.draft().lines[0].spares == 6
+  })
+}
+
+test "nobody else can fill in a district's draft, even someone who has just left it" {
+  play(() => {
+    Utility { officer, ann, bo } = small_utility()
+    saving = Server.worksheet.save(2028, ann.district_id, ann.fill_in([(4, 6)]))
+    officer.send(Server.people.set_district(ann.user_id, bo.district_id))
+    for outsider in [copy officer, copy bo.client, copy ann.client, joined("mal")] {
+      expect outsider.send(saving) fails e
+        and e.message == "Only that district's engineers can work on its request."
+    }
+  })
+}
+
+test "a draft can't name a size twice, or one that isn't listed" {
+  play(() => {
+    ann = small_utility().ann
+    var needs = ann.draft()
+    needs.lines[1].size_id = each(copy needs.lines[0].size_id, "made-up")
+    expect ann.save(Edit.of(ann.draft(), needs)) fails e and e.kind is :invalid
+  })
+}
+
+test "a size that's removed leaves the draft, and the other figures stay" {
+  play(() => {
+    Utility { officer, ann, .. } = small_utility()
+    ann.save(ann.fill_in([(4, 6), (1, 2)]))
+    officer.send(Server.sizes.remove(2028, Seen.of(officer.send(Server.sizes.list(2028))[0])))
+    expect ann.draft().lines.map(line => (line.planned, line.spares)) == [(1, 2)]
+  })
+}
+
+test "someone with no district is told how to get one" with test_tabs {
+  play(() => {
+    _ = small_utility()
+    expect joined("cy").open_tab("/").is_visible("You have no district for 2028")
+  })
+}
