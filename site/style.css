@@ -53,8 +53,8 @@ fieldset[name=code] { display: contents }
 .key.spares::before { background: var(--spares) }
 
 /* ## A request */
-.worksheet { display: grid; grid-template-columns: minmax(0, 1fr) 21rem; gap: 1.5rem; align-items: start; max-width: none }
-@media (max-width: 68rem) { .worksheet { grid-template-columns: minmax(0, 1fr) } }
+.with-aside { display: grid; grid-template-columns: minmax(0, 1fr) 21rem; gap: 1.5rem; align-items: start; max-width: none }
+@media (max-width: 68rem) { .with-aside { grid-template-columns: minmax(0, 1fr) } }
 .count-field { display: inline-grid; justify-items: end }
 .count-field input { width: clamp(3.75rem, 12vw, 6rem); text-align: end; font-variant-numeric: tabular-nums }
 .totals { display: grid; gap: 1rem }
@@ -62,3 +62,12 @@ fieldset[name=code] { display: contents }
 .totals dt { font-weight: 600; color: var(--foreground) }
 .totals dd { font-size: 1.5rem; font-weight: 650; font-variant-numeric: tabular-nums }
 .totals small { grid-column: 1 / -1; color: var(--muted-foreground) }
+.note { white-space: pre-wrap; overflow-wrap: anywhere }
+.history { display: grid; gap: .9rem; padding: 1rem 0 0; border-top: 1px solid var(--border); list-style: none }
+.history > li { position: relative; display: grid; margin: 0; padding-inline-start: 1.15rem }
+.history > li::before {
+  content: ""; position: absolute; inset-inline-start: 0; top: .4em;
+  width: .6em; height: .6em; border-radius: 50%; background: var(--planned);
+}
+.history > .step-accepted::before { background: var(--success) }
+.history > .step-returned::before { background: var(--spares) }

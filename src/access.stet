@@ -4,7 +4,7 @@ import calls
 import server/backend { Staff, User }
 import server/private_rows
 import ./plan { Plan }
-import ./request { SavedDraft }
+import ./request { Request, SavedDraft }
 import ./roles { Role }
 import ./state { State }
 
@@ -54,4 +54,17 @@ pub fn draft(db: State, user: User, year: Int, district_id: Str) -> SavedDraft {
   check_works_in(db, user, year, district_id)
   stored = db.drafts.get((year, district_id)) else return SavedDraft {}
   stored.read(private_rows.read_as(district_id)) else panic("a draft belongs to its district")
+}
+
+// ## Requests
+
+// Returns none if the district has never handed one in.
+pub fn request(db: State, user: User, year: Int, district_id: Str) -> Request? {
+  claim if succeeds {
+    user.role >= Role.officer.rank() or db.postings.row(user.id) == district_id
+  }
+
+  if not is_officer(user) { check_works_in(db, user, year, district_id) }
+  stored = try db.requests.get((year, district_id))
+  stored.read(private_rows.read_as(stored.owner))
 }

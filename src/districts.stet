@@ -62,7 +62,11 @@ export mutation remove(officer: Staff, edit db: State, year: Int, seen: Seen<Lis
   var plan = access.plan_to_change(db, officer, year)
   at = plan.district_position(id)
   seen.check_unchanged(listed(db, plan.districts[at]))
-  _ = plan.districts.remove(at)
+  if db.requests.has((year, id)) {
+    fail calls.invalid("{plan.districts[at].name} has handed in a request, so it has to stay.")
+  }
+
+  plan.districts.retain(district => district.id != id)
   db.plans.put(year, plan)
   db.drafts.remove((year, id))
   for user_id in engineer_ids(db, id) { db.postings.remove(user_id) }

@@ -30,6 +30,8 @@ pub fn Plan.district_position(self, id: Str) -> Size {
     else fail calls.not_found("That district isn't in this year's plan.")
 }
 
+pub fn Plan.district_name(self, id: Str) -> Text { @districts[@district_position(id)].name }
+
 // Returns the name without the spaces around it, and refuses one that's among those `taken`.
 pub fn unused_name(typed: Name, taken: [Text]) -> Name {
   name = Name.of(Text(unicode.trim(typed))) else fail calls.invalid("Enter a name.", field: "name")

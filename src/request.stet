@@ -13,6 +13,25 @@ pub data Stamp { user_id: Text, at: Moment }
 
 pub data SavedDraft { needs: Needs = Needs {}, saved: Stamp? = none }
 
+pub type Status = handed_in | accepted | returned
+
+pub type Reason = Text
+  where not it.is_blank() and it.char_count() <= 1_000,
+    "Say what should change, in up to 1,000 characters."
+
+pub type Step = handed_in(Needs) | accepted | returned(Reason)
+pub data Event { step: Step, stamp: Stamp }
+
+// A request exists once it has been handed in, and has the needs that were handed in last.
+pub data Request { status: Status, needs: Needs, handed_in: Stamp, history: List<Event> }
+
+// A request is in its engineers' hands until they hand it in, and again if it's returned.
+pub fn is_handed_in(request: Request?) -> Bool {
+  claim result == (request?.status is some(:handed_in) | some(:accepted))
+
+  request is some(it) and it.status is not :returned
+}
+
 // A size that has no line is one that the district doesn't ask for.
 pub fn Needs.line(self, size_id: Str) -> Line {
   @lines.first_where(line => line.size_id == size_id) else Line { size_id }
@@ -31,4 +50,8 @@ pub fn Needs.check_fit(self, plan: Plan) {
       fail calls.invalid("The list of sizes has changed. Reload the page to see it.")
     }
   }
+}
+
+pub fn Needs.asks_for(self, size_id: Str) -> Bool {
+  @lines.any(line => line.size_id == size_id and (line.planned > 0 or line.spares > 0))
 }

@@ -1,9 +1,10 @@
 // The sizes that districts can ask for, with their prices and the stock on hand.
 import calls { Edit, Seen }
-import server/backend { Staff, Tx }
+import server/backend { Staff, Tx, User }
 import ../share/transformers { Price, Rating, Stock }
 import ./access
 import ./plan { max_sizes, TransformerSize }
+import ./request { is_handed_in }
 import ./state { State }
 
 // The part of a size that can be edited.
@@ -64,6 +65,13 @@ export mutation remove(officer: Staff, edit db: State, year: Int, seen: Seen<Lis
   var plan = access.plan_to_change(db, officer, year)
   at = plan.size_position(seen.value.id)
   seen.check_unchanged(listed(plan.sizes[at]))
+  for district in plan.districts {
+    request = access.request(db, User.of_staff(officer), year, district.id)
+    if is_handed_in(request) and request?.needs.asks_for(seen.value.id) == true {
+      fail calls.invalid("{district.name} has asked for that size. Return its request first.")
+    }
+  }
+
   _ = plan.sizes.remove(at)
   db.plans.put(year, plan)
 }

@@ -5,7 +5,7 @@ import server/private_rows { Private }
 import server/saved_state
 import server/store
 import ./plan { Plan }
-import ./request { SavedDraft }
+import ./request { is_handed_in, Request, SavedDraft }
 import ./roles { Role }
 
 // A form shows the message that follows each `where`.
@@ -22,6 +22,7 @@ pub type State {
 
   // By year and district id. The district owns each row, and only access.stet can look inside.
   pub drafts: store.Table<(Int, Text), Private<SavedDraft>> = store.Table(),
+  pub requests: store.Table<(Int, Text), Private<Request>> = store.Table(),
 }
 
 pub State is store.Tables
@@ -47,7 +48,7 @@ pub State is saved_state.Stored {
   // This runs after every change, whichever mutation, job or sign-up made it. If a rule is broken,
   // nothing is saved. Each `proved require` has `stet prove` show that no mutation breaks its rule.
   fn rules(before: State, after: State, edit tx: saved_state.Tx) {
-    State { names, plans, postings, drafts } = after
+    State { names, plans, postings, drafts, requests } = after
     is_officer = tx.role >= Role.officer.rank()
 
     only_own_name = names.all_changes(before.names, (member_id, _, _) => member_id == tx.user_id)
@@ -69,5 +70,34 @@ pub State is saved_state.Stored {
 
     kept_own_drafts = tx.keeps_rule("only a district's engineers change its draft", own_drafts)
     proved require kept_own_drafts
+
+    own_hand_ins = requests.all_changes(before.requests, ((_, district_id), old_row, new_row) => {
+      request = inside(new_row) else return true
+      if request.status is not :handed_in { return true }
+      posting == district_id
+        and request.handed_in.user_id == tx.user_id
+        and not is_handed_in(inside(old_row))
+    })
+
+    kept_own_hand_ins = tx.keeps_rule(
+      "only a district's engineers hand in its request, and they can't change it afterward",
+      own_hand_ins,
+    )
+    proved require kept_own_hand_ins
+
+    history_grows = requests.all_changes(before.requests, (_, old_row, new_row) => {
+      history = inside(new_row)?.history else return false
+      earlier = inside(old_row)?.history else []
+      history.size == earlier.size + 1 and history[..earlier.size] == earlier
+    })
+
+    kept_history = tx.keeps_rule("a request's history is only ever added to", history_grows)
+    proved require kept_history
   }
+}
+
+// This is for the rules alone, which the claim in main.stet sees to.
+fn inside(row: Private<Request>?) -> Request? {
+  stored = try row
+  stored.read(private_rows.read_as(stored.owner))
 }

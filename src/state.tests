@@ -1,7 +1,7 @@
 // These tests break each rule in `State.rules` on purpose. The mutations never do, so nothing else
 // would notice if a rule were weakened or removed.
 import ./plan { District }
-import ./request { Line, Needs }
+import ./request { Event, Line, Needs, Stamp, Status }
 import ./years { day }
 
 // Ann works in Coast, and Bo in Hills. Olga worked in Coast before she became an officer.
@@ -56,4 +56,46 @@ test "only a district's engineers change its draft" {
   is_edited = is_allowed(sample(), user_id, db => db.drafts.put(coast, draft_of(2)))
   expect is_edited == (user_id == "ann")
   expect is_allowed(sample(), user_id, db => db.drafts.remove(coast)) == (user_id == "ann")
+}
+
+// Gives Coast's request a status and a number of spares, as Ann's, and adds to its history.
+fn set_request(edit db: State, status: Status, count: Int) {
+  stamp = Stamp { user_id: "ann", at: Moment.epoch() }
+  var history = inside(db.requests.get(coast))?.history else []
+  history.push(Event { step: :handed_in(spares(count)), stamp })
+  db.requests.put(coast, Private("coast", Request {
+    status,
+    needs: spares(count),
+    handed_in: stamp,
+    history,
+  }))
+}
+
+fn with_request(status: Status) -> State {
+  var db = sample()
+  set_request(edit db, status, 1)
+  db
+}
+
+test "only a district's engineers hand in its request, and they can't change it afterward" {
+  user_id = each("ann", "bo", "olga")
+  expect is_allowed(sample(), user_id, db => set_request(edit db, :handed_in, 2))
+    == (user_id == "ann")
+
+  status = each(Status.handed_in, :accepted, :returned)
+  is_changed = is_allowed(with_request(status), "ann", db => set_request(edit db, :handed_in, 2))
+  expect is_changed == (status is :returned)
+}
+
+test "a request's history is only ever added to" {
+  expect not is_allowed(
+    with_request(:handed_in),
+    each("ann", "olga"),
+    db => db.requests.remove(coast),
+  )
+  expect not is_allowed(with_request(:returned), "ann", db => {
+    db.requests.remove(coast)
+    set_request(edit db, :handed_in, 2)
+    set_request(edit db, :handed_in, 2)
+  })
 }

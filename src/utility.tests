@@ -44,3 +44,7 @@ pub fn Engineer.fill_in(self, counts: [(Int, Int)], note: Str = "") -> Edit<Need
 pub fn Engineer.save(self, change: Edit<Needs>) {
   _ = @client.send(Server.worksheet.save(2028, @district_id, change))
 }
+
+pub fn Engineer.hand_in(self, counts: [(Int, Int)], note: Str = "") {
+  _ = @client.send(Server.worksheet.hand_in(2028, @district_id, @fill_in(counts, note: note)))
+}

@@ -1,10 +1,12 @@
-// Where a district's engineers draft its request.
+// Where a district's engineers draft its request, and hand it in.
 import calls { Edit }
+import time
 import server/backend { Now, User }
 import server/private_rows { Private }
 import ./access
 import ./account { Byline, byline }
-import ./request { Needs, SavedDraft, Stamp }
+import ./request { Event, is_handed_in, Needs, Request, SavedDraft, Stamp }
+import ./requests { ShownRequest }
 import ./state { State }
 
 pub data SizeName { id: Text, name: Text }
@@ -12,9 +14,11 @@ pub data SizeName { id: Text, name: Text }
 pub data Worksheet {
   district_id: Text,
   district: Text,
+  due: time.Date,
   sizes: List<SizeName>,
   needs: Needs,
   saved: Byline?,
+  request: ShownRequest?,
 }
 
 // Gives none to someone who has no district in that year.
@@ -24,10 +28,12 @@ export query open(user: User, db: State, year: Int) -> Worksheet? {
   draft = access.draft(db, user, year, district_id)
   Worksheet {
     district_id,
-    district: plan.districts[plan.district_position(district_id)].name,
+    district: plan.district_name(district_id),
+    due: plan.due,
     sizes: plan.sizes.map(size => SizeName { id: size.id, name: size.rating.label() }),
     needs: draft.needs.fitted_to(plan),
     saved: draft.saved.map(stamp => byline(db, stamp)),
+    request: access.request(db, user, year, district_id).map(it => requests.show(db, plan, it)),
   }
 }
 
@@ -40,7 +46,46 @@ export mutation save(
   district_id: Text,
   change: Edit<Needs>,
 ) -> Needs {
+  save_draft(user, edit db, now, year, district_id, change)
+}
+
+// Saves the form and hands it in at once, so what's handed in is just what the engineer saw.
+export mutation hand_in(
+  user: User,
+  edit db: State,
+  now: Now,
+  year: Int,
+  district_id: Text,
+  change: Edit<Needs>,
+) -> Needs {
+  needs = save_draft(user, edit db, now, year, district_id, change)
+  if needs.lines.is_empty() {
+    fail calls.invalid("Procurement hasn't listed any sizes yet.")
+  }
+
+  stamp = Stamp { user_id: user.id, at: now }
+  var history = access.request(db, user, year, district_id)?.history else []
+  history.push(Event { step: :handed_in(needs), stamp })
+  request = Request { status: :handed_in, needs, handed_in: stamp, history }
+  db.requests.put((year, district_id), Private(district_id, request))
+  needs
+}
+
+fn save_draft(
+  user: User,
+  edit db: State,
+  now: Moment,
+  year: Int,
+  district_id: Str,
+  change: Edit<Needs>,
+) -> Needs {
   plan = access.plan_for_engineer(db, user, year, district_id)
+  if is_handed_in(access.request(db, user, year, district_id)) {
+    fail calls.invalid(
+      "This request has been handed in. To change it, ask procurement to return it."
+    )
+  }
+
   typed = change.over(access.draft(db, user, year, district_id).needs.fitted_to(plan))
   typed.check_fit(plan)
   needs = typed.fitted_to(plan)

@@ -1,11 +1,14 @@
 import calls { Seen }
+import tasks
 import test_tabs { css }
-import server/scenarios { becomes_true, kill, start }
+import server/scenarios { becomes_true, kill, start, wait }
 import ./account { joined }
 import ./main { play }
-import ./sizes { add_size }
-import ./utility { engineer, small_utility, Utility }
+import ./sizes { add_size, table_rows }
+import ./utility { Engineer, engineer, small_utility, Utility }
+import ./years { day }
 import ./people
+import ./districts
 
 with scenarios
 
@@ -93,5 +96,92 @@ test "someone with no district is told how to get one" with test_tabs {
   play(() => {
     _ = small_utility()
     expect joined("cy").open_tab("/").is_visible("You have no district for 2028")
+  })
+}
+
+// ## Handing in
+
+fn history_size(ann: Engineer) -> Int {
+  ann.client.send(Server.worksheet.open(2028))?.request?.history.size else 0
+}
+
+test "what's typed is handed in once, whatever the network does" with test_tabs {
+  play(() => {
+    ann = small_utility().ann
+    tab = ann.client.open_tab("/")
+    tab.type("Planned 25 kVA pole-mount", "4")
+    tab.type("Spares 50 kVA pole-mount", "6")
+    tab.type("Note", "The harbor is being rebuilt.")
+    tab.click("Hand in")
+    tab.click("Keep editing")
+    expect history_size(ann) == 0
+
+    tab.click("Hand in")
+    tab.set_network(each(:ok, :lost_reply(1)))
+    tab.click("Hand it in")
+    expect becomes_true(45s, () => tab.is_visible("Waiting for review"))
+    expect table_rows(tab) == ["25 kVA pole-mount | 4 | 0", "50 kVA pole-mount | 0 | 6"]
+    expect tab.is_visible("The harbor is being rebuilt.") and not tab.is_visible("Save draft")
+    expect history_size(ann) == 1
+  })
+}
+
+test "a request that has been handed in can't be changed" {
+  play(() => {
+    ann = small_utility().ann
+    ann.hand_in([(4, 6)])
+    refusal = "This request has been handed in. To change it, ask procurement to return it."
+    expect ann.save(ann.fill_in([(4, 9)])) fails e and e.message == refusal
+    expect ann.hand_in([(4, 9)]) fails e and e.message == refusal
+  })
+}
+
+test "of two engineers who hand in at once, just one succeeds" {
+  play(() => {
+    simulate(only: [], () => {
+      ann = small_utility().ann
+      team = [copy ann, engineer("cy", ann.district_id)]
+      sent = [1, 2].map(count => Server.worksheet.hand_in(2028, ann.district_id, ann.fill_in([
+        (count, 0),
+      ])))
+      replies = tasks.map_index(2, i => team[i].client.post_call(sent[i]))
+      expect replies.count(reply => reply.status() == 200) == 1 and history_size(ann) == 1
+      expect replies[ann.draft().lines[0].planned - 1].status() == 200
+    })
+  })
+}
+
+test "a request is handed in once, even if the server crashes or its disk fails" {
+  play(() => {
+    ann = small_utility().ann
+    same_call = ann.client.with_header("idempotency-key", "hand-in")
+    handing_in = Server.worksheet.hand_in(2028, ann.district_id, ann.fill_in([(4, 6)]))
+    _ = simulate(() => same_call.post_call(handing_in))
+    _ = same_call.send(handing_in)
+    expect history_size(ann) == 1
+  })
+}
+
+test "a request is still taken after its due date" {
+  play(() => {
+    Utility { officer, ann, .. } = small_utility()
+    _ = officer.send(Server.years.set_due(2028, Edit.of(day("2027-04-30"), day("2027-03-01"))))
+    wait(72h)
+    ann.hand_in([(4, 6)])
+    expect history_size(ann) == 1
+  })
+}
+
+test "what a request asks for stays in the plan" {
+  play(() => {
+    Utility { officer, ann, .. } = small_utility()
+    ann.hand_in([each((1, 0), (0, 1)), (0, 0)])
+    (sizes, districts) =
+      (officer.send(Server.sizes.list(2028)), officer.send(Server.districts.list(2028)))
+    expect officer.send(Server.sizes.remove(2028, Seen.of(sizes[0]))) fails e
+      and e.message == "Coast has asked for that size. Return its request first."
+    expect officer.send(Server.districts.remove(2028, Seen.of(districts[0]))) fails e
+      and e.message == "Coast has handed in a request, so it has to stay."
+    officer.send(Server.sizes.remove(2028, Seen.of(sizes[1])))
   })
 }

@@ -37,6 +37,8 @@ view FirstYearForm() {
       "Choose the year, then list your transformer sizes and districts, and invite their engineers."
     </p>
   </hgroup>
+
+  // allow(unchecked-edit): the year is only a suggestion, and the form replaces nothing.
   <form class="card form-card" on.submit={await Server.years.start_first(form)}>
     <Field label="Year to plan for" name="year" inputmode="numeric" value="{@next_year}" required/>
     <Field label="Requests are due" name="due" type="date" required/>

@@ -1,25 +1,40 @@
 // The form in which a district's engineers enter what it needs.
+import calls { Edit }
 import drafts
 import editing { Draft }
 import fields
 import extra/data_table
+import widgets/dialog
 import widgets/relative_time { RelativeTime }
 import widgets/toasts
 import ../../src/request { Count, Needs }
 import ../../src/worksheet { Worksheet }
 
+type Intent = save | hand_in
+
+fn confirm_hand_in() -> Bool {
+  await dialog.confirm(
+    "Hand in this request?",
+    detail: "You'll then see what the other districts have asked for. You can't change yours afterward, unless procurement returns it.",
+    accept: "Hand it in",
+    decline: "Keep editing",
+  )
+}
+
 pub view WorksheetForm(year: Int, sheet: Worksheet) {
   var draft = Draft.of(sheet.needs)
 
-  <form
-    class="worksheet"
-    edits={edit @draft}
-    key={sheet.district_id}
-    on.submit={
-      await Server.worksheet.save(year, sheet.district_id, form)
+  // `intent` comes from the button that was pressed.
+  fn send(change: Edit<Needs>, intent: Intent) {
+    if intent is :save {
+      _ = await Server.worksheet.save(year, sheet.district_id, change)
       toasts.show("Your draft is saved.", kind: :success)
+    } else if await confirm_hand_in() {
+      _ = await Server.worksheet.hand_in(year, sheet.district_id, change)
     }
-  >
+  }
+
+  <form class="with-aside" edits={edit @draft} key={sheet.district_id} on.submit={await send(form)}>
     <CountTable sheet={sheet} needs={edit @draft}/>
     <div class="card stack">
       <dl class="totals">
@@ -47,7 +62,11 @@ pub view WorksheetForm(year: Int, sheet: Worksheet) {
         ></textarea>
       </label>
       <drafts.Autosave name="request {year} {sheet.district_id}"/>
-      <footer><button class="primary">"Save draft"</button></footer>
+      <div class="row">
+        // Enter presses the first button, so that's the one that can be undone.
+        <button name="intent" value="save">"Save draft"</button>
+        <button name="intent" value="hand_in" class="primary end">"Hand in"</button>
+      </div>
       if sheet.saved is some(saved) {
         <small class="muted">
           "Saved by {saved.name} " <RelativeTime at={saved.at} is_past={true}/>

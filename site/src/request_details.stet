@@ -1,0 +1,68 @@
+// A request that has been handed in.
+import fields
+import locale
+import extra/data_table
+import ../../src/request { Status }
+import ../../src/requests { ShownEvent, ShownLine, ShownRequest }
+
+pub view StatusBadge(status: Status?) {
+  match status {
+    none => <span class="badge">"Not handed in"</span>
+    some(:handed_in) => <span class="badge primary">"Waiting for review"</span>
+    some(:accepted) => <span class="badge success">"Accepted"</span>
+    some(:returned) => <span class="badge warning">"Returned"</span>
+  }
+}
+
+pub view RequestDetails(request: ShownRequest) {
+  <div class="with-aside">
+    <LineTable lines={request.lines}/>
+    <div class="card stack">
+      <dl class="totals">
+        <div>
+          <dt class="key planned">"Planned installations"</dt>
+          <dd>{request.lines.sum(line => line.planned).with_commas()}</dd>
+        </div>
+        <div>
+          <dt class="key spares">"Storm spares"</dt>
+          <dd>{request.lines.sum(line => line.spares).with_commas()}</dd>
+        </div>
+      </dl>
+      if not request.note.is_blank() { <blockquote class="note">{request.note}</blockquote> }
+      if not request.history.is_empty() { <History events={request.history}/> }
+    </div>
+  </div>
+}
+
+data LineRow { line: ShownLine }
+LineRow is fields.Fields
+
+view LineTable(lines: List<ShownLine>) {
+  live rows = lines.map(line => LineRow { line })
+  live columns = [
+    data_table.column("line.name", "Size", sortable: false),
+    data_table.column("line.planned", "Planned"),
+    data_table.column("line.spares", "Spares"),
+  ]
+  live table = data_table.table(@rows, row => row.line.size_id, @columns, is_paged: false)
+
+  <data_table.Table table={@table} label="Transformers requested" cards={false}/>
+}
+
+table verb(status: Status) -> Str {
+  :handed_in => "Handed in"
+  :accepted  => "Accepted"
+  :returned  => "Returned"
+}
+
+view History(events: List<ShownEvent>) {
+  <ol class="history" aria-label="History">
+    for i, event in events key i {
+      <li class="step-{event.status.name}">
+        <strong>"{verb(event.status)} by {event.by.name}"</strong>
+        <small class="muted">{locale.date_time(event.by.at)}</small>
+        if not event.reason.is_empty() { <p class="note">{event.reason}</p> }
+      </li>
+    }
+  </ol>
+}
