@@ -71,3 +71,5 @@ fieldset[name=code] { display: contents }
 }
 .history > .step-accepted::before { background: var(--success) }
 .history > .step-returned::before { background: var(--spares) }
+.back { display: inline-flex; align-items: center; gap: .35rem; margin-bottom: .5rem; font-size: .9rem; text-decoration: none }
+.first-steps { display: grid; gap: .5rem; text-align: start }

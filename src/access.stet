@@ -4,7 +4,7 @@ import calls
 import server/backend { Staff, User }
 import server/private_rows
 import ./plan { Plan }
-import ./request { Request, SavedDraft }
+import ./request { is_handed_in, Request, SavedDraft }
 import ./roles { Role }
 import ./state { State }
 
@@ -58,13 +58,51 @@ pub fn draft(db: State, user: User, year: Int, district_id: Str) -> SavedDraft {
 
 // ## Requests
 
-// Returns none if the district has never handed one in.
-pub fn request(db: State, user: User, year: Int, district_id: Str) -> Request? {
-  claim if succeeds {
-    user.role >= Role.officer.rank() or db.postings.row(user.id) == district_id
-  }
-
-  if not is_officer(user) { check_works_in(db, user, year, district_id) }
+fn unlocked(db: State, year: Int, district_id: Str) -> Request? {
   stored = try db.requests.get((year, district_id))
   stored.read(private_rows.read_as(stored.owner))
+}
+
+pub fn sees_other_districts(db: State, user: User, year: Int) -> Bool {
+  if is_officer(user) { return true }
+  own_district(db, user, year) is some(id) and is_handed_in(unlocked(db, year, id))
+}
+
+// Returns none if the district has never handed one in.
+pub fn request(db: State, user: User, year: Int, district_id: Str) -> Request? {
+  // An engineer gets another district's request only while their own is handed in, and never with
+  // its history, which has the reasons for returning it.
+  claim if succeeds
+      and user.role < Role.officer.rank()
+      and db.postings.row(user.id) != district_id {
+    db.postings.row(user.id) is some(own_id)
+      and unlocked(db, year, own_id)?.status is some(:handed_in) | some(:accepted)
+      and result?.history.is_empty() != false
+  }
+
+  if is_officer(user) or own_district(db, user, year) == district_id {
+    return unlocked(db, year, district_id)
+  }
+
+  if not sees_other_districts(db, user, year) {
+    fail calls.forbidden("You can see other districts' requests once you've handed in your own.")
+  }
+
+  unlocked(db, year, district_id).map(found => Request { ..found, history: [] })
+}
+
+// A year's plan, and its requests by district id.
+pub data Overview { plan: Plan, requests: Map<Text, Request> }
+
+// Returns none until the user may see other districts' requests. Every list and total is made from
+// this, since even a sum would give those away.
+pub fn overview(db: State, user: User, year: Int) -> Overview? {
+  plan = find_plan(db, year)
+  if not sees_other_districts(db, user, year) { return none }
+  var requests = Map<Text, Request>()
+  for district in plan.districts {
+    if request(db, user, year, district.id) is some(found) { requests[district.id] = found }
+  }
+
+  Overview { plan, requests }
 }

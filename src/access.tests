@@ -16,6 +16,7 @@ test "each route keeps users apart" with scenarios {
   access_test.run(play_with_a_year, set_up_users, [
     :shared("/_calls/account/join"),
     :shared("/_calls/reset/*"),
+    :shared("/_calls/requests/*"),  // secrecy.tests checks that these wait for a hand-in.
   ])
 }
 
@@ -51,11 +52,12 @@ fn play_with_a_year(scene: fn()) {
 // prints a line to add here, and a release waits for that.
 fn set_up_users(name: Str) -> Customer {
   (signed_out, admin) = (joined("old-{name}"), signed_in("admin"))
-  user = engineer(name, add_district(admin, "{name} district"))
-  user.save(user.fill_in([(4, 6)], note: "The draft of {name}"))
   expect signed_out.post("/_calls/sign_out", "").status() == 204
   ((clerk, _), (leaver, leaver_id)) =
     (invited("clerk-{name}", :officer), invited("left-{name}", :officer))
+  user = engineer(name, add_district(admin, "{name} district"))
+  user.save(user.fill_in([(4, 6)], note: "The draft of {name}"))
+  user.hand_in([(4, 7)], note: "The request of {name}")
   Customer {
     people: [user.client],
     staff: [copy admin, copy clerk],  // They may see every user's data.

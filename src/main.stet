@@ -18,8 +18,13 @@ import ./routes
 import ./state { database }
 
 // Only these can look inside a district's rows. The first two claim whom they show one to, and the
-// rules show nobody anything.
-claim never uses private_rows.read_as except [access.draft, access.request, state.State.rules]
+// others never return one.
+claim never uses private_rows.read_as except [
+  access.draft,
+  access.request,
+  access.sees_other_districts,
+  state.State.rules,
+]
 
 fn main() {
   system.private_file_modes()  // so that this machine's other users can't read what it saves

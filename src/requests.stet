@@ -1,4 +1,6 @@
 // Requests that have been handed in, as people read them.
+import server/backend { User }
+import ./access
 import ./account { Byline, byline }
 import ./plan { Plan }
 import ./request { Event, Request, Status }
@@ -39,4 +41,43 @@ fn show_event(db: State, event: Event) -> ShownEvent {
     :accepted => ShownEvent { status: :accepted, by }
     :returned(reason) => ShownEvent { status: :returned, by, reason }
   }
+}
+
+// `request` is none if the district hasn't handed one in.
+pub data DistrictRequest { district: Text, request: ShownRequest? }
+
+// Gives none until the user may see other districts' requests.
+export query one(user: User, db: State, year: Int, district_id: Text) -> DistrictRequest? {
+  overview = try access.overview(db, user, year)
+  DistrictRequest {
+    district: overview.plan.district_name(district_id),
+    request: overview.requests.get(district_id).map(request => show(db, overview.plan, request)),
+  }
+}
+
+// Where a district stands. All but its name are none if it hasn't handed in a request.
+pub data Standing {
+  district_id: Text,
+  district: Text,
+  status: Status?,
+  planned: Int?,
+  spares: Int?,
+  handed_in_at: Moment?,
+}
+
+// Gives none until the user may see other districts' requests.
+export query list(user: User, db: State, year: Int) -> List<Standing>? {
+  overview = try access.overview(db, user, year)
+  overview.plan.districts.map(district => {
+    request = overview.requests.get(district.id)
+    needs = request?.needs.fitted_to(overview.plan)
+    Standing {
+      district_id: district.id,
+      district: district.name,
+      status: request?.status,
+      planned: needs?.lines.sum(line => Int(line.planned)),
+      spares: needs?.lines.sum(line => Int(line.spares)),
+      handed_in_at: request?.handed_in.at,
+    }
+  })
 }

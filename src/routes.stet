@@ -5,6 +5,7 @@ import ./account
 import ./account_mail
 import ./districts
 import ./people
+import ./requests
 import ./reset
 import ./sizes
 import ./state { database }
@@ -21,6 +22,7 @@ pub fn config() -> http.Config {
 // A file's add_routes serves its queries and mutations.
 pub fn add(edit router: backend.Router) {
   account.add_routes(edit router)
+  requests.add_routes(edit router)
   sizes.add_routes(edit router)
   worksheet.add_routes(edit router)
   years.add_routes(edit router)

@@ -1,9 +1,11 @@
 // A request that has been handed in.
 import fields
+import icons
 import locale
 import extra/data_table
 import ../../src/request { Status }
 import ../../src/requests { ShownEvent, ShownLine, ShownRequest }
+import ./layout { Blank }
 
 pub view StatusBadge(status: Status?) {
   match status {
@@ -65,4 +67,14 @@ view History(events: List<ShownEvent>) {
       </li>
     }
   </ol>
+}
+
+// Takes the place of anything that's made from other districts' requests.
+pub view Sealed(year: Int) {
+  <Blank icon={icons.lock} title="Hand in your request first">
+    <p>
+      "The other districts' requests and the order open once yours is handed in, so that every district says what it really needs."
+    </p>
+    <a class="button primary" href="/years/{year}/ours">"Go to our request"</a>
+  </Blank>
 }

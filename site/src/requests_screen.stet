@@ -1,10 +1,19 @@
 // Where each district's request stands.
+import fields
+import icons
+import locale
+import extra/data_table
+import ../../src/request { Status }
+import ../../src/requests { Standing }
 import ../../src/years
 import ./due { DueDate, DueDateDialog }
+import ./layout { Blank }
+import ./request_details { Sealed, StatusBadge }
 import ./shell { YearShell }
 
 view RequestsScreen(year: Int) at "/years/{year}" in YearShell {
   live home = await Server.years.home()
+  live found = await Server.requests.list(year)
   var is_moving_due = false
 
   <title>"Requests for {year}"</title>
@@ -17,7 +26,73 @@ view RequestsScreen(year: Int) at "/years/{year}" in YearShell {
       <button on.click={@is_moving_due = true}>"Change due date"</button>
     }
   </header>
+  match @found {
+    none => <Sealed year={year}/>
+    some(standings) if standings.is_empty() => <FirstSteps year={year}/>
+    some(standings) => {
+      <Progress standings={standings}/>
+      <StandingTable year={year} standings={standings}/>
+    }
+  }
   if @is_moving_due {
     <DueDateDialog year={year} due={shown.due} on.close={@is_moving_due = false}/>
   }
+}
+
+view FirstSteps(year: Int) {
+  <Blank icon={icons.list_checks} title="Three steps before requests come in">
+    <ol class="first-steps">
+      <li>
+        <a href="/years/{year}/sizes">"List the transformer sizes"</a> ", with prices and stock."
+      </li>
+      <li><a href="/years/{year}/districts">"Add the districts"</a> "."</li>
+      <li><a href="/people">"Invite an engineer"</a> " for each district."</li>
+    </ol>
+  </Blank>
+}
+
+view Progress(standings: List<Standing>) {
+  fn count(status: Status?) -> Int { standings.count(standing => standing.status == status) }
+
+  <dl class="stats">
+    <div><dt>"Accepted"</dt><dd>"{count(some(:accepted))} of {standings.size}"</dd></div>
+    <div><dt>"Waiting for review"</dt><dd>{count(some(:handed_in))}</dd></div>
+    <div><dt>"Returned"</dt><dd>{count(some(:returned))}</dd></div>
+    <div><dt>"Not handed in"</dt><dd>{count(none)}</dd></div>
+  </dl>
+}
+
+data StandingRow { standing: Standing }
+StandingRow is fields.Fields
+
+view StandingTable(year: Int, standings: List<Standing>) {
+  live rows = standings.map(standing => StandingRow { standing })
+  live columns = [
+    data_table.column("standing.district", "District"),
+    data_table.column("standing.status", "Status", cell_class: "card-top"),
+    data_table.column("standing.handed_in_at", "Handed in"),
+    data_table.column("standing.planned", "Planned"),
+    data_table.column("standing.spares", "Spares"),
+  ]
+  live table = data_table.table(@rows, row => row.standing.district_id, @columns, is_paged: false)
+
+  <data_table.Table table={@table} label="Requests">
+    view cell(row, field) {
+      standing = row.standing
+      match field {
+        "standing.district" => <a
+          class="row-link"
+          href="/years/{year}/requests/{standing.district_id}"
+        >
+          {standing.district}
+        </a>
+        "standing.status" => <StatusBadge status={standing.status}/>
+        "standing.handed_in_at" => if standing.handed_in_at is some(at)
+            and locale.local_date(at) is some(day) {
+          "{locale.date(day)}"
+        }
+        else => "{@table.cell_text(row, field)}"
+      }
+    }
+  </data_table.Table>
 }

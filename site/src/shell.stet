@@ -29,7 +29,11 @@ view Frame(home: Home, year: Int?, children: view()) {
           if not home.is_officer {
             <NavLink to="/years/{number}/ours" icon={icons.clipboard_pen} label="Our request"/>
           }
-          <NavLink to="/years/{number}" icon={icons.inbox} label="Requests"/>
+          <NavLink
+            to="/years/{number}"
+            icon={icons.inbox}
+            label={if home.is_officer { "Requests" } else { "All requests" }}
+          />
           if home.is_officer {
             <NavLink to="/years/{number}/sizes" icon={icons.warehouse} label="Stock"/>
             <NavLink to="/years/{number}/districts" icon={icons.map_pin} label="Districts"/>

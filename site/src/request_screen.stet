@@ -1,0 +1,33 @@
+// One district's request.
+import icons { Icon }
+import ../../src/requests
+import ./layout { Blank }
+import ./request_details { RequestDetails, Sealed, StatusBadge }
+import ./shell { YearShell }
+
+view RequestScreen(
+  year: Int,
+  district_id: Text,
+) at "/years/{year}/requests/{district_id}" in YearShell {
+  live found = await Server.requests.one(year, district_id)
+
+  if @found is some(shown) {
+    <title>"{shown.district}'s request"</title>
+    <header>
+      <hgroup>
+        <a class="back" href="/years/{year}"><Icon name={icons.arrow_left}/>"Back to the list"</a>
+        <h1>"{shown.district}'s request for {year}"</h1>
+        <p><StatusBadge status={shown.request?.status}/></p>
+      </hgroup>
+    </header>
+    if shown.request is some(request) {
+      <RequestDetails request={request}/>
+    } else {
+      <Blank icon={icons.hourglass} title="Nothing has been handed in">
+        <p>"Until then, only {shown.district}'s own engineers can see its draft."</p>
+      </Blank>
+    }
+  } else {
+    <Sealed year={year}/>
+  }
+}
