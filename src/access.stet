@@ -91,6 +91,12 @@ pub fn request(db: State, user: User, year: Int, district_id: Str) -> Request? {
   unlocked(db, year, district_id).map(found => Request { ..found, history: [] })
 }
 
+pub fn request_to_review(db: State, officer: Staff, year: Int, district_id: Str) -> Request {
+  _ = plan_to_change(db, officer, year)
+  request(db, User.of_staff(officer), year, district_id)
+    else fail calls.not_found("That district hasn't handed in a request.")
+}
+
 // A year's plan, and its requests by district id.
 pub data Overview { plan: Plan, requests: Map<Text, Request> }
 

@@ -5,6 +5,7 @@ import ./account { joined, signed_in }
 import ./districts { add_district }
 import ./main { play }
 import ./people { invited }
+import ./review { accept_from, return_to }
 import ./sizes { add_size }
 import ./utility { engineer }
 import ./years { started }
@@ -58,12 +59,16 @@ fn set_up_users(name: Str) -> Customer {
   user = engineer(name, add_district(admin, "{name} district"))
   user.save(user.fill_in([(4, 6)], note: "The draft of {name}"))
   user.hand_in([(4, 7)], note: "The request of {name}")
+  accept_from(admin, user)
+  return_to(admin, user)
+  user.hand_in([(4, 5)], note: "The second request of {name}")
   Customer {
     people: [user.client],
     staff: [copy admin, copy clerk],  // They may see every user's data.
     staff_only: [
       "/_calls/districts/*",
       "/_calls/people/*",
+      "/_calls/review/*",
       "/_calls/sizes/*",
       "/_calls/years/* except /_calls/years/home",
     ],

@@ -1,5 +1,6 @@
 // What a district asks for in one year.
 import calls
+import server/saved_state { Tx }
 import ./plan { Plan }
 
 pub type Count = Int where 0 <= it <= 9_999, "Enter 0 to 9,999."
@@ -10,6 +11,8 @@ pub data Needs { lines: List<Line> = [], note: Note = "" }
 
 // Who did something, and when.
 pub data Stamp { user_id: Text, at: Moment }
+
+pub fn Stamp.new(tx: Tx) -> Stamp { Stamp { user_id: tx.user_id, at: tx.now } }
 
 pub data SavedDraft { needs: Needs = Needs {}, saved: Stamp? = none }
 
@@ -24,6 +27,16 @@ pub data Event { step: Step, stamp: Stamp }
 
 // A request exists once it has been handed in, and has the needs that were handed in last.
 pub data Request { status: Status, needs: Needs, handed_in: Stamp, history: List<Event> }
+
+// Every change adds to the history, so this never repeats.
+pub fn Request.revision(self) -> Int { @history.size }
+
+// What was handed in the time before, if the request has been returned and handed in again.
+pub fn Request.earlier_needs(self) -> Needs? {
+  versions =
+    @history.filter_map(event => if event.step is :handed_in(needs) { some(needs) } else { none })
+  if versions.size < 2 { none } else { versions[versions.size - 2] }
+}
 
 // A request is in its engineers' hands until they hand it in, and again if it's returned.
 pub fn is_handed_in(request: Request?) -> Bool {

@@ -6,7 +6,15 @@ import ./plan { Plan }
 import ./request { Event, Request, Status }
 import ./state { State }
 
-pub data ShownLine { size_id: Text, name: Text, planned: Int, spares: Int }
+// The earlier figures are those that were handed in the time before.
+pub data ShownLine {
+  size_id: Text,
+  name: Text,
+  planned: Int,
+  spares: Int,
+  earlier_planned: Int?,
+  earlier_spares: Int?,
+}
 
 // `status` is the one that the event gave the request. Only a return has a reason.
 pub data ShownEvent { status: Status, by: Byline, reason: Text = "" }
@@ -14,24 +22,34 @@ pub data ShownEvent { status: Status, by: Byline, reason: Text = "" }
 // The newest event comes first.
 pub data ShownRequest {
   status: Status,
+  revision: Int,
   lines: List<ShownLine>,
   note: Text,
   history: List<ShownEvent>,
 }
 
 pub fn show(db: State, plan: Plan, request: Request) -> ShownRequest {
+  earlier_needs = request.earlier_needs()
   lines = plan.sizes.map(size => {
-    line = request.needs.line(size.id)
+    (line, earlier) = (request.needs.line(size.id), earlier_needs?.line(size.id))
     ShownLine {
       size_id: size.id,
       name: size.rating.label(),
       planned: line.planned,
       spares: line.spares,
+      earlier_planned: earlier?.planned,
+      earlier_spares: earlier?.spares,
     }
   })
 
   history = request.history.reversed().map(event => show_event(db, event))
-  ShownRequest { status: request.status, lines, note: request.needs.note, history }
+  ShownRequest {
+    status: request.status,
+    revision: request.revision(),
+    lines,
+    note: request.needs.note,
+    history,
+  }
 }
 
 fn show_event(db: State, event: Event) -> ShownEvent {

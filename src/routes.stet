@@ -7,6 +7,7 @@ import ./districts
 import ./people
 import ./requests
 import ./reset
+import ./review
 import ./sizes
 import ./state { database }
 import ./worksheet
@@ -23,6 +24,7 @@ pub fn config() -> http.Config {
 pub fn add(edit router: backend.Router) {
   account.add_routes(edit router)
   requests.add_routes(edit router)
+  review.add_routes(edit router)
   sizes.add_routes(edit router)
   worksheet.add_routes(edit router)
   years.add_routes(edit router)

@@ -85,6 +85,24 @@ pub State is saved_state.Stored {
     )
     proved require kept_own_hand_ins
 
+    officers_decide = requests.all_changes(before.requests, (_, old_row, new_row) => {
+      request = inside(new_row) else return true
+      if request.status is :handed_in { return true }
+      earlier = inside(old_row) else return false
+      is_own_acceptance = request.status is :accepted and request.handed_in.user_id == tx.user_id
+      is_officer
+        and not is_own_acceptance
+        and earlier.status is not :returned
+        and request.needs == earlier.needs
+        and request.handed_in == earlier.handed_in
+    })
+
+    kept_officers_decide = tx.keeps_rule(
+      "only an officer decides on a request, as it was handed in, and nobody accepts their own",
+      officers_decide,
+    )
+    proved require kept_officers_decide
+
     history_grows = requests.all_changes(before.requests, (_, old_row, new_row) => {
       history = inside(new_row)?.history else return false
       earlier = inside(old_row)?.history else []

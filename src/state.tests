@@ -58,9 +58,9 @@ test "only a district's engineers change its draft" {
   expect is_allowed(sample(), user_id, db => db.drafts.remove(coast)) == (user_id == "ann")
 }
 
-// Gives Coast's request a status and a number of spares, as Ann's, and adds to its history.
-fn set_request(edit db: State, status: Status, count: Int) {
-  stamp = Stamp { user_id: "ann", at: Moment.epoch() }
+// Gives Coast's request a status and a number of spares, and adds to its history.
+fn set_request(edit db: State, status: Status, count: Int, author: Str = "ann") {
+  stamp = Stamp { user_id: author, at: Moment.epoch() }
   var history = inside(db.requests.get(coast))?.history else []
   history.push(Event { step: :handed_in(spares(count)), stamp })
   db.requests.put(coast, Private("coast", Request {
@@ -85,6 +85,21 @@ test "only a district's engineers hand in its request, and they can't change it 
   status = each(Status.handed_in, :accepted, :returned)
   is_changed = is_allowed(with_request(status), "ann", db => set_request(edit db, :handed_in, 2))
   expect is_changed == (status is :returned)
+}
+
+test "only an officer decides on a request, as it was handed in, and nobody accepts their own" {
+  (waiting, decision) = (with_request(:handed_in), each(Status.accepted, :returned))
+  expect is_allowed(waiting, "olga", db => set_request(edit db, decision, 1))
+  expect not is_allowed(waiting, each("ann", "bo"), db => set_request(edit db, decision, 1))
+  expect not is_allowed(waiting, "olga", db => set_request(edit db, decision, 2))
+  expect not is_allowed(sample(), "olga", db => set_request(edit db, decision, 1))
+  expect not is_allowed(with_request(:returned), "olga", db => set_request(edit db, decision, 1))
+
+  var olgas_own = sample()
+  set_request(edit olgas_own, :handed_in, 1, author: "olga")
+  is_decided =
+    is_allowed(olgas_own, "olga", db => set_request(edit db, decision, 1, author: "olga"))
+  expect is_decided == (decision is :returned)
 }
 
 test "a request's history is only ever added to" {

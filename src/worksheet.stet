@@ -1,7 +1,7 @@
 // Where a district's engineers draft its request, and hand it in.
 import calls { Edit }
 import time
-import server/backend { Now, User }
+import server/backend { Tx, User }
 import server/private_rows { Private }
 import ./access
 import ./account { Byline, byline }
@@ -41,29 +41,29 @@ export query open(user: User, db: State, year: Int) -> Worksheet? {
 export mutation save(
   user: User,
   edit db: State,
-  now: Now,
+  edit tx: Tx,
   year: Int,
   district_id: Text,
   change: Edit<Needs>,
 ) -> Needs {
-  save_draft(user, edit db, now, year, district_id, change)
+  save_draft(user, edit db, tx, year, district_id, change)
 }
 
 // Saves the form and hands it in at once, so what's handed in is just what the engineer saw.
 export mutation hand_in(
   user: User,
   edit db: State,
-  now: Now,
+  edit tx: Tx,
   year: Int,
   district_id: Text,
   change: Edit<Needs>,
 ) -> Needs {
-  needs = save_draft(user, edit db, now, year, district_id, change)
+  needs = save_draft(user, edit db, tx, year, district_id, change)
   if needs.lines.is_empty() {
     fail calls.invalid("Procurement hasn't listed any sizes yet.")
   }
 
-  stamp = Stamp { user_id: user.id, at: now }
+  stamp = Stamp(tx)
   var history = access.request(db, user, year, district_id)?.history else []
   history.push(Event { step: :handed_in(needs), stamp })
   request = Request { status: :handed_in, needs, handed_in: stamp, history }
@@ -74,7 +74,7 @@ export mutation hand_in(
 fn save_draft(
   user: User,
   edit db: State,
-  now: Moment,
+  tx: Tx,
   year: Int,
   district_id: Str,
   change: Edit<Needs>,
@@ -89,7 +89,7 @@ fn save_draft(
   typed = change.over(access.draft(db, user, year, district_id).needs.fitted_to(plan))
   typed.check_fit(plan)
   needs = typed.fitted_to(plan)
-  saved = Stamp { user_id: user.id, at: now }
+  saved = Stamp(tx)
   db.drafts.put((year, district_id), Private(district_id, SavedDraft { needs, saved }))
   needs
 }

@@ -48,7 +48,23 @@ view LineTable(lines: List<ShownLine>) {
   ]
   live table = data_table.table(@rows, row => row.line.size_id, @columns, is_paged: false)
 
-  <data_table.Table table={@table} label="Transformers requested" cards={false}/>
+  <data_table.Table table={@table} label="Transformers requested" cards={false}>
+    view cell(row, field) {
+      match field {
+        "line.planned" => <Figure count={row.line.planned} earlier={row.line.earlier_planned}/>
+        "line.spares" => <Figure count={row.line.spares} earlier={row.line.earlier_spares}/>
+        else => "{row.line.name}"
+      }
+    }
+  </data_table.Table>
+}
+
+// Points out what has changed since the request was returned.
+view Figure(count: Int, earlier: Int?) {
+  if earlier is some(was) and was != count {
+    <span class="badge warning">"was {was.with_commas()}"</span> " "
+  }
+  <span class.muted={count == 0}>{count.with_commas()}</span>
 }
 
 table verb(status: Status) -> Str {

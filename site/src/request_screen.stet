@@ -1,8 +1,10 @@
 // One district's request.
 import icons { Icon }
 import ../../src/requests
+import ../../src/years
 import ./layout { Blank }
 import ./request_details { RequestDetails, Sealed, StatusBadge }
+import ./review_buttons { ReviewButtons }
 import ./shell { YearShell }
 
 view RequestScreen(
@@ -10,6 +12,7 @@ view RequestScreen(
   district_id: Text,
 ) at "/years/{year}/requests/{district_id}" in YearShell {
   live found = await Server.requests.one(year, district_id)
+  live home = await Server.years.home()
 
   if @found is some(shown) {
     <title>"{shown.district}'s request"</title>
@@ -19,6 +22,9 @@ view RequestScreen(
         <h1>"{shown.district}'s request for {year}"</h1>
         <p><StatusBadge status={shown.request?.status}/></p>
       </hgroup>
+      if @home.is_officer and shown.request is some(request) and request.status is not :returned {
+        <ReviewButtons year={year} district_id={district_id} request={request}/>
+      }
     </header>
     if shown.request is some(request) {
       <RequestDetails request={request}/>
