@@ -73,3 +73,18 @@ fieldset[name=code] { display: contents }
 .history > .step-returned::before { background: var(--spares) }
 .back { display: inline-flex; align-items: center; gap: .35rem; margin-bottom: .5rem; font-size: .9rem; text-decoration: none }
 .first-steps { display: grid; gap: .5rem; text-align: start }
+
+/* ## Storm groups */
+.board { display: grid; grid-template-columns: repeat(auto-fill, minmax(14rem, 1fr)); gap: 1rem }
+.zone {
+  display: grid; grid-template-rows: auto 1fr; gap: .75rem; padding: .85rem;
+  border: 1px solid var(--border); border-top: 3px solid var(--spares); border-radius: var(--radius);
+  background: var(--muted);
+}
+.zone.ungrouped { border: 1px dashed var(--input); background: none }
+.zone > header { display: flex; align-items: start; gap: 0 }
+.zone hgroup { flex: 1; min-width: 0; overflow-wrap: anywhere }
+.zone h2 { font-size: 1rem }
+.zone hgroup p { font-size: .85rem }
+.zone ul { min-height: 5rem }
+.district { display: grid; flex: 1; min-width: 0; overflow-wrap: anywhere }

@@ -112,3 +112,7 @@ pub fn overview(db: State, user: User, year: Int) -> Overview? {
 
   Overview { plan, requests }
 }
+
+pub fn officers_overview(db: State, officer: Staff, year: Int) -> Overview {
+  overview(db, User.of_staff(officer), year) else panic("an officer sees every request")
+}

@@ -67,6 +67,7 @@ fn set_up_users(name: Str) -> Customer {
     staff: [copy admin, copy clerk],  // They may see every user's data.
     staff_only: [
       "/_calls/districts/*",
+      "/_calls/groups/*",
       "/_calls/people/*",
       "/_calls/review/*",
       "/_calls/sizes/*",

@@ -8,6 +8,7 @@ import ../share/transformers { Price, Rating, Stock }
 // These limits keep a plan quick to load, and its sums far from overflowing.
 pub const max_sizes = 100
 pub const max_districts = 200
+pub const max_groups = 200
 
 pub type Name = Text
   where not it.is_blank() and it.char_count() <= 60, "Enter a name of up to 60 characters."
@@ -15,9 +16,16 @@ pub type Name = Text
 pub data TransformerSize { id: Text, rating: Rating, price: Price, stock: Stock }
 
 // A district keeps its id from year to year.
-pub data District { id: Text, name: Name }
+pub data District { id: Text, name: Name, group_id: Text? = none }
 
-pub data Plan { due: time.Date, sizes: List<TransformerSize> = [], districts: List<District> = [] }
+pub data Group { id: Text, name: Name }
+
+pub data Plan {
+  due: time.Date,
+  sizes: List<TransformerSize> = [],
+  districts: List<District> = [],
+  groups: List<Group> = [],
+}
 
 pub fn Plan.size_position(self, id: Str) -> Size {
   @sizes.find_where(size => size.id == id) else fail calls.not_found("That size has been removed.")
@@ -31,6 +39,11 @@ pub fn Plan.district_position(self, id: Str) -> Size {
 }
 
 pub fn Plan.district_name(self, id: Str) -> Text { @districts[@district_position(id)].name }
+
+pub fn Plan.group_position(self, id: Str) -> Size {
+  @groups.find_where(group => group.id == id)
+    else fail calls.not_found("That group has been removed.")
+}
 
 // Returns the name without the spaces around it, and refuses one that's among those `taken`.
 pub fn unused_name(typed: Name, taken: [Text]) -> Name {

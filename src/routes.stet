@@ -4,6 +4,7 @@ import server/http
 import ./account
 import ./account_mail
 import ./districts
+import ./groups
 import ./people
 import ./requests
 import ./reset
@@ -23,6 +24,7 @@ pub fn config() -> http.Config {
 // A file's add_routes serves its queries and mutations.
 pub fn add(edit router: backend.Router) {
   account.add_routes(edit router)
+  groups.add_routes(edit router)
   requests.add_routes(edit router)
   review.add_routes(edit router)
   sizes.add_routes(edit router)

@@ -5,6 +5,7 @@ import site
 import ./layout { Lobby }
 import ./account_screen
 import ./districts_screen
+import ./groups_screen
 import ./home_screen
 import ./people_screen
 import ./request_screen

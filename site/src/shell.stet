@@ -35,6 +35,7 @@ view Frame(home: Home, year: Int?, children: view()) {
             label={if home.is_officer { "Requests" } else { "All requests" }}
           />
           if home.is_officer {
+            <NavLink to="/years/{number}/groups" icon={icons.cloud_lightning} label="Groups"/>
             <NavLink to="/years/{number}/sizes" icon={icons.warehouse} label="Stock"/>
             <NavLink to="/years/{number}/districts" icon={icons.map_pin} label="Districts"/>
           }

@@ -1,0 +1,101 @@
+// Storm groups, each of which has districts that one storm could hit together.
+import calls { Edit, Seen }
+import server/backend { Staff, Tx }
+import ./access { Overview }
+import ./plan { Group, max_groups, Plan, unused_name }
+import ./request { is_handed_in }
+import ./state { State }
+
+pub type Name = plan.Name
+
+pub data ListedGroup { key id: Text, name: Name, district_ids: List<Text> }
+
+// `spares` adds up every size, and is none unless the district's request is handed in.
+pub data Card { key district_id: Text, name: Text, group_id: Text?, spares: Int? }
+
+pub data Board { groups: List<ListedGroup>, cards: List<Card> }
+
+fn listed(plan: Plan, group: Group) -> ListedGroup {
+  members = plan.districts.filter(district => district.group_id == group.id)
+  ListedGroup {
+    id: group.id,
+    name: group.name,
+    district_ids: members.map(district => Text(district.id)),
+  }
+}
+
+export query board(officer: Staff, db: State, year: Int) -> Board {
+  Overview { plan, requests } = access.officers_overview(db, officer, year)
+  cards = plan.districts.map(district => {
+    request = requests.get(district.id)
+    Card {
+      district_id: district.id,
+      name: district.name,
+      group_id: district.group_id,
+      spares: if is_handed_in(request) {
+        request?.needs.lines.sum(line => Int(line.spares))
+      } else {
+        none
+      },
+    }
+  })
+
+  Board { groups: plan.groups.map(group => listed(plan, group)), cards }
+}
+
+export mutation add(officer: Staff, edit db: State, edit tx: Tx, year: Int, name: Name) -> Text {
+  var plan = access.plan_to_change(db, officer, year)
+  if plan.groups.size >= max_groups {
+    fail calls.invalid("A year can have {max_groups} groups at most.")
+  }
+
+  id = tx.new_id()
+  plan.groups.push(Group { id, name: unused_name(name, names_besides(plan, id)) })
+  db.plans.put(year, plan)
+  id
+}
+
+export mutation rename(
+  officer: Staff,
+  edit db: State,
+  year: Int,
+  id: Text,
+  change: Edit<Name>,
+) -> Name {
+  var plan = access.plan_to_change(db, officer, year)
+  at = plan.group_position(id)
+  name = unused_name(change.over(plan.groups[at].name), names_besides(plan, id))
+  plan.groups[at].name = name
+  db.plans.put(year, plan)
+  name
+}
+
+fn names_besides(plan: Plan, id: Str) -> List<Text> {
+  plan.groups.filter(group => group.id != id).map(group => Text(group.name))
+}
+
+export mutation remove(officer: Staff, edit db: State, year: Int, seen: Seen<ListedGroup>) {
+  id = seen.value.id
+  var plan = access.plan_to_change(db, officer, year)
+  seen.check_unchanged(listed(plan, plan.groups[plan.group_position(id)]))
+  plan.groups.retain(group => group.id != id)
+  for edit district in plan.districts {
+    if district.group_id == id { district.group_id = none }
+  }
+
+  db.plans.put(year, plan)
+}
+
+// Moves a district to a group, or with none, out of any.
+export mutation place(
+  officer: Staff,
+  edit db: State,
+  district_id: Text,
+  year: Int,
+  group_id: Text?,
+) {
+  var plan = access.plan_to_change(db, officer, year)
+  if group_id is some(id) { _ = plan.group_position(id) }
+  plan.districts[plan.district_position(district_id)].group_id = group_id
+  db.plans.put(year, plan)
+}
