@@ -88,3 +88,31 @@ fieldset[name=code] { display: contents }
 .zone hgroup p { font-size: .85rem }
 .zone ul { min-height: 5rem }
 .district { display: grid; flex: 1; min-width: 0; overflow-wrap: anywhere }
+
+/* ## The order */
+.summary {
+  display: grid; gap: 1.25rem; padding: 1.5rem; border-radius: calc(var(--radius) * 1.5);
+  color: #c5d5ea; background: linear-gradient(120deg, var(--night), #1c4475); print-color-adjust: exact;
+}
+.summary dl { display: grid; grid-template-columns: repeat(auto-fit, minmax(13rem, 1fr)); gap: 1rem 2rem }
+.summary dt, .summary dd { margin: 0; color: inherit }
+.summary .figure { color: white; font-size: 2rem; font-weight: 650; line-height: 1.25; font-variant-numeric: tabular-nums }
+.summary .saved .figure { color: #6ee7a8 }
+.split-bar { display: flex; gap: 3px; height: .7rem }
+.split-bar > div { border-radius: 3px }
+.bought { background: #e6eef9 }
+.spared { background: repeating-linear-gradient(135deg, #6ee7a8 0 5px, #3fae78 5px 10px) }
+td.to-order, tr:has(.total) > * { font-weight: 700 }
+tr:has(.total) { --row-background: var(--muted) }
+
+.charts { display: grid; grid-template-columns: repeat(auto-fill, minmax(min(19rem, 100%), 1fr)); gap: 1rem }
+.chart { display: grid; align-content: start; gap: .45rem; margin: 0; break-inside: avoid; print-color-adjust: exact }
+.chart figcaption { display: grid; margin: 0 0 .35rem; color: inherit; font-size: 1rem }
+.bar { display: grid; grid-template-columns: 8.5rem 1fr minmax(1.75rem, auto); align-items: center; gap: .5rem; font-size: .9rem }
+.bar-name { overflow: hidden; text-overflow: ellipsis; white-space: nowrap }
+.bar-name svg { display: inline; margin-inline-end: .35rem; vertical-align: -.15em; color: var(--muted-foreground) }
+.bar-track > span { display: block; min-width: 2px; height: .8rem; border-radius: 3px; background: color-mix(in srgb, var(--spares) 32%, transparent) }
+.bar-count { text-align: end; font-variant-numeric: tabular-nums }
+.neediest { font-weight: 650 }
+.neediest .bar-track > span { background: var(--spares) }
+@media print { .screen-only { display: none } }

@@ -17,7 +17,8 @@ test "each route keeps users apart" with scenarios {
   access_test.run(play_with_a_year, set_up_users, [
     :shared("/_calls/account/join"),
     :shared("/_calls/reset/*"),
-    :shared("/_calls/requests/*"),  // secrecy.tests checks that these wait for a hand-in.
+    // secrecy.tests checks that these wait for a hand-in.
+    :shared("/_calls/requests/* /_calls/orders/show"),
   ])
 }
 

@@ -5,6 +5,7 @@ import ./account
 import ./account_mail
 import ./districts
 import ./groups
+import ./orders
 import ./people
 import ./requests
 import ./reset
@@ -25,6 +26,7 @@ pub fn config() -> http.Config {
 pub fn add(edit router: backend.Router) {
   account.add_routes(edit router)
   groups.add_routes(edit router)
+  orders.add_routes(edit router)
   requests.add_routes(edit router)
   review.add_routes(edit router)
   sizes.add_routes(edit router)

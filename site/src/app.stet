@@ -7,6 +7,7 @@ import ./account_screen
 import ./districts_screen
 import ./groups_screen
 import ./home_screen
+import ./order_screen
 import ./people_screen
 import ./request_screen
 import ./requests_screen

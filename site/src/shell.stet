@@ -34,6 +34,7 @@ view Frame(home: Home, year: Int?, children: view()) {
             icon={icons.inbox}
             label={if home.is_officer { "Requests" } else { "All requests" }}
           />
+          <NavLink to="/years/{number}/order" icon={icons.receipt_text} label="Order"/>
           if home.is_officer {
             <NavLink to="/years/{number}/groups" icon={icons.cloud_lightning} label="Groups"/>
             <NavLink to="/years/{number}/sizes" icon={icons.warehouse} label="Stock"/>

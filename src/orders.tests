@@ -1,0 +1,89 @@
+import test_tabs { css }
+import server/scenarios { becomes_true }
+import ./districts { add_district }
+import ./groups { add_group }
+import ./main { play }
+import ./review { accept_from, return_to }
+import ./sizes { table_rows }
+import ./utility { engineer, small_utility, Utility }
+
+with scenarios
+
+// Coast and Hills are the group Gulf, and Valley is on its own. All three are accepted.
+//
+//   size    planned   Gulf    Valley   stock   order   separately
+//   25 kVA  4+2+1=7   6+5=11  8        3       15      23
+//   50 kVA  1+0+3=4   2+4=6   15       20      0       5
+fn three_accepted() -> Utility {
+  utility = small_utility()
+  Utility { officer, ann, bo } = utility
+  cy = engineer("cy", add_district(officer, "Valley"))
+  _ = add_group(officer, "Gulf", [ann.district_id, bo.district_id])
+  ann.hand_in([(4, 6), (1, 2)])
+  bo.hand_in([(2, 5), (0, 4)])
+  cy.hand_in([(1, 8), (3, 15)])
+  for author in [copy ann, copy bo, cy] { accept_from(officer, author) }
+  utility
+}
+
+test "an officer and an engineer see the order, the savings and who sets each reserve"
+    with test_tabs {
+  play(() => {
+    utility = three_accepted()
+    tab = each(copy utility.officer, copy utility.bo.client).open_tab("/years/2028/order")
+    expect tab.is_visible("Counts 3 of 3 districts") and tab.count(css(".alert")) == 0
+    expect tab.texts(css(".summary dd")) == [
+      "$30,000",
+      "15 transformers",
+      "$63,500",
+      "28 transformers",
+      "$33,500",
+      "13 transformers, 53% of the cost",
+    ]
+    expect tab.attribute(css(".bought"), "style") == "width: 47.2%;"
+    expect tab.attribute(css(".spared"), "style") == "width: 52.8%;"
+    expect table_rows(tab) == [
+      "25 kVA pole-mount | 7 | 11 | 3 | 15 | $30,000 | 23 | $16,000",
+      "50 kVA pole-mount | 4 | 15 | 20 | 0 | $0 | 5 | $17,500",
+      "Total | 15 | $30,000 | 28 | $33,500",
+    ]
+
+    expect tab.texts(css("figcaption small"))
+      == ["A reserve of 11, for 19 asked for", "A reserve of 15, for 21 asked for"]
+    expect tab.texts(css(".bar-name")) == ["Gulf", "Valley", "Valley", "Gulf"]
+    expect tab.texts(css(".bar-count")) == ["11", "8", "15", "6"]
+    expect tab.texts(css(".neediest .bar-name")) == ["Gulf", "Valley"]
+    expect tab.attribute(css(".chart:last-child .bar:not(.neediest) .bar-track > span"), "style")
+      == "width: 40%;"
+  })
+}
+
+test "the order leaves out what isn't accepted, and a preview adds what's waiting" with test_tabs {
+  play(() => {
+    Utility { officer, ann, bo } = three_accepted()
+    _ = add_district(officer, "Ridge")
+    tab = officer.open_tab("/years/2028/order")
+    return_to(officer, ann)
+    return_to(officer, bo)
+    ann.hand_in([(10, 9), (0, 0)])
+    notice = "Not counted: Coast (waiting for review), Hills (returned), Ridge (not handed in)."
+    expect becomes_true(5s, () => tab.is_visible(notice))
+      and tab.is_visible("Counts 1 of 4 districts")
+    expect table_rows(tab)[0] == "25 kVA pole-mount | 1 | 8 | 3 | 6 | $12,000 | 6 | $0"
+
+    tab.click("Include those waiting for review")
+    expect tab.texts(css("h1")) == ["Preview of the order for 2028"]
+    expect table_rows(tab)[0] == "25 kVA pole-mount | 11 | 9 | 3 | 17 | $34,000 | 25 | $16,000"
+  })
+}
+
+test "the order is empty until a request is accepted, and sealed until yours is in" with test_tabs {
+  play(() => {
+    Utility { officer, ann, bo } = small_utility()
+    ann.hand_in([(4, 6)])
+    expect officer.open_tab("/years/2028/order").is_visible("No request has been accepted yet")
+    accept_from(officer, ann)
+    expect bo.client.open_tab("/years/2028/order").is_visible("Hand in your request first")
+    expect Basis.all.all(basis => bo.client.send(Server.orders.show(2028, basis)) is none)
+  })
+}
