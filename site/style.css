@@ -40,6 +40,7 @@ fieldset[name=code] { display: contents }
 .account > a > .wide-only { overflow: hidden; text-overflow: ellipsis; white-space: nowrap }
 
 /* ## Parts that several screens use */
+.search { width: 15rem }
 .form-card { max-width: 28rem }
 .form-dialog { width: 28rem }
 .form-dialog > h2 { margin-bottom: 1rem }
@@ -62,20 +63,23 @@ fieldset[name=code] { display: contents }
 .totals dt { font-weight: 600; color: var(--foreground) }
 .totals dd { font-size: 1.5rem; font-weight: 650; font-variant-numeric: tabular-nums }
 .totals small { grid-column: 1 / -1; color: var(--muted-foreground) }
+.is-handed_in { --tone: var(--planned) }
+.is-accepted { --tone: var(--success) }
+.is-returned { --tone: var(--spares) }
 .note { white-space: pre-wrap; overflow-wrap: anywhere }
 .history { display: grid; gap: .9rem; padding: 1rem 0 0; border-top: 1px solid var(--border); list-style: none }
 .history > li { position: relative; display: grid; margin: 0; padding-inline-start: 1.15rem }
 .history > li::before {
   content: ""; position: absolute; inset-inline-start: 0; top: .4em;
-  width: .6em; height: .6em; border-radius: 50%; background: var(--planned);
+  width: .6em; height: .6em; border-radius: 50%; background: var(--tone);
 }
-.history > .step-accepted::before { background: var(--success) }
-.history > .step-returned::before { background: var(--spares) }
+.standings { margin-bottom: 1rem }
+.standings > div { border-top: 4px solid var(--tone, var(--border)) }
 .back { display: inline-flex; align-items: center; gap: .35rem; margin-bottom: .5rem; font-size: .9rem; text-decoration: none }
 .first-steps { display: grid; gap: .5rem; text-align: start }
 
 /* ## Storm groups */
-.board { display: grid; grid-template-columns: repeat(auto-fill, minmax(14rem, 1fr)); gap: 1rem }
+.board { display: grid; grid-template-columns: repeat(auto-fill, minmax(15rem, 1fr)); gap: 1rem }
 .zone {
   display: grid; grid-template-rows: auto 1fr; gap: .75rem; padding: .85rem;
   border: 1px solid var(--border); border-top: 3px solid var(--spares); border-radius: var(--radius);
@@ -84,6 +88,7 @@ fieldset[name=code] { display: contents }
 .zone.ungrouped { border: 1px dashed var(--input); background: none }
 .zone > header { display: flex; align-items: start; gap: 0 }
 .zone hgroup { flex: 1; min-width: 0; overflow-wrap: anywhere }
+.zone-buttons { display: flex }
 .zone h2 { font-size: 1rem }
 .zone hgroup p { font-size: .85rem }
 .zone ul { min-height: 5rem }

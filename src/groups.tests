@@ -32,7 +32,8 @@ test "an officer groups districts by dragging and by menu, and breaks the group 
     return_to(officer, cy)
 
     tab = officer.open_tab("/years/2028/groups")
-    expect tab.texts(css(".district small")) == ["Not handed in", "8 spares", "5 spares"]
+    expect tab.texts(css(".district small")) == ["No figures yet", "8 spares", "5 spares"]
+    expect tab.texts(css(".summary .figure")) == ["$14,000", "$24,000", "$10,000"]
     tab.type("New group", "Gulf")
     tab.click("Add group")
     tab.drag(css("strong", text: "Coast"), css("ul[aria-label=Gulf]"))
@@ -41,6 +42,9 @@ test "an officer groups districts by dragging and by menu, and breaks the group 
     tab.reload()
     expect columns(tab) == ["On their own: Hills", "Gulf: Bay, Coast"]
     expect tab.is_visible("2 districts, 8 spares")
+
+    tab.drag(css("strong", text: "Hills"), css("ul[aria-label=Gulf]"))
+    expect tab.texts(css(".summary .figure")) == ["$24,000", "$24,000", "$0"]
 
     tab.click("Rename Gulf")
     tab.type("Name", "Hurricanes")

@@ -1,8 +1,9 @@
 // The page. Each screen is a view with an address. To add one, write it in a file of its own and
 // import that file here.
 import calls { CallError }
+import icons
 import site
-import ./layout { Lobby }
+import ./layout { Blank, Layout, Welcome }
 import ./account_screen
 import ./districts_screen
 import ./groups_screen
@@ -21,12 +22,11 @@ const config = site.Config {}
 
 // This takes a screen's place if there's no such address, or if a query that the screen awaits is
 // refused.
-view ErrorPage(error: CallError) at else in Lobby {
+view ErrorPage(error: CallError) at else in Layout {
   // If a session has just ended, the layout is already offering a sign-in.
   if error.kind is :signed_out and not Server.session_ended {
-    <SignInForm/>
+    <Welcome><SignInForm/></Welcome>
   } else {
-    <h1>{error.message}</h1>
-    <a href="/">"Back to the start"</a>
+    <Blank icon={icons.zap_off} title={error.message}><a href="/">"Back to the start"</a></Blank>
   }
 }

@@ -9,6 +9,7 @@ import ../../src/districts { ListedDistrict }
 import ./layout { Blank, Field, FormButtons, FormDialog, IconButton }
 import ./name_form { NewNameForm }
 import ./shell { YearShell }
+import ./tables { one_page }
 
 data DistrictRow { district: ListedDistrict }
 DistrictRow is fields.Fields
@@ -47,9 +48,9 @@ view DistrictTable(year: Int, listed: List<ListedDistrict>) {
     data_table.column("engineers", "Engineers", cell_class: "wrap", has_data: false),
     data_table.actions_column("Changes", width: 104),
   ]
-  live table = data_table.table(@rows, row => row.district.id, @columns, is_paged: false)
+  live page = one_page(@rows, row => row.district.id, @columns)
 
-  <data_table.Table table={@table} label="Districts">
+  <data_table.Table table={@page.table} label="Districts">
     view cell(row, field) {
       match field {
         "engineers" if row.district.engineers.is_empty() => <span class="status warning">

@@ -1,10 +1,12 @@
 // How amounts are shown.
 import locale
 import ../../share/transformers { Usd }
+import ../../src/order_sheet { Order }
 
-// Leaves off the cents when there are none, since most amounts here are in thousands.
-pub fn dollars(amount: Usd) -> Text {
-  locale.money(amount, "USD", decimals: if amount.units % 100 == 0 { 0 } else { 2 })
+// An order's amounts all have cents if any of its prices do, so that they line up.
+pub fn dollars(amount: Usd, order: Order) -> Text {
+  has_cents = order.lines.any(line => line.price.units % 100 != 0)
+  locale.money(amount, "USD", decimals: if has_cents { 2 } else { 0 })
 }
 
 // What percentage of `whole` a part is, for the length of a bar.

@@ -6,12 +6,15 @@ import extra/sortable
 import widgets/dialog
 import widgets/menus
 import ../../src/groups { Board, Card, ListedGroup }
+import ../../src/orders
 import ./layout { Blank, Field, FormButtons, FormDialog, IconButton }
 import ./name_form { NewNameForm }
+import ./order_summary { OrderSummary }
 import ./shell { YearShell }
 
 view GroupsScreen(year: Int) at "/years/{year}/groups" in YearShell {
   live saved = await Server.groups.board(year)
+  live preview = await Server.orders.show(year, :preview)
 
   <title>"Storm groups"</title>
   <header>
@@ -33,6 +36,15 @@ view GroupsScreen(year: Int) at "/years/{year}/groups" in YearShell {
     </Blank>
   } else {
     <GroupBoard year={year} saved={@saved}/>
+    if @preview is some(order) and order.counted_districts > 0 {
+      <section>
+        <hgroup>
+          <h2>"The order with these groups"</h2>
+          <p>"This counts the requests that are waiting for review too."</p>
+        </hgroup>
+        <OrderSummary order={order}/>
+      </section>
+    }
   }
 }
 
@@ -77,7 +89,7 @@ view GroupBoard(year: Int, saved: Board) {
 view DistrictCard(year: Int, card: Card, choices: List<ListedGroup>) {
   <div class="district">
     <strong>{card.name}</strong>
-    <small class="muted">{card.spares?.with_noun("spare", "spares") else "Not handed in"}</small>
+    <small class="muted">{card.spares?.with_noun("spare", "spares") else "No figures yet"}</small>
   </div>
   <menus.Menu class="ghost icon small" aria-label="Choose a group for {card.name}">
     view label() { <Icon name={icons.arrow_right_left}/> }
@@ -110,22 +122,24 @@ view GroupHeader(year: Int, group: ListedGroup, cards: List<Card>) {
         "{cards.size.with_noun("district", "districts")}, {@spares.with_noun("spare", "spares")}"
       </p>
     </hgroup>
-    <IconButton icon={icons.pencil} label="Rename {group.name}" on.click={@is_renaming = true}/>
-    <IconButton
-      icon={icons.trash}
-      label="Remove {group.name}"
-      on.click={
-        detail = "Its districts will be on their own, so the reserve may shrink."
-        if await dialog.confirm(
-          "Remove {group.name}?",
-          detail: detail,
-          accept: "Remove",
-          is_destructive: true,
-        ) {
-          await Server.groups.remove(year, @decision.seen)
+    <div class="zone-buttons">
+      <IconButton icon={icons.pencil} label="Rename {group.name}" on.click={@is_renaming = true}/>
+      <IconButton
+        icon={icons.trash}
+        label="Remove {group.name}"
+        on.click={
+          detail = "Its districts will be on their own, so the reserve may shrink."
+          if await dialog.confirm(
+            "Remove {group.name}?",
+            detail: detail,
+            accept: "Remove",
+            is_destructive: true,
+          ) {
+            await Server.groups.remove(year, @decision.seen)
+          }
         }
-      }
-    />
+      />
+    </div>
   </header>
   if @is_renaming {
     <RenameDialog year={year} group={group} on.close={@is_renaming = false}/>

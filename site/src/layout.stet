@@ -20,7 +20,9 @@ pub view Layout(children: view()) {
 }
 
 // Goes around the screens that a visitor can reach.
-pub view Lobby(children: view()) in Layout {
+pub view Lobby(children: view()) in Layout { <Welcome>children()</Welcome> }
+
+pub view Welcome(children: view()) {
   <div class="lobby">
     <aside>
       <p class="lobby-brand"><Icon name={icons.utility_pole}/>"Spares We Can Share"</p>

@@ -58,7 +58,7 @@ table why_left_out(status: Status?) -> Str {
 }
 
 view LeftOutNotice(left_out: List<LeftOut>) {
-  <p class="alert warning">
+  <div class="alert warning">
     "Not counted: {left_out.map(it => "{it.district} ({why_left_out(it.status)})").join(", ")}."
-  </p>
+  </div>
 }

@@ -10,17 +10,17 @@ pub view OrderSummary(order: Order) {
     <dl>
       <div>
         <dt>"To order"</dt>
-        <dd class="figure">{dollars(order.cost)}</dd>
+        <dd class="figure">{dollars(order.cost, order)}</dd>
         <dd>{transformers(order.units)}</dd>
       </div>
       <div>
         <dt>"Buying separately"</dt>
-        <dd class="figure">{dollars(order.separate_cost)}</dd>
+        <dd class="figure">{dollars(order.separate_cost, order)}</dd>
         <dd>{transformers(order.separate_units)}</dd>
       </div>
       <div class="saved">
         <dt>"Saved by sharing spares"</dt>
-        <dd class="figure">{dollars(order.savings)}</dd>
+        <dd class="figure">{dollars(order.savings, order)}</dd>
         <dd>
           "{transformers(order.separate_units - order.units)}, {@saved_share.to_fixed(0)}% of the cost"
         </dd>

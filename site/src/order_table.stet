@@ -4,6 +4,7 @@ import extra/data_table
 import ../../share/transformers { Usd }
 import ../../src/order_sheet { Order, OrderLine }
 import ./figures { dollars }
+import ./tables { one_page }
 
 // Only a total has no stock or reserve. Those don't add up across sizes, since one size's surplus
 // can't stand in for another.
@@ -61,17 +62,17 @@ pub view OrderTable(order: Order) {
     data_table.column("separate", "If separate", sortable: false),
     data_table.column("savings", "Saved", sortable: false),
   ]
-  live table = data_table.table(@rows, row => row.id, @columns, is_paged: false)
+  live page = one_page(@rows, row => row.id, @columns)
 
-  <data_table.Table table={@table} label="Order by size">
+  <data_table.Table table={@page.table} label="Order by size">
     view cell(row, field) {
       match field {
         "name" => <span class.total={row.id == "total"}>{row.name}</span>
-        "cost" => "{dollars(row.cost)}"
+        "cost" => "{dollars(row.cost, order)}"
         "savings" => <span class={if row.savings > 0 { "success" } else { "muted" }}>
-          {dollars(row.savings)}
+          {dollars(row.savings, order)}
         </span>
-        else => "{@table.cell_text(row, field)}"
+        else => "{@page.table.cell_text(row, field)}"
       }
     }
   </data_table.Table>

@@ -35,7 +35,7 @@ view PeopleScreen() at "/people" in Shell {
       <h1>"People"</h1>
       <p>"An engineer sees nothing until they have a district."</p>
     </hgroup>
-    <data_table.Search table={@table}/>
+    <div class="search"><data_table.Search table={@table}/></div>
     <button class="primary" on.click={@is_inviting = true}>
       <Icon name={icons.user_plus}/>"Invite someone"
     </button>

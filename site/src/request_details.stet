@@ -6,6 +6,7 @@ import extra/data_table
 import ../../src/request { Status }
 import ../../src/requests { ShownEvent, ShownLine, ShownRequest }
 import ./layout { Blank }
+import ./tables { one_page }
 
 pub view StatusBadge(status: Status?) {
   match status {
@@ -46,9 +47,9 @@ view LineTable(lines: List<ShownLine>) {
     data_table.column("line.planned", "Planned"),
     data_table.column("line.spares", "Spares"),
   ]
-  live table = data_table.table(@rows, row => row.line.size_id, @columns, is_paged: false)
+  live page = one_page(@rows, row => row.line.size_id, @columns)
 
-  <data_table.Table table={@table} label="Transformers requested" cards={false}>
+  <data_table.Table table={@page.table} label="Transformers requested" cards={false}>
     view cell(row, field) {
       match field {
         "line.planned" => <Figure count={row.line.planned} earlier={row.line.earlier_planned}/>
@@ -76,7 +77,7 @@ table verb(status: Status) -> Str {
 view History(events: List<ShownEvent>) {
   <ol class="history" aria-label="History">
     for i, event in events key i {
-      <li class="step-{event.status.name}">
+      <li class="is-{event.status.name}">
         <strong>"{verb(event.status)} by {event.by.name}"</strong>
         <small class="muted">{locale.date_time(event.by.at)}</small>
         if not event.reason.is_empty() { <p class="note">{event.reason}</p> }

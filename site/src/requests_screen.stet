@@ -10,6 +10,7 @@ import ./due { DueDate, DueDateDialog }
 import ./layout { Blank }
 import ./request_details { Sealed, StatusBadge }
 import ./shell { YearShell }
+import ./tables { one_page }
 
 view RequestsScreen(year: Int) at "/years/{year}" in YearShell {
   live home = await Server.years.home()
@@ -54,10 +55,12 @@ view FirstSteps(year: Int) {
 view Progress(standings: List<Standing>) {
   fn count(status: Status?) -> Int { standings.count(standing => standing.status == status) }
 
-  <dl class="stats">
-    <div><dt>"Accepted"</dt><dd>"{count(some(:accepted))} of {standings.size}"</dd></div>
-    <div><dt>"Waiting for review"</dt><dd>{count(some(:handed_in))}</dd></div>
-    <div><dt>"Returned"</dt><dd>{count(some(:returned))}</dd></div>
+  <dl class="stats standings">
+    <div class="is-accepted">
+      <dt>"Accepted"</dt><dd>"{count(some(:accepted))} of {standings.size}"</dd>
+    </div>
+    <div class="is-handed_in"><dt>"Waiting for review"</dt><dd>{count(some(:handed_in))}</dd></div>
+    <div class="is-returned"><dt>"Returned"</dt><dd>{count(some(:returned))}</dd></div>
     <div><dt>"Not handed in"</dt><dd>{count(none)}</dd></div>
   </dl>
 }
@@ -74,9 +77,9 @@ view StandingTable(year: Int, standings: List<Standing>) {
     data_table.column("standing.planned", "Planned"),
     data_table.column("standing.spares", "Spares"),
   ]
-  live table = data_table.table(@rows, row => row.standing.district_id, @columns, is_paged: false)
+  live page = one_page(@rows, row => row.standing.district_id, @columns)
 
-  <data_table.Table table={@table} label="Requests">
+  <data_table.Table table={@page.table} label="Requests">
     view cell(row, field) {
       standing = row.standing
       match field {
@@ -91,7 +94,7 @@ view StandingTable(year: Int, standings: List<Standing>) {
             and locale.local_date(at) is some(day) {
           "{locale.date(day)}"
         }
-        else => "{@table.cell_text(row, field)}"
+        else => "{@page.table.cell_text(row, field)}"
       }
     }
   </data_table.Table>

@@ -63,7 +63,10 @@ view Frame(home: Home, year: Int?, children: view()) {
 }
 
 view NavLink(to: Href, icon: icons.Drawing, label: Str) {
-  <a href={to} aria-current={if "/{router.segments().join("/")}" == "{to}" { "page" }}>
+  live here: Text = "/{router.segments().join("/")}"
+
+  // A district's request counts as part of the list that leads to it.
+  <a href={to} aria-current={if @here == "{to}" or @here.starts_with("{to}/requests/") { "page" }}>
     <Icon name={icon}/>{label}
   </a>
 }

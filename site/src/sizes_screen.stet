@@ -10,6 +10,7 @@ import ../../share/transformers { Mounting, Usd }
 import ../../src/sizes { ListedSize }
 import ./layout { Blank, Field, FormButtons, FormDialog, IconButton }
 import ./shell { YearShell }
+import ./tables { one_page }
 
 data SizeRow { size: ListedSize, stock_value: Usd }
 SizeRow is fields.Fields
@@ -50,15 +51,15 @@ view SizeTable(year: Int, listed: List<ListedSize>) {
     data_table.column("stock_value", "Stock value"),
     data_table.actions_column("Changes", width: 104),
   ]
-  live table = data_table.table(@rows, row => row.size.id, @columns, is_paged: false)
+  live page = one_page(@rows, row => row.size.id, @columns)
 
-  <data_table.Table table={@table} label="Sizes">
+  <data_table.Table table={@page.table} label="Sizes">
     view cell(row, field) {
       match field {
         "size.supply.price" => "{locale.money(row.size.supply.price, "USD")}"
         "stock_value" => "{locale.money(row.stock_value, "USD")}"
         "actions" => <SizeButtons year={year} size={row.size}/>
-        else => "{@table.cell_text(row, field)}"
+        else => "{@page.table.cell_text(row, field)}"
       }
     }
   </data_table.Table>

@@ -9,6 +9,7 @@ import widgets/relative_time { RelativeTime }
 import widgets/toasts
 import ../../src/request { Count, Needs }
 import ../../src/worksheet { Worksheet }
+import ./tables { one_page }
 
 type Intent = save | hand_in
 
@@ -86,9 +87,9 @@ view CountTable(sheet: Worksheet, edit needs: Draft<Needs>) {
     data_table.column("planned", "Planned", numeric: true, has_data: false),
     data_table.column("spares", "Spares", numeric: true, has_data: false),
   ]
-  live table = data_table.table(@rows, row => row.size_id, @columns, is_paged: false)
+  live page = one_page(@rows, row => row.size_id, @columns)
 
-  <data_table.Table table={@table} label="Transformers needed" cards={false}>
+  <data_table.Table table={@page.table} label="Transformers needed" cards={false}>
     view cell(row, field) {
       // The draft takes in a new size just after the table does.
       at = @needs.lines.find_where(line => line.size_id.text() == row.size_id) else return
