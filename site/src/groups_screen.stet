@@ -69,7 +69,7 @@ view GroupBoard(year: Int, saved: Board) {
 
   <div class="board">
     for at, id in @column_ids key id else "" {
-      group = saved.groups.first_where(it => it.id == id)
+      group: read ListedGroup? = saved.groups.first_where(it => it.id == id)
       <div class="zone" class.ungrouped={id is none}>
         if group is some(found) {
           <GroupHeader year={year} group={found} cards={@lists[at]}/>

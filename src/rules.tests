@@ -1,14 +1,23 @@
 // These tests break each rule in `State.rules` on purpose. The mutations never do, so nothing else
 // would notice if a rule were weakened or removed.
-import ./plan { District }
-import ./request { Event, Line, Needs, Stamp, Status }
+import server/saved_state
+import ../share/transformers { Rating }
+import ./plan { District, Plan, TransformerSize }
+import ./request { Event, Line, Needs, SavedDraft, Stamp, Status }
 import ./years { day }
 
 // Ann works in Coast, and Bo in Hills. Olga worked in Coast before she became an officer.
 fn sample() -> State {
   var db = State {}
   districts = ["coast", "hills"].map(id => District { id, name: id })
-  db.plans.put(2028, Plan { due: day("2027-04-30"), districts })
+  small = TransformerSize {
+    id: "small",
+    rating: Rating { kva: 25, mounting: :pole },
+    price: 2000,
+    stock: 0,
+  }
+
+  db.plans.put(2028, Plan { due: day("2027-04-30"), sizes: [small], districts })
   for (user_id, district_id) in [("ann", "coast"), ("bo", "hills"), ("olga", "coast")] {
     db.postings.put(user_id, district_id)
   }
@@ -113,4 +122,18 @@ test "a request's history is only ever added to" {
     set_request(edit db, :handed_in, 2)
     set_request(edit db, :handed_in, 2)
   })
+}
+
+fn change_plan(edit db: State, change: fn(edit Plan)) { _ = db.plans.update(2028, change) }
+
+test "what a request asks for stays in the plan" {
+  status = each(Status.handed_in, :accepted, :returned)
+  before = with_request(status)
+  expect not is_allowed(before, "olga", db => change_plan(edit db, plan => plan.districts.clear()))
+  expect is_allowed(before, "olga", db => change_plan(edit db, plan => plan.sizes.clear()))
+    == (status is :returned)
+
+  var without_sizes = sample()
+  change_plan(edit without_sizes, plan => plan.sizes.clear())
+  expect not is_allowed(without_sizes, "ann", db => set_request(edit db, :handed_in, 2))
 }

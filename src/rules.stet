@@ -1,0 +1,80 @@
+// The rules that every change to the saved data has to pass. `State.rules` names and applies them.
+import server/private_rows { Private }
+import server/saved_state { Tx }
+import ./request { is_handed_in, Request }
+import ./roles { Role }
+import ./state { State }
+
+fn is_officer(tx: Tx) -> Bool { tx.role >= Role.officer.rank() }
+
+fn is_engineer_of(district_id: Str, db: State, tx: Tx) -> Bool {
+  not is_officer(tx) and db.postings.get(tx.user_id) == district_id
+}
+
+// The claim in main.stet keeps any query from calling this.
+fn inside(row: Private<Request>?) -> Request? {
+  stored = try row
+  stored.read(private_rows.read_as(stored.owner))
+}
+
+pub fn own_name(before: State, after: State, tx: Tx) -> Bool {
+  after.names.all_changes(before.names, (user_id, _, _) => user_id == tx.user_id or is_officer(tx))
+}
+
+pub fn officers_plan(before: State, after: State, tx: Tx) -> Bool {
+  after.plans.all_changes(before.plans, (_, _, _) => is_officer(tx))
+    and after.postings.all_changes(before.postings, (_, _, _) => is_officer(tx))
+}
+
+pub fn own_drafts(before: State, after: State, tx: Tx) -> Bool {
+  after.drafts.all_changes(before.drafts, ((year, district_id), _, draft) => {
+    goes_with_district = draft is none and after.plans.get(year)?.has_district(district_id) == false
+    is_engineer_of(district_id, before, tx) or goes_with_district
+  })
+}
+
+pub fn own_hand_ins(before: State, after: State, tx: Tx) -> Bool {
+  after.requests.all_changes(before.requests, ((_, district_id), old_row, new_row) => {
+    request = inside(new_row) else return true
+    if request.status is not :handed_in { return true }
+    is_engineer_of(district_id, before, tx)
+      and request.handed_in.user_id == tx.user_id
+      and not is_handed_in(inside(old_row))
+  })
+}
+
+pub fn officers_decide(before: State, after: State, tx: Tx) -> Bool {
+  after.requests.all_changes(before.requests, (_, old_row, new_row) => {
+    request = inside(new_row) else return true
+    if request.status is :handed_in { return true }
+    earlier = inside(old_row) else return false
+    is_own_acceptance = request.status is :accepted and request.handed_in.user_id == tx.user_id
+    is_as_handed_in = request.needs == earlier.needs and request.handed_in == earlier.handed_in
+    is_officer(tx) and earlier.status is not :returned and is_as_handed_in and not is_own_acceptance
+  })
+}
+
+pub fn history_grows(before: State, after: State) -> Bool {
+  after.requests.all_changes(before.requests, (_, old_row, new_row) => {
+    history = inside(new_row)?.history else return false
+    earlier = inside(old_row)?.history else []
+    history.size == earlier.size + 1 and history[..earlier.size] == earlier
+  })
+}
+
+// The order is worked out from the plan's districts and sizes, so it would silently leave out any
+// other.
+pub fn requests_stay_planned(before: State, after: State) -> Bool {
+  fits = after.requests.all_changes(before.requests, (key, _, _) => is_planned(after, key))
+  fits and after.plans.all_changes(before.plans, (year, _, _) => {
+    after.requests.all().under(year).keys().all(key => is_planned(after, key))
+  })
+}
+
+fn is_planned(db: State, key: (Int, Text)) -> Bool {
+  request = inside(db.requests.get(key)) else return true
+  plan = db.plans.get(key.0) else return false
+  asked_for = request.needs.lines.filter(line => line.planned > 0 or line.spares > 0)
+  has_sizes = asked_for.all(line => plan.sizes.any(size => size.id == line.size_id))
+  plan.has_district(key.1) and (has_sizes or request.status is :returned)
+}
