@@ -38,6 +38,7 @@ fieldset[name=code] { display: contents }
 .account { flex-wrap: nowrap; justify-content: space-between }
 .account > a { display: flex; align-items: center; gap: .5rem; min-width: 0; color: inherit; text-decoration: none }
 .account > a > .wide-only { overflow: hidden; text-overflow: ellipsis; white-space: nowrap }
+.locked { display: flex; align-items: center; gap: .5rem; color: var(--muted-foreground); font-size: .9rem }
 
 /* ## Parts that several screens use */
 .search { width: 15rem }

@@ -30,17 +30,31 @@ fn find_plan(db: State, year: Int) -> Plan {
   db.plans.get(year) else fail calls.not_found("Planning for {year} hasn't been started.")
 }
 
+fn find_open_plan(db: State, year: Int) -> Plan {
+  found = find_plan(db, year)
+  if found.sign_off is not none {
+    fail calls.invalid("The order for {year} is final, so nothing in that year can change.")
+  }
+
+  found
+}
+
 pub fn plan(db: State, _officer: Staff, year: Int) -> Plan { find_plan(db, year) }
 
 pub fn newest_plan(db: State, _officer: Staff) -> Plan? {
   db.plans.all().reversed().limit(1).values().first()
 }
 
-pub fn plan_to_change(db: State, _officer: Staff, year: Int) -> Plan { find_plan(db, year) }
+pub fn plan_to_change(db: State, _officer: Staff, year: Int) -> Plan { find_open_plan(db, year) }
 
 pub fn plan_for_engineer(db: State, user: User, year: Int, district_id: Str) -> Plan {
   check_works_in(db, user, year, district_id)
   find_plan(db, year)
+}
+
+pub fn plan_to_request_from(db: State, user: User, year: Int, district_id: Str) -> Plan {
+  check_works_in(db, user, year, district_id)
+  find_open_plan(db, year)
 }
 
 // ## Drafts

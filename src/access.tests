@@ -69,10 +69,11 @@ fn set_up_users(name: Str) -> Customer {
     staff_only: [
       "/_calls/districts/*",
       "/_calls/groups/*",
+      "/_calls/orders/* except /_calls/orders/show",
       "/_calls/people/*",
       "/_calls/review/*",
       "/_calls/sizes/*",
-      "/_calls/years/* except /_calls/years/home",
+      "/_calls/years/* except /_calls/years/home /_calls/years/is_open",
     ],
     refused: [(signed_out, "/_calls/account/my_name"), (clerk, only_for_admins)],
     leavers: [(leaver, admin.new_call(Server.people.set_disabled(leaver_id, true)))],

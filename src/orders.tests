@@ -1,11 +1,15 @@
+import calls { Edit }
+import tasks
 import test_tabs { css }
-import server/scenarios { becomes_true }
+import server/scenarios { becomes_true, kill, start, TestClient, wait }
 import ./districts { add_district }
 import ./groups { add_group }
 import ./main { play }
 import ./review { accept_from, return_to }
-import ./sizes { table_rows }
+import ./sizes { add_size, table_rows }
 import ./utility { engineer, small_utility, Utility }
+import ./years { day }
+import ./worksheet
 
 with scenarios
 
@@ -85,5 +89,114 @@ test "the order is empty until a request is accepted, and sealed until yours is 
     accept_from(officer, ann)
     expect bo.client.open_tab("/years/2028/order").is_visible("Hand in your request first")
     expect Basis.all.all(basis => bo.client.send(Server.orders.show(2028, basis)) is none)
+  })
+}
+
+// ## Making it final
+
+fn shown_to(officer: TestClient) -> ShownOrder {
+  officer.send(Server.orders.show(2028, :accepted)) else panic("an officer sees the order")
+}
+
+pub fn finish_order(officer: TestClient) {
+  officer.send(Server.orders.make_final(2028, Seen.of(shown_to(officer).terms)))
+}
+
+test "an officer makes the order final, which locks every screen, and reopens it" with test_tabs {
+  play(() => {
+    officer = three_accepted().officer
+    latecomer = engineer("di", add_district(officer, "Ridge")).client.open_tab("/")
+    tab = officer.open_tab("/years/2028/order")
+    tab.click("Make final")
+    expect tab.has_text(
+      css("dialog"),
+      "It's for 15 transformers, at $30,000. It has nothing for Ridge.",
+    )
+    tab.click("Make it final")
+    expect tab.is_visible("Made final by Admin on Mar 1, 2027")
+    expect becomes_true(5s, () => latecomer.is_visible("It's too late to hand in"))
+
+    for screen in ["Requests", "Groups", "Stock", "Districts"] {
+      tab.click(screen)
+      expect tab.count(css("main button:not(th button), main input")) == 0
+    }
+
+    tab.click("Order")
+    tab.click("Reopen")
+    tab.click("Reopen it")
+    expect becomes_true(5s, () => latecomer.is_visible("Hand in"))
+  })
+}
+
+test "the server refuses every change to a final year, even after a restart" {
+  play(() => {
+    Utility { officer, ann, bo } = three_accepted()
+    return_to(officer, bo)
+    finish_order(officer)
+    kill()
+    start([])
+
+    refusal = "The order for 2028 is final, so nothing in that year can change."
+    later = Edit.of(day("2027-04-30"), day("2027-05-30"))
+    expect bo.hand_in([(1, 1)]) fails e and e.message == refusal
+    expect bo.save(bo.fill_in([(1, 1)])) fails e and e.message == refusal
+    expect return_to(officer, ann) fails e and e.message == refusal
+    expect add_size(officer, 75, 4000) fails e and e.message == refusal
+    expect add_district(officer, "Ridge") fails e and e.message == refusal
+    expect officer.send(Server.groups.place(ann.district_id, 2028, none)) fails e
+      and e.message == refusal
+    expect officer.send(Server.years.set_due(2028, later)) fails e and e.message == refusal
+  })
+}
+
+test "an order isn't made final while a request waits, or from a screen that's behind"
+    with test_tabs {
+  play(() => {
+    Utility { officer, ann, .. } = three_accepted()
+    seen = Seen.of(shown_to(officer).terms)
+    return_to(officer, ann)
+    ann.hand_in([(40, 6), (1, 2)])
+    refusal = "Coast's request is waiting for review. Accept or return it first."
+    expect finish_order(officer) fails e and e.message == refusal
+    tab = officer.open_tab("/years/2028/order")
+    tab.click("Make final")
+    expect tab.is_visible(refusal)
+
+    accept_from(officer, ann)
+    expect officer.send(Server.orders.make_final(2028, seen)) fails e
+      and e.code == "changed_elsewhere"
+    expect finish_order(ann.client) fails e and e.kind is :forbidden
+  })
+}
+
+test "a request that's handed in as the order is made final is never stranded" {
+  play(() => {
+    simulate(only: [], () => {
+      Utility { officer, ann, .. } = small_utility()
+      finishing = Server.orders.make_final(2028, Seen.of(shown_to(officer).terms))
+      handing_in = Server.worksheet.hand_in(2028, ann.district_id, ann.fill_in([(4, 6)]))
+      statuses = tasks.map_index(2, i => {
+        if i == 0 {
+          officer.post_call(finishing).status()
+        } else {
+          ann.client.post_call(handing_in).status()
+        }
+      })
+
+      expect statuses.sorted() == [200, 400]
+    })
+  })
+}
+
+test "a Reopen that comes late doesn't undo a newer sign-off" {
+  play(() => {
+    officer = small_utility().officer
+    finish_order(officer)
+    reopening = Server.orders.reopen(2028, Seen.of(shown_to(officer).sign_off?.at else never))
+    officer.send(reopening)
+    expect officer.send(reopening) fails e and e.message == "That order has already been reopened."
+    wait(1m)
+    finish_order(officer)
+    expect officer.send(reopening) fails e and e.code == "changed_elsewhere"
   })
 }

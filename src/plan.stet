@@ -4,6 +4,7 @@ import calls
 import time
 import unicode
 import ../share/transformers { Price, Rating, Stock }
+import ./request { Stamp }
 
 // These limits keep a plan quick to load, and its sums far from overflowing.
 pub const max_sizes = 100
@@ -25,6 +26,7 @@ pub data Plan {
   sizes: List<TransformerSize> = [],
   districts: List<District> = [],
   groups: List<Group> = [],
+  sign_off: Stamp? = none,  // who made the order final
 }
 
 pub fn Plan.size_position(self, id: Str) -> Size {

@@ -1,6 +1,7 @@
 // The rules that every change to the saved data has to pass. `State.rules` names and applies them.
 import server/private_rows { Private }
 import server/saved_state { Tx }
+import ./plan { Plan }
 import ./request { is_handed_in, Request }
 import ./roles { Role }
 import ./state { State }
@@ -59,6 +60,27 @@ pub fn history_grows(before: State, after: State) -> Bool {
     history = inside(new_row)?.history else return false
     earlier = inside(old_row)?.history else []
     history.size == earlier.size + 1 and history[..earlier.size] == earlier
+  })
+}
+
+// Reopening is the one change that's allowed, and it can't bring any other with it.
+pub fn final_years_stay(before: State, after: State) -> Bool {
+  plans_stay = after.plans.all_changes(before.plans, (_, old_plan, new_plan) => {
+    plan = old_plan else return true
+    plan.sign_off is none or new_plan == Plan { ..plan, sign_off: none }
+  })
+
+  plans_stay
+    and after.drafts.all_changes(before.drafts, ((year, _), _, _) => not is_final(before, year))
+    and after.requests.all_changes(before.requests, ((year, _), _, _) => not is_final(before, year))
+}
+
+fn is_final(db: State, year: Int) -> Bool { db.plans.get(year)?.sign_off is not none }
+
+pub fn reviewed_before_final(before: State, after: State) -> Bool {
+  after.plans.all_changes(before.plans, (year, _, _) => {
+    not is_final(after, year)
+      or after.requests.all().under(year).values().all(row => inside(row)?.status != :handed_in)
   })
 }
 

@@ -137,3 +137,32 @@ test "what a request asks for stays in the plan" {
   change_plan(edit without_sizes, plan => plan.sizes.clear())
   expect not is_allowed(without_sizes, "ann", db => set_request(edit db, :handed_in, 2))
 }
+
+fn sign_off(edit db: State) {
+  change_plan(edit db, plan => {
+    plan.sign_off = Stamp { user_id: "olga", at: Moment.epoch() }
+  })
+}
+
+test "an order isn't made final while a request is waiting" {
+  status = each(Status.handed_in, :accepted, :returned)
+  expect is_allowed(with_request(status), "olga", sign_off) == (status is not :handed_in)
+}
+
+test "while an order is final, nothing in its year changes" {
+  var signed = with_request(:accepted)
+  sign_off(edit signed)
+  expect not is_allowed(signed, "olga", db => set_request(edit db, :returned, 1))
+  expect not is_allowed(signed, "ann", db => db.drafts.put(coast, draft_of(2)))
+  expect not is_allowed(signed, "olga", db => change_plan(edit db, plan => {
+    plan.sizes[0].stock = 9
+  }))
+
+  stock = each(0, 9)
+  is_reopened = is_allowed(signed, "olga", db => change_plan(edit db, plan => {
+    plan.sign_off = none
+    plan.sizes[0].stock = stock
+  }))
+
+  expect is_reopened == (stock == 0)
+}

@@ -58,6 +58,11 @@ pub State is saved_state.Stored {
       rules.requests_stay_planned(before, after),
     )
 
+    tx.guard_rule(
+      "an order isn't made final while a request is waiting",
+      rules.reviewed_before_final(before, after),
+    )
+
     officers_plan = tx.keeps_rule(
       "only an officer changes a plan, or says who works where",
       rules.officers_plan(before, after, tx),
@@ -85,5 +90,11 @@ pub State is saved_state.Stored {
     history_grows =
       tx.keeps_rule("a request's history is only ever added to", rules.history_grows(before, after))
     proved require history_grows
+
+    final_years_stay = tx.keeps_rule(
+      "while an order is final, nothing in its year changes",
+      rules.final_years_stay(before, after),
+    )
+    proved require final_years_stay
   }
 }

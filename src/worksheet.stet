@@ -79,7 +79,7 @@ fn save_draft(
   district_id: Str,
   change: Edit<Needs>,
 ) -> Needs {
-  plan = access.plan_for_engineer(db, user, year, district_id)
+  plan = access.plan_to_request_from(db, user, year, district_id)
   if is_handed_in(access.request(db, user, year, district_id)) {
     fail calls.invalid(
       "This request has been handed in. To change it, ask procurement to return it."

@@ -7,7 +7,11 @@ import ./account
 import ./plan { Plan }
 import ./state { State }
 
-pub data Year { key number: Int, due: time.Date }
+pub data Year { key number: Int, due: time.Date, is_final: Bool }
+
+fn summary(number: Int, plan: Plan) -> Year {
+  Year { number, due: plan.due, is_final: plan.sign_off is not none }
+}
 
 // What the frame around every screen needs. The newest year comes first.
 pub data Home { name: Text, is_officer: Bool, years: List<Year> }
@@ -16,8 +20,13 @@ export query home(user: User, db: State) -> Home {
   Home {
     name: account.name_of(db, user.id),
     is_officer: access.is_officer(user),
-    years: db.plans.all().reversed().map(row => Year { number: row.key(), due: row.value().due }),
+    years: db.plans.all().reversed().map(row => summary(row.key(), row.value())),
   }
+}
+
+// Whether the year can still change, which it can until its order is final.
+export query is_open(_: User, db: State, year: Int) -> Bool {
+  db.plans.get(year) is some(plan) and plan.sign_off is none
 }
 
 export mutation start_first(_: Staff, edit db: State, now: Now, year: Int, due: time.Date) {

@@ -6,6 +6,7 @@ import icons
 import extra/data_table
 import widgets/dialog
 import ../../src/districts { ListedDistrict }
+import ../../src/years
 import ./layout { Blank, Field, FormButtons, FormDialog, IconButton }
 import ./name_form { NewNameForm }
 import ./shell { YearShell }
@@ -16,6 +17,7 @@ DistrictRow is fields.Fields
 
 view DistrictsScreen(year: Int) at "/years/{year}/districts" in YearShell {
   live listed = await Server.districts.list(year)
+  live is_open = await Server.years.is_open(year)
 
   <title>"Districts"</title>
   <header>
@@ -26,22 +28,24 @@ view DistrictsScreen(year: Int) at "/years/{year}/districts" in YearShell {
         <a href="/people">"People"</a> "."
       </p>
     </hgroup>
-    <NewNameForm
-      label="New district"
-      button="Add district"
-      on.add={_ = await Server.districts.add(year, value)}
-    />
+    if @is_open {
+      <NewNameForm
+        label="New district"
+        button="Add district"
+        on.add={_ = await Server.districts.add(year, value)}
+      />
+    }
   </header>
   if @listed.is_empty() {
     <Blank icon={icons.map_pin} title="No districts yet">
       <p>"Add each district that asks for transformers."</p>
     </Blank>
   } else {
-    <DistrictTable year={year} listed={@listed}/>
+    <DistrictTable year={year} listed={@listed} is_open={@is_open}/>
   }
 }
 
-view DistrictTable(year: Int, listed: List<ListedDistrict>) {
+view DistrictTable(year: Int, listed: List<ListedDistrict>, is_open: Bool) {
   live rows = listed.map(district => DistrictRow { district })
   live columns = [
     data_table.column("district.name", "District"),
@@ -57,7 +61,7 @@ view DistrictTable(year: Int, listed: List<ListedDistrict>) {
           "No engineer yet"
         </span>
         "engineers" => "{row.district.engineers.join(", ")}"
-        "actions" => <DistrictButtons year={year} district={row.district}/>
+        "actions" => if is_open { <DistrictButtons year={year} district={row.district}/> }
         else => "{row.district.name}"
       }
     }

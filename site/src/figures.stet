@@ -1,5 +1,6 @@
-// How amounts are shown.
+// How amounts and dates are shown.
 import locale
+import time
 import ../../share/transformers { Usd }
 import ../../src/order_sheet { Order }
 
@@ -12,4 +13,9 @@ pub fn dollars(amount: Usd, order: Order) -> Text {
 // What percentage of `whole` a part is, for the length of a bar.
 pub fn percent(part: Int, whole: Int) -> F64 {
   if whole == 0 { 0.0 } else { 100.0 * F64(part) / F64(whole) }
+}
+
+// The date of a moment, where the reader is.
+pub fn day_of(moment: Moment) -> Text {
+  locale.date(locale.local_date(moment) else time.date(moment))
 }

@@ -7,6 +7,7 @@ import widgets/dialog
 import widgets/menus
 import ../../src/groups { Board, Card, ListedGroup }
 import ../../src/orders
+import ../../src/years
 import ./layout { Blank, Field, FormButtons, FormDialog, IconButton }
 import ./name_form { NewNameForm }
 import ./order_summary { OrderSummary }
@@ -15,6 +16,7 @@ import ./shell { YearShell }
 view GroupsScreen(year: Int) at "/years/{year}/groups" in YearShell {
   live saved = await Server.groups.board(year)
   live preview = await Server.orders.show(year, :preview)
+  live is_open = await Server.years.is_open(year)
 
   <title>"Storm groups"</title>
   <header>
@@ -24,19 +26,21 @@ view GroupsScreen(year: Int) at "/years/{year}/groups" in YearShell {
         "Drag together the districts that one storm could hit. The reserve covers a whole group at once."
       </p>
     </hgroup>
-    <NewNameForm
-      label="New group"
-      button="Add group"
-      on.add={_ = await Server.groups.add(year, value)}
-    />
+    if @is_open {
+      <NewNameForm
+        label="New group"
+        button="Add group"
+        on.add={_ = await Server.groups.add(year, value)}
+      />
+    }
   </header>
   if @saved.cards.is_empty() {
     <Blank icon={icons.cloud_lightning} title="There are no districts to group">
       <a href="/years/{year}/districts">"Add the districts first"</a>
     </Blank>
   } else {
-    <GroupBoard year={year} saved={@saved}/>
-    if @preview is some(order) and order.counted_districts > 0 {
+    <GroupBoard year={year} saved={@saved} is_open={@is_open}/>
+    if @is_open and @preview?.order is some(order) and order.counted_districts > 0 {
       <section>
         <hgroup>
           <h2>"The order with these groups"</h2>
@@ -56,7 +60,7 @@ fn shown_group(card: Card) -> Text? {
   }
 }
 
-view GroupBoard(year: Int, saved: Board) {
+view GroupBoard(year: Int, saved: Board, is_open: Bool) {
   // The first column has the districts that are in no group.
   live column_ids: List<Text?> = [none] + saved.groups.map(group => some(Text(group.id)))
   live lists = @column_ids.map(id => saved.cards.filter(card => shown_group(card) == id))
@@ -72,25 +76,35 @@ view GroupBoard(year: Int, saved: Board) {
       group: read ListedGroup? = saved.groups.first_where(it => it.id == id)
       <div class="zone" class.ungrouped={id is none}>
         if group is some(found) {
-          <GroupHeader year={year} group={found} cards={@lists[at]}/>
+          <GroupHeader year={year} group={found} cards={@lists[at]} is_open={is_open}/>
         } else {
           <header><hgroup><h2>"On their own"</h2><p>"Each is a group of one"</p></hgroup></header>
         }
-        <sortable.Column board={@board} index={at} label={group?.name else "On their own"}>
-          view row(card) {
-            <DistrictCard year={year} card={card} choices={saved.groups}/>
-          }
-        </sortable.Column>
+        if is_open {
+          <sortable.Column board={@board} index={at} label={group?.name else "On their own"}>
+            view row(card) {
+              <DistrictCard year={year} card={card} choices={saved.groups}/>
+            }
+          </sortable.Column>
+        } else {
+          <ul class="list">
+            for card in @lists[at] { <li><DistrictLabel card={card}/></li> }
+          </ul>
+        }
       </div>
     }
   </div>
 }
 
-view DistrictCard(year: Int, card: Card, choices: List<ListedGroup>) {
+view DistrictLabel(card: Card) {
   <div class="district">
     <strong>{card.name}</strong>
     <small class="muted">{card.spares?.with_noun("spare", "spares") else "No figures yet"}</small>
   </div>
+}
+
+view DistrictCard(year: Int, card: Card, choices: List<ListedGroup>) {
+  <DistrictLabel card={card}/>
   <menus.Menu class="ghost icon small" aria-label="Choose a group for {card.name}">
     view label() { <Icon name={icons.arrow_right_left}/> }
     <menus.RadioItem
@@ -110,7 +124,7 @@ view DistrictCard(year: Int, card: Card, choices: List<ListedGroup>) {
   </menus.Menu>
 }
 
-view GroupHeader(year: Int, group: ListedGroup, cards: List<Card>) {
+view GroupHeader(year: Int, group: ListedGroup, cards: List<Card>, is_open: Bool) {
   live decision = calls.deciding_on(group)
   live spares = cards.sum(card => card.spares else 0)
   var is_renaming = false
@@ -122,24 +136,26 @@ view GroupHeader(year: Int, group: ListedGroup, cards: List<Card>) {
         "{cards.size.with_noun("district", "districts")}, {@spares.with_noun("spare", "spares")}"
       </p>
     </hgroup>
-    <div class="zone-buttons">
-      <IconButton icon={icons.pencil} label="Rename {group.name}" on.click={@is_renaming = true}/>
-      <IconButton
-        icon={icons.trash}
-        label="Remove {group.name}"
-        on.click={
-          detail = "Its districts will be on their own, so the reserve may shrink."
-          if await dialog.confirm(
-            "Remove {group.name}?",
-            detail: detail,
-            accept: "Remove",
-            is_destructive: true,
-          ) {
-            await Server.groups.remove(year, @decision.seen)
+    if is_open {
+      <div class="zone-buttons">
+        <IconButton icon={icons.pencil} label="Rename {group.name}" on.click={@is_renaming = true}/>
+        <IconButton
+          icon={icons.trash}
+          label="Remove {group.name}"
+          on.click={
+            detail = "Its districts will be on their own, so the reserve may shrink."
+            if await dialog.confirm(
+              "Remove {group.name}?",
+              detail: detail,
+              accept: "Remove",
+              is_destructive: true,
+            ) {
+              await Server.groups.remove(year, @decision.seen)
+            }
           }
-        }
-      />
-    </div>
+        />
+      </div>
+    }
   </header>
   if @is_renaming {
     <RenameDialog year={year} group={group} on.close={@is_renaming = false}/>

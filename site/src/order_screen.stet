@@ -1,44 +1,71 @@
 // The order, and what pooling the spares saves.
 import icons
 import ../../src/order_sheet { Basis, LeftOut, Order }
-import ../../src/orders
+import ../../src/orders { ShownOrder }
 import ../../src/request { Status }
+import ../../src/years { Home }
+import ./figures { day_of }
 import ./layout { Blank }
 import ./order_summary { OrderSummary }
 import ./order_table { OrderTable }
 import ./request_details { Sealed }
 import ./reserve_charts { ReserveCharts }
 import ./shell { YearShell }
+import ./sign_off { MakeFinalButton, ReopenButton }
 
 view OrderScreen(year: Int, edit preview: Bool = false) at "/years/{year}/order" in YearShell {
   live found = await Server.orders.show(year, if @preview { Basis.preview } else { Basis.accepted })
+  live home = await Server.years.home()
 
   <title>"Order for {year}"</title>
-  if @found is some(order) {
-    <OrderSheet year={year} order={order} is_preview={edit @preview}/>
+  if @found is some(shown) {
+    <OrderHeader year={year} shown={shown} home={@home} is_preview={@preview}/>
+    is_waiting = shown.order.left_out.any(it => it.status is some(:handed_in))
+    if @preview or is_waiting {
+      <label class="screen-only">
+        <input type="checkbox" role="switch" checked={edit @preview}/>
+        "Include those waiting for review"
+      </label>
+    }
+    <OrderSheet order={shown.order}/>
   } else {
     <h1>"Order for {year}"</h1>
     <Sealed year={year}/>
   }
 }
 
-view OrderSheet(year: Int, order: Order, edit is_preview: Bool) {
-  districts = order.counted_districts + order.left_out.size
+view OrderHeader(year: Int, shown: ShownOrder, home: Home, is_preview: Bool) {
+  live counted = shown.order.counted_districts
+  live districts = @counted + shown.order.left_out.size
 
   <header>
     <hgroup>
       <h1>
-        if @is_preview { "Preview of the order for {year}" } else { "Order for {year}" }
+        if is_preview { "Preview of the order for {year}" } else { "Order for {year}" }
       </h1>
-      <p>"Counts {order.counted_districts} of {districts.with_noun("district", "districts")}"</p>
+      <p class="row">
+        if shown.sign_off is some(sign_off) {
+          <span class="badge success">
+            "Made final by {sign_off.name} on {day_of(sign_off.at)}"
+          </span>
+        } else {
+          <span class="badge">"Not final"</span>
+        }
+        <span>"Counts {@counted} of {@districts.with_noun("district", "districts")}"</span>
+      </p>
     </hgroup>
-    if @is_preview or order.left_out.any(it => it.status is some(:handed_in)) {
-      <label class="screen-only">
-        <input type="checkbox" role="switch" checked={edit @is_preview}/>
-        "Include those waiting for review"
-      </label>
-    }
+    <div class="row screen-only">
+      if home.is_officer and not is_preview {
+        match shown.sign_off {
+          none => <MakeFinalButton year={year} shown={shown}/>
+          some(sign_off) => <ReopenButton year={year} signed_at={sign_off.at}/>
+        }
+      }
+    </div>
   </header>
+}
+
+view OrderSheet(order: Order) {
   if order.counted_districts == 0 {
     <Blank icon={icons.receipt_text} title="No request has been accepted yet">
       <p>"The order takes shape here as procurement accepts them."</p>

@@ -13,6 +13,7 @@ view RequestScreen(
 ) at "/years/{year}/requests/{district_id}" in YearShell {
   live found = await Server.requests.one(year, district_id)
   live home = await Server.years.home()
+  live is_open = await Server.years.is_open(year)
 
   if @found is some(shown) {
     <title>"{shown.district}'s request"</title>
@@ -22,7 +23,10 @@ view RequestScreen(
         <h1>"{shown.district}'s request for {year}"</h1>
         <p><StatusBadge status={shown.request?.status}/></p>
       </hgroup>
-      if @home.is_officer and shown.request is some(request) and request.status is not :returned {
+      if @home.is_officer
+          and @is_open
+          and shown.request is some(request)
+          and request.status is not :returned {
         <ReviewButtons year={year} district_id={district_id} request={request}/>
       }
     </header>

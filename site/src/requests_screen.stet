@@ -1,12 +1,12 @@
 // Where each district's request stands.
 import fields
 import icons
-import locale
 import extra/data_table
 import ../../src/request { Status }
 import ../../src/requests { Standing }
 import ../../src/years
 import ./due { DueDate, DueDateDialog }
+import ./figures { day_of }
 import ./layout { Blank }
 import ./request_details { Sealed, StatusBadge }
 import ./shell { YearShell }
@@ -15,6 +15,7 @@ import ./tables { one_page }
 view RequestsScreen(year: Int) at "/years/{year}" in YearShell {
   live home = await Server.years.home()
   live found = await Server.requests.list(year)
+  live is_open = await Server.years.is_open(year)
   var is_moving_due = false
 
   <title>"Requests for {year}"</title>
@@ -22,8 +23,10 @@ view RequestsScreen(year: Int) at "/years/{year}" in YearShell {
   shown = @home.years.first_where(it => it.number == year) else return
 
   <header>
-    <hgroup><h1>"Requests for {year}"</h1><p><DueDate due={shown.due}/></p></hgroup>
-    if @home.is_officer {
+    <hgroup>
+      <h1>"Requests for {year}"</h1>if @is_open { <p><DueDate due={shown.due}/></p> }
+    </hgroup>
+    if @home.is_officer and @is_open {
       <button on.click={@is_moving_due = true}>"Change due date"</button>
     }
   </header>
@@ -90,10 +93,7 @@ view StandingTable(year: Int, standings: List<Standing>) {
           {standing.district}
         </a>
         "standing.status" => <StatusBadge status={standing.status}/>
-        "standing.handed_in_at" => if standing.handed_in_at is some(at)
-            and locale.local_date(at) is some(day) {
-          "{locale.date(day)}"
-        }
+        "standing.handed_in_at" => "{standing.handed_in_at.map(day_of) else ""}"
         else => "{@page.table.cell_text(row, field)}"
       }
     }

@@ -15,7 +15,14 @@ pub view Shell(children: view()) in Layout {
 pub view YearShell(year: Int, children: view()) at "/years/{year}" in Layout {
   live home = await Server.years.home()
 
-  <Frame home={@home} year={year}>children()</Frame>
+  <Frame home={@home} year={year}>
+    if @home.years.any(it => it.number == year and it.is_final) {
+      <p class="locked screen-only">
+        <Icon name={icons.lock}/>"The order for {year} is final, so this year is locked."
+      </p>
+    }
+    children()
+  </Frame>
 }
 
 view Frame(home: Home, year: Int?, children: view()) {

@@ -8,6 +8,7 @@ import extra/data_table
 import widgets/dialog
 import ../../share/transformers { Mounting, Usd }
 import ../../src/sizes { ListedSize }
+import ../../src/years
 import ./layout { Blank, Field, FormButtons, FormDialog, IconButton }
 import ./shell { YearShell }
 import ./tables { one_page }
@@ -17,6 +18,7 @@ SizeRow is fields.Fields
 
 view SizesScreen(year: Int) at "/years/{year}/sizes" in YearShell {
   live listed = await Server.sizes.list(year)
+  live is_open = await Server.years.is_open(year)
   var is_adding = false
 
   <title>"Sizes and stock"</title>
@@ -25,23 +27,25 @@ view SizesScreen(year: Int) at "/years/{year}/sizes" in YearShell {
       <h1>"Sizes and stock"</h1>
       <p>"What districts can ask for in {year}. Stock on hand comes off the order."</p>
     </hgroup>
-    <button class="primary" on.click={@is_adding = true}>
-      <Icon name={icons.plus}/>"Add a size"
-    </button>
+    if @is_open {
+      <button class="primary" on.click={@is_adding = true}>
+        <Icon name={icons.plus}/>"Add a size"
+      </button>
+    }
   </header>
   if @listed.is_empty() {
     <Blank icon={icons.warehouse} title="No sizes yet">
       <p>"Add each transformer size that you buy, so that engineers can ask for it."</p>
     </Blank>
   } else {
-    <SizeTable year={year} listed={@listed}/>
+    <SizeTable year={year} listed={@listed} is_open={@is_open}/>
   }
   if @is_adding {
     <NewSizeDialog year={year} on.close={@is_adding = false}/>
   }
 }
 
-view SizeTable(year: Int, listed: List<ListedSize>) {
+view SizeTable(year: Int, listed: List<ListedSize>, is_open: Bool) {
   live rows =
     listed.map(size => SizeRow { size, stock_value: size.supply.price * size.supply.stock })
   live columns = [
@@ -58,7 +62,7 @@ view SizeTable(year: Int, listed: List<ListedSize>) {
       match field {
         "size.supply.price" => "{locale.money(row.size.supply.price, "USD")}"
         "stock_value" => "{locale.money(row.stock_value, "USD")}"
-        "actions" => <SizeButtons year={year} size={row.size}/>
+        "actions" => if is_open { <SizeButtons year={year} size={row.size}/> }
         else => "{@page.table.cell_text(row, field)}"
       }
     }

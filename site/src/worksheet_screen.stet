@@ -1,6 +1,7 @@
 // An engineer's own request.
 import icons
 import ../../src/worksheet { Worksheet }
+import ../../src/years
 import ./due { DueDate }
 import ./layout { Blank }
 import ./request_details { RequestDetails, StatusBadge }
@@ -9,10 +10,11 @@ import ./worksheet_form { WorksheetForm }
 
 view WorksheetScreen(year: Int) at "/years/{year}/ours" in YearShell {
   live found = await Server.worksheet.open(year)
+  live is_open = await Server.years.is_open(year)
 
   <title>"Our request for {year}"</title>
   if @found is some(sheet) {
-    <OwnRequest year={year} sheet={sheet}/>
+    <OwnRequest year={year} sheet={sheet} is_open={@is_open}/>
   } else {
     <Blank icon={icons.map_pin} title="You have no district for {year}">
       <p>"A procurement officer can give you one. Its request will then be here."</p>
@@ -20,9 +22,9 @@ view WorksheetScreen(year: Int) at "/years/{year}/ours" in YearShell {
   }
 }
 
-view OwnRequest(year: Int, sheet: Worksheet) {
+view OwnRequest(year: Int, sheet: Worksheet, is_open: Bool) {
   live status = sheet.request?.status
-  live is_ours_to_edit = @status is none | some(:returned)
+  live is_ours_to_edit = is_open and @status is none | some(:returned)
 
   <header>
     <hgroup>
@@ -35,6 +37,10 @@ view OwnRequest(year: Int, sheet: Worksheet) {
   </header>
   if not @is_ours_to_edit and sheet.request is some(request) {
     <RequestDetails request={request}/>
+  } else if not is_open {
+    <Blank icon={icons.lock} title="It's too late to hand in">
+      <p>"If your district needs transformers in {year}, ask procurement to reopen the order."</p>
+    </Blank>
   } else if sheet.sizes.is_empty() {
     <Blank icon={icons.hourglass} title="There's nothing to ask for yet">
       <p>"The form will be here once procurement has listed the transformer sizes."</p>
