@@ -57,6 +57,7 @@ fieldset[name=code] { display: contents }
 /* ## A request */
 .with-aside { display: grid; grid-template-columns: minmax(0, 1fr) 21rem; gap: 1.5rem; align-items: start; max-width: none }
 @media (max-width: 68rem) { .with-aside { grid-template-columns: minmax(0, 1fr) } }
+.size-name { display: grid; white-space: normal }
 .count-field { display: inline-grid; justify-items: end }
 .count-field input { width: clamp(3.75rem, 12vw, 6rem); text-align: end; font-variant-numeric: tabular-nums }
 .totals { display: grid; gap: 1rem }

@@ -59,6 +59,10 @@ export mutation make_final(
 export mutation reopen(officer: Staff, edit db: State, year: Int, signed_at: Seen<Moment>) {
   plan = access.plan(db, officer, year)
   sign_off = plan.sign_off else fail calls.invalid("That order has already been reopened.")
+  if db.plans.has(year + 1) {
+    fail calls.invalid("Planning for {year + 1} has started, so this order can't be reopened.")
+  }
+
   signed_at.check_unchanged(sign_off.at)
   db.plans.put(year, Plan { ..plan, sign_off: none })
 }

@@ -63,11 +63,13 @@ pub fn history_grows(before: State, after: State) -> Bool {
   })
 }
 
-// Reopening is the one change that's allowed, and it can't bring any other with it.
+// Reopening is the one change that's allowed, until the next year is started, and it can't bring
+// any other with it.
 pub fn final_years_stay(before: State, after: State) -> Bool {
-  plans_stay = after.plans.all_changes(before.plans, (_, old_plan, new_plan) => {
+  plans_stay = after.plans.all_changes(before.plans, (year, old_plan, new_plan) => {
     plan = old_plan else return true
-    plan.sign_off is none or new_plan == Plan { ..plan, sign_off: none }
+    plan.sign_off is none
+      or (new_plan == Plan { ..plan, sign_off: none } and not before.plans.has(year + 1))
   })
 
   plans_stay

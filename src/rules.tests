@@ -166,3 +166,12 @@ test "while an order is final, nothing in its year changes" {
 
   expect is_reopened == (stock == 0)
 }
+
+test "a final order isn't reopened once the next year is started" {
+  var signed = sample()
+  sign_off(edit signed)
+  signed.plans.put(2029, Plan { due: day("2028-04-30") })
+  expect not is_allowed(signed, "olga", db => change_plan(edit db, plan => {
+    plan.sign_off = none
+  }))
+}

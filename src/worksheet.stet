@@ -5,17 +5,18 @@ import server/backend { Tx, User }
 import server/private_rows { Private }
 import ./access
 import ./account { Byline, byline }
-import ./request { Event, is_handed_in, Needs, Request, SavedDraft, Stamp }
+import ./request { Event, is_handed_in, Line, Needs, Request, SavedDraft, Stamp }
 import ./requests { ShownRequest }
 import ./state { State }
 
-pub data SizeName { id: Text, name: Text }
+// `last_year` is what the district had accepted for this size in the year before.
+pub data OfferedSize { id: Text, name: Text, last_year: Line? }
 
 pub data Worksheet {
   district_id: Text,
   district: Text,
   due: time.Date,
-  sizes: List<SizeName>,
+  sizes: List<OfferedSize>,
   needs: Needs,
   saved: Byline?,
   request: ShownRequest?,
@@ -26,15 +27,25 @@ export query open(user: User, db: State, year: Int) -> Worksheet? {
   district_id = try access.own_district(db, user, year)
   plan = access.plan_for_engineer(db, user, year, district_id)
   draft = access.draft(db, user, year, district_id)
+  last_year = accepted_needs(db, user, year - 1)
   Worksheet {
     district_id,
     district: plan.district_name(district_id),
     due: plan.due,
-    sizes: plan.sizes.map(size => SizeName { id: size.id, name: size.rating.label() }),
+    sizes: plan.sizes.map(size => OfferedSize {
+      id: size.id,
+      name: size.rating.label(),
+      last_year: last_year?.line(size.id),
+    }),
     needs: draft.needs.fitted_to(plan),
     saved: draft.saved.map(stamp => byline(db, stamp)),
     request: access.request(db, user, year, district_id).map(it => requests.show(db, plan, it)),
   }
+}
+
+fn accepted_needs(db: State, user: User, year: Int) -> Needs? {
+  request = try access.request(db, user, year, try access.own_district(db, user, year))
+  if request.status is :accepted { request.needs } else { none }
 }
 
 // The page names the district, so that someone who has been moved can't fill in the wrong one's.

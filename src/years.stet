@@ -4,7 +4,7 @@ import time
 import server/backend { Now, Staff, User }
 import ./access
 import ./account
-import ./plan { Plan }
+import ./plan { Plan, TransformerSize }
 import ./state { State }
 
 pub data Year { key number: Int, due: time.Date, is_final: Bool }
@@ -39,6 +39,29 @@ export mutation start_first(_: Staff, edit db: State, now: Now, year: Int, due: 
 
   check_not_past(due, now)
   db.plans.insert(year, Plan { due })
+}
+
+// Starts the year after `finished`, with the same sizes, districts and groups. Last year's stock
+// would shrink the order by transformers that may be gone, so that has to be counted again.
+export mutation start_next(
+  officer: Staff,
+  edit db: State,
+  now: Now,
+  finished: Int,
+  due: time.Date,
+) {
+  last = access.plan(db, officer, finished)
+  if last.sign_off is none {
+    fail calls.invalid("Make the order for {finished} final first.")
+  }
+
+  if db.plans.has(finished + 1) {
+    fail calls.invalid("Planning for {finished + 1} has already started.")
+  }
+
+  check_not_past(due, now)
+  sizes = last.sizes.map(size => TransformerSize { ..size, stock: 0 })
+  db.plans.insert(finished + 1, Plan { ..last, due, sizes, sign_off: none })
 }
 
 export mutation set_due(

@@ -1,7 +1,14 @@
+import calls { Seen }
 import test_tabs { css }
 import server/scenarios { TestClient, wait }
 import ./account { joined, signed_in }
+import ./groups { add_group }
 import ./main { play }
+import ./orders { finish_order }
+import ./review { accept_from }
+import ./sizes { Supply, table_rows }
+import ./utility { small_utility, Utility }
+import ./requests
 
 with scenarios
 
@@ -54,5 +61,75 @@ test "a due date can't be moved into the past, or by an engineer" {
     move_to_february = Server.years.set_due(2028, Edit.of(day("2027-04-30"), day("2027-02-27")))
     expect officer.send(move_to_february) fails e and e.message == "That day has passed."
     expect joined("ann").send(move_to_february) fails e and e.kind is :forbidden
+  })
+}
+
+// ## The next year
+
+// Ann's request for 2028 is accepted, Bo hands in none, and the order is final.
+fn finished_year() -> Utility {
+  utility = small_utility()
+  _ = add_group(utility.officer, "Gulf", [utility.ann.district_id])
+  utility.ann.hand_in([(4, 6), (0, 1)])
+  accept_from(utility.officer, utility.ann)
+  finish_order(utility.officer)
+  utility
+}
+
+test "the next year keeps the set-up but not the stock, and the old order stays" with test_tabs {
+  play(() => {
+    officer = finished_year().officer
+    tab = officer.open_tab("/years/2028/order")
+    tab.click("Plan 2029")
+    tab.type("Requests are due", "2028-04-30")
+    tab.click("Start planning")
+    expect tab.address() == "/years/2029/sizes"
+    expect table_rows(tab)
+      == ["25 kVA pole-mount | $2,000.00 | 0 | $0.00", "50 kVA pole-mount | $3,500.00 | 0 | $0.00"]
+    expect officer.send(Server.groups.board(2029)).groups
+      == officer.send(Server.groups.board(2028)).groups
+
+    small = copy officer.send(Server.sizes.list(2029))[0]
+    _ = officer.send(Server.sizes.update(2029, small.id, Edit.of(small.supply, Supply {
+      price: 9000,
+      stock: 1,
+    })))
+
+    tab.click("Year 2029")
+    tab.click("2028 (final)")
+    tab.click("Order")
+    expect table_rows(tab)[0] == "25 kVA pole-mount | 4 | 6 | 3 | 7 | $14,000 | 7 | $0"
+    expect not tab.is_visible("Reopen")
+  })
+}
+
+test "an engineer starts the next year blank and sealed, beside last year's figures"
+    with test_tabs {
+  play(() => {
+    Utility { officer, ann, bo } = finished_year()
+    officer.send(Server.years.start_next(2028, day("2028-04-30")))
+    tab = ann.client.open_tab("/")
+    expect tab.texts(css(".size-name small"))
+      == ["Last year: 4 planned, 6 spares", "Last year: 0 planned, 1 spare"]
+    expect tab.value("Spares 25 kVA pole-mount") == "0"
+    expect ann.client.send(Server.requests.list(2029)) is none
+    expect ann.client.send(Server.requests.list(2028)) is not none
+    expect bo.client.send(Server.requests.list(2028)) is none
+  })
+}
+
+test "a year is started once, after a final order, which then stays final" {
+  play(() => {
+    officer = finished_year().officer
+    signed_at = officer.send(Server.orders.show(2028, :accepted))?.sign_off?.at else never
+    expect officer.send(Server.years.start_next(2028, day("2027-01-01"))) fails e
+      and e.message == "That day has passed."
+    officer.send(Server.years.start_next(2028, day("2028-04-30")))
+    expect officer.send(Server.years.start_next(2028, day("2028-04-30"))) fails e
+      and e.message == "Planning for 2029 has already started."
+    expect officer.send(Server.years.start_next(2029, day("2029-04-30"))) fails e
+      and e.message == "Make the order for 2029 final first."
+    expect officer.send(Server.orders.reopen(2028, Seen.of(signed_at))) fails e
+      and e.message == "Planning for 2029 has started, so this order can't be reopened."
   })
 }

@@ -4,7 +4,7 @@ import router
 import ../../src/years
 import ./due { today }
 import ./layout { Blank, Field }
-import ./shell { Shell }
+import ./shell { first_screen, Shell }
 
 view HomeScreen() at "/" in Shell {
   live home = await Server.years.home()
@@ -14,7 +14,7 @@ view HomeScreen() at "/" in Shell {
     restart on @newest
 
     year = @newest else return
-    router.replace(if @home.is_officer { "/years/{year}" } else { "/years/{year}/ours" })
+    router.replace(first_screen(@home, year))
   }
 
   if @newest is none {

@@ -11,7 +11,7 @@ import ./order_table { OrderTable }
 import ./request_details { Sealed }
 import ./reserve_charts { ReserveCharts }
 import ./shell { YearShell }
-import ./sign_off { MakeFinalButton, ReopenButton }
+import ./sign_off { MakeFinalButton, NextYearButton, ReopenButton }
 
 view OrderScreen(year: Int, edit preview: Bool = false) at "/years/{year}/order" in YearShell {
   live found = await Server.orders.show(year, if @preview { Basis.preview } else { Basis.accepted })
@@ -55,10 +55,13 @@ view OrderHeader(year: Int, shown: ShownOrder, home: Home, is_preview: Bool) {
       </p>
     </hgroup>
     <div class="row screen-only">
-      if home.is_officer and not is_preview {
+      if home.is_officer and home.years.first()?.number == year and not is_preview {
         match shown.sign_off {
           none => <MakeFinalButton year={year} shown={shown}/>
-          some(sign_off) => <ReopenButton year={year} signed_at={sign_off.at}/>
+          some(sign_off) => {
+            <ReopenButton year={year} signed_at={sign_off.at}/>
+            <NextYearButton finished={year}/>
+          }
         }
       }
     </div>

@@ -2,6 +2,7 @@
 import avatar { Avatar }
 import icons { Icon }
 import router
+import widgets/menus
 import ../../src/years { Home }
 import ./layout { Layout }
 
@@ -31,6 +32,7 @@ view Frame(home: Home, year: Int?, children: view()) {
   <div class="shell side">
     <header>
       <a class="brand" href="/"><Icon name={icons.utility_pole}/>"Spares We Can Share"</a>
+      if year is some(shown) and home.years.size > 1 { <YearMenu home={home} shown={shown}/> }
       <nav>
         if year is some(number) {
           if not home.is_officer {
@@ -67,6 +69,24 @@ view Frame(home: Home, year: Int?, children: view()) {
     </header>
     <main class="flow">children()</main>
   </div>
+}
+
+// Where someone starts in a year.
+pub fn first_screen(home: Home, year: Int) -> Href {
+  if home.is_officer { "/years/{year}" } else { "/years/{year}/ours" }
+}
+
+view YearMenu(home: Home, shown: Int) {
+  <menus.Menu class="year-menu" aria-label="Year {shown}">
+    view label() {
+      <Icon name={icons.calendar}/> "{shown}" <Icon name={icons.chevron_down} class="end"/>
+    }
+    for year in home.years {
+      <menus.MenuLink href={first_screen(home, year.number)}>
+        if year.is_final { "{year.number} (final)" } else { "{year.number}" }
+      </menus.MenuLink>
+    }
+  </menus.Menu>
 }
 
 view NavLink(to: Href, icon: icons.Drawing, label: Str) {

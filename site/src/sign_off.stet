@@ -1,10 +1,13 @@
-// An officer's buttons for making an order final, and for reopening it.
+// An officer's buttons for making an order final, and then for reopening it or moving on.
 import calls
 import icons { Icon }
+import router
 import widgets/dialog
 import widgets/toasts
 import ../../src/orders { ShownOrder }
+import ../../src/years
 import ./figures { dollars }
+import ./layout { Field, FormButtons, FormDialog }
 
 pub view MakeFinalButton(year: Int, shown: ShownOrder) {
   live decision = calls.deciding_on(shown.terms)
@@ -54,4 +57,27 @@ pub view ReopenButton(year: Int, signed_at: Moment) {
     <Icon name={icons.lock_open}/>
     "Reopen"
   </button>
+}
+
+pub view NextYearButton(finished: Int) {
+  live next = finished + 1
+  var is_asking = false
+
+  <button class="primary" on.click={@is_asking = true}>"Plan {@next}"</button>
+  if @is_asking {
+    <FormDialog title="Start planning {@next}" on.close={@is_asking = false}>
+      <form
+        on.submit={
+          await Server.years.start_next(finished, form)
+          router.push("/years/{finished + 1}/sizes")
+        }
+      >
+        <p>
+          "Sizes, prices, districts and groups carry over. Stock starts at zero, for you to count again. The order for {finished} can't be reopened after this."
+        </p>
+        <Field label="Requests are due" name="due" type="date" required/>
+        <FormButtons label="Start planning" on.cancel={@is_asking = false}/>
+      </form>
+    </FormDialog>
+  }
 }

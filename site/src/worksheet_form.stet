@@ -7,7 +7,7 @@ import extra/data_table
 import widgets/dialog
 import widgets/relative_time { RelativeTime }
 import widgets/toasts
-import ../../src/request { Count, Needs }
+import ../../src/request { Count, Line, Needs }
 import ../../src/worksheet { Worksheet }
 import ./tables { one_page }
 
@@ -77,11 +77,21 @@ pub view WorksheetForm(year: Int, sheet: Worksheet) {
   </form>
 }
 
-data CountRow { size_id: Text, name: Text }
+data CountRow { size_id: Text, name: Text, last_year: Text }
 CountRow is fields.Fields
 
+fn describe(last_year: Line?) -> Text {
+  line = last_year else return ""
+  "Last year: {line.planned.with_commas()} planned, {line.spares.with_noun("spare", "spares")}"
+}
+
 view CountTable(sheet: Worksheet, edit needs: Draft<Needs>) {
-  live rows = sheet.sizes.map(size => CountRow { size_id: size.id, name: size.name })
+  live rows = sheet.sizes.map(size => CountRow {
+    size_id: size.id,
+    name: size.name,
+    last_year: describe(size.last_year),
+  })
+
   live columns = [
     data_table.column("name", "Size", sortable: false),
     data_table.column("planned", "Planned", numeric: true, has_data: false),
@@ -96,7 +106,7 @@ view CountTable(sheet: Worksheet, edit needs: Draft<Needs>) {
       match field {
         "planned" => <CountField label="Planned {row.name}" count={edit @needs.lines[at].planned}/>
         "spares" => <CountField label="Spares {row.name}" count={edit @needs.lines[at].spares}/>
-        else => "{row.name}"
+        else => <div class="size-name">{row.name} <small class="muted">{row.last_year}</small></div>
       }
     }
   </data_table.Table>
