@@ -92,6 +92,22 @@ test "the order is empty until a request is accepted, and sealed until yours is 
   })
 }
 
+test "the order downloads as a spreadsheet" with test_tabs {
+  play(() => {
+    tab = three_accepted().officer.open_tab("/years/2028/order")
+    tab.click("Export")
+    tab.click("Download as CSV")
+    [file] = tab.downloads() else never
+    expect file.name == "transformers-2028-draft.csv"
+    expect file.body.starts_with("\u{feff}")
+    expect file.text().replace("\"", "").lines() == [
+      "Size,Planned,Reserve,Stock,Order,Price,Cost,If separate,Saved",
+      "25 kVA pole-mount,7,11,3,15,2000.00,30000.00,23,16000.00",
+      "50 kVA pole-mount,4,15,20,0,3500.00,0.00,5,17500.00",
+    ]
+  })
+}
+
 // ## Making it final
 
 fn shown_to(officer: TestClient) -> ShownOrder {
