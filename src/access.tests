@@ -60,6 +60,7 @@ fn set_up_users(name: Str) -> Customer {
   user = engineer(name, add_district(admin, "{name} district"))
   user.save(user.fill_in([(4, 6)], note: "The draft of {name}"))
   user.hand_in([(4, 7)], note: "The request of {name}")
+  admin.send(Server.people.set_district(user.user_id, user.district_id))
   accept_from(admin, user)
   return_to(admin, user)
   user.hand_in([(4, 5)], note: "The second request of {name}")
