@@ -38,7 +38,13 @@ view OrderScreen(year: Int, edit preview: Bool = false) at "/years/{year}/order"
 view OrderHeader(year: Int, shown: ShownOrder, home: Home, is_preview: Bool) {
   live counted = shown.order.counted_districts
   live districts = @counted + shown.order.left_out.size
-  live stage = if shown.sign_off is not none { "final" } else if is_preview { "preview" } else { "draft" }
+  live stage = if shown.sign_off is not none {
+    "final"
+  } else if is_preview {
+    "preview"
+  } else {
+    "draft"
+  }
 
   <header>
     <hgroup>
@@ -57,7 +63,9 @@ view OrderHeader(year: Int, shown: ShownOrder, home: Home, is_preview: Bool) {
       </p>
     </hgroup>
     <div class="row screen-only">
-      if @counted > 0 { <ExportMenu order={shown.order} file_name="transformers-{year}-{@stage}.csv"/> }
+      if @counted > 0 {
+        <ExportMenu order={shown.order} file_name="transformers-{year}-{@stage}.csv"/>
+      }
       if home.is_officer and home.years.first()?.number == year and not is_preview {
         match shown.sign_off {
           none => <MakeFinalButton year={year} shown={shown}/>
