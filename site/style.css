@@ -78,7 +78,7 @@ fieldset[name=code] { display: contents }
 .standings { margin-bottom: 1rem }
 .standings > div { border-top: 4px solid var(--tone, var(--border)) }
 .back { display: inline-flex; align-items: center; gap: .35rem; margin-bottom: .5rem; font-size: .9rem; text-decoration: none }
-.first-steps { display: grid; gap: .5rem; text-align: start }
+.first-steps { display: grid; gap: .5rem; margin-top: .75rem; text-align: start }
 
 /* ## Storm groups */
 .board { display: grid; grid-template-columns: repeat(auto-fill, minmax(15rem, 1fr)); gap: 1rem }
@@ -110,6 +110,7 @@ fieldset[name=code] { display: contents }
 .bought { background: #e6eef9 }
 .spared { background: repeating-linear-gradient(135deg, #6ee7a8 0 5px, #3fae78 5px 10px) }
 td.to-order, tr:has(.total) > * { font-weight: 700 }
+td.to-order small { margin-inline-end: .35rem; font-weight: 400 }
 tr:has(.total) { --row-background: var(--muted) }
 
 .charts { display: grid; grid-template-columns: repeat(auto-fill, minmax(min(19rem, 100%), 1fr)); gap: 1rem }

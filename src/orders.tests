@@ -48,7 +48,7 @@ test "an officer and an engineer see the order, the savings and who sets each re
     expect tab.attribute(css(".spared"), "style") == "width: 52.8%;"
     expect table_rows(tab) == [
       "25 kVA pole-mount | 7 | 11 | 3 | 15 | $30,000 | 23 | $16,000",
-      "50 kVA pole-mount | 4 | 15 | 20 | 0 | $0 | 5 | $17,500",
+      "50 kVA pole-mount | 4 | 15 | 20 | 1 left over 0 | $0 | 5 | $17,500",
       "Total | 15 | $30,000 | 28 | $33,500",
     ]
 

@@ -123,6 +123,11 @@ test "what's typed is handed in once, whatever the network does" with test_tabs 
     expect table_rows(tab) == ["25 kVA pole-mount | 4 | 0", "50 kVA pole-mount | 0 | 6"]
     expect tab.is_visible("The harbor is being rebuilt.") and not tab.is_visible("Save draft")
     expect history_size(ann) == 1
+
+    // No unsaved draft is left behind on the device.
+    handed_in = tab.screen()
+    tab.reload()
+    expect tab.screen() == handed_in and not handed_in.lower_ascii().contains("draft")
   })
 }
 

@@ -1,5 +1,4 @@
 // What every screen shares, whether or not anyone is signed in.
-import drafts
 import icons { Icon }
 import widgets/dialog
 import widgets/toasts
@@ -13,7 +12,6 @@ pub view Layout(children: view()) {
   <div class.signed-out={Server.session_ended}>children()</div>
   <dialog.ConfirmDialog/>
   <toasts.ToastList/>
-  <drafts.UnsavedDrafts/>
 
   // The last title wins, and the screen's may be private.
   if Server.session_ended { <title>"Sign in again"</title> }

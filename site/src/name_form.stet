@@ -6,7 +6,7 @@ pub view NewNameForm(label: Str, button: Str, on.add: Name) {
   fn add(name: Name) { await on.add(name) }
 
   <form
-    class="row new-name"
+    class="row"
     on.submit={
       await add(form)
       form.reset()

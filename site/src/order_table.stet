@@ -15,6 +15,7 @@ data OrderRow {
   reserve: Int?,
   stock: Int?,
   order: Int,
+  surplus: Int = 0,  // the stock that nobody needs
   cost: Usd,
   separate: Int,
   savings: Usd,
@@ -30,6 +31,7 @@ fn size_row(line: OrderLine) -> OrderRow {
     reserve: line.units.reserve,
     stock: line.stock,
     order: line.units.order,
+    surplus: max(0, line.stock - line.units.planned - line.units.reserve),
     cost: line.cost,
     separate: line.units.separate,
     savings: line.savings,
@@ -68,6 +70,7 @@ pub view OrderTable(order: Order) {
     view cell(row, field) {
       match field {
         "name" => <span class.total={row.id == "total"}>{row.name}</span>
+        "order" if row.surplus > 0 => { <small class="muted">"{row.surplus.with_commas()} left over"</small> " 0" }
         "cost" => "{dollars(row.cost, order)}"
         "savings" => <span class={if row.savings > 0 { "success" } else { "muted" }}>
           {dollars(row.savings, order)}

@@ -1,5 +1,6 @@
 // The frame around the screens of someone who is signed in.
 import avatar { Avatar }
+import drafts
 import icons { Icon }
 import router
 import widgets/menus
@@ -52,7 +53,7 @@ view Frame(home: Home, year: Int?, children: view()) {
         }
         if home.is_officer { <NavLink to="/people" icon={icons.users} label="People"/> }
       </nav>
-      <div class="row account">
+      <div class="row account screen-only">
         <a href="/account" aria-label="Your account">
           <Avatar name={home.name}/>
           <span class="wide-only">{home.name}</span>
@@ -67,7 +68,10 @@ view Frame(home: Home, year: Int?, children: view()) {
         </button>
       </div>
     </header>
-    <main class="flow">children()</main>
+    <main class="flow">
+      children()
+      <drafts.UnsavedDrafts/>
+    </main>
   </div>
 }
 
@@ -77,7 +81,7 @@ pub fn first_screen(home: Home, year: Int) -> Href {
 }
 
 view YearMenu(home: Home, shown: Int) {
-  <menus.Menu class="year-menu" aria-label="Year {shown}">
+  <menus.Menu class="screen-only" aria-label="Year {shown}">
     view label() {
       <Icon name={icons.calendar}/> "{shown}" <Icon name={icons.chevron_down} class="end"/>
     }

@@ -1,4 +1,5 @@
 // The form in which a district's engineers enter what it needs.
+import browser
 import calls { Edit }
 import drafts
 import editing { Draft }
@@ -114,6 +115,11 @@ view CountTable(sheet: Worksheet, edit needs: Draft<Needs>) {
 
 view CountField(label: Str, edit count: Draft<Count>) {
   <div class="count-field">
-    <input aria-label={label} inputmode="numeric" autocomplete="off" value={edit @count} required/>
+    <input aria-label={label} inputmode="numeric" autocomplete="off" value={edit @count} required on.focus={select_all(event.handle)}/>
   </div>
+}
+
+// Typing then replaces the figure. Otherwise a click before a 0 would turn a typed 4 into 40.
+fn select_all(focus: EventHandle) {
+  if browser.event_of(focus)?.target?.as<HTMLInputElement>() is some(input) { input.select() }
 }
