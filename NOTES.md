@@ -39,7 +39,7 @@ Each has been decided for now, as the line says.
 - The due date is a reminder. A late request is still taken, until the order is final. A due date can't be set to a day that has passed.
 - A request for nothing can be handed in, since a district may need nothing.
 - Returning a request takes a reason, which only officers and that district see. An accepted request can still be returned.
-- An engineer works in one district, and a district may have several engineers, who share its draft. Someone who becomes an officer stops being their district's engineer.
+- An engineer works in one district, and a district may have several engineers, who share its draft. Someone who becomes an officer, or is disabled, stops being their district's engineer.
 - A size is a rating in kVA and a mounting. Those can't be edited, since that would change what people had asked for. Its price and stock can.
 - A district can't be removed once it has handed in a request that year. Removing one deletes its draft, and leaves its engineers with no district.
 - Removing a storm group leaves its districts on their own.

@@ -102,3 +102,12 @@ test "only an engineer works in a district, and only while it exists" with scena
       and e.message == "That district has been removed."
   })
 }
+
+test "an engineer who is disabled leaves their district" with scenarios {
+  play(() => {
+    officer = started()
+    (_, ann_id) = invited("ann", district_id: add_district(officer, "Coast"))
+    officer.send(Server.people.set_disabled(ann_id, true))
+    expect officer.send(Server.districts.list(2028))[0].engineers.is_empty()
+  })
+}
