@@ -1,14 +1,13 @@
 // The districts in a year's plan, and who works in each.
 import calls
-import editing { Draft }
 import fields
 import icons
 import extra/data_table
 import widgets/dialog
 import ../../src/districts { ListedDistrict }
 import ../../src/years
-import ./layout { Blank, Field, FormButtons, FormDialog, IconButton }
-import ./name_form { NewNameForm }
+import ./layout { Blank, IconButton }
+import ./name_forms { NewNameForm, RenameDialog }
 import ./shell { YearShell }
 import ./tables { one_page }
 
@@ -85,24 +84,6 @@ view DistrictButtons(year: Int, district: ListedDistrict) {
     }
   />
   if @is_renaming {
-    <RenameDialog year={year} district={district} on.close={@is_renaming = false}/>
+    <RenameDialog id={district.id} name={district.name} on.save={_ = await Server.districts.rename(year, district.id, value)} on.close={@is_renaming = false}/>
   }
-}
-
-view RenameDialog(year: Int, district: ListedDistrict, on.close) {
-  var draft = Draft.of(district.name)
-
-  <FormDialog title="Rename {district.name}" on.close={on.close()}>
-    <form
-      edits={edit @draft}
-      key={district.id}
-      on.submit={
-        await Server.districts.rename(year, district.id, form)
-        on.close()
-      }
-    >
-      <Field label="Name" value={edit @draft} required/>
-      <FormButtons label="Save" on.cancel={on.close()}/>
-    </form>
-  </FormDialog>
 }
