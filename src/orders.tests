@@ -92,6 +92,21 @@ test "the order is empty until a request is accepted, and sealed until yours is 
   })
 }
 
+test "a chart has the six neediest, and counts the rest" with test_tabs {
+  play(() => {
+    officer = small_utility().officer
+    for spares in 1..=8 {
+      author = engineer("engineer{spares}", add_district(officer, "District {spares}"))
+      author.hand_in([(0, spares)])
+      accept_from(officer, author)
+    }
+
+    tab = officer.open_tab("/years/2028/order")
+    expect tab.texts(css(".bar-count")) == ["8", "7", "6", "5", "4", "3"]
+      and tab.is_visible("and 2 more")
+  })
+}
+
 test "the order downloads as a spreadsheet" with test_tabs {
   play(() => {
     tab = three_accepted().officer.open_tab("/years/2028/order")
@@ -136,6 +151,10 @@ test "an officer makes the order final, which locks every screen, and reopens it
       tab.click(screen)
       expect tab.count(css("main button:not(th button), main input")) == 0
     }
+
+    tab.click("Requests")
+    tab.click("Coast")
+    expect tab.is_visible("Accepted") and not tab.is_visible("Return")
 
     tab.click("Order")
     tab.click("Reopen")

@@ -2,8 +2,9 @@ import test_tabs { css }
 import server/scenarios { becomes_true }
 import ./districts { add_district }
 import ./main { play }
+import ./review { accept_from, return_to }
 import ./sizes { table_rows }
-import ./utility { small_utility, Utility }
+import ./utility { engineer, small_utility, Utility }
 import ./years { started }
 
 with scenarios
@@ -29,6 +30,20 @@ test "an officer sees what has been handed in, and no drafts" with test_tabs {
     tab.click("Back to the list")
     tab.click("Hills")
     expect tab.is_visible("Nothing has been handed in")
+  })
+}
+
+test "the counts follow each decision" with test_tabs {
+  play(() => {
+    Utility { officer, ann, bo } = small_utility()
+    cy = engineer("cy", add_district(officer, "Valley"))
+    for author in [copy ann, copy bo, copy cy] { author.hand_in([(1, 1)]) }
+    accept_from(officer, ann)
+    accept_from(officer, bo)
+    return_to(officer, cy)
+    tab = officer.open_tab("/")
+    expect tab.texts(css(".stats dd")) == ["2 of 3", "0", "1", "0"]
+    expect tab.texts(css("td .badge")) == ["Accepted", "Accepted", "Returned"]
   })
 }
 

@@ -51,6 +51,19 @@ test "a request is returned, corrected and accepted" with test_tabs {
   })
 }
 
+test "changes are shown against the last hand-in, and not the first" {
+  play(() => {
+    Utility { officer, ann, .. } = small_utility()
+    for spares in [30, 20] {
+      ann.hand_in([(4, spares)])
+      return_to(officer, ann)
+    }
+
+    ann.hand_in([(4, 12)])
+    expect shown_to(officer, ann).lines[0].earlier_spares == 20
+  })
+}
+
 test "a returned request closes the others again, and its new draft stays private" {
   play(() => {
     Utility { officer, ann, bo } = small_utility()

@@ -5,10 +5,11 @@ import ./account { joined, signed_in }
 import ./groups { add_group }
 import ./main { play }
 import ./orders { finish_order }
-import ./review { accept_from }
+import ./review { accept_from, return_to }
 import ./sizes { Supply, table_rows }
 import ./utility { small_utility, Utility }
 import ./requests
+import ./worksheet
 
 with scenarios
 
@@ -115,6 +116,18 @@ test "an engineer starts the next year blank and sealed, beside last year's figu
     expect ann.client.send(Server.requests.list(2029)) is none
     expect ann.client.send(Server.requests.list(2028)) is not none
     expect bo.client.send(Server.requests.list(2028)) is none
+  })
+}
+
+test "figures that were returned aren't offered as last year's" {
+  play(() => {
+    Utility { officer, ann, .. } = small_utility()
+    ann.hand_in([(4, 600)])
+    return_to(officer, ann)
+    finish_order(officer)
+    officer.send(Server.years.start_next(2028, day("2028-04-30")))
+    expect ann.client.send(Server.worksheet.open(2029))?.sizes.all(size => size.last_year is none)
+      == true
   })
 }
 

@@ -84,6 +84,11 @@ view DistrictButtons(year: Int, district: ListedDistrict) {
     }
   />
   if @is_renaming {
-    <RenameDialog id={district.id} name={district.name} on.save={_ = await Server.districts.rename(year, district.id, value)} on.close={@is_renaming = false}/>
+    <RenameDialog
+      id={district.id}
+      name={district.name}
+      on.save={_ = await Server.districts.rename(year, district.id, value)}
+      on.close={@is_renaming = false}
+    />
   }
 }

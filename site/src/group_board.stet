@@ -114,6 +114,11 @@ view GroupHeader(year: Int, group: ListedGroup, cards: List<Card>, is_open: Bool
     }
   </header>
   if @is_renaming {
-    <RenameDialog id={group.id} name={group.name} on.save={_ = await Server.groups.rename(year, group.id, value)} on.close={@is_renaming = false}/>
+    <RenameDialog
+      id={group.id}
+      name={group.name}
+      on.save={_ = await Server.groups.rename(year, group.id, value)}
+      on.close={@is_renaming = false}
+    />
   }
 }

@@ -70,7 +70,9 @@ pub view OrderTable(order: Order) {
     view cell(row, field) {
       match field {
         "name" => <span class.total={row.id == "total"}>{row.name}</span>
-        "order" if row.surplus > 0 => { <small class="muted">"{row.surplus.with_commas()} left over"</small> " 0" }
+        "order" if row.surplus > 0 => {
+          <small class="muted">"{row.surplus.with_commas()} left over"</small> " 0"
+        }
         "cost" => "{dollars(row.cost, order)}"
         "savings" => <span class={if row.savings > 0 { "success" } else { "muted" }}>
           {dollars(row.savings, order)}

@@ -115,7 +115,14 @@ view CountTable(sheet: Worksheet, edit needs: Draft<Needs>) {
 
 view CountField(label: Str, edit count: Draft<Count>) {
   <div class="count-field">
-    <input aria-label={label} inputmode="numeric" autocomplete="off" value={edit @count} required on.focus={select_all(event.handle)}/>
+    <input
+      aria-label={label}
+      inputmode="numeric"
+      autocomplete="off"
+      value={edit @count}
+      required
+      on.focus={select_all(event.handle)}
+    />
   </div>
 }
 
