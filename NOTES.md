@@ -13,7 +13,7 @@ Each has been decided for now, as the line says.
 ### Who may see and do what
 | Person | Sees | Does |
 |-|-|-|
-| Someone with no district | Their own name, and which years there are | Nothing, until an officer gives them a district |
+| Someone with no district | Their own name, and which years there are, with their due dates and whether their orders are final | Nothing, until an officer gives them a district |
 | A district's engineer | Their district's draft, request and its history. Once that's handed in, that year's other requests and its order | Saves the draft, and hands it in |
 | A procurement officer | Every request that has been handed in, with its history, and the order. No drafts | Keeps the sizes, stock, districts and storm groups. Invites engineers and gives them districts. Accepts or returns requests, makes the order final, and starts the next year |
 | An admin | What an officer sees | What an officer does, and gives out roles |
@@ -37,13 +37,16 @@ Each has been decided for now, as the line says.
 
 ## Other rules that a user would notice
 - The due date is a reminder. A late request is still taken, until the order is final. A due date can't be set to a day that has passed.
+- Each year is sealed by itself. Handing in one year's request opens only that year, and a year in which a district handed in nothing stays closed to its engineers.
 - A request for nothing can be handed in, since a district may need nothing.
 - Returning a request takes a reason, which only officers and that district see. An accepted request can still be returned.
 - An engineer works in one district, and a district may have several engineers, who share its draft. Someone who becomes an officer, or is disabled, stops being their district's engineer.
 - A size is a rating in kVA and a mounting. Those can't be edited, since that would change what people had asked for. Its price and stock can.
+- A size that's added after a request is handed in counts as zero for that district, unless the request is returned. A size that only drafts or returned requests ask for can be removed, and drops out of them.
 - A district can't be removed once it has handed in a request that year. Removing one deletes its draft, and leaves its engineers with no district.
 - Removing a storm group leaves its districts on their own.
 - Within a year, no two sizes are the same, and no two districts or groups have the same name, whatever its capitals.
+- An order can be made final without the districts that haven't handed in, or whose requests were returned. The officer is told which those are.
 - The first year is this one or one of the next two. Each later year follows a final order, and starts with the same sizes, prices, districts and groups, but with no stock, which has to be counted again.
 - A final order can be reopened until the next year is started.
 - Prices are in US dollars. A year has at most 100 sizes, 200 districts and 200 groups, and a district asks for at most 9,999 of a size for each purpose.
