@@ -20,7 +20,7 @@ Anyone can also join with a code that's mailed to them, unless share/joining.ste
 **Proved**
 - For one size, given what each district asks for: the order is all planned installations plus the largest group's spares, less stock, and never below zero. An ungrouped district is its own group. The stock and the order cover a storm in any one group, and the order is never more than buying separately (src/pooling.stet). Choosing the requests that count, reading their figures and groups, and working out the money are only tested, against a slow model.
 - Until an engineer's own request is handed in, the list of requests, any one request and the order give them the same answers whatever another district hands in that year (src/secrecy.stet). That no other route gives it away is only tested.
-- The function that reads a saved draft gives it only to that district's engineers. The one that reads a request gives an engineer another district's only while their own is handed in, and without its history (src/access.stet). The compiler checks that no query can show either kind of row except through those two.
+- The function that reads a saved draft gives it only to that district's engineers. The one that reads a request gives an engineer another district's only while their own is handed in, and without its history (src/access.stet). The compiler checks that no query looks inside either kind of row except through those two, or the yes-or-no test of whether one's own request is handed in.
 - These hold for every mutation, including any that's added later (src/rules.stet):
   - Only an officer or an admin changes a year's plan, or says who works where.
   - Only a district's engineers change its draft or hand in its request. A draft also goes when its district is removed.

@@ -110,7 +110,7 @@ fieldset[name=code] { display: contents }
 .bought { background: #e6eef9 }
 .spared { background: repeating-linear-gradient(135deg, #6ee7a8 0 5px, #3fae78 5px 10px) }
 td.to-order, tr:has(.total) > * { font-weight: 700 }
-td.to-order small { margin-inline-end: .35rem; font-weight: 400 }
+td.to-order small { display: inline; margin-inline-end: .35rem; font-weight: 400 }
 tr:has(.total) { --row-background: var(--muted) }
 
 .charts { display: grid; grid-template-columns: repeat(auto-fill, minmax(min(19rem, 100%), 1fr)); gap: 1rem }

@@ -19,7 +19,8 @@ view GroupsScreen(year: Int) at "/years/{year}/groups" in YearShell {
     <hgroup>
       <h1>"Storm groups"</h1>
       <p>
-        "Drag together the districts that one storm could hit. The reserve covers a whole group at once."
+        if @is_open { "Drag together the districts that one storm could hit. " }
+        "The reserve covers a whole group at once."
       </p>
     </hgroup>
     if @is_open {

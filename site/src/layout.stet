@@ -60,8 +60,8 @@ pub view FormDialog(title: Str, on.close, children: view()) {
 
 pub view FormButtons(label: Str, on.cancel) {
   <footer>
-    <button class="primary">{label}</button>
     <button type="button" on.click={on.cancel()}>"Cancel"</button>
+    <button class="primary">{label}</button>
   </footer>
 }
 
