@@ -6,32 +6,45 @@ import ./access { Overview }
 import ./account { Byline, byline }
 import ./order_sheet { Basis, Order }
 import ./plan { Plan }
+import ./pooling { Pooled }
 import ./request { Stamp }
 import ./state { State }
 
-// What an officer agrees to in making an order final.
-pub data Terms { items: List<Item>, left_out: List<Text> }
-pub data Item { name: Text, units: Int, price: Usd }
+// What an officer agrees to in making an order final: each size's sum, and each district's part in
+// it. The revisions stand for the requests' figures, which could be too many to send back.
+pub data Terms { items: List<Item>, parts: List<DistrictPart> }
+pub data Item { name: Text, price: Usd, stock: Int, units: Pooled }
+pub data DistrictPart { district: Text, group: Text?, revision: Int? }
 
-fn terms(order: Order) -> Terms {
+fn terms(overview: Overview, order: Order) -> Terms {
+  Overview { plan, requests } = overview
   Terms {
     items: order.lines.map(line => Item {
       name: line.name,
-      units: line.units.order,
       price: line.price,
+      stock: line.stock,
+      units: line.units,
     }),
-    left_out: order.left_out.map(it => Text(it.district)),
+    parts: plan.districts.map(district => DistrictPart {
+      district: district.name,
+      group: plan.groups.first_where(group => group.id == district.group_id)?.name,
+      revision: requests.get(district.id)?.revision(),
+    }),
   }
 }
 
-// `sign_off` says who made the order final, if anyone has.
-pub data ShownOrder { order: Order, terms: Terms, sign_off: Byline? }
+// Only an officer gets `terms`. `sign_off` says who made the order final, if anyone has.
+pub data ShownOrder { order: Order, terms: Terms?, sign_off: Byline? }
 
 // Gives none until the user may see other districts' requests, since the order is made from those.
 export query show(user: User, db: State, year: Int, basis: Basis) -> ShownOrder? {
-  Overview { plan, requests } = try access.overview(db, user, year)
-  order = order_sheet.work_out(plan, requests, basis)
-  ShownOrder { order, terms: terms(order), sign_off: plan.sign_off.map(stamp => byline(db, stamp)) }
+  overview = try access.overview(db, user, year)
+  order = order_sheet.work_out(overview.plan, overview.requests, basis)
+  ShownOrder {
+    order,
+    terms: if access.is_officer(user) { terms(overview, order) } else { none },
+    sign_off: overview.plan.sign_off.map(stamp => byline(db, stamp)),
+  }
 }
 
 export mutation make_final(
@@ -42,16 +55,16 @@ export mutation make_final(
   seen: Seen<Terms>,
 ) {
   plan = access.plan_to_change(db, officer, year)
-  requests = access.officers_overview(db, officer, year).requests
+  overview = access.officers_overview(db, officer, year)
   for district in plan.districts {
-    if requests.get(district.id)?.status is some(:handed_in) {
+    if overview.requests.get(district.id)?.status is some(:handed_in) {
       fail calls.invalid(
         "{district.name}'s request is waiting for review. Accept or return it first."
       )
     }
   }
 
-  seen.check_unchanged(terms(order_sheet.work_out(plan, requests, :accepted)))
+  seen.check_unchanged(terms(overview, order_sheet.work_out(plan, overview.requests, :accepted)))
   db.plans.put(year, Plan { ..plan, sign_off: Stamp(tx) })
 }
 

@@ -6,8 +6,8 @@ import ./districts { add_district }
 import ./groups { add_group }
 import ./main { play }
 import ./review { accept_from, return_to }
-import ./sizes { add_size, table_rows }
-import ./utility { engineer, small_utility, Utility }
+import ./sizes { add_size, Supply, table_rows }
+import ./utility { Engineer, engineer, small_utility, Utility }
 import ./years { day }
 import ./worksheet
 
@@ -129,8 +129,12 @@ fn shown_to(officer: TestClient) -> ShownOrder {
   officer.send(Server.orders.show(2028, :accepted)) else panic("an officer sees the order")
 }
 
+pub fn agreed(shown: ShownOrder) -> Seen<Terms> {
+  Seen.of(shown.terms else panic("an officer gets the terms"))
+}
+
 pub fn finish_order(officer: TestClient) {
-  officer.send(Server.orders.make_final(2028, Seen.of(shown_to(officer).terms)))
+  officer.send(Server.orders.make_final(2028, agreed(shown_to(officer))))
 }
 
 test "an officer makes the order final, which locks every screen, and reopens it" with test_tabs {
@@ -188,7 +192,7 @@ test "an order isn't made final while a request waits, or from a screen that's b
     with test_tabs {
   play(() => {
     Utility { officer, ann, .. } = three_accepted()
-    seen = Seen.of(shown_to(officer).terms)
+    seen = agreed(shown_to(officer))
     return_to(officer, ann)
     ann.hand_in([(40, 6), (1, 2)])
     refusal = "Coast's request is waiting for review. Accept or return it first."
@@ -200,7 +204,69 @@ test "an order isn't made final while a request waits, or from a screen that's b
     accept_from(officer, ann)
     expect officer.send(Server.orders.make_final(2028, seen)) fails e
       and e.code == "changed_elsewhere"
-    expect finish_order(ann.client) fails e and e.kind is :forbidden
+    expect ann.client.send(Server.orders.make_final(2028, agreed(shown_to(officer)))) fails e
+      and e.kind is :forbidden
+  })
+}
+
+fn hand_in_again(officer: TestClient, author: Engineer, counts: [(Int, Int)]) {
+  return_to(officer, author)
+  author.hand_in(counts)
+  accept_from(officer, author)
+}
+
+test "an order isn't made final if its reserve has changed, though it buys just as many" {
+  play(() => {
+    Utility { officer, ann, .. } = small_utility()
+    ann.hand_in([(4, 6)])
+    accept_from(officer, ann)
+    seen = shown_to(officer)
+    hand_in_again(officer, ann, [(10, 0)])
+    expect shown_to(officer).order.units == seen.order.units
+    expect officer.send(Server.orders.make_final(2028, agreed(seen))) fails e
+      and e.code == "changed_elsewhere"
+    finish_order(officer)
+  })
+}
+
+// None of these changes what's bought.
+type QuietChange = recount | trade_spares | rename_group | replace_group
+
+test "an order isn't made final after a change to its stock, its groups or who needs what" {
+  play(() => {
+    Utility { officer, ann, bo } = three_accepted()
+    seen = shown_to(officer)
+    match each(QuietChange.all) {
+      :recount => {
+        large = copy officer.send(Server.sizes.list(2028))[1]
+        recount = Edit.of(large.supply, Supply { ..large.supply, stock: 19 })
+        _ = officer.send(Server.sizes.update(2028, large.id, recount))
+      }
+      :trade_spares => {
+        hand_in_again(officer, ann, [(4, 5), (1, 2)])
+        hand_in_again(officer, bo, [(2, 6), (0, 4)])
+      }
+      :rename_group => {
+        gulf = copy officer.send(Server.groups.board(2028)).groups[0]
+        _ = officer.send(Server.groups.rename(2028, gulf.id, Edit.of("Gulf", "Inland")))
+      }
+      :replace_group => _ = add_group(officer, "Inland", [ann.district_id, bo.district_id])
+    }
+
+    expect shown_to(officer).order.cost == seen.order.cost
+    expect officer.send(Server.orders.make_final(2028, agreed(seen))) fails e
+      and e.code == "changed_elsewhere"
+  })
+}
+
+test "a new draft or due date doesn't stop an order from being made final" {
+  play(() => {
+    Utility { officer, ann, .. } = small_utility()
+    seen = shown_to(officer)
+    ann.save(ann.fill_in([(4, 6)]))
+    _ = officer.send(Server.years.set_due(2028, Edit.of(day("2027-04-30"), day("2027-05-30"))))
+    officer.send(Server.orders.make_final(2028, agreed(seen)))
+    expect shown_to(officer).sign_off is not none
   })
 }
 
@@ -208,7 +274,7 @@ test "a request that's handed in as the order is made final is never stranded" {
   play(() => {
     simulate(only: [], () => {
       Utility { officer, ann, .. } = small_utility()
-      finishing = Server.orders.make_final(2028, Seen.of(shown_to(officer).terms))
+      finishing = Server.orders.make_final(2028, agreed(shown_to(officer)))
       handing_in = Server.worksheet.hand_in(2028, ann.district_id, ann.fill_in([(4, 6)]))
       statuses = tasks.map_index(2, i => {
         if i == 0 {

@@ -3,7 +3,7 @@ import calls { Seen }
 import server/scenarios
 import ./groups { add_group }
 import ./main { play }
-import ./orders { finish_order }
+import ./orders { finish_order, ShownOrder }
 import ./request { Status }
 import ./review
 import ./utility { Engineer, small_utility, Utility }
@@ -113,7 +113,8 @@ test "in any season, the order and who may see it follow what was accepted" (ste
       for who in Who.all {
         is_handed_in = model.districts[Int(who)].status is some(:handed_in) | some(:accepted)
         seen = utility.engineer(who).client.send(Server.orders.show(2028, :accepted))
-        expect seen == if is_handed_in { shown } else { none }
+        expect seen
+          == if is_handed_in { shown.map(it => ShownOrder { ..it, terms: none }) } else { none }
       }
     }
   })

@@ -66,9 +66,9 @@ view OrderHeader(year: Int, shown: ShownOrder, home: Home, is_preview: Bool) {
       if @counted > 0 {
         <ExportMenu order={shown.order} file_name="transformers-{year}-{@stage}.csv"/>
       }
-      if home.is_officer and home.years.first()?.number == year and not is_preview {
+      if shown.terms is some(terms) and home.years.first()?.number == year and not is_preview {
         match shown.sign_off {
-          none => <MakeFinalButton year={year} shown={shown}/>
+          none => <MakeFinalButton year={year} order={shown.order} terms={terms}/>
           some(sign_off) => {
             <ReopenButton year={year} signed_at={sign_off.at}/>
             <NextYearButton finished={year}/>

@@ -4,16 +4,17 @@ import icons { Icon }
 import router
 import widgets/dialog
 import widgets/toasts
-import ../../src/orders { ShownOrder }
+import ../../src/order_sheet { Order }
+import ../../src/orders { Terms }
 import ../../src/years
 import ./figures { dollars }
 import ./layout { Field, FormButtons, FormDialog }
 
-pub view MakeFinalButton(year: Int, shown: ShownOrder) {
-  live decision = calls.deciding_on(shown.terms)
+pub view MakeFinalButton(year: Int, order: Order, terms: Terms) {
+  live decision = calls.deciding_on(terms)
 
   fn confirm() -> Bool {
-    if shown.order.left_out.first_where(it => it.status is some(:handed_in)) is some(waiting) {
+    if order.left_out.first_where(it => it.status is some(:handed_in)) is some(waiting) {
       toasts.show(
         "{waiting.district}'s request is waiting for review. Accept or return it first.",
         kind: :warning,
@@ -21,9 +22,9 @@ pub view MakeFinalButton(year: Int, shown: ShownOrder) {
       return false
     }
 
-    var detail = "It's for {shown.order.units.with_noun("transformer", "transformers")}, at {dollars(shown.order.cost, shown.order)}."
-    if not shown.terms.left_out.is_empty() {
-      detail += " It has nothing for {shown.terms.left_out.join(", ")}."
+    var detail = "It's for {order.units.with_noun("transformer", "transformers")}, at {dollars(order.cost, order)}."
+    if not order.left_out.is_empty() {
+      detail += " It has nothing for {order.left_out.map(it => it.district).join(", ")}."
     }
 
     detail += " Requests, groups and stock will be locked."
