@@ -32,7 +32,8 @@ Each has been decided for now, as the line says.
 - A request that has been handed in can't be changed or taken back, so nobody can look at the others and then adjust their own. Only an officer can return it.
 - Only an officer accepts or returns a request, and that never changes its figures. Nobody accepts a request that they handed in themselves.
 - Nobody accepts, returns or makes final something that has changed since they saw it.
-- A request's history is never rewritten.
+- A request's history is never rewritten. Each change adds one event, which says what happened, who did it and when.
+- A draft names who last saved it, and a final order who made it final.
 - Only an officer changes a year's sizes, stock, districts, groups or due date, or who works in which district.
 
 ## Other rules that a user would notice

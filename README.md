@@ -26,7 +26,8 @@ Anyone can also join with a code that's mailed to them, unless share/joining.ste
   - Only a district's engineers change its draft or hand in its request. A draft also goes when its district is removed.
   - Engineers can't change a request that's handed in, unless it's returned.
   - Only an officer or an admin accepts or returns a request, which leaves its figures alone. Nobody accepts one that they handed in.
-  - A request's history is only added to.
+  - A request's history is only added to. Each change adds one event, which has the new status, any figures that were handed in, the caller and the time.
+  - A draft that's saved, or an order that's made final, is stamped with the caller and the time.
   - While an order is final, its year's plan, drafts and requests don't change. It can only be reopened, and not once the next year is started.
 
 **Checked on every save, but not proved:** what a request asks for stays in the plan, and an order isn't made final while a request is waiting.

@@ -2,7 +2,7 @@
 import server/private_rows { Private }
 import server/saved_state { Tx }
 import ./plan { Plan }
-import ./request { is_handed_in, Request }
+import ./request { is_handed_in, Request, Stamp }
 import ./roles { Role }
 import ./state { State }
 
@@ -13,7 +13,7 @@ fn is_engineer_of(district_id: Str, db: State, tx: Tx) -> Bool {
 }
 
 // The claim in main.stet keeps any query from calling this.
-fn inside(row: Private<Request>?) -> Request? {
+fn inside<T: Copy>(row: Private<T>?) -> T? {
   stored = try row
   stored.read(private_rows.read_as(stored.owner))
 }
@@ -60,6 +60,36 @@ pub fn history_grows(before: State, after: State) -> Bool {
     history = inside(new_row)?.history else return false
     earlier = inside(old_row)?.history else []
     history.size == earlier.size + 1 and history[..earlier.size] == earlier
+  })
+}
+
+// This doesn't call `Stamp.new`, or a mistake there would change the rules along with the code.
+fn is_stamp_of(tx: Tx, stamp: Stamp?) -> Bool {
+  stamp is some(it) and it.user_id == tx.user_id and it.at == tx.now
+}
+
+pub fn history_is_true(before: State, after: State, tx: Tx) -> Bool {
+  after.requests.all_changes(before.requests, (_, _, new_row) => {
+    request = inside(new_row) else return true
+    event = request.history.last() else return false
+    is_what_happened = match event.step {
+      :handed_in(needs) =>
+        request.status is :handed_in and needs == request.needs and event.stamp == request.handed_in
+      :accepted => request.status is :accepted
+      :returned(_) => request.status is :returned
+    }
+
+    is_what_happened and is_stamp_of(tx, event.stamp)
+  })
+}
+
+pub fn stamps_are_true(before: State, after: State, tx: Tx) -> Bool {
+  drafts_are_stamped = after.drafts.all_changes(before.drafts, (_, _, new_row) => {
+    new_row is none or is_stamp_of(tx, inside(new_row)?.saved)
+  })
+
+  drafts_are_stamped and after.plans.all_changes(before.plans, (_, _, plan) => {
+    plan?.sign_off is none or is_stamp_of(tx, plan?.sign_off)
   })
 }
 

@@ -96,5 +96,17 @@ pub State is saved_state.Stored {
       rules.final_years_stay(before, after),
     )
     proved require final_years_stay
+
+    history_is_true = tx.keeps_rule(
+      "a request's newest event says what happened, who did it and when",
+      rules.history_is_true(before, after, tx),
+    )
+    proved require history_is_true
+
+    stamps_are_true = tx.keeps_rule(
+      "a draft or a final order says who saved it and when",
+      rules.stamps_are_true(before, after, tx),
+    )
+    proved require stamps_are_true
   }
 }
