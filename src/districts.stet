@@ -30,9 +30,9 @@ export mutation add(officer: Staff, edit db: State, edit tx: Tx, year: Int, name
     fail calls.invalid("A year can have {max_districts} districts at most.")
   }
 
-  id = tx.new_id()
+  id = plan.new_id(edit tx)
   plan.districts.push(District { id, name: unused_name(name, names_besides(plan, id)) })
-  plan.districts.sort_by(district => unicode.name_key(district.name))
+  sort_by_name(edit plan.districts)
   db.plans.put(year, plan)
   id
 }
@@ -48,9 +48,17 @@ export mutation rename(
   at = plan.district_position(id)
   name = unused_name(change.over(plan.districts[at].name), names_besides(plan, id))
   plan.districts[at].name = name
-  plan.districts.sort_by(district => unicode.name_key(district.name))
+  sort_by_name(edit plan.districts)
   db.plans.put(year, plan)
   name
+}
+
+fn sort_by_name(edit districts: List<District>) {
+  claim is_permutation(districts, old districts)
+  claim districts.all_distinct(it => it.id) == (old districts).all_distinct(it => it.id)
+
+  districts.sort_by(district => unicode.name_key(district.name))
+  proof permutation_distinct(districts, old districts, it => it.id)
 }
 
 fn names_besides(plan: Plan, id: Str) -> List<Text> {

@@ -49,7 +49,7 @@ export mutation add(officer: Staff, edit db: State, edit tx: Tx, year: Int, name
     fail calls.invalid("A year can have {max_groups} groups at most.")
   }
 
-  id = tx.new_id()
+  id = plan.new_id(edit tx)
   plan.groups.push(Group { id, name: unused_name(name, names_besides(plan, id)) })
   db.plans.put(year, plan)
   id

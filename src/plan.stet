@@ -3,6 +3,7 @@
 import calls
 import time
 import unicode
+import server/saved_state { Tx }
 import ../share/transformers { Price, Rating, Stock }
 import ./request { Stamp }
 
@@ -45,6 +46,19 @@ pub fn Plan.district_name(self, id: Str) -> Text { @districts[@district_position
 pub fn Plan.group_position(self, id: Str) -> Size {
   @groups.find_where(group => group.id == id)
     else fail calls.not_found("That group has been removed.")
+}
+
+// An id for a new size, district or group. The store never repeats one, but a proof can't know
+// that.
+pub fn Plan.new_id(self, edit tx: Tx) -> Text {
+  id = tx.new_id()
+  if @sizes.any(size => size.id == id)
+      or @has_district(id)
+      or @groups.any(group => group.id == id) {
+    panic("a new id is never in use")
+  }
+
+  id
 }
 
 // Returns the name without the spaces around it, and refuses one that's among those `taken`.

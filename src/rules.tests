@@ -2,7 +2,7 @@
 // would notice if a rule were weakened or removed.
 import server/saved_state
 import ../share/transformers { Rating }
-import ./plan { District, Plan, TransformerSize }
+import ./plan { District, Group, Plan, TransformerSize }
 import ./request { Event, Line, Needs, SavedDraft, Stamp, Status, Step }
 import ./years { day }
 
@@ -245,4 +245,41 @@ test "a final order isn't reopened once the next year is started" {
   change_plan(edit signed, sign_off)
   signed.plans.put(2029, Plan { due: day("2028-04-30") })
   expect not allows_plan("nothing in its year changes", signed, plan => { plan.sign_off = none })
+}
+
+// ## Invariants
+
+const gulf = Group { id: "gulf", name: "Gulf" }
+
+test "a plan lists nothing twice" {
+  repeated = each("nothing", "size", "rating", "district", "group")
+  is_saved = allows_plan("nothing twice", sample(), plan => {
+    plan.sizes.push(TransformerSize {
+      ..plan.sizes[0],
+      id: if repeated == "size" { "small" } else { "large" },
+      rating: Rating { kva: if repeated == "rating" { 25 } else { 50 }, mounting: :pole },
+    })
+
+    plan.districts.push(District {
+      id: if repeated == "district" { "coast" } else { "bay" },
+      name: "Bay",
+    })
+
+    plan.groups = [
+      gulf,
+      Group { id: if repeated == "group" { "gulf" } else { "north" }, name: "North" },
+    ]
+  })
+
+  expect is_saved == (repeated == "nothing")
+}
+
+test "a district's group exists" {
+  rule = "group exists"
+  var db = sample()
+  expect not allows_plan(rule, db, plan => { plan.districts[1].group_id = "gulf" })
+  change_plan(edit db, plan => plan.groups.push(gulf))
+  expect allows_plan(rule, db, plan => { plan.districts[1].group_id = "gulf" })
+  change_plan(edit db, plan => { plan.districts[1].group_id = "gulf" })
+  expect not allows_plan(rule, db, plan => plan.groups.clear())
 }

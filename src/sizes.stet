@@ -38,7 +38,7 @@ export mutation add(
     fail calls.invalid("A year can have {max_sizes} sizes at most.")
   }
 
-  id = tx.new_id()
+  id = plan.new_id(edit tx)
   plan.sizes.push(TransformerSize { id, rating, price: supply.price, stock: supply.stock })
   plan.sizes.sort_by(size => (Int(size.rating.mounting), size.rating.kva.units))
   db.plans.put(year, plan)

@@ -4,6 +4,8 @@ import server/members
 import server/private_rows { Private }
 import server/saved_state
 import server/store
+import ./invariants
+import ./invariants { is_valid }
 import ./plan { Plan }
 import ./request { Request, SavedDraft }
 import ./roles { Role }
@@ -108,5 +110,19 @@ pub State is saved_state.Stored {
       rules.stamps_are_true(before, after, tx),
     )
     proved require stamps_are_true
+
+    // No mutation makes the rows invalid. Only a test skips this.
+    if not tx.skips_proof {
+      proved require if is_valid(before) { is_valid(after) }
+    }
+  }
+
+  // This runs after `rules`, and also on all the rows when a new release starts.
+  fn invariants(before: State, after: State, edit checks: saved_state.Checks) {
+    checks.guard_rule("a plan lists nothing twice", invariants.nothing_is_repeated(before, after))
+    checks.guard_rule("a district's group exists", invariants.groups_exist(before, after))
+
+    // These tests miss nothing, so the server never starts on rows that aren't valid.
+    proved require if is_valid(before) and checks.have_passed() { is_valid(after) }
   }
 }
