@@ -23,7 +23,7 @@ Each has been decided for now, as the line says.
 - A district that's in no group is a group of its own.
 - Whichever one group a storm hits, the stock and the order cover its spares and everyone's planned installations.
 - Pooling never orders more than buying separately would.
-- Nothing that an accepted request asks for drops out of the order: its district and its sizes can't be removed.
+- Nothing that an accepted request asks for drops out of the order: it has no size twice, and its district and its sizes can't be removed.
 - A year's plan lists no size, district or group twice, and a district's group is one that it lists.
 - While an order is final, nothing in its year changes. It can't be made final while a request is waiting for review.
 

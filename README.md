@@ -29,8 +29,12 @@ Anyone can also join with a code that's mailed to them, unless share/joining.ste
   - A request's history is only added to. Each change adds one event, which has the new status, any figures that were handed in, the caller and the time.
   - A draft that's saved, or an order that's made final, is stamped with the caller and the time.
   - While an order is final, its year's plan, drafts and requests don't change. It can only be reopened, and not once the next year is started.
+- No mutation can make any of these false, and a release won't start on saved rows that break one (src/invariants.stet):
+  - A plan has no two sizes with the same id or rating, and no two districts or groups with the same id. A district's group is in its plan.
+  - A request has no size twice. Its district is in its year's plan, and so is each size that it asks for, unless it has been returned.
+  - No request is waiting for review in a year whose order is final.
 
-**Checked on every save, but not proved:** what a request asks for stays in the plan, and an order isn't made final while a request is waiting.
+**Checked on every save, but not proved:** only an officer sets someone else's name, and the id that the store gives a new size, district or group isn't in the plan already. The proof that ids differ rests on that check.
 
 **Only tested:** that allowed actions succeed, everything that the page shows, and what happens with an outdated screen, two people acting at once, a lost reply or a crash.
 

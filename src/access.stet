@@ -117,14 +117,31 @@ pub data Overview { plan: Plan, requests: Map<Text, Request> }
 // Returns none until the user may see other districts' requests. Every list and total is made from
 // this, since even a sum would give those away.
 pub fn overview(db: State, user: User, year: Int) -> Overview? {
+  // It has the saved plan, and each of its districts' requests with the saved status and figures.
+  claim if succeeds and result is some(found) {
+    db.plans.row(year) == found.plan and every district in found.plan.districts {
+      is_as_saved(db, year, district.id, found.requests.get(district.id))
+    }
+  }
+
   plan = find_plan(db, year)
   if not sees_other_districts(db, user, year) { return none }
   var requests = Map<Text, Request>()
-  for district in plan.districts {
+  for at, district in plan.districts {
+    invariant every id, found in requests { is_as_saved(db, year, id, found) }
+    invariant every done in plan.districts[..at] {
+      is_as_saved(db, year, done.id, requests.get(done.id))
+    }
+
     if request(db, user, year, district.id) is some(found) { requests[district.id] = found }
   }
 
   Overview { plan, requests }
+}
+
+spec fn is_as_saved(db: State, year: Int, district_id: Str, shown: Request?) -> Bool {
+  saved = unlocked(db, year, district_id)
+  shown?.status == saved?.status and shown?.needs == saved?.needs
 }
 
 pub fn officers_overview(db: State, officer: Staff, year: Int) -> Overview {

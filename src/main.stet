@@ -25,6 +25,7 @@ claim never uses private_rows.read_as except [
   access.request,
   access.sees_other_districts,
   state.State.rules,
+  state.State.invariants,
 ]
 
 fn main() {

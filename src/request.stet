@@ -52,6 +52,9 @@ pub fn Needs.line(self, size_id: Str) -> Line {
 
 // Returns these needs with one line for each of the plan's sizes, in its order.
 pub fn Needs.fitted_to(self, plan: Plan) -> Needs {
+  claim result.lines.size == plan.sizes.size
+  claim every i, size in plan.sizes { result.lines[i].size_id == size.id }
+
   Needs { lines: plan.sizes.map(size => @line(size.id)), note: @note }
 }
 

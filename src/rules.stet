@@ -2,7 +2,7 @@
 import server/private_rows { Private }
 import server/saved_state { Tx }
 import ./plan { Plan }
-import ./request { is_handed_in, Request, Stamp }
+import ./request { is_handed_in, Stamp }
 import ./roles { Role }
 import ./state { State }
 
@@ -13,7 +13,7 @@ fn is_engineer_of(district_id: Str, db: State, tx: Tx) -> Bool {
 }
 
 // The claim in main.stet keeps any query from calling this.
-fn inside<T: Copy>(row: Private<T>?) -> T? {
+pub fn inside<T: Copy>(row: Private<T>?) -> T? {
   stored = try row
   stored.read(private_rows.read_as(stored.owner))
 }
@@ -108,27 +108,3 @@ pub fn final_years_stay(before: State, after: State) -> Bool {
 }
 
 fn is_final(db: State, year: Int) -> Bool { db.plans.get(year)?.sign_off is not none }
-
-pub fn reviewed_before_final(before: State, after: State) -> Bool {
-  after.plans.all_changes(before.plans, (year, _, _) => {
-    not is_final(after, year)
-      or after.requests.all().under(year).values().all(row => inside(row)?.status != :handed_in)
-  })
-}
-
-// The order is worked out from the plan's districts and sizes, so it would silently leave out any
-// other.
-pub fn requests_stay_planned(before: State, after: State) -> Bool {
-  fits = after.requests.all_changes(before.requests, (key, _, _) => is_planned(after, key))
-  fits and after.plans.all_changes(before.plans, (year, _, _) => {
-    after.requests.all().under(year).keys().all(key => is_planned(after, key))
-  })
-}
-
-fn is_planned(db: State, key: (Int, Text)) -> Bool {
-  request = inside(db.requests.get(key)) else return true
-  plan = db.plans.get(key.0) else return false
-  asked_for = request.needs.lines.filter(line => line.planned > 0 or line.spares > 0)
-  has_sizes = asked_for.all(line => plan.sizes.any(size => size.id == line.size_id))
-  plan.has_district(key.1) and (has_sizes or request.status is :returned)
-}

@@ -3,7 +3,7 @@
 import server/saved_state
 import ../share/transformers { Rating }
 import ./plan { District, Group, Plan, TransformerSize }
-import ./request { Event, Line, Needs, SavedDraft, Stamp, Status, Step }
+import ./request { Event, Line, Needs, Request, SavedDraft, Stamp, Status, Step }
 import ./years { day }
 
 // Ann works in Coast, and Bo in Hills. Olga worked in Coast before she became an officer.
@@ -282,4 +282,24 @@ test "a district's group exists" {
   expect allows_plan(rule, db, plan => { plan.districts[1].group_id = "gulf" })
   change_plan(edit db, plan => { plan.districts[1].group_id = "gulf" })
   expect not allows_plan(rule, db, plan => plan.groups.clear())
+}
+
+test "a request has no size twice" {
+  twice = Needs { lines: spares(1).lines + spares(2).lines }
+  expect not allows("no size twice", sample(), "ann", db => {
+    set_request(edit db, "ann", :handed_in, 1)
+    change_request(edit db, request => {
+      request.needs = twice
+      request.history[0].step = :handed_in(twice)
+    })
+  })
+}
+
+test "a year that has a request keeps its plan" {
+  expect not allows(
+    "stays in the plan",
+    with_request(:accepted),
+    "olga",
+    db => db.plans.remove(2028),
+  )
 }

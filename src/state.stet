@@ -4,8 +4,7 @@ import server/members
 import server/private_rows { Private }
 import server/saved_state
 import server/store
-import ./invariants
-import ./invariants { is_valid }
+import ./invariants { is_valid, plans_pass, requests_pass }
 import ./plan { Plan }
 import ./request { Request, SavedDraft }
 import ./roles { Role }
@@ -55,15 +54,6 @@ pub State is saved_state.Stored {
     State { names: _, plans: _, postings: _, drafts: _, requests: _ } = after
 
     tx.guard_rule("only an officer can set someone else's name", rules.own_name(before, after, tx))
-    tx.guard_rule(
-      "what a request asks for stays in the plan",
-      rules.requests_stay_planned(before, after),
-    )
-
-    tx.guard_rule(
-      "an order isn't made final while a request is waiting",
-      rules.reviewed_before_final(before, after),
-    )
 
     officers_plan = tx.keeps_rule(
       "only an officer changes a plan, or says who works where",
@@ -119,10 +109,29 @@ pub State is saved_state.Stored {
 
   // This runs after `rules`, and also on all the rows when a new release starts.
   fn invariants(before: State, after: State, edit checks: saved_state.Checks) {
-    checks.guard_rule("a plan lists nothing twice", invariants.nothing_is_repeated(before, after))
-    checks.guard_rule("a district's group exists", invariants.groups_exist(before, after))
+    checks.guard_rule(
+      "a plan lists nothing twice",
+      plans_pass(before, after, invariants.has_no_repeats),
+    )
 
-    // These tests miss nothing, so the server never starts on rows that aren't valid.
-    proved require if is_valid(before) and checks.have_passed() { is_valid(after) }
+    checks.guard_rule(
+      "a district's group exists",
+      plans_pass(before, after, invariants.has_its_groups),
+    )
+
+    checks.guard_rule(
+      "what a request asks for stays in the plan",
+      requests_pass(before, after, invariants.is_planned),
+    )
+
+    checks.guard_rule(
+      "a request has no size twice",
+      requests_pass(before, after, invariants.has_distinct_lines),
+    )
+
+    checks.guard_rule(
+      "an order isn't final while a request is waiting",
+      requests_pass(before, after, invariants.is_reviewed_if_final),
+    )
   }
 }
