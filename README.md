@@ -18,7 +18,12 @@ Anyone can also join with a code that's mailed to them, unless share/joining.ste
 
 ## What's proved, and what's tested
 **Proved**
-- For one size, given what each district asks for: the order is all planned installations plus the largest group's spares, less stock, and never below zero. An ungrouped district is its own group. The stock and the order cover a storm in any one group, and the order is never more than buying separately (src/pooling.stet). Choosing the requests that count, reading their figures and groups, and working out the money are only tested, against a slow model.
+- The order that `orders.show` sends is the brief's, for the saved plan and requests (src/brief.stet). An officer gets one for any year that has been started.
+  - Each accepted request counts exactly once, with its own figures and its district's group, and no other does. A preview adds those that are waiting for review.
+  - For each size, the order is all planned installations plus the largest group's spares, less that size's stock, and never below zero. An ungrouped district is its own group.
+  - Whatever an accepted request asks for has a line. The stock and the order cover a storm in any one group, and the order is never more than buying separately.
+  - Each line's cost and savings are its price times its units, and the totals add up the lines.
+  - The sizes' names, the chart's bars and the list of districts that are left out are only tested.
 - Until an engineer's own request is handed in, the list of requests, any one request and the order give them the same answers whatever another district hands in that year (src/secrecy.stet). That no other route gives it away is only tested.
 - The function that reads a saved draft gives it only to that district's engineers. The one that reads a request gives an engineer another district's only while their own is handed in, and without its history (src/access.stet). The compiler checks that no query looks inside either kind of row except through those two, or the yes-or-no test of whether one's own request is handed in.
 - These hold for every mutation, including any that's added later (src/rules.stet):
@@ -29,12 +34,12 @@ Anyone can also join with a code that's mailed to them, unless share/joining.ste
   - A request's history is only added to. Each change adds one event, which has the new status, any figures that were handed in, the caller and the time.
   - A draft that's saved, or an order that's made final, is stamped with the caller and the time.
   - While an order is final, its year's plan, drafts and requests don't change. It can only be reopened, and not once the next year is started.
-- No mutation can make any of these false, and a release won't start on saved rows that break one (src/invariants.stet):
+- No mutation can make any of these false, and they're true of a new store (src/invariants.stet):
   - A plan has no two sizes with the same id or rating, and no two districts or groups with the same id. A district's group is in its plan.
   - A request has no size twice. Its district is in its year's plan, and so is each size that it asks for, unless it has been returned.
   - No request is waiting for review in a year whose order is final.
 
-**Checked on every save, but not proved:** only an officer sets someone else's name, and the id that the store gives a new size, district or group isn't in the plan already. The proof that ids differ rests on that check.
+**Checked on every save, but not proved:** only an officer sets someone else's name, and the id that the store gives a new size, district or group isn't in the plan already. The proof that ids differ rests on that check. A new release also tests the invariants on the rows that it starts with, and won't start if one is broken. That this test misses nothing isn't proved.
 
 **Only tested:** that allowed actions succeed, everything that the page shows, and what happens with an outdated screen, two people acting at once, a lost reply or a crash.
 

@@ -1,8 +1,9 @@
 // Works out a year's order from its plan and its requests.
 import ../share/transformers { Usd }
+import ./brief
 import ./plan { District, Plan, TransformerSize }
 import ./pooling { Ask, Pooled, Zone }
-import ./request { Request, Status }
+import ./request { Needs, Request, Status }
 
 // The real order has only the accepted requests. A preview adds those that are waiting for review.
 pub type Basis = accepted | preview
@@ -44,20 +45,21 @@ pub data Order {
 
 // `requests` is by district id.
 pub fn work_out(plan: Plan, requests: Map<Text, Request>, basis: Basis) -> Order {
-  var counted = List<(District, Request)>(), left_out = List<LeftOut>()
-  for district in plan.districts {
+  claim brief.is_order_for(result, plan.sizes, shares(plan.districts, requests, basis))
+
+  var counted = List<(District, Needs)>(), left_out = List<LeftOut>()
+  for at, district in plan.districts {
+    invariant counted == shares(plan.districts[..at], requests, basis)
+
     found = requests.get(district.id)
     if found is some(request) and counts(basis, request.status) {
-      counted.push((district, request))
+      counted.push((district, request.needs))
     } else {
       left_out.push(LeftOut { district: district.name, status: found?.status })
     }
   }
 
-  lines = plan.sizes.map(size => {
-    order_line(plan, size, counted.map(((district, request)) => ask(district, request, size.id)))
-  })
-
+  lines = plan.sizes.map(size => order_line(plan, size, counted))
   (cost, savings) = (lines.sum(line => line.cost), lines.sum(line => line.savings))
   Order {
     lines,
@@ -71,8 +73,19 @@ pub fn work_out(plan: Plan, requests: Map<Text, Request>, basis: Basis) -> Order
   }
 }
 
-fn ask(district: District, request: Request, size_id: Str) -> Ask {
-  line = request.needs.line(size_id)
+pub spec fn shares(
+  districts: [District],
+  requests: Map<Text, Request>,
+  basis: Basis,
+) -> [(District, Needs)] {
+  districts.flat_map(district => brief.share(district, requests.get(district.id), basis))
+}
+
+fn ask(district: District, needs: Needs, size: TransformerSize) -> Ask {
+  claim result.district_id == district.id and result.group_id == district.group_id
+  claim result.planned == brief.planned(needs, size) and result.spares == brief.spares(needs, size)
+
+  line = needs.line(size.id)
   Ask {
     district_id: district.id,
     group_id: district.group_id,
@@ -81,7 +94,14 @@ fn ask(district: District, request: Request, size_id: Str) -> Ask {
   }
 }
 
-fn order_line(plan: Plan, size: TransformerSize, asks: [Ask]) -> OrderLine {
+fn order_line(plan: Plan, size: TransformerSize, counted: [(District, Needs)]) -> OrderLine {
+  claim brief.is_line_for(result, size, counted)
+
+  asks = counted.map(((district, needs)) => ask(district, needs, size))
+  prove every i in 0..asks.size {
+    pooling.storm_needs(asks[i], asks) == brief.storm_spares(counted[i].0, size, counted)
+  }
+
   units = pooling.pool(asks, size.stock)
   OrderLine {
     size_id: size.id,

@@ -4,10 +4,12 @@ import server/backend { Staff, Tx, User }
 import ../share/transformers { Usd }
 import ./access { Overview }
 import ./account { Byline, byline }
+import ./brief
 import ./order_sheet { Basis, Order }
 import ./plan { Plan }
 import ./pooling { Pooled }
 import ./request { Stamp }
+import ./roles { Role }
 import ./state { State }
 
 // What an officer agrees to in making an order final: each size's sum, and each district's part in
@@ -38,7 +40,24 @@ pub data ShownOrder { order: Order, terms: Terms?, sign_off: Byline? }
 
 // Gives none until the user may see other districts' requests, since the order is made from those.
 export query show(user: User, db: State, year: Int, basis: Basis) -> ShownOrder? {
+  // The order that's sent is the brief's, for the plan and the requests that are saved.
+  claim if succeeds and result is some(shown) {
+    db.plans.row(year) is some(plan)
+      and brief.is_order_for(
+        shown.order,
+        plan.sizes,
+        brief.saved_shares(db, year, plan.districts, basis),
+      )
+  }
+
+  // An officer gets it for any year that has been started.
+  claim if user.role >= Role.officer.rank() and db.plans.row(year) is not none {
+    succeeds and result is not none
+  }
+
   overview = try access.overview(db, user, year)
+  prove order_sheet.shares(overview.plan.districts, overview.requests, basis)
+    == brief.saved_shares(db, year, overview.plan.districts, basis)
   order = order_sheet.work_out(overview.plan, overview.requests, basis)
   ShownOrder {
     order,

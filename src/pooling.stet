@@ -63,7 +63,7 @@ pub fn pool(asks: [Ask], stock: Stock) -> Pooled {
 
 // The spares that are needed when a storm hits one district, and with it the rest of its group.
 // This is for the claims, so it doesn't use Zone, whose mistakes it would then share.
-spec fn storm_needs(hit: Ask, asks: [Ask]) -> Int {
+pub spec fn storm_needs(hit: Ask, asks: [Ask]) -> Int {
   asks.sum(ask => {
     is_hit_too = if hit.group_id is none {
       ask.group_id is none and ask.district_id == hit.district_id

@@ -1,0 +1,176 @@
+// What the brief says that a year's order is, for the claims on `order_sheet.work_out` and
+// `orders.show`. This calls none of the code that works it out, whose mistakes it would then share.
+import ./invariants { is_valid }
+import ./order_sheet { Basis, Order, OrderLine }
+import ./plan { District, Plan, TransformerSize }
+import ./request { Line, Needs, Request }
+import ./rules { inside }
+import ./state { State }
+
+// ## Which requests count
+
+// What a district brings to the order: its needs if its request counts, and otherwise nothing.
+pub spec fn share(district: District, request: Request?, basis: Basis) -> [(District, Needs)] {
+  if request is some(it) and is_counted(it, basis) { [(district, it.needs)] } else { [] }
+}
+
+spec fn is_counted(request: Request, basis: Basis) -> Bool {
+  request.status is :accepted or (request.status is :handed_in and basis is :preview)
+}
+
+pub spec fn saved_shares(
+  db: State,
+  year: Int,
+  districts: [District],
+  basis: Basis,
+) -> [(District, Needs)] {
+  districts.flat_map(
+    district => share(district, inside(db.requests.row((year, district.id))), basis)
+  )
+}
+
+spec fn should_count(db: State, year: Int, district_id: Text, basis: Basis) -> Bool {
+  inside(db.requests.row((year, district_id))) is some(request) and is_counted(request, basis)
+}
+
+// Each saved request that should count has exactly one share, and no other has any.
+pub proof fn each_request_counts_once(db: State, year: Int, district_id: Text, basis: Basis) {
+  require is_valid(db)
+  claim if db.plans.row(year) is some(plan) {
+    saved_shares(db, year, plan.districts, basis).count(it => it.0.id == district_id)
+      == if should_count(db, year, district_id, basis) { 1 } else { 0 }
+  }
+
+  if db.plans.row(year) is some(plan) {
+    counts_once_if_listed(db, year, plan.districts, district_id, basis)
+  }
+}
+
+proof fn counts_once_if_listed(
+  db: State,
+  year: Int,
+  districts: [District],
+  district_id: Text,
+  basis: Basis,
+) {
+  require districts.all_distinct(it => it.id)
+
+  spec is_listed = any district in districts { district.id == district_id }
+  claim saved_shares(db, year, districts, basis).count(it => it.0.id == district_id)
+    == if should_count(db, year, district_id, basis) and is_listed { 1 } else { 0 }
+
+  if districts.size > 0 {
+    counts_once_if_listed(db, year, districts[..districts.size - 1], district_id, basis)
+    prove districts == districts[..districts.size - 1] + [districts[districts.size - 1]]
+  }
+}
+
+// ## What they add up to
+
+pub spec fn is_order_for(
+  order: Order,
+  sizes: [TransformerSize],
+  shares: [(District, Needs)],
+) -> Bool {
+  order.counted_districts == shares.size
+    and has_right_totals(order)
+    and order.lines.size == sizes.size
+    and every i, size in sizes { is_line_for(order.lines[i], size, shares) }
+}
+
+pub spec fn is_line_for(
+  line: OrderLine,
+  size: TransformerSize,
+  shares: [(District, Needs)],
+) -> Bool {
+  units = line.units
+  line.size_id == size.id
+    and line.price == size.price
+    and line.stock == size.stock
+    and units.planned == shares.sum(it => planned(it.1, size))
+    and units.spares == shares.sum(it => spares(it.1, size))
+    and is_largest_storm(units.reserve, size, shares)
+    and units.order == max(0, units.planned + units.reserve - size.stock)
+    and units.separate == max(0, units.planned + units.spares - size.stock)
+    and units.order <= units.separate
+    and line.cost.units == size.price.units * units.order
+    and line.savings.units == size.price.units * (units.separate - units.order)
+}
+
+spec fn has_right_totals(order: Order) -> Bool {
+  order.units == order.lines.sum(line => line.units.order)
+    and order.separate_units == order.lines.sum(line => line.units.separate)
+    and order.cost.units == order.lines.sum(line => line.cost.units)
+    and order.savings.units == order.lines.sum(line => line.savings.units)
+    and order.separate_cost.units == order.cost.units + order.savings.units
+}
+
+spec fn is_largest_storm(reserve: Int, size: TransformerSize, shares: [(District, Needs)]) -> Bool {
+  if shares.is_empty() { return reserve == 0 }
+  (every hit in shares { storm_spares(hit.0, size, shares) <= reserve })
+    and (any hit in shares { storm_spares(hit.0, size, shares) == reserve })
+}
+
+// A storm that hits a district hits the rest of its group too, if it's in one.
+pub spec fn storm_spares(hit: District, size: TransformerSize, shares: [(District, Needs)]) -> Int {
+  shares.sum(it => {
+    is_hit_too = it.0.group_id == hit.group_id and (hit.group_id is not none or it.0.id == hit.id)
+    if is_hit_too { spares(it.1, size) } else { 0 }
+  })
+}
+
+pub spec fn planned(needs: Needs, size: TransformerSize) -> Int {
+  at = needs.lines.find_where(line => line.size_id == size.id) else return 0
+  needs.lines[at].planned
+}
+
+pub spec fn spares(needs: Needs, size: TransformerSize) -> Int {
+  at = needs.lines.find_where(line => line.size_id == size.id) else return 0
+  needs.lines[at].spares
+}
+
+// ## The harm that it rules out
+
+// Whatever an accepted request asks for has a line in the order, and the stock and the order cover
+// it.
+pub proof fn no_accepted_need_drops_out(
+  db: State,
+  year: Int,
+  plan: Plan,
+  order: Order,
+  district_id: Text,
+  request: Request,
+  asked: Line,
+) {
+  require is_valid(db) and identical(db.plans.row(year), some(plan))
+  require is_order_for(order, plan.sizes, saved_shares(db, year, plan.districts, :accepted))
+  require identical(inside(db.requests.row((year, district_id))), some(request))
+  require request.status is :accepted and request.needs.lines.has(asked)
+  require asked.planned + asked.spares > 0
+  claim any line in order.lines {
+    line.size_id == asked.size_id and line.stock + line.units.order >= asked.planned + asked.spares
+  }
+
+  shares = saved_shares(db, year, plan.districts, :accepted)
+  district_at = plan.districts.find_where(it => it.id == district_id) else return
+  size_at = plan.sizes.find_where(it => it.id == asked.size_id) else return
+  (district, size) = (plan.districts[district_at], plan.sizes[size_at])
+  prove shares.has((district, request.needs))
+  prove planned(request.needs, size) == asked.planned
+    and spares(request.needs, size) == asked.spares
+  share_at = shares.find((district, request.needs)) else return
+  covers_share(order.lines[size_at], size, shares, share_at)
+}
+
+proof fn covers_share(
+  line: OrderLine,
+  size: TransformerSize,
+  shares: [(District, Needs)],
+  at: Int,
+) {
+  require is_line_for(line, size, shares) and 0 <= at < shares.size
+  claim line.stock + line.units.order >= planned(shares[at].1, size) + spares(shares[at].1, size)
+
+  prove line.units.planned >= planned(shares[at].1, size)
+  prove storm_spares(shares[at].0, size, shares) >= spares(shares[at].1, size)
+}
