@@ -24,7 +24,10 @@ Anyone can also join with a code that's mailed to them, unless share/joining.ste
   - Whatever an accepted request asks for has a line. The stock and the order cover a storm in any one group, and the order is never more than buying separately.
   - Each line's cost and savings are its price times its units, and the totals add up the lines.
   - The sizes' names, the chart's bars and the list of districts that are left out are only tested.
-- Until an engineer's own request is handed in, the list of requests, any one request and the order give them the same answers whatever another district hands in that year (src/secrecy.stet). That no other route gives it away is only tested.
+- These replies and refusals stay the same if another district's request or draft is added, changed or removed (src/secrecy.stet):
+  - The list of years, the worksheet, saving and handing in, always. The draft and the request that those last two save stay the same too.
+  - A year's list of requests, any one request and the order, unless it's a request for that same year, and the caller is an officer or their own request for that year is handed in.
+  - That the officers' other routes don't give away a draft, and that the routes for accounts give away nothing, is only tested. How long a reply takes isn't checked.
 - The function that reads a saved draft gives it only to that district's engineers. The one that reads a request gives an engineer another district's only while their own is handed in, and without its history (src/access.stet). The compiler checks that no query looks inside either kind of row except through those two, or the yes-or-no test of whether one's own request is handed in.
 - These hold for every mutation, including any that's added later (src/rules.stet):
   - Only an officer or an admin changes a year's plan, or says who works where.

@@ -126,17 +126,29 @@ pub fn overview(db: State, user: User, year: Int) -> Overview? {
 
   plan = find_plan(db, year)
   if not sees_other_districts(db, user, year) { return none }
-  var requests = Map<Text, Request>()
-  for at, district in plan.districts {
-    invariant every id, found in requests { is_as_saved(db, year, id, found) }
-    invariant every done in plan.districts[..at] {
-      is_as_saved(db, year, done.id, requests.get(done.id))
-    }
 
-    if request(db, user, year, district.id) is some(found) { requests[district.id] = found }
+  // The proofs in secrecy.stet can follow reads in a list's `map`, but not in a loop.
+  rows = plan.districts.map(district => (Text(district.id), request(db, user, year, district.id)))
+  Overview { plan, requests: by_district(rows) }
+}
+
+fn by_district(rows: [(Text, Request?)]) -> Map<Text, Request> {
+  claim every row in rows {
+    any other in rows { other.0 == row.0 and result.get(row.0) == other.1 }
   }
 
-  Overview { plan, requests }
+  var requests = Map<Text, Request>()
+  for at, (district_id, row) in rows {
+    invariant every id, found in requests {
+      any other in rows { other.0 == id and other.1 == found }
+    }
+
+    invariant every done in rows[..at] { done.1 is none or requests.has(done.0) }
+
+    if row is some(found) { requests[district_id] = found }
+  }
+
+  requests
 }
 
 spec fn is_as_saved(db: State, year: Int, district_id: Str, shown: Request?) -> Bool {

@@ -137,6 +137,11 @@ pub fn finish_order(officer: TestClient) {
   officer.send(Server.orders.make_final(2028, agreed(shown_to(officer))))
 }
 
+pub fn reopen_order(officer: TestClient) {
+  signed_at = shown_to(officer).sign_off?.at else panic("the order is final")
+  officer.send(Server.orders.reopen(2028, Seen.of(signed_at)))
+}
+
 test "an officer makes the order final, which locks every screen, and reopens it" with test_tabs {
   play(() => {
     officer = three_accepted().officer

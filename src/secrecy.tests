@@ -5,8 +5,10 @@ import server/scenarios { anonymous }
 import server/two_worlds
 import ./account { joined }
 import ./main { play }
-import ./review { return_to }
+import ./orders { finish_order, reopen_order }
+import ./review { accept_from, return_to }
 import ./utility { small_utility, Utility }
+import ./years { day }
 import ./worksheet
 
 with scenarios
@@ -37,6 +39,13 @@ test "nobody outside a district can tell what's in its draft" {
       outsiders: [officer, bo.client],
       () => ann.client.post_call(saving),
     )
+
+    // two_worlds can't make up these writes, since each has to match what was seen.
+    return_to(officer, bo)
+    finish_order(officer)
+    reopen_order(officer)
+    bo.save(bo.fill_in([(2, 2)]))
+    bo.hand_in([(1, 1)])
   })
 }
 
@@ -52,6 +61,45 @@ test "once Bo's request is returned, he can't tell what Ann hands in" {
       outsiders: [bo.client],
       () => ann.client.post_call(handing_in),
     )
+    bo.save(bo.fill_in([(2, 2)]))
+  })
+}
+
+test "handing in last year's request doesn't open this year's" {
+  set_time_limit(5m)
+  two_worlds.run(play, worlds => {
+    Utility { officer, ann, bo } = small_utility()
+    bo.hand_in([(1, 1)])
+    accept_from(officer, bo)
+    finish_order(officer)
+    officer.send(Server.years.start_next(2028, day("2028-04-30")))
+    handing_in = Server.worksheet.hand_in(2029, ann.district_id, ann.fill_in([(4, 6)], year: 2029))
+    _ = worlds.secretly(
+      owner: ann.client,
+      outsiders: [bo.client],
+      () => ann.client.post_call(handing_in),
+    )
+    _ = bo.client.send(
+      Server.worksheet.save(2029, bo.district_id, bo.fill_in([(2, 2)], year: 2029))
+    )
+  })
+}
+
+test "handing in this year's request doesn't open a year that Bo missed" {
+  set_time_limit(5m)
+  two_worlds.run(play, worlds => {
+    Utility { officer, ann, bo } = small_utility()
+    _ = worlds.secretly(owner: ann.client, outsiders: [bo.client], () => {
+      ann.hand_in([(4, 6)], note: "harbor")
+      officer.post_call(Server.review.accept(2028, ann.district_id, Seen.of(1)))
+    })
+
+    finish_order(officer)
+    officer.send(Server.years.start_next(2028, day("2028-04-30")))
+    _ = bo.client.post_call(
+      Server.worksheet.save(2029, bo.district_id, bo.fill_in([(2, 2)], year: 2029))
+    )
+    bo.hand_in([(1, 1)], year: 2029)
   })
 }
 
@@ -71,5 +119,8 @@ test "another district can't tell why a request was returned" {
         Server.review.send_back(2028, ann.district_id, Seen.of(1), "A typo.")
       ),
     )
+    return_to(officer, bo)
+    bo.save(bo.fill_in([(2, 2)]))
+    bo.hand_in([(1, 1)])
   })
 }

@@ -27,13 +27,18 @@ pub fn engineer(name: Str, district_id: Str) -> Engineer {
   Engineer { client, user_id, district_id }
 }
 
-pub fn Engineer.draft(self) -> Needs {
-  (@client.send(Server.worksheet.open(2028)) else panic("they have a district")).needs
+pub fn Engineer.draft(self, year: Int = 2028) -> Needs {
+  (@client.send(Server.worksheet.open(year)) else panic("they have a district")).needs
 }
 
 // The change that their form would send, given the planned units and the spares of each size.
-pub fn Engineer.fill_in(self, counts: [(Int, Int)], note: Str = "") -> Edit<Needs> {
-  draft = @draft()
+pub fn Engineer.fill_in(
+  self,
+  counts: [(Int, Int)],
+  note: Str = "",
+  year: Int = 2028,
+) -> Edit<Needs> {
+  draft = @draft(year)
   lines = List.filled_by(counts.size, i => {
     Line { size_id: draft.lines[i].size_id, planned: counts[i].0, spares: counts[i].1 }
   })
@@ -45,6 +50,6 @@ pub fn Engineer.save(self, change: Edit<Needs>) {
   _ = @client.send(Server.worksheet.save(2028, @district_id, change))
 }
 
-pub fn Engineer.hand_in(self, counts: [(Int, Int)], note: Str = "") {
-  _ = @client.send(Server.worksheet.hand_in(2028, @district_id, @fill_in(counts, note: note)))
+pub fn Engineer.hand_in(self, counts: [(Int, Int)], note: Str = "", year: Int = 2028) {
+  _ = @client.send(Server.worksheet.hand_in(year, @district_id, @fill_in(counts, note, year)))
 }
