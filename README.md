@@ -44,7 +44,7 @@ Anyone can also join with a code that's mailed to them, unless share/joining.ste
 
 **Checked on every save, but not proved:** only an officer sets someone else's name, and the id that the store gives a new size, district or group isn't in the plan already. The proof that ids differ rests on that check. A new release also tests the invariants on the rows that it starts with, and won't start if one is broken. That this test misses nothing isn't proved.
 
-**Only tested:** that allowed actions succeed, everything that the page shows, and what happens with an outdated screen, two people acting at once, a lost reply or a crash.
+**Only tested:** that allowed actions succeed and save what was asked, that names differ within a plan, everything that the page shows, and what happens with an outdated screen, two people acting at once, a lost reply or a crash. That includes refusing to accept, return or make final what has changed since it was seen. src/season.tests plays random years, in which sizes, districts and groups come and go and engineers move. After each step it compares the refusal, every year's whole order and who may see it with a model.
 
 ## Finding your way
 - src/ is the server. Start with plan.stet, request.stet and pooling.stet, and then state.stet, rules.stet and access.stet. The files that routes.stet lists have the queries and mutations.

@@ -1,120 +1,201 @@
-// Plays a planning season in any order at all, and compares it with a model of what should count.
-import calls { Seen }
-import server/scenarios
-import ./groups { add_group }
+// Plays years of planning in any order at all, and compares the server with season_model.tests.
+import calls { Edit, Seen }
+import server/scenarios { TestClient }
+import ../share/transformers { Kva, Rating, Usd }
+import ./districts { add_district, ListedDistrict }
+import ./groups { add_group, ListedGroup }
 import ./main { play }
-import ./orders { finish_order, ShownOrder }
-import ./request { Status }
+import ./order_sheet { Basis, Order }
+import ./orders { agreed, ShownOrder }
+import ./request { Needs }
 import ./review
-import ./utility { Engineer, small_utility, Utility }
+import ./season_model { Kind, Model, Place, Shelf, Step, Wanted, Who }
+import ./sizes { ListedSize, Supply }
+import ./utility { Engineer, engineer, small_utility, Utility }
+import ./years { day }
+import ./people
 import ./requests
+import ./worksheet
 
-type Who = ann | bo
-type Few = Int where 0 <= it <= 9
+// An id is kept when its row is removed, so a later step acts as a screen that's behind would.
+type Season {
+  officer: TestClient,
+  engineers: List<Engineer>,
+  year: Int = 2028,
+  size_ids: List<Text>,
+  district_ids: List<Text>,
+  group_ids: List<Text>,
+  last_read: ShownOrder,
+}
 
-type Step =
-  | hand_in(Who, Few, Few)
-  | accept(Who)
-  | send_back(Who)
-  | group(Who, Bool)
-  | finish
-  | reopen
+fn Season.new() -> Season {
+  Utility { officer, ann, bo } = small_utility()
+  cy = engineer("cy", add_district(officer, "Valley"))
+  gulf = add_group(officer, "Gulf", [ann.district_id, bo.district_id])
+  north = add_group(officer, "North", [])
+  Season {
+    size_ids: officer.send(Server.sizes.list(2028)).map(size => Text(size.id)) + ["unlisted"],
+    district_ids: ["unlisted", ann.district_id, bo.district_id, cy.district_id],
+    group_ids: [gulf, north],
+    last_read: officer.send(Server.orders.show(2028, :accepted)) else never,
+    engineers: [ann, bo, cy],
+    officer,
+  }
+}
 
-data Asked { status: Status? = none, planned: Int = 0, spares: Int = 0, is_grouped: Bool = false }
-data Model { districts: [Asked; 2] = [Asked {}, Asked {}], is_final: Bool = false }
+fn Season.shown(self, year: Int, basis: Basis = :accepted) -> ShownOrder {
+  @officer.send(Server.orders.show(year, basis)) else panic("an officer sees the order")
+}
 
-// Returns false if the server should refuse the step.
-fn Model.apply(edit self, step: Step) -> Bool {
-  if @is_final != (step is :reopen) { return false }
-  match step {
-    :hand_in(who, planned, spares) => {
-      edit asked = @districts[Int(who)]
-      if asked.status is some(:handed_in) | some(:accepted) { return false }
-      asked = Asked { status: :handed_in, planned, spares, is_grouped: asked.is_grouped }
-    }
-    :accept(who) => {
-      if @districts[Int(who)].status is not some(:handed_in) { return false }
-      @districts[Int(who)].status = :accepted
-    }
-    :send_back(who) => {
-      if @districts[Int(who)].status is none | some(:returned) { return false }
-      @districts[Int(who)].status = :returned
-    }
-    :group(who, is_grouped) => @districts[Int(who)].is_grouped = is_grouped
-    :finish => {
-      if @districts.any(asked => asked.status is some(:handed_in)) { return false }
-      @is_final = true
-    }
-    :reopen => @is_final = false
+fn Season.revision(self, district_id: Str) -> Seen<Int> {
+  shown = @officer.send(Server.requests.one(@year, district_id)) catch e {
+    expect e.kind is :not_found
+    none
   }
 
-  true
+  Seen.of(shown?.request?.revision else 0)
 }
 
-// The order for the 25 kVA, of which 3 are in stock.
-fn Model.order(self) -> Int {
-  accepted = @districts.filter(asked => asked.status is some(:accepted))
-  spares = accepted.map(asked => asked.spares)
-  reserve = if accepted.all(asked => asked.is_grouped) { spares.sum() } else { spares.max() else 0 }
-  max(0, accepted.sum(asked => asked.planned) + reserve - 3)
+fn Season.size(self, kind: Kind) -> ListedSize {
+  id = @size_ids[Int(kind)]
+  @officer.send(Server.sizes.list(@year)).first_where(it => it.id == id)
+    else ListedSize { id, name: "Gone", supply: Supply { price: 1, stock: 0 } }
 }
 
-fn Utility.engineer(self, who: Who) -> Engineer {
-  if who is :ann { @ann } else { @bo }
+fn supply(shelf: Shelf) -> Supply { Supply { price: Usd.units(shelf.cents), stock: shelf.stock } }
+
+fn Season.hand_in(self, who: Who, wanted: [Wanted; 3]) {
+  author = @engineers[Int(who)]
+  draft = author.client.send(Server.worksheet.open(@year))?.needs else Needs {}
+  var typed = copy draft
+  for edit line in typed.lines {
+    Wanted { planned, spares } = wanted[@size_ids.find(line.size_id) else never]
+    (line.planned, line.spares) = (planned, spares)
+  }
+
+  _ = author.client.send(Server.worksheet.hand_in(@year, author.district_id, Edit.of(draft, typed)))
 }
 
-fn Utility.revision(self, who: Who) -> Seen<Int> {
-  Seen.of(
-    @officer.send(Server.requests.one(2028, @engineer(who).district_id))?.request?.revision else 0
-  )
-}
-
-fn Utility.perform(self, step: Step, group_id: Text) {
+fn Season.perform(edit self, step: Step) {
   match step {
-    :hand_in(who, planned, spares) => @engineer(who).hand_in([(planned, spares)])
-    :accept(who) =>
-      @officer.send(Server.review.accept(2028, @engineer(who).district_id, @revision(who)))
-    :send_back(who) => @officer.send(
-      Server.review.send_back(2028, @engineer(who).district_id, @revision(who), "No.")
-    )
-    :group(who, is_grouped) => {
-      @officer.send(
-        Server.groups.place(
-          @engineer(who).district_id,
-          2028,
-          if is_grouped { some(group_id) } else { none },
-        )
-      )
+    :hand_in(who, wanted) => @hand_in(who, wanted)
+    :accept(place) => {
+      id = @district_ids[Int(place)]
+      @officer.send(Server.review.accept(@year, id, @revision(id)))
     }
-    :finish => finish_order(@officer)
+    :send_back(place) => {
+      id = @district_ids[Int(place)]
+      @officer.send(Server.review.send_back(@year, id, @revision(id), "No."))
+    }
+    :add_size(kind, shelf) => {
+      rating = Rating { kva: Kva.units(kind.kva * 10), mounting: :pole }
+      @size_ids[Int(kind)] = @officer.send(Server.sizes.add(@year, rating, supply(shelf)))
+    }
+    :recount(kind, shelf) => {
+      size = @size(kind)
+      _ = @officer.send(Server.sizes.update(@year, size.id, Edit.of(size.supply, supply(shelf))))
+    }
+    :remove_size(kind) => @officer.send(Server.sizes.remove(@year, Seen.of(@size(kind))))
+    :add_district(place) =>
+      @district_ids[Int(place)] = @officer.send(Server.districts.add(@year, place.title))
+    :remove_district(place) => {
+      id = @district_ids[Int(place)]
+      listed = @officer.send(Server.districts.list(@year)).first_where(it => it.id == id)
+        else ListedDistrict { id, name: "Gone", engineers: [] }
+      @officer.send(Server.districts.remove(@year, Seen.of(listed)))
+    }
+    :add_group(storm) =>
+      @group_ids[Int(storm)] = @officer.send(Server.groups.add(@year, storm.title))
+    :remove_group(storm) => {
+      id = @group_ids[Int(storm)]
+      listed = @officer.send(Server.groups.board(@year)).groups.first_where(it => it.id == id)
+        else ListedGroup { id, name: "Gone", district_ids: [] }
+      @officer.send(Server.groups.remove(@year, Seen.of(listed)))
+    }
+    :group(place, storm) => {
+      group_id = storm.map(it => Text(@group_ids[Int(it)]))
+      @officer.send(Server.groups.place(@district_ids[Int(place)], @year, group_id))
+    }
+    :move(who, place) => {
+      district_id = place.map(it => Text(@district_ids[Int(it)]))
+      @officer.send(Server.people.set_district(@engineers[Int(who)].user_id, district_id))
+      if district_id is some(id) { @engineers[Int(who)].district_id = id }
+    }
+    :look => @last_read = @shown(@year)
+    :finish => @officer.send(Server.orders.make_final(@year, agreed(@last_read)))
     :reopen => {
-      signed_at = @officer.send(Server.orders.show(2028, :accepted))?.sign_off?.at
-      @officer.send(Server.orders.reopen(2028, Seen.of(signed_at else Moment.epoch())))
+      signed_at = @shown(@year).sign_off?.at else Moment.epoch()
+      @officer.send(Server.orders.reopen(@year, Seen.of(signed_at)))
+    }
+    :start_next => {
+      @officer.send(Server.years.start_next(@year, day("2028-04-30")))
+      @year += 1
+      @last_read = @shown(@year)
     }
   }
 }
 
-test "in any season, the order and who may see it follow what was accepted" (steps: [Step; 30])
-    with scenarios {
-  set_time_limit(120s)
-  play(() => {
-    utility = small_utility()
-    gulf = add_group(utility.officer, "Gulf", [])
-    var model = Model {}
-    for step in steps {
-      if model.apply(step) {
-        utility.perform(step, gulf)
-      } else {
-        expect utility.perform(step, gulf) fails e and e.kind is :invalid | :not_found
-      }
+fn as_modeled(take order: Order) -> Order {
+  for edit line in order.lines {
+    expect line.zones == line.zones.sorted_by(zone => -zone.spares)
+    line.size_id = ""
+    line.zones.sort_by(zone => zone.name[..])
+  }
 
-      shown = utility.officer.send(Server.orders.show(2028, :accepted))
-      expect shown?.order.lines[0].units.order == model.order()
-      for who in Who.all {
-        is_handed_in = model.districts[Int(who)].status is some(:handed_in) | some(:accepted)
-        seen = utility.engineer(who).client.send(Server.orders.show(2028, :accepted))
-        expect seen
-          == if is_handed_in { shown.map(it => ShownOrder { ..it, terms: none }) } else { none }
+  order
+}
+
+// Compares the whole of every year's order, and who may see it.
+fn Season.compare(self, model: Model) {
+  expect as_modeled(@shown(@year, :preview).order) == model.years.last()?.order(:preview)
+  for at, year in model.years {
+    shown = @shown(2028 + at)
+    expect as_modeled(shown.order) == year.order(:accepted)
+    expect (shown.sign_off is not none) == year.is_final
+    for who in Who.all {
+      seen = @engineers[Int(who)].client.send(Server.orders.show(2028 + at, :accepted))
+      expect seen
+        == if model.is_open_to(who, at) { some(ShownOrder { ..shown, terms: none }) } else { none }
+    }
+  }
+}
+
+// Steps that are drawn one by one seldom get a request accepted or a year finished, so some come in
+// runs that do.
+type Turn = anything([Step; 4]) | settle(Who, [Wanted; 3], Step) | end_year(Step, Bool)
+
+fn Turn.steps(self, model: Model) -> List<Step> {
+  match self {
+    :anything(steps) => steps.map(step => copy step)
+    :settle(who, wanted, then) => [
+      :hand_in(who, wanted),
+      :accept(model.postings[Int(who)] else :bay),
+      then,
+    ]
+    :end_year(meanwhile, moves_on) => [
+      :look,
+      meanwhile,
+      :finish,
+      if moves_on { :start_next } else { :reopen },
+    ]
+  }
+}
+
+test "in any season, the order and who may see it follow what was accepted" (turns: [Turn; 14])
+    with scenarios {
+  set_time_limit(5m)
+  play(() => {
+    var season = Season(), model = Model()
+    for turn in turns {
+      for step in turn.steps(model) {
+        model.apply(step) catch refusal {
+          expect season.perform(step) fails e and e.kind.name == refusal.name
+          season.compare(model)
+          continue
+        }
+
+        season.perform(step)
+        season.compare(model)
       }
     }
   })

@@ -1,0 +1,280 @@
+// A plain model of planning, written from NOTES.md. season.tests compares the server with it.
+import ../share/transformers { Usd }
+import ./order_sheet { Basis, LeftOut, Order, OrderLine, ZoneNeed }
+import ./pooling { Pooled }
+import ./request { Status }
+
+// There are few of each, so that random steps often name the same one. They're in the app's order.
+pub type Who = ann | bo | cy
+
+pub table Place | title: Str {
+  bay           | "Bay"
+  coast         | "Coast"
+  hills         | "Hills"
+  valley        | "Valley"
+}
+
+pub table Storm | title: Str {
+  gulf          | "Gulf"
+  north         | "North"
+}
+
+pub table Kind | kva: Int {
+  small        | 25
+  medium       | 50
+  large        | 75
+}
+
+pub type Few = Int where 0 <= it <= 9
+pub type Cents = Int where 1 <= it <= 999_999
+pub type OnHand = Int where 0 <= it <= 20
+pub data Wanted { planned: Few = 0, spares: Few = 0 }
+pub data Shelf { cents: Cents, stock: OnHand }
+
+// Each is taken in the newest year.
+pub type Step =
+  | hand_in(Who, [Wanted; 3])
+  | accept(Place)
+  | send_back(Place)
+  | add_size(Kind, Shelf)
+  | recount(Kind, Shelf)
+  | remove_size(Kind)
+  | add_district(Place)
+  | remove_district(Place)
+  | add_group(Storm)
+  | remove_group(Storm)
+  | group(Place, Storm?)
+  | move(Who, Place?)
+  | look    // The officer reads the order.
+  | finish  // They make final what they last read.
+  | reopen
+  | start_next
+
+pub type Refusal = invalid | not_found | forbidden
+
+// `since` is the first of `years` that it's in, since a removed district's name can be used again.
+data District {
+  since: Int = 0,
+  group: Storm? = none,
+  status: Status? = none,
+  changes: Int = 0,
+  wanted: [Wanted; 3] = [Wanted {}, Wanted {}, Wanted {}],
+}
+
+// The defaults are how a season starts.
+pub type Year {
+  pub shelves: [Shelf?; 3] = [
+    Shelf { cents: 200_000, stock: 3 },
+    Shelf { cents: 350_000, stock: 20 },
+    none,
+  ],
+  districts: [District?; 4] = [
+    none,
+    District { group: :gulf },
+    District { group: :gulf },
+    District {},
+  ],
+  groups: [Bool; 2] = [true, true],
+  pub is_final: Bool = false,
+}
+
+pub type Model {
+  pub years: List<Year> = [Year {}],
+  pub postings: [Place?; 3] = [Place.coast, Place.hills, Place.valley],
+  last_read: Year = Year {},
+}
+
+pub fn Model.new() -> Model { Model {} }
+
+fn need(condition: Bool, refusal: Refusal) {
+  if not condition { fail refusal }
+}
+
+// Fails as the server should, and then changes nothing.
+pub fn Model.apply(edit self, step: Step) {
+  newest = @years.size - 1
+  if step is :hand_in(who, _) { need(@postings[Int(who)] is not none, :forbidden) }
+  if step is not :move(_, _) | :look {
+    need(@years[newest].is_final == (step is :reopen | :start_next), :invalid)
+  }
+
+  var year = copy @years[newest]
+  match step {
+    :hand_in(who, wanted) => year.hand_in(@postings[Int(who)] else never, wanted)
+    :accept(place) => year.decide(place, :accepted)
+    :send_back(place) => year.decide(place, :returned)
+    :add_size(kind, shelf) => {
+      need(year.shelves[Int(kind)] is none, :invalid)
+      year.shelves[Int(kind)] = shelf
+    }
+    :recount(kind, shelf) => {
+      need(year.shelves[Int(kind)] is not none, :not_found)
+      year.shelves[Int(kind)] = shelf
+    }
+    :remove_size(kind) => year.remove_size(kind)
+    :add_district(place) => {
+      need(year.districts[Int(place)] is none, :invalid)
+      year.districts[Int(place)] = District { since: newest }
+    }
+    :remove_district(place) => {
+      need(year.district(place).status is none, :invalid)
+      year.districts[Int(place)] = none
+      for edit posting in @postings {
+        if posting == place { posting = none }
+      }
+    }
+    :add_group(storm) => {
+      need(not year.groups[Int(storm)], :invalid)
+      year.groups[Int(storm)] = true
+    }
+    :remove_group(storm) => year.remove_group(storm)
+    :group(place, group) => {
+      if group is some(storm) { need(year.groups[Int(storm)], :not_found) }
+      year.districts[Int(place)] = District { ..year.district(place), group }
+    }
+    :move(who, to) => {
+      if to is some(place) { need(year.districts[Int(place)] is not none, :invalid) }
+      @postings[Int(who)] = to
+    }
+    :look => @last_read = year
+    :finish => {
+      need(year.districts.all(it => it?.status != :handed_in), :invalid)
+      need(year.reads_as(@last_read), :invalid)
+      year.is_final = true
+    }
+    :reopen => year.is_final = false
+    :start_next => {
+      @last_read = year.next()
+      @years.push(year.next())
+    }
+  }
+
+  @years[newest] = year
+}
+
+// Whether an engineer may see the order of `years[at]`.
+pub fn Model.is_open_to(self, who: Who, at: Int) -> Bool {
+  place = @postings[Int(who)] else return false
+  own = @years.last()?.districts[Int(place)] else never
+  own.since <= at and @years[at].districts[Int(place)]?.is_handed_in() == true
+}
+
+fn District.is_handed_in(self) -> Bool { @status is some(:handed_in) | some(:accepted) }
+
+fn Year.district(self, place: Place) -> District {
+  @districts[Int(place)] else fail Refusal.not_found
+}
+
+fn Year.hand_in(edit self, place: Place, wanted: [Wanted; 3]) {
+  var district = @district(place)
+  need(not district.is_handed_in() and @shelves.any(it => it is not none), :invalid)
+  for at, shelf in @shelves {
+    district.wanted[at] = if shelf is none { Wanted {} } else { wanted[at] }
+  }
+
+  @districts[Int(place)] = District {
+    ..district,
+    status: :handed_in,
+    changes: district.changes + 1,
+  }
+}
+
+fn Year.decide(edit self, place: Place, status: Status) {
+  district = @district(place)
+  need(district.status is not none, :not_found)
+  need(district.is_handed_in() and district.status != status, :invalid)
+  @districts[Int(place)] = District { ..district, status, changes: district.changes + 1 }
+}
+
+fn Year.remove_size(edit self, kind: Kind) {
+  need(@shelves[Int(kind)] is not none, :not_found)
+  @shelves[Int(kind)] = none
+  for edit listed in @districts {
+    if edit listed is some(district) {
+      need(not district.is_handed_in() or district.wanted[Int(kind)] == Wanted {}, :invalid)
+      district.wanted[Int(kind)] = Wanted {}
+    }
+  }
+}
+
+fn Year.remove_group(edit self, storm: Storm) {
+  need(@groups[Int(storm)], :not_found)
+  @groups[Int(storm)] = false
+  for edit listed in @districts {
+    if edit listed is some(district) and district.group == storm { district.group = none }
+  }
+}
+
+fn Year.reads_as(self, other: Year) -> Bool {
+  @shelves == other.shelves
+    and @districts.map(it => (it?.group, it?.changes))
+      == other.districts.map(it => (it?.group, it?.changes))
+}
+
+fn Year.next(self) -> Year {
+  var next = Year { ..self, is_final: false }
+  for edit shelf in next.shelves { shelf = shelf.map(it => Shelf { ..it, stock: 0 }) }
+  for edit listed in next.districts {
+    listed = listed.map(it => District { since: it.since, group: it.group })
+  }
+
+  next
+}
+
+// ## The order
+
+// Its sizes have no ids, and its zones are in the order of their names.
+pub fn Year.order(self, basis: Basis) -> Order {
+  var counted = List<(Place, District)>(), left_out = List<LeftOut>()
+  for place in Place.all {
+    district = @districts[Int(place)] else continue
+    if district.status == :accepted or (basis is :preview and district.is_handed_in()) {
+      counted.push((place, district))
+    } else {
+      left_out.push(LeftOut { district: place.title, status: district.status })
+    }
+  }
+
+  lines =
+    Kind.all.filter_map(kind => @shelves[Int(kind)].map(shelf => line_for(kind, shelf, counted)))
+  Order {
+    lines,
+    units: lines.sum(line => line.units.order),
+    cost: lines.sum(line => line.cost),
+    separate_units: lines.sum(line => line.units.separate),
+    separate_cost: lines.sum(line => line.price * line.units.separate),
+    savings: lines.sum(line => line.savings),
+    counted_districts: counted.size,
+    left_out,
+  }
+}
+
+fn line_for(kind: Kind, shelf: Shelf, counted: [(Place, District)]) -> OrderLine {
+  var planned = 0, by_name = Map<Text, ZoneNeed>()
+  for (place, district) in counted {
+    name = Text(district.group?.title else place.title)
+    edit zone = by_name.get_or_insert(name, ZoneNeed {
+      name,
+      is_group: district.group is not none,
+      spares: 0,
+    })
+
+    zone.spares += district.wanted[Int(kind)].spares
+    planned += district.wanted[Int(kind)].planned
+  }
+
+  zones = by_name.values().filter(zone => zone.spares > 0).sorted_by(zone => zone.name[..])
+  (spares, reserve) = (zones.sum(it => it.spares), zones.map(it => it.spares).max() else 0)
+  order = max(0, planned + reserve - shelf.stock)
+  separate = max(0, planned + spares - shelf.stock)
+  OrderLine {
+    size_id: "",
+    name: "{kind.kva} kVA pole-mount",
+    price: Usd.units(shelf.cents),
+    stock: shelf.stock,
+    units: Pooled { planned, spares, reserve, order, separate },
+    cost: Usd.units(shelf.cents * order),
+    savings: Usd.units(shelf.cents * (separate - order)),
+    zones,
+  }
+}
