@@ -31,6 +31,7 @@ Anyone can also join with a code that's mailed to them, unless share/joining.ste
 - The function that reads a saved draft gives it only to that district's engineers. The one that reads a request gives an engineer another district's only while their own is handed in, and without its history (src/access.stet). The compiler checks that no query looks inside either kind of row except through those two, or the yes-or-no test of whether one's own request is handed in.
 - These hold for every mutation, including any that's added later (src/rules.stet):
   - Only an officer or an admin changes a year's plan, or says who works where.
+  - Only an officer or an admin sets someone else's name.
   - Only a district's engineers change its draft or hand in its request. A draft also goes when its district is removed.
   - Engineers can't change a request that's handed in, unless it's returned.
   - Only an officer or an admin accepts or returns a request, which leaves its figures alone. Nobody accepts one that they handed in.
@@ -42,7 +43,7 @@ Anyone can also join with a code that's mailed to them, unless share/joining.ste
   - A request has no size twice. Its district is in its year's plan, and so is each size that it asks for, unless it has been returned.
   - No request is waiting for review in a year whose order is final.
 
-**Checked on every save, but not proved:** only an officer sets someone else's name, and the id that the store gives a new size, district or group isn't in the plan already. The proof that ids differ rests on that check. A new release also tests the invariants on the rows that it starts with, and won't start if one is broken. That this test misses nothing isn't proved.
+**Checked on every save, but not proved:** the id that the store gives a new size, district or group isn't in the plan already. The proof that ids differ rests on that check. A new release also tests the invariants on the rows that it starts with, and won't start if one is broken. That this test misses nothing isn't proved.
 
 **Only tested:** that allowed actions succeed and save what was asked, that names differ within a plan, everything that the page shows, and what happens with an outdated screen, two people acting at once, a lost reply or a crash. That includes refusing to accept, return or make final what has changed since it was seen. src/season.tests plays random years, in which sizes, districts and groups come and go and engineers move. After each step it compares the refusal, every year's whole order and who may see it with a model.
 

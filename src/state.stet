@@ -53,7 +53,11 @@ pub State is saved_state.Stored {
     // A new table won't compile until it's listed here, which is a reminder to give it a rule.
     State { names: _, plans: _, postings: _, drafts: _, requests: _ } = after
 
-    tx.guard_rule("only an officer can set someone else's name", rules.own_name(before, after, tx))
+    own_name = tx.keeps_rule(
+      "only an officer can set someone else's name",
+      rules.own_name(before, after, tx),
+    )
+    proved require own_name
 
     officers_plan = tx.keeps_rule(
       "only an officer changes a plan, or says who works where",
