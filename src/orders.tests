@@ -2,13 +2,14 @@ import calls { Edit }
 import tasks
 import test_tabs { css }
 import server/scenarios { becomes_true, kill, start, TestClient, wait }
+import ../share/transformers { Kva }
 import ./districts { add_district }
 import ./groups { add_group }
 import ./main { play }
 import ./review { accept_from, return_to }
 import ./sizes { add_size, Supply, table_rows }
 import ./utility { Engineer, engineer, small_utility, Utility }
-import ./years { day }
+import ./years { day, started }
 import ./worksheet
 
 with scenarios
@@ -261,6 +262,22 @@ test "an order isn't made final after a change to its stock, its groups or who n
     expect shown_to(officer).order.cost == seen.order.cost
     expect officer.send(Server.orders.make_final(2028, agreed(seen))) fails e
       and e.code == "changed_elsewhere"
+  })
+}
+
+test "the largest plan's terms aren't too large to send back" {
+  set_time_limit(120s)
+  play(() => {
+    officer = started()
+    for kva in 1..=plan.max_sizes {
+      _ = add_size(officer, Kva.units(kva * 10), 10_000_000, stock: 99_999)
+    }
+
+    padding = "🌀".repeat(57)
+    ids = List.filled_by(plan.max_districts, i => add_district(officer, "{padding}{i}"))
+    _ = add_group(officer, padding, ids)
+    finish_order(officer)
+    expect shown_to(officer).sign_off is not none
   })
 }
 

@@ -160,6 +160,16 @@ fn Season.compare(self, model: Model) {
   }
 }
 
+fn Season.play(edit self, edit model: Model, step: Step) {
+  model.apply(step) catch refusal {
+    expect @perform(step) fails e and e.kind.name == refusal.name
+    return @compare(model)
+  }
+
+  @perform(step)
+  @compare(model)
+}
+
 // Steps that are drawn one by one seldom get a request accepted or a year finished, so some come in
 // runs that do.
 type Turn = anything([Step; 4]) | settle(Who, [Wanted; 3], Step) | end_year(Step, Bool)
@@ -187,16 +197,27 @@ test "in any season, the order and who may see it follow what was accepted" (tur
   play(() => {
     var season = Season(), model = Model()
     for turn in turns {
-      for step in turn.steps(model) {
-        model.apply(step) catch refusal {
-          expect season.perform(step) fails e and e.kind.name == refusal.name
-          season.compare(model)
-          continue
-        }
-
-        season.perform(step)
-        season.compare(model)
-      }
+      for step in turn.steps(model) { season.play(edit model, step) }
     }
+  })
+}
+
+// Planted mistakes in these got past a short run of random seasons.
+test "a season with a returned request's size, a district's name used twice, and traded spares"
+    with scenarios {
+  (few, many) = ([Wanted { spares: 2 }; 3], [Wanted { spares: 7 }; 3])
+  steps: List<Step> = [
+    :hand_in(:ann, many), :remove_size(:medium), :send_back(:coast), :remove_size(:medium),
+    :hand_in(:ann, few), :hand_in(:bo, many), :hand_in(:cy, few),
+    :accept(:coast), :accept(:hills), :accept(:valley), :look,
+    :send_back(:coast), :send_back(:hills), :hand_in(:ann, many), :hand_in(:bo, few),
+    :accept(:coast), :accept(:hills), :finish, :look, :finish, :start_next,
+    :remove_district(:valley), :add_district(:valley), :move(:cy, :valley), :hand_in(:cy, many),
+  ]
+
+  play(() => {
+    var season = Season(), model = Model()
+    for step in steps { season.play(edit model, step) }
+    expect season.shown(2029, :preview).order.units == 7
   })
 }
