@@ -38,17 +38,19 @@ Anyone can also join with a code that's mailed to them, unless share/joining.ste
   - A request's history is only added to. Each change adds one event, which has the new status, any figures that were handed in, the caller and the time.
   - A draft that's saved, or an order that's made final, is stamped with the caller and the time.
   - While an order is final, its year's plan, drafts and requests don't change. It can only be reopened, and not once the next year is started.
-- No mutation can make any of these false, and they're true of a new store (src/invariants.stet):
+- No mutation can make any of these false, and a release won't start on saved rows that break one (src/invariants.stet):
   - A plan has no two sizes with the same id or rating, and no two districts or groups with the same id. A district's group is in its plan.
   - A request has no size twice. Its district is in its year's plan, and so is each size that it asks for, unless it has been returned.
   - No request is waiting for review in a year whose order is final.
 
-**Checked on every save, but not proved:** the id that the store gives a new size, district or group isn't in the plan already. The proof that ids differ rests on that check. A new release also tests the invariants on the rows that it starts with, and won't start if one is broken. That this test misses nothing isn't proved.
+The proofs are about calls that return. They take Stet's word for how its store keeps rows, and for who is signed in.
+
+**Checked on every call, but not proved:** the id that the store gives a new size, district or group isn't in the plan already. The proof that ids differ rests on that check.
 
 **Only tested:** that allowed actions succeed and save what was asked, that names differ within a plan, everything that the page shows, and what happens with an outdated screen, two people acting at once, a lost reply or a crash. That includes refusing to accept, return or make final what has changed since it was seen. src/season.tests plays random years, in which sizes, districts and groups come and go and engineers move. After each step it compares the refusal, every year's whole order and who may see it with a model.
 
 ## Finding your way
-- src/ is the server. Start with plan.stet, request.stet and pooling.stet, and then state.stet, rules.stet and access.stet. The files that routes.stet lists have the queries and mutations.
+- src/ is the server. Start with plan.stet, request.stet and pooling.stet, and then state.stet, rules.stet, invariants.stet and access.stet. brief.stet and secrecy.stet are only for proofs. The files that routes.stet lists have the queries and mutations.
 - site/ is the page, which starts in site/src/app.stet. share/ has what both sides use.
 - The .tests files are the tests. `stet test --scripts` also starts the built server, and opens its page in Chromium.
 

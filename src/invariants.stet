@@ -92,8 +92,17 @@ pub fn is_reviewed_if_final(plan: Plan, _district_id: Text, request: Request) ->
 
 // Tests each request that has changed, or whose plan has.
 pub fn requests_pass(before: State, after: State, rule: fn(Plan, Text, Request) -> Bool) -> Bool {
+  // At a start every row is new, and a proof can follow a walk of them all.
+  if before.requests.size() == 0 { return all_requests_pass(after, rule) }
+
   after.requests.all_changes(before.requests, (key, _, _) => request_passes(after, key, rule))
     and after.plans.all_changes(before.plans, (year, _, _) => year_passes(after, year, rule))
+}
+
+fn all_requests_pass(db: State, rule: fn(Plan, Text, Request) -> Bool) -> Bool {
+  claim if result { every_request(db, rule) }
+
+  db.requests.keys_in(:all).all(key => request_passes(db, key, rule))
 }
 
 fn year_passes(db: State, year: Int, rule: fn(Plan, Text, Request) -> Bool) -> Bool {

@@ -113,29 +113,31 @@ pub State is saved_state.Stored {
 
   // This runs after `rules`, and also on all the rows when a new release starts.
   fn invariants(before: State, after: State, edit checks: saved_state.Checks) {
-    checks.guard_rule(
-      "a plan lists nothing twice",
-      plans_pass(before, after, invariants.has_no_repeats),
-    )
+    has_no_repeats = plans_pass(before, after, invariants.has_no_repeats)
+    checks.guard_rule("a plan lists nothing twice", has_no_repeats)
 
-    checks.guard_rule(
-      "a district's group exists",
-      plans_pass(before, after, invariants.has_its_groups),
-    )
+    has_its_groups = plans_pass(before, after, invariants.has_its_groups)
+    checks.guard_rule("a district's group exists", has_its_groups)
 
-    checks.guard_rule(
-      "what a request asks for stays in the plan",
-      requests_pass(before, after, invariants.is_planned),
-    )
+    is_planned = requests_pass(before, after, invariants.is_planned)
+    checks.guard_rule("what a request asks for stays in the plan", is_planned)
 
-    checks.guard_rule(
-      "a request has no size twice",
-      requests_pass(before, after, invariants.has_distinct_lines),
-    )
+    has_distinct_lines = requests_pass(before, after, invariants.has_distinct_lines)
+    checks.guard_rule("a request has no size twice", has_distinct_lines)
 
-    checks.guard_rule(
-      "an order isn't final while a request is waiting",
-      requests_pass(before, after, invariants.is_reviewed_if_final),
-    )
+    is_reviewed_if_final = requests_pass(before, after, invariants.is_reviewed_if_final)
+    checks.guard_rule("an order isn't final while a request is waiting", is_reviewed_if_final)
+
+    // This is a step toward the next line.
+    proved require if checks.have_passed() {
+      has_no_repeats
+        and has_its_groups
+        and is_planned
+        and has_distinct_lines
+        and is_reviewed_if_final
+    }
+
+    // These tests miss nothing, so the server never starts on rows that aren't valid.
+    proved require if is_valid(before) and checks.have_passed() { is_valid(after) }
   }
 }
