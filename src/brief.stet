@@ -61,7 +61,6 @@ proof fn counts_once_if_listed(
 
   if districts.size > 0 {
     counts_once_if_listed(db, year, districts[..districts.size - 1], district_id, basis)
-    prove districts == districts[..districts.size - 1] + [districts[districts.size - 1]]
   }
 }
 
@@ -172,5 +171,4 @@ proof fn covers_share(
   claim line.stock + line.units.order >= planned(shares[at].1, size) + spares(shares[at].1, size)
 
   prove line.units.planned >= planned(shares[at].1, size)
-  prove storm_spares(shares[at].0, size, shares) >= spares(shares[at].1, size)
 }

@@ -54,11 +54,11 @@ export mutation rename(
 }
 
 fn sort_by_name(edit districts: List<District>) {
+  // The proof that no district is listed twice needs these.
   claim is_permutation(districts, old districts)
   claim districts.all_distinct(it => it.id) == (old districts).all_distinct(it => it.id)
 
   districts.sort_by(district => unicode.name_key(district.name))
-  proof permutation_distinct(districts, old districts, it => it.id)
 }
 
 fn names_besides(plan: Plan, id: Str) -> List<Text> {

@@ -73,6 +73,7 @@ pub fn work_out(plan: Plan, requests: Map<Text, Request>, basis: Basis) -> Order
   }
 }
 
+// The districts whose requests count, with their needs.
 pub spec fn shares(
   districts: [District],
   requests: Map<Text, Request>,
