@@ -22,7 +22,7 @@ Anyone can also join with a code that's mailed to them, unless share/joining.ste
   - Each accepted request counts exactly once, with its own figures and its district's group, and no other does. A preview adds those that are waiting for review.
   - For each size, the order is all planned installations plus the largest group's spares, less that size's stock, and never below zero. An ungrouped district is its own group.
   - Whatever an accepted request asks for has a line. The stock and the order cover a storm in any one group, and the order is never more than buying separately.
-  - Each line's cost and savings are its price times its units, and the totals add up the lines.
+  - Each line's cost is its price times the units ordered, and its savings are its price times the units that pooling saves. The totals add up the lines.
   - The sizes' names, the chart's bars and the list of districts that are left out are only tested.
 - These replies and refusals stay the same if another district's request or draft is added, changed or removed (src/secrecy.stet):
   - The list of years, the worksheet, saving and handing in, always. The draft and the request that those last two save stay the same too.
