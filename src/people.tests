@@ -1,5 +1,5 @@
 import test_tabs { open_tab }
-import server/scenarios { TestClient, anonymous, checkpoint }
+import server/scenarios { TestClient, anonymous, checkpoint, wait }
 import ./account { joined, mailed_code, signed_in }
 import ./districts { add_district }
 import ./main { play }
@@ -7,6 +7,7 @@ import ./people
 import ./reset
 import ./roles { Role }
 import ./sizes { table_rows }
+import ./utility { small_utility, Utility }
 import ./years { started }
 
 // Returns someone whom the admin has invited, and their account's id.
@@ -81,6 +82,22 @@ test "an officer gives districts to an invitee and to someone who joined"
     tab.type("District of bo@example.com", hills)
     tab.click("Districts")
     expect table_rows(tab) == ["Coast | ann", "Hills | bo"]
+  })
+}
+
+test "an officer who arrows past a district doesn't show its draft to the engineer"
+    with scenarios, test_tabs {
+  play(() => {
+    Utility { officer, ann, .. } = small_utility()
+    ann.save(ann.fill_in([(4, 6)], note: "The harbor is being rebuilt."))
+    (field, office) = (joined("cy").open_tab("/"), officer.open_tab("/people"))
+    office.focus("District of cy@example.com")
+    for _ in 0..2 {
+      office.press("down")
+      wait(1s)
+    }
+
+    expect not field.received_text().contains("harbor")
   })
 }
 
