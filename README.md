@@ -54,7 +54,7 @@ The proofs are about calls that return. They take Stet's word for how its store 
 - site/ is the page, which starts in site/src/app.stet. share/ has what both sides use.
 - The .tests files are the tests. `stet test --scripts` also starts the built server, and opens its page in Chromium.
 
-The page uses Stet's look, data tables, sortable board, dialogs, menus and toasts. It leaves out the data table's grid, which saves cell by cell and hides that a cell can be edited, since a request is one form that's handed in whole. It leaves out the combobox too, since a plain select suits one choice from a short list of districts. Stet has no part for charts, so the bars are plain CSS.
+The page uses Stet's look, data tables, sortable board, dialogs, menus and toasts. It leaves out the data table's grid, which saves cell by cell and hides that a cell can be edited, since a request is one form that's handed in whole. It leaves out the combobox too, since a select suits one choice from a short list of districts. Stet has no part for charts, so the bars are plain CSS.
 
 ## Putting it online
 Stet's pages are experimental, and `stet doc KNOWN.pages` lists their known bugs.

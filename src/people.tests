@@ -1,5 +1,5 @@
 import test_tabs { open_tab }
-import server/scenarios { TestClient, anonymous, checkpoint, wait }
+import server/scenarios { TestClient, anonymous, becomes_true, checkpoint, wait }
 import ./account { joined, mailed_code, signed_in }
 import ./districts { add_district }
 import ./main { play }
@@ -70,18 +70,24 @@ test "an officer gives districts to an invitee and to someone who joined"
     with scenarios, test_tabs {
   play(() => {
     officer = started()
-    (coast, hills, _) =
-      (add_district(officer, "Coast"), add_district(officer, "Hills"), joined("bo"))
+    (coast, _, _) = (add_district(officer, "Coast"), add_district(officer, "Hills"), joined("bo"))
     tab = officer.open_tab("/people")
     tab.click("Invite someone")
     tab.type("Their name", "ann")
     tab.type("Their email", "ann@example.com")
     tab.type("Their district", coast)
     tab.click("Invite")
-    expect tab.value("District of ann@example.com") == coast
-    tab.type("District of bo@example.com", hills)
+    expect tab.texts("District of ann@example.com") == ["Coast"]
+    tab.click("District of bo@example.com")
+    tab.click(test_tabs.role(:option, "Hills"))
     tab.click("Districts")
     expect table_rows(tab) == ["Coast | ann", "Hills | bo"]
+
+    tab.visit("/people")
+    tab.click("District of ann@example.com")
+    tab.click(test_tabs.role(:option, "No district"))
+    tab.click("Districts")
+    expect table_rows(tab) == ["Coast | No engineer yet", "Hills | bo"]
   })
 }
 
@@ -92,11 +98,15 @@ test "an officer who arrows past a district doesn't show its draft to the engine
     ann.save(ann.fill_in([(4, 6)], note: "The harbor is being rebuilt."))
     (field, office) = (joined("cy").open_tab("/"), officer.open_tab("/people"))
     office.focus("District of cy@example.com")
-    for _ in 0..2 {
+
+    // The first press opens the list.
+    for _ in 0..3 {
       office.press("down")
       wait(1s)
     }
 
+    office.press("enter")
+    expect becomes_true(5s, () => field.is_visible("Hills's request for 2028"))
     expect not field.received_text().contains("harbor")
   })
 }

@@ -34,7 +34,10 @@ pub view InviteDialog(districts: List<DistrictChoice>, is_admin: Bool, on.close)
       match @chosen_role {
         :engineer => <label>
           "Their district"
-          <select name="district_id"><DistrictOptions districts={districts}/></select>
+          <select name="district_id">
+            <option value="">"No district"</option>
+            for district in districts { <option value={district.id}>{district.name}</option> }
+          </select>
         </label>
         :officer => <p class="muted">"An officer sees every request that has been handed in."</p>
         :admin => <p class="muted">
@@ -44,9 +47,4 @@ pub view InviteDialog(districts: List<DistrictChoice>, is_admin: Bool, on.close)
       <FormButtons label="Invite" on.cancel={on.close()}/>
     </form>
   </FormDialog>
-}
-
-pub view DistrictOptions(districts: List<DistrictChoice>) {
-  <option value="">"No district"</option>
-  for district in districts { <option value={district.id}>{district.name}</option> }
 }

@@ -8,7 +8,7 @@ import widgets/menus
 import ../../src/account
 import ../../src/people { DistrictChoice, Person }
 import ../../src/roles { Role }
-import ./invite_dialog { DistrictOptions, InviteDialog, role_title }
+import ./invite_dialog { InviteDialog, role_title }
 import ./shell { Shell }
 
 data PersonRow { person: Person }
@@ -78,13 +78,21 @@ view DistrictSelect(person: Person, districts: List<DistrictChoice>) {
     none => person.district_id
   }
 
-  <select
-    aria-label="District of {person.email}"
-    value={@chosen}
-    on.change={Server.people.set_district(person.id, value)}
-  >
-    <DistrictOptions districts={districts}/>
-  </select>
+  // A plain select would save each district that the arrow keys pass, and so open it to them.
+  <menus.Select aria-label="District of {person.email}">
+    view label() { "{districts.first_where(it => it.id == @chosen)?.name else "No district"}" }
+    <menus.Option selected={@chosen is none} on.click={Server.people.set_district(person.id, none)}>
+      "No district"
+    </menus.Option>
+    for district in districts {
+      <menus.Option
+        selected={@chosen == district.id}
+        on.click={Server.people.set_district(person.id, district.id)}
+      >
+        {district.name}
+      </menus.Option>
+    }
+  </menus.Select>
 }
 
 view PersonMenu(person: Person, is_admin: Bool) {
