@@ -94,6 +94,24 @@ test "a screen that's behind can't accept or return figures that it hasn't shown
   })
 }
 
+test "an officer is stopped once if new figures have come in under their eyes" with test_tabs {
+  play(() => {
+    Utility { officer, ann, .. } = small_utility()
+    (olga, _) = invited("olga", :officer)
+    ann.hand_in([(4, 8)])
+    tab = olga.open_tab("/years/2028/requests/{ann.district_id}")
+    return_to(officer, ann)
+    wait(2s)
+    ann.hand_in([(4, 800)])
+    wait(2s)
+    tab.click("Accept")
+    expect shown_to(officer, ann).status is :handed_in
+    wait(2s)
+    tab.click("Accept")
+    expect shown_to(officer, ann).status is :accepted
+  })
+}
+
 test "if one officer accepts as another returns, just one of them does" {
   play(() => {
     simulate(only: [], () => {
