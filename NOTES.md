@@ -41,6 +41,7 @@ Each has been decided for now, as the line says.
 - The due date is a reminder. A late request is still taken, until the order is final. A due date can't be set to a day that has passed.
 - Each year is sealed by itself. Handing in one year's request opens only that year, and a year in which a district handed in nothing stays closed to its engineers.
 - A request for nothing can be handed in, since a district may need nothing.
+- If something changes while an officer has it on the screen, their next press to accept, return, remove, reopen or make it final is stopped once, so that they can read it again.
 - Returning a request takes a reason, which only officers and that district see. An accepted request can still be returned.
 - An engineer works in one district, and a district may have several engineers, who share its draft. Someone who becomes an officer, or is disabled, stops being their district's engineer.
 - A size is a rating in kVA and a mounting. Those can't be edited, since that would change what people had asked for. Its price and stock can.

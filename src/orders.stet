@@ -88,7 +88,7 @@ export mutation make_final(
 }
 
 // `signed_at` keeps a call that comes late from undoing a newer sign-off.
-export mutation reopen(officer: Staff, edit db: State, year: Int, signed_at: Seen<Moment>) {
+export mutation reopen(officer: Staff, edit db: State, year: Int, signed_at: Seen<Moment?>) {
   plan = access.plan(db, officer, year)
   sign_off = plan.sign_off else fail calls.invalid("That order has already been reopened.")
   if db.plans.has(year + 1) {

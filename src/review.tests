@@ -43,6 +43,11 @@ test "a request is returned, corrected and accepted" with test_tabs {
 
     expect becomes_true(5s, () => office.is_visible("Accept"))
     expect table_rows(office) == ["25 kVA pole-mount | 4 | was 30 12", "50 kVA pole-mount | 1 | 2"]
+
+    // The screen has been open since before these figures came, so the first press is stopped.
+    wait(2s)
+    office.click("Accept")
+    expect office.screen().contains("this has changed since you opened it")
     wait(2s)
     office.click("Accept")
     expect becomes_true(5s, () => field.is_visible("Accepted"))

@@ -60,29 +60,31 @@ view DistrictTable(year: Int, listed: List<ListedDistrict>, is_open: Bool) {
           "No engineer yet"
         </span>
         "engineers" => "{row.district.engineers.join(", ")}"
-        "actions" => if is_open { <DistrictButtons year={year} district={row.district}/> }
+        "actions" => <DistrictButtons year={year} district={row.district} is_open={is_open}/>
         else => "{row.district.name}"
       }
     }
   </data_table.Table>
 }
 
-view DistrictButtons(year: Int, district: ListedDistrict) {
+view DistrictButtons(year: Int, district: ListedDistrict, is_open: Bool) {
   live decision = calls.deciding_on(district)
   var is_renaming = false
 
-  <IconButton icon={icons.pencil} label="Rename {district.name}" on.click={@is_renaming = true}/>
-  <IconButton
-    icon={icons.trash}
-    label="Remove {district.name}"
-    on.click={
-      question = "Remove {district.name}?"
-      detail = "Its draft will be deleted, and its engineers will have no district."
-      if await dialog.confirm(question, detail: detail, accept: "Remove", is_destructive: true) {
-        await Server.districts.remove(year, @decision.seen)
+  if is_open {
+    <IconButton icon={icons.pencil} label="Rename {district.name}" on.click={@is_renaming = true}/>
+    <IconButton
+      icon={icons.trash}
+      label="Remove {district.name}"
+      on.click={
+        question = "Remove {district.name}?"
+        detail = "Its draft will be deleted, and its engineers will have no district."
+        if await dialog.confirm(question, detail: detail, accept: "Remove", is_destructive: true) {
+          await Server.districts.remove(year, @decision.seen)
+        }
       }
-    }
-  />
+    />
+  }
   if @is_renaming {
     <RenameDialog
       id={district.id}

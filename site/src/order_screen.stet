@@ -12,7 +12,7 @@ import ./order_table { OrderTable }
 import ./request_details { Sealed }
 import ./reserve_charts { ReserveCharts }
 import ./shell { YearShell }
-import ./sign_off { MakeFinalButton, NextYearButton, ReopenButton }
+import ./sign_off { SignOffButtons }
 
 view OrderScreen(year: Int, edit preview: Bool = false) at "/years/{year}/order" in YearShell {
   live found = await Server.orders.show(year, if @preview { Basis.preview } else { Basis.accepted })
@@ -67,13 +67,12 @@ view OrderHeader(year: Int, shown: ShownOrder, home: Home, is_preview: Bool) {
         <ExportMenu order={shown.order} file_name="transformers-{year}-{@stage}.csv"/>
       }
       if shown.terms is some(terms) and home.years.first()?.number == year and not is_preview {
-        match shown.sign_off {
-          none => <MakeFinalButton year={year} order={shown.order} terms={terms}/>
-          some(sign_off) => {
-            <ReopenButton year={year} signed_at={sign_off.at}/>
-            <NextYearButton finished={year}/>
-          }
-        }
+        <SignOffButtons
+          year={year}
+          order={shown.order}
+          terms={terms}
+          signed_at={shown.sign_off?.at}
+        />
       }
     </div>
   </header>

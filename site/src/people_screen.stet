@@ -80,7 +80,9 @@ view DistrictSelect(person: Person, districts: List<DistrictChoice>) {
 
   // A plain select would save each district that the arrow keys pass, and so open it to them.
   <menus.Select aria-label="District of {person.email}">
-    view label() { "{districts.first_where(it => it.id == @chosen)?.name else "No district"}" }
+    view label() {
+      "{districts.first_where(it => it.id == @chosen)?.name else "No district"}"
+    }
     <menus.Option selected={@chosen is none} on.click={Server.people.set_district(person.id, none)}>
       "No district"
     </menus.Option>

@@ -23,11 +23,8 @@ view RequestScreen(
         <h1>"{shown.district}'s request for {year}"</h1>
         <p><StatusBadge status={shown.request?.status}/></p>
       </hgroup>
-      if @home.is_officer
-          and @is_open
-          and shown.request is some(request)
-          and request.status is not :returned {
-        <ReviewButtons year={year} district_id={district_id} request={request}/>
+      if @home.is_officer and shown.request is some(request) {
+        <ReviewButtons year={year} district_id={district_id} request={request} is_open={@is_open}/>
       }
     </header>
     if shown.request is some(request) {

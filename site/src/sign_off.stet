@@ -10,10 +10,13 @@ import ../../src/years
 import ./figures { dollars }
 import ./layout { Field, FormButtons, FormDialog }
 
-pub view MakeFinalButton(year: Int, order: Order, terms: Terms) {
-  live decision = calls.deciding_on(terms)
+// One view has both decisions, so neither forgets what the officer had read while its button is
+// gone.
+pub view SignOffButtons(year: Int, order: Order, terms: Terms, signed_at: Moment?) {
+  live finishing = calls.deciding_on(terms)
+  live reopening = calls.deciding_on(signed_at)
 
-  fn confirm() -> Bool {
+  fn confirm_final() -> Bool {
     if order.left_out.first_where(it => it.status is some(:handed_in)) is some(waiting) {
       toasts.show(
         "{waiting.district}'s request is waiting for review. Accept or return it first.",
@@ -35,32 +38,34 @@ pub view MakeFinalButton(year: Int, order: Order, terms: Terms) {
     )
   }
 
-  <button
-    class="primary"
-    on.click={if await confirm() { await Server.orders.make_final(year, @decision.seen) }}
-  >
-    <Icon name={icons.stamp}/>
-    "Make final"
-  </button>
+  fn confirm_reopen() -> Bool {
+    await dialog.confirm(
+      "Reopen the order for {year}?",
+      detail: "It may then change, and no longer match what has been sent to suppliers.",
+      accept: "Reopen it",
+    )
+  }
+
+  if signed_at is none {
+    <button
+      class="primary"
+      on.click={if await confirm_final() { await Server.orders.make_final(year, @finishing.seen) }}
+    >
+      <Icon name={icons.stamp}/>
+      "Make final"
+    </button>
+  } else {
+    <button
+      on.click={if await confirm_reopen() { await Server.orders.reopen(year, @reopening.seen) }}
+    >
+      <Icon name={icons.lock_open}/>
+      "Reopen"
+    </button>
+    <NextYearButton finished={year}/>
+  }
 }
 
-pub view ReopenButton(year: Int, signed_at: Moment) {
-  live decision = calls.deciding_on(signed_at)
-
-  <button
-    on.click={
-      detail = "It may then change, and no longer match what has been sent to suppliers."
-      if await dialog.confirm("Reopen the order for {year}?", detail: detail, accept: "Reopen it") {
-        await Server.orders.reopen(year, @decision.seen)
-      }
-    }
-  >
-    <Icon name={icons.lock_open}/>
-    "Reopen"
-  </button>
-}
-
-pub view NextYearButton(finished: Int) {
+view NextYearButton(finished: Int) {
   live next = finished + 1
   var is_asking = false
 

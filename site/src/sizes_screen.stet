@@ -62,33 +62,35 @@ view SizeTable(year: Int, listed: List<ListedSize>, is_open: Bool) {
       match field {
         "size.supply.price" => "{locale.money(row.size.supply.price, "USD")}"
         "stock_value" => "{locale.money(row.stock_value, "USD")}"
-        "actions" => if is_open { <SizeButtons year={year} size={row.size}/> }
+        "actions" => <SizeButtons year={year} size={row.size} is_open={is_open}/>
         else => "{@page.table.cell_text(row, field)}"
       }
     }
   </data_table.Table>
 }
 
-view SizeButtons(year: Int, size: ListedSize) {
+view SizeButtons(year: Int, size: ListedSize, is_open: Bool) {
   live decision = calls.deciding_on(size)
   var is_editing = false
 
-  <IconButton icon={icons.pencil} label="Edit {size.name}" on.click={@is_editing = true}/>
-  <IconButton
-    icon={icons.trash}
-    label="Remove {size.name}"
-    on.click={
-      detail = "It will be taken out of every district's draft for {year}."
-      if await dialog.confirm(
-        "Remove {size.name}?",
-        detail: detail,
-        accept: "Remove",
-        is_destructive: true,
-      ) {
-        await Server.sizes.remove(year, @decision.seen)
+  if is_open {
+    <IconButton icon={icons.pencil} label="Edit {size.name}" on.click={@is_editing = true}/>
+    <IconButton
+      icon={icons.trash}
+      label="Remove {size.name}"
+      on.click={
+        detail = "It will be taken out of every district's draft for {year}."
+        if await dialog.confirm(
+          "Remove {size.name}?",
+          detail: detail,
+          accept: "Remove",
+          is_destructive: true,
+        ) {
+          await Server.sizes.remove(year, @decision.seen)
+        }
       }
-    }
-  />
+    />
+  }
   if @is_editing {
     <SupplyDialog year={year} size={size} on.close={@is_editing = false}/>
   }
