@@ -51,6 +51,26 @@ test "a size that's added meanwhile joins the form, and what was typed stays" wi
   })
 }
 
+test "a size that's removed meanwhile leaves the form, with what was typed for it" with test_tabs {
+  play(() => {
+    Utility { officer, ann, .. } = small_utility()
+    tab = ann.client.open_tab("/")
+    tab.type("Spares 25 kVA pole-mount", "7")
+    tab.type("Spares 50 kVA pole-mount", "9")
+    officer.send(Server.sizes.remove(2028, Seen.of(officer.send(Server.sizes.list(2028))[0])))
+    expect becomes_true(5s, () => not tab.is_visible("25 kVA pole-mount"))
+    expect tab.texts(css(".totals dd")) == ["0", "9"]
+
+    // The first press is stopped, to say that the form has changed.
+    for _ in 0..2 {
+      wait(1s)
+      tab.click("Save draft")
+    }
+
+    expect ann.draft().lines.map(line => line.spares) == [9]
+  })
+}
+
 test "two engineers share a draft, and neither overwrites the other unseen" {
   play(() => {
     ann = small_utility().ann
