@@ -71,6 +71,18 @@ test "a size that's removed meanwhile leaves the form, with what was typed for i
   })
 }
 
+test "a size that's removed before any typing doesn't stop the first save" with test_tabs {
+  play(() => {
+    Utility { officer, ann, .. } = small_utility()
+    tab = ann.client.open_tab("/")
+    officer.send(Server.sizes.remove(2028, Seen.of(officer.send(Server.sizes.list(2028))[0])))
+    wait(2s)
+    tab.type("Spares 50 kVA pole-mount", "9")
+    tab.click("Save draft")
+    expect ann.draft().lines.map(line => line.spares) == [9]
+  })
+}
+
 test "two engineers share a draft, and neither overwrites the other unseen" {
   play(() => {
     ann = small_utility().ann

@@ -26,6 +26,19 @@ fn confirm_hand_in() -> Bool {
 pub view WorksheetForm(year: Int, sheet: Worksheet) {
   var draft = Draft.of(sheet.needs)
 
+  // A draft keeps a row that has been typed in, even once its size is gone and it can't be seen.
+  live removed_ids = @draft.lines
+    .map(line => Text(line.size_id.text()))
+    .filter(id => not sheet.sizes.any(size => size.id == id))
+
+  task drop_removed_sizes {
+    restart on @removed_ids
+
+    // The draft first drops an untouched row by itself, which doesn't count as an edit.
+    await next_draw()
+    for id in copy @removed_ids { @draft.lines.retain(line => line.size_id.text() != id) }
+  }
+
   // `intent` comes from the button that was pressed.
   fn send(change: Edit<Needs>, intent: Intent) {
     if intent is :save {
