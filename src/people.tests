@@ -138,3 +138,13 @@ test "an engineer who is disabled leaves their district" with scenarios {
     expect officer.send(Server.districts.list(2028))[0].engineers.is_empty()
   })
 }
+
+test "an engineer who is disabled can't be given a district" with scenarios, test_tabs {
+  play(() => {
+    Utility { officer, ann, .. } = small_utility()
+    officer.send(Server.people.set_disabled(ann.user_id, true))
+    expect officer.send(Server.people.set_district(ann.user_id, ann.district_id)) fails e
+      and e.message == "Enable their account first."
+    expect officer.open_tab("/people").count("District of ann@example.com") == 0
+  })
+}
