@@ -148,3 +148,44 @@ test "an engineer who is disabled can't be given a district" with scenarios, tes
     expect officer.open_tab("/people").count("District of ann@example.com") == 0
   })
 }
+
+type Change = post(is_posted: Bool) | disable(is_disabled: Bool) | give_role(Role) | invite(Role)
+
+test "after any changes to an account, a district lists just the engineer who can work in it" (
+  has_accepted: Bool,
+  changes: [Change; 30],
+) with scenarios {
+  set_time_limit(5m)
+  play(() => {
+    admin = started()
+    coast = add_district(admin, "Coast")
+    if has_accepted {
+      _ = invited("ann")
+    } else {
+      admin.send(Server.people.invite("ann", "ann@example.com", :engineer))
+    }
+
+    id = id_of(admin, "ann")
+    for change in changes {
+      // Some of these are refused, and what's left has to be right either way.
+      reply = admin.post_call(match change {
+        :post(is_posted) => Server.people.set_district(id, if is_posted { coast } else { none })
+        :disable(is_disabled) => Server.people.set_disabled(id, is_disabled)
+        :give_role(role) => Server.people.set_role(id, role)
+        :invite(role) => Server.people.invite(
+          "ann",
+          "ann@example.com",
+          role,
+          if role is :engineer { coast } else { none },
+        )
+      })
+
+      expect reply.status() < 500
+      ann = admin.send(Server.people.list()).first_where(person => person.id == id) else never
+      can_work = ann.role is :engineer and not ann.is_disabled
+      is_listed = admin.send(Server.districts.list(2028))[0].engineers == ["ann"]
+      expect can_work or not is_listed
+      if change is :post(is_posted) { expect is_listed == (is_posted and can_work) }
+    }
+  })
+}
