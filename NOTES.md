@@ -43,7 +43,7 @@ Each has been decided for now, as the line says.
 - A request for nothing can be handed in, since a district may need nothing.
 - If something changes while an officer has it on the screen, their next press to accept, return, remove, reopen or make it final is stopped once, so that they can read it again.
 - Returning a request takes a reason, which only officers and that district see. An accepted request can still be returned.
-- An engineer works in one district, and a district may have several engineers, who share its draft. Someone who becomes an officer, or is disabled, stops being their district's engineer.
+- An engineer works in one district, and a district may have several engineers, who share its draft. Someone who becomes an officer, or is disabled, stops being their district's engineer, and can't be given a district while that lasts.
 - A size is a rating in kVA and a mounting. Those can't be edited, since that would change what people had asked for. Its price and stock can.
 - A size that's added after a request is handed in counts as zero for that district, unless the request is returned. A size that only drafts or returned requests ask for can be removed, and drops out of them.
 - A district can't be removed once it has handed in a request that year. Removing one deletes its draft, and leaves its engineers with no district.

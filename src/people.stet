@@ -68,16 +68,17 @@ export mutation set_district(
   id: Text,
   district_id: Text?,
 ) {
-  member = tx.members.get(id) else fail calls.not_found("That person has been removed.")
-  post(edit db, staff, member.id, roles.with_rank(member.role), district_id)
+  post(staff, edit db, tx, id, district_id)
 }
 
-fn post(edit db: State, staff: Staff, user_id: Str, role: Role, district_id: Text?) {
+fn post(staff: Staff, edit db: State, tx: Tx, user_id: Str, district_id: Text?) {
+  member = tx.members.get(user_id) else fail calls.not_found("That person has been removed.")
   id = district_id else return db.postings.remove(user_id)
-  if role is not :engineer {
+  if roles.with_rank(member.role) is not :engineer {
     fail calls.invalid("Only an engineer can work in a district.")
   }
 
+  if member.disabled { fail calls.invalid("Enable their account first.") }
   if access.newest_plan(db, staff)?.has_district(id) != true {
     fail calls.invalid("That district has been removed.")
   }
@@ -107,7 +108,7 @@ Invitation is backend.Change {
     member = password_reset.invite(edit tx, @email, members.as_staff(staff), database)
     members.set_role(edit tx, member.id, @role.rank(), members.as_staff(staff), database)
     db.names.put(member.id, @name)
-    post(edit db, staff, member.id, @role, @district_id)
+    post(staff, edit db, tx, member.id, @district_id)
   }
 }
 

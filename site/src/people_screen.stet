@@ -45,7 +45,7 @@ view PeopleScreen() at "/people" in Shell {
       match field {
         "person.name" => <Identity person={row.person}/>
         "person.role" => <Standing person={row.person}/>
-        "district" => if row.person.role is :engineer {
+        "district" => if row.person.role is :engineer and not row.person.is_disabled {
           <DistrictSelect person={row.person} districts={@districts}/>
         }
         else => if row.person.may_change { <PersonMenu person={row.person} is_admin={@is_admin}/> }
