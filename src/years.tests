@@ -1,6 +1,7 @@
 import calls { Seen }
 import test_tabs { css }
 import server/scenarios { TestClient, wait }
+import ../share/transformers { Rating }
 import ./account { joined, signed_in }
 import ./groups { add_group }
 import ./main { play }
@@ -116,6 +117,18 @@ test "an engineer starts the next year blank and sealed, beside last year's figu
     expect ann.client.send(Server.requests.list(2029)) is none
     expect ann.client.send(Server.requests.list(2028)) is not none
     expect bo.client.send(Server.requests.list(2028)) is none
+  })
+}
+
+test "a size that's removed and listed again still has last year's figures" {
+  play(() => {
+    Utility { officer, ann, .. } = finished_year()
+    officer.send(Server.years.start_next(2028, day("2028-04-30")))
+    small = copy officer.send(Server.sizes.list(2029))[0]
+    officer.send(Server.sizes.remove(2029, Seen.of(small)))
+    _ = officer.send(Server.sizes.add(2029, Rating { kva: 25, mounting: :pole }, small.supply))
+    last_year = ann.client.send(Server.worksheet.open(2029))?.sizes[0].last_year
+    expect last_year?.planned == 4 and last_year?.spares == 6
   })
 }
 
