@@ -145,8 +145,16 @@ fn as_modeled(take order: Order) -> Order {
   order
 }
 
-// Compares the whole of every year's order, and who may see it.
+// Compares the whole of every year's order, who may see it, and what's shown as last year's.
 fn Season.compare(self, model: Model) {
+  for who in Who.all {
+    sheet = @engineers[Int(who)].client.send(Server.worksheet.open(@year))
+    shown =
+      sheet?.sizes.map(size => size.last_year.map(line => (Int(line.planned), Int(line.spares))))
+    expect shown == model.last_years_figures(who)
+      ?.map(it => it.map(wanted => (Int(wanted.planned), Int(wanted.spares))))
+  }
+
   expect as_modeled(@shown(@year, :preview).order) == model.years.last()?.order(:preview)
   for at, year in model.years {
     shown = @shown(2028 + at)
@@ -170,9 +178,13 @@ fn Season.play(edit self, edit model: Model, step: Step) {
   @compare(model)
 }
 
-// Steps that are drawn one by one seldom get a request accepted or a year finished, so some come in
-// runs that do.
-type Turn = anything([Step; 4]) | settle(Who, [Wanted; 3], Step) | end_year(Step, Bool)
+// Steps that are drawn one by one seldom get a request accepted, a size listed again or a year
+// finished, so some come in runs that do.
+type Turn =
+  | anything([Step; 4])
+  | settle(Who, [Wanted; 3], Step)
+  | relist(Kind, Shelf)
+  | end_year(Step, Bool)
 
 fn Turn.steps(self, model: Model) -> List<Step> {
   match self {
@@ -182,6 +194,7 @@ fn Turn.steps(self, model: Model) -> List<Step> {
       :accept(model.postings[Int(who)] else :bay),
       then,
     ]
+    :relist(kind, shelf) => [:remove_size(kind), :add_size(kind, shelf)]
     :end_year(meanwhile, moves_on) => [
       :look,
       meanwhile,

@@ -159,6 +159,17 @@ pub fn Model.is_open_to(self, who: Who, at: Int) -> Bool {
   own.since <= at and @years[at].districts[Int(place)]?.is_handed_in() == true
 }
 
+// What an engineer's district had accepted in the year before the newest, for each size that's
+// listed now. It's none if they have no district.
+pub fn Model.last_years_figures(self, who: Who) -> List<Wanted?>? {
+  (place, newest) = (try @postings[Int(who)], @years.size - 1)
+  is_new = @years[newest].districts[Int(place)]?.since == newest
+  earlier: District? = if is_new { none } else { @years[newest - 1].districts[Int(place)] }
+  Kind.all
+    .filter(kind => @years[newest].shelves[Int(kind)] is not none)
+    .map(kind => if earlier?.status == :accepted { earlier?.wanted[Int(kind)] } else { none })
+}
+
 fn District.is_handed_in(self) -> Bool { @status is some(:handed_in) | some(:accepted) }
 
 fn Year.district(self, place: Place) -> District {
