@@ -265,6 +265,27 @@ test "an order isn't made final after a change to its stock, its groups or who n
   })
 }
 
+fn rename(officer: TestClient, district_id: Str, from: Str, to: Str) {
+  _ = officer.send(Server.districts.rename(2028, district_id, Edit.of(from, to)))
+}
+
+test "an order isn't made final if a district that's left out has traded names with another" {
+  play(() => {
+    Utility { officer, ann, bo } = small_utility()
+    ann.hand_in([(4, 6)])
+    bo.hand_in([(1, 1)])
+    accept_from(officer, ann)
+    return_to(officer, bo)
+    seen = shown_to(officer)
+    rename(officer, ann.district_id, "Coast", "Bay")
+    rename(officer, bo.district_id, "Hills", "Coast")
+    rename(officer, ann.district_id, "Bay", "Hills")
+    expect shown_to(officer).order.left_out != seen.order.left_out
+    expect officer.send(Server.orders.make_final(2028, agreed(seen))) fails e
+      and e.code == "changed_elsewhere"
+  })
+}
+
 test "the largest plan's terms aren't too large to send back" {
   set_time_limit(120s)
   play(() => {
