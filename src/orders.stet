@@ -6,7 +6,7 @@ import ./access { Overview }
 import ./account { Byline, byline }
 import ./brief
 import ./order_sheet { Basis, Order }
-import ./plan { Plan }
+import ./plan { District, Plan }
 import ./pooling { Pooled }
 import ./request { Stamp }
 import ./roles { Role }
@@ -33,6 +33,37 @@ fn terms(overview: Overview, order: Order) -> Terms {
       revision: requests.get(district.id)?.revision(),
     }),
   }
+}
+
+// If the terms are still the same, so are each size's figures, and each district has the name, the
+// group and the request that it had.
+pub proof fn same_terms_hide_no_change(
+  seen: Overview,
+  seen_order: Order,
+  now: Overview,
+  order: Order,
+) {
+  require terms(seen, seen_order) == terms(now, order)
+  claim order.lines.size == seen_order.lines.size and every i, line in order.lines {
+    was = seen_order.lines[i]
+    line.name == was.name
+      and line.price == was.price
+      and line.stock == was.stock
+      and line.units == was.units
+  }
+
+  claim now.plan.districts.size == seen.plan.districts.size
+    and every i, district in now.plan.districts {
+      was = seen.plan.districts[i]
+      district.id == was.id
+        and district.name == was.name
+        and group_name(now.plan, district) == group_name(seen.plan, was)
+        and now.requests.get(district.id)?.history.size == seen.requests.get(was.id)?.history.size
+    }
+}
+
+spec fn group_name(plan: Plan, district: District) -> Text? {
+  plan.groups.first_where(group => group.id == district.group_id)?.name
 }
 
 // Only an officer gets `terms`. `sign_off` says who made the order final, if anyone has.
