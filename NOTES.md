@@ -49,7 +49,7 @@ Each has been decided for now, as the line says.
 - A district can't be removed once it has handed in a request that year. Removing one deletes its draft, and leaves its engineers with no district.
 - Removing a storm group leaves its districts on their own.
 - Within a year, no two sizes are the same, and no two districts or groups have the same name, whatever its capitals.
-- Making an order final is stopped, until the officer has seen it again, by any change to its sizes, prices or stock, to a district's name or group, or to a request, even one that leaves the same number to buy. A new draft, due date or empty group doesn't stop it.
+- Making an order final is stopped, until the officer has seen it again, by any change to its sizes, prices or stock, to its districts or their names or groups, or to a request, even one that leaves the same number to buy. A new draft, due date or empty group doesn't stop it.
 - An order can be made final without the districts that haven't handed in, or whose requests were returned. The officer is told which those are.
 - The first year is this one or one of the next two. Each later year follows a final order, and starts with the same sizes, prices, districts and groups, but with no stock, which has to be counted again.
 - A final order can be reopened until the next year is started.

@@ -16,7 +16,7 @@ import ./state { State }
 // it. The revisions stand for the requests' figures, which could be too many to send back.
 pub data Terms { items: List<Item>, parts: List<DistrictPart> }
 pub data Item { name: Text, price: Usd, stock: Int, units: Pooled }
-pub data DistrictPart { district: Text, group: Text?, revision: Int? }
+pub data DistrictPart { id: Text, district: Text, group: Text?, revision: Int? }
 
 fn terms(overview: Overview, order: Order) -> Terms {
   Overview { plan, requests } = overview
@@ -28,6 +28,7 @@ fn terms(overview: Overview, order: Order) -> Terms {
       units: line.units,
     }),
     parts: plan.districts.map(district => DistrictPart {
+      id: district.id,
       district: district.name,
       group: plan.groups.first_where(group => group.id == district.group_id)?.name,
       revision: requests.get(district.id)?.revision(),

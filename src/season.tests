@@ -234,3 +234,13 @@ test "a season with a returned request's size, a district's name used twice, and
     expect season.shown(2029, :preview).order.units == 7
   })
 }
+
+test "a season in which a district is replaced by one of the same name before the sign-off"
+    with scenarios {
+  steps: List<Step> = [:look, :remove_district(:valley), :add_district(:valley), :finish]
+  play(() => {
+    var season = Season(), model = Model()
+    for step in steps { season.play(edit model, step) }
+    expect season.shown(2028).sign_off is none
+  })
+}

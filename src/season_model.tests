@@ -55,6 +55,7 @@ pub type Refusal = invalid | not_found | forbidden
 // `since` is the first of `years` that it's in, since a removed district's name can be used again.
 data District {
   since: Int = 0,
+  number: Int = 0,  // tells it from one that it replaced in the same year
   group: Storm? = none,
   status: Status? = none,
   changes: Int = 0,
@@ -82,6 +83,7 @@ pub type Model {
   pub years: List<Year> = [Year {}],
   pub postings: [Place?; 3] = [Place.coast, Place.hills, Place.valley],
   last_read: Year = Year {},
+  districts_added: Int = 0,
 }
 
 pub fn Model.new() -> Model { Model {} }
@@ -114,7 +116,8 @@ pub fn Model.apply(edit self, step: Step) {
     :remove_size(kind) => year.remove_size(kind)
     :add_district(place) => {
       need(year.districts[Int(place)] is none, :invalid)
-      year.districts[Int(place)] = District { since: newest }
+      @districts_added += 1
+      year.districts[Int(place)] = District { since: newest, number: @districts_added }
     }
     :remove_district(place) => {
       need(year.district(place).status is none, :invalid)
@@ -218,8 +221,8 @@ fn Year.remove_group(edit self, storm: Storm) {
 
 fn Year.reads_as(self, other: Year) -> Bool {
   @shelves == other.shelves
-    and @districts.map(it => (it?.group, it?.changes))
-      == other.districts.map(it => (it?.group, it?.changes))
+    and @districts.map(it => (it?.number, it?.group, it?.changes))
+      == other.districts.map(it => (it?.number, it?.group, it?.changes))
 }
 
 fn Year.next(self) -> Year {
