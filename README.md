@@ -29,6 +29,7 @@ Anyone can also join with a code that's mailed to them, unless share/joining.ste
   - A year's list of requests, any one request and the order, unless it's a request for that same year, and the caller is an officer or their own request for that year is handed in.
   - That the officers' other routes don't give away a draft, and that the routes for accounts give away nothing, is only tested. How long a reply takes isn't checked.
 - The function that reads a saved draft gives it only to that district's engineers. The one that reads a request gives an engineer another district's only while their own is handed in, and without its history (src/access.stet). The compiler checks that no query looks inside either kind of row except through those two, or the yes-or-no test of whether one's own request is handed in.
+- The server accepts or returns a request only at the revision that the officer's page sent. It makes an order final only if the page sent the saved prices and stock, and each district's name, group and revision (src/review.stet, src/orders.stet). That the page sends what the officer had read is only tested.
 - These hold for every mutation, including any that's added later (src/rules.stet):
   - Only an officer or an admin changes a year's plan, or says who works where.
   - Only an officer or an admin sets someone else's name.
@@ -47,7 +48,7 @@ The proofs are about calls that return. They take Stet's word for how its store 
 
 **Checked on every call, but not proved:** the id that the store gives a new size, district or group isn't in the plan already. The proof that ids differ rests on that check.
 
-**Only tested:** that allowed actions succeed and save what was asked, that names differ within a plan, everything that the page shows, and what happens with an outdated screen, two people acting at once, a lost reply or a crash. That includes refusing to accept, return or make final what has changed since it was seen. src/season.tests plays random years, in which sizes, districts and groups come and go and engineers move. After each step it compares the refusal, every year's whole order and who may see it with a model.
+**Only tested:** that allowed actions succeed and save what was asked, that names differ within a plan, everything that the page shows, and what happens with an outdated screen, two people acting at once, a lost reply or a crash. That includes the figures that are shown for a request, and that a disabled engineer has no district. src/season.tests plays random years, in which sizes, districts and groups come and go and engineers move. After each step it compares the refusal, every year's whole order, who may see it and last year's figures with a model.
 
 ## Finding your way
 - src/ is the server. Start with plan.stet, request.stet and pooling.stet, and then state.stet, rules.stet, invariants.stet and access.stet. brief.stet and secrecy.stet are only for proofs. The files that routes.stet lists have the queries and mutations.

@@ -124,6 +124,13 @@ pub fn overview(db: State, user: User, year: Int) -> Overview? {
     }
   }
 
+  // An officer's has each request's whole history too.
+  claim if succeeds and result is some(found) and is_officer(user) {
+    every district in found.plan.districts {
+      found.requests.get(district.id)?.history == unlocked(db, year, district.id)?.history
+    }
+  }
+
   plan = find_plan(db, year)
   if not sees_other_districts(db, user, year) { return none }
 

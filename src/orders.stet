@@ -10,6 +10,7 @@ import ./plan { District, Plan }
 import ./pooling { Pooled }
 import ./request { Stamp }
 import ./roles { Role }
+import ./rules { inside }
 import ./state { State }
 
 // What an officer agrees to in making an order final: each size's sum, and each district's part in
@@ -98,6 +99,22 @@ export query show(user: User, db: State, year: Int, basis: Basis) -> ShownOrder?
   }
 }
 
+// Whether terms have the saved plan's sizes and districts, and the saved requests' revisions.
+spec fn are_current(seen: Terms, db: State, year: Int) -> Bool {
+  plan = db.plans.row(year) else return false
+  has_sizes = seen.items.size == plan.sizes.size and every i, size in plan.sizes {
+    seen.items[i].price == size.price and seen.items[i].stock == size.stock
+  }
+
+  has_sizes and seen.parts.size == plan.districts.size and every i, district in plan.districts {
+    part = seen.parts[i]
+    part.id == district.id
+      and part.district == district.name
+      and part.group == group_name(plan, district)
+      and part.revision == inside(db.requests.row((year, district.id)))?.history.size
+  }
+}
+
 export mutation make_final(
   officer: Staff,
   edit db: State,
@@ -105,6 +122,10 @@ export mutation make_final(
   year: Int,
   seen: Seen<Terms>,
 ) {
+  claim if succeeds and officer.role >= Role.officer.rank() {
+    are_current(seen.value, old db, year)
+  }
+
   plan = access.plan_to_change(db, officer, year)
   overview = access.officers_overview(db, officer, year)
   for district in plan.districts {
