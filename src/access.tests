@@ -8,7 +8,7 @@ import ./people { invited }
 import ./review { accept_from, return_to }
 import ./sizes { add_size }
 import ./utility { engineer }
-import ./years { started }
+import ./years { day, started }
 
 // This fails if a user can see or change what's another's, or use what's only for staff. It finds
 // each export by itself, so only what's meant to be shared is listed here.
@@ -34,6 +34,11 @@ test "only staff can tell what a member's email address is" with scenarios {
       () => admin.post_call(Server.people.invite("Ann", "ann@example.com", :engineer)),
       () => admin.post_call(Server.people.invite("Ann", "amy@example.com", :engineer)),
     )
+
+    // two_worlds can't make up a year that's near enough.
+    starting = Server.years.start_first(2028, day("2027-04-30"))
+    expect bo.post_call(starting).status() == 403
+    expect anonymous().post_call(starting).status() == 401
   })
 }
 
