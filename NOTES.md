@@ -8,6 +8,8 @@ Each has been decided for now, as the line says.
 3. **Is the "largest group" the same for every size?** No. For each size it's the group that asks for the most spares of that size, however few districts it has.
 4. **Has a returned request been "handed in"?** No. Its engineers lose sight of the other districts until they hand it in again, though they may remember what they saw.
 5. **Can a district be in two storm groups?** No. If two storms could each hit it along with different neighbors, put all of those districts in one group.
+6. **Are officers trusted not to use a second account?** Yes. One could join under another address, give that account a district, read its draft, hand in any figures and then accept them. The history would name that account. Having only admins say who works where, and no joining without an invitation, would leave only admins to trust.
+7. **May someone who has seen a year's requests then fill in another district's?** Yes, if an officer moves them there, or an admin makes an officer an engineer. What's sealed goes by the district, and not by the person. The alternative is to refuse such a move until the new district has handed in.
 
 ## Rules that must always hold
 ### Who may see and do what

@@ -14,7 +14,7 @@ It's written in Stet. Its tests and `stet run --watch` need Node 22.15 or later.
 
 Open http://127.0.0.1:8081 and sign in as that admin, who can do all that an officer can. Start a year, list the sizes and districts, and invite an engineer for each. `stet run` prints the mail that it would send, with each invitation's link.
 
-Anyone can also join with a code that's mailed to them, unless share/joining.stet says otherwise, but they see no requests until an officer gives them a district. Officers are trusted with that: one could give a district to a second account of their own, and so read its draft. Admins give out roles, and can demote or disable each other.
+Anyone can also join with a code that's mailed to them, unless share/joining.stet says otherwise, but they see no requests until an officer gives them a district. Officers are trusted with that (questions 6 and 7 in NOTES.md). Admins give out roles, and can demote or disable each other.
 
 ## What's proved, and what's tested
 **Proved**
@@ -44,7 +44,7 @@ Anyone can also join with a code that's mailed to them, unless share/joining.ste
   - A request has no size twice. Its district is in its year's plan, and so is each size that it asks for, unless it has been returned.
   - No request is waiting for review in a year whose order is final.
 
-The proofs are about calls that return. They take Stet's word for how its store keeps rows, and for who is signed in.
+The proofs are about calls that return. They take Stet's word for how its store keeps rows, and for who is signed in. They're about accounts and the districts that those have now, so they don't stop one person from having two accounts, or from remembering what they saw before a move.
 
 **Checked on every call, but not proved:** the id that the store gives a new size, district or group isn't in the plan already. The proof that ids differ rests on that check.
 
