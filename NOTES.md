@@ -1,15 +1,7 @@
 # Notes
 
 ## Open questions about the spec
-Each has been decided for now, as the line says.
-
-1. **Which requests count toward the order?** Only accepted ones. A switch previews the order with those that are waiting for review, and a preview can't be made final.
-2. **Does "buying for everyone separately" use the stock on hand?** Yes. It's all planned installations plus every district's spares, less the same stock, and never below zero. So the savings come from pooling alone.
-3. **Is the "largest group" the same for every size?** No. For each size it's the group that asks for the most spares of that size, however few districts it has.
-4. **Has a returned request been "handed in"?** No. Its engineers lose sight of the other districts until they hand it in again, though they may remember what they saw.
-5. **Can a district be in two storm groups?** No. If two storms could each hit it along with different neighbors, put all of those districts in one group.
-6. **Are officers trusted not to use a second account?** Yes. One could join under another address, give that account a district, read its draft, hand in any figures and then accept them. The history would name that account. Having only admins say who works where, and no joining without an invitation, would leave only admins to trust.
-7. **May someone who has seen a year's requests then fill in another district's?** Yes, if an officer moves them there, or an admin makes an officer an engineer. What's sealed goes by the district, and not by the person. The alternative is to refuse such a move until the new district has handed in.
+There are none.
 
 ## Rules that must always hold
 ### Who may see and do what
@@ -20,17 +12,25 @@ Each has been decided for now, as the line says.
 | A procurement officer | Every request that has been handed in, with its history, and the order. No drafts | Keeps the sizes, stock, districts and storm groups. Invites engineers and gives them districts. Accepts or returns requests, makes the order final, and starts the next year |
 | An admin | What an officer sees | What an officer does, and gives out roles |
 
+### What officers are trusted with
+Nothing in the app stops either of these.
+- **Not to use a second account.** An officer could join under another address, give that account a district, read its draft, hand in any figures and then accept them. The history would name that account.
+- **Whom they move.** What's sealed goes by the district, and not by the person. So someone who has seen a year's requests may then fill in another district's, if an officer moves them there, or an admin makes an officer an engineer.
+
 ### The order
-- For each size, the order is all planned installations plus the largest group's spares, less stock, and never below zero.
-- A district that's in no group is a group of its own.
-- Whichever one group a storm hits, the stock and the order cover its spares and everyone's planned installations.
-- Pooling never orders more than buying separately would.
+- Only accepted requests count. A switch previews the order with those that are waiting for review, and a preview can't be made final.
+- For each size, the order is all planned installations plus the largest group's spares, less stock, and never below zero. The largest group is the one that asks for the most spares of that size, however few districts it has.
+- A district's spares count in full in each of its groups, and groups that share a district aren't merged. Its planned installations count once. It's a group of its own only if it's in no group.
+- Whichever one group a storm hits, the stock and the order cover its spares and everyone's planned installations. Nothing is ordered beyond that.
+- Buying separately is all planned installations plus every district's spares, once each, less the same stock, and never below zero. Pooling never orders more than that.
+- What a group is said to add is exactly what removing that group alone would take off the order's cost, over all sizes and after stock. Both count the requests that are waiting for review.
 - Nothing that an accepted request asks for drops out of the order: it has no size twice, and its district and its sizes can't be removed.
-- A year's plan lists no size, district or group twice, and a district's group is one that it lists.
-- While an order is final, nothing in its year changes. It can't be made final while a request is waiting for review.
+- A year's plan lists no size, district or group twice. A district is in at most 20 groups, each of which the plan lists, and is in none twice.
+- While an order is final, nothing in its year changes, and it keeps every figure, even across a new release. It can't be made final while a request is waiting for review.
 
 ### Requests
 - Until their own district's request is handed in, an engineer learns nothing of another district's: not its figures, its status or any total that includes it.
+- A returned request isn't handed in. Its engineers lose sight of the other districts until they hand it in again, though they may remember what they saw.
 - Only a district's own engineers see its draft, change it or hand it in. An officer never does.
 - A request that has been handed in can't be changed or taken back, so nobody can look at the others and then adjust their own. Only an officer can return it.
 - Only an officer accepts or returns a request, and that never changes its figures. Nobody accepts a request that they handed in themselves.
@@ -48,11 +48,15 @@ Each has been decided for now, as the line says.
 - An engineer works in one district, and a district may have several engineers, who share its draft. Someone who becomes an officer, or is disabled, stops being their district's engineer, and can't be given a district while that lasts.
 - A size is a rating in kVA and a mounting. Those can't be edited, since that would change what people had asked for. Its price and stock can.
 - A size that's added after a request is handed in counts as zero for that district, unless the request is returned. A size that only drafts or returned requests ask for can be removed, and drops out of them.
-- A district can't be removed once it has handed in a request that year. Removing one deletes its draft, and leaves its engineers with no district.
-- Removing a storm group leaves its districts on their own.
+- A district can't be removed once it has handed in a request that year. Removing one deletes its draft, takes it out of every group, and leaves its engineers with no district.
+- On the Groups screen, a district has a card in each of its groups, which names its other groups. It's under "On their own" only while it's in none.
+- A card's menu adds its district to a group or takes it out of one, and its other groups stay, even one that a colleague has just added. Adding it where it is, or taking it out of where it isn't, changes nothing.
+- Dragging a card takes the district out of that card's group and puts it where it's dropped, or else does neither. Dropped on "On their own", it only leaves. A change into a group that has been removed is refused, and so is one into a 21st group, with a message that gives the limit.
+- Removing a storm group leaves its districts in their other groups. The confirmation names those that will be left on their own, and the removal is refused if that's no longer true of just those.
+- Each group shows the dollars that it adds to the order, in a final year too. The groups' figures needn't add up to anything, and the screen says so.
 - Within a year, no two sizes are the same, and no two districts or groups have the same name, whatever its capitals.
-- Making an order final is stopped, until the officer has seen it again, by any change to its sizes, prices or stock, to its districts or their names or groups, or to a request, even one that leaves the same number to buy. A new draft, due date or empty group doesn't stop it.
+- Making an order final is stopped, until the officer has seen it again, by any change to its sizes, prices or stock, to its districts or their names or groups, or to a request, even one that leaves the same number to buy. A change to a district's groups counts even if it has been undone. A new draft, due date or empty group doesn't stop it.
 - An order can be made final without the districts that haven't handed in, or whose requests were returned. The officer is told which those are.
-- The first year is this one or one of the next two. Each later year follows a final order, and starts with the same sizes, prices, districts and groups, but with no stock, which has to be counted again.
+- The first year is this one or one of the next two. Each later year follows a final order, and starts with the same sizes and prices, and the same districts in the same groups, but with no stock, which has to be counted again.
 - A final order can be reopened until the next year is started.
 - Prices are in US dollars. A year has at most 100 sizes, 200 districts and 200 groups, and a district asks for at most 9,999 of a size for each purpose.

@@ -2,7 +2,7 @@
 
 A web app for a utility's yearly transformer order. Each district's engineers hand in their planned installations and the spares that they'd want after a bad storm. A procurement officer accepts or returns each request, and groups the districts that one storm could hit together. The app sizes one shared reserve for the neediest group, takes off the stock on hand, and shows the order and what it saves.
 
-NOTES.md has the rules, and the questions that the brief leaves open.
+NOTES.md has the rules.
 
 ## Starting it
 It's written in Stet. Its tests and `stet run --watch` need Node 22.15 or later.
@@ -14,7 +14,7 @@ It's written in Stet. Its tests and `stet run --watch` need Node 22.15 or later.
 
 Open http://127.0.0.1:8081 and sign in as that admin, who can do all that an officer can. Start a year, list the sizes and districts, and invite an engineer for each. `stet run` prints the mail that it would send, with each invitation's link.
 
-Anyone can also join with a code that's mailed to them, unless share/joining.stet says otherwise, but they see no requests until an officer gives them a district. Officers are trusted with that (questions 6 and 7 in NOTES.md). Admins give out roles, and can demote or disable each other.
+Anyone can also join with a code that's mailed to them, unless share/joining.stet says otherwise, but they see no requests until an officer gives them a district. Officers are trusted with that: nothing stops one from giving a district to a second account of their own, or to someone who has seen the other requests. Admins give out roles, and can demote or disable each other.
 
 ## What's proved, and what's tested
 **Proved**
