@@ -47,6 +47,7 @@ test "an officer and an engineer see the order, the savings and who sets each re
     ]
     expect tab.attribute(css(".bought"), "style") == "width: 47.2%;"
     expect tab.attribute(css(".spared"), "style") == "width: 52.8%;"
+    expect tab.texts(css("thead th"))[5..] == ["Cost", "Units if separate", "Saved"]
     expect table_rows(tab) == [
       "25 kVA pole-mount | 7 | 11 | 3 | 15 | $30,000 | 23 | $16,000",
       "50 kVA pole-mount | 4 | 15 | 20 | 1 left over 0 | $0 | 5 | $17,500",
@@ -117,7 +118,7 @@ test "the order downloads as a spreadsheet" with test_tabs {
     expect file.name == "transformers-2028-draft.csv"
     expect file.body.starts_with("\u{feff}")
     expect file.text().replace("\"", "").lines() == [
-      "Size,Planned,Reserve,Stock,Order,Price,Cost,If separate,Saved",
+      "Size,Planned,Reserve,Stock,Order,Price,Cost,Units if separate,Saved",
       "25 kVA pole-mount,7,11,3,15,2000.00,30000.00,23,16000.00",
       "50 kVA pole-mount,4,15,20,0,3500.00,0.00,5,17500.00",
     ]

@@ -19,7 +19,7 @@ pub view ExportMenu(order: Order, file_name: Text) {
 fn spreadsheet(order: Order) -> Text {
   var sheet = csv.Writer.for_people(',')
   sheet.write_row([
-    "Size", "Planned", "Reserve", "Stock", "Order", "Price", "Cost", "If separate", "Saved",
+    "Size", "Planned", "Reserve", "Stock", "Order", "Price", "Cost", "Units if separate", "Saved",
   ])
   for line in order.lines {
     units = line.units

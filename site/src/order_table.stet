@@ -61,7 +61,7 @@ pub view OrderTable(order: Order) {
     data_table.column("stock", "− Stock", sortable: false),
     data_table.column("order", "= Order", sortable: false, cell_class: "to-order"),
     data_table.column("cost", "Cost", sortable: false),
-    data_table.column("separate", "If separate", sortable: false),
+    data_table.column("separate", "Units if separate", sortable: false),
     data_table.column("savings", "Saved", sortable: false),
   ]
   live page = one_page(@rows, row => row.id, @columns)
