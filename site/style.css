@@ -48,6 +48,11 @@ fieldset[name=code] { display: contents }
 .blank { padding-block: 3.5rem }
 .blank > svg { width: 2.25rem; height: 2.25rem; color: var(--primary-text) }
 .blank > p { max-width: 32rem }
+.row-buttons { display: inline-flex; vertical-align: middle }
+@media (max-width: 48rem) {
+  .row-buttons { gap: .5rem }
+  .row-buttons > button { width: 2.75rem; height: 2.75rem; margin: 0 }
+}
 .identity { display: flex; align-items: center; gap: .75rem }
 .identity small { display: block }
 .key::before { content: ""; display: inline-block; width: .65em; height: .65em; margin-inline-end: .5em; border-radius: 2px }

@@ -74,22 +74,24 @@ view SizeButtons(year: Int, size: ListedSize, is_open: Bool) {
   var is_editing = false
 
   if is_open {
-    <IconButton icon={icons.pencil} label="Edit {size.name}" on.click={@is_editing = true}/>
-    <IconButton
-      icon={icons.trash}
-      label="Remove {size.name}"
-      on.click={
-        detail = "It will be taken out of every district's draft for {year}."
-        if await dialog.confirm(
-          "Remove {size.name}?",
-          detail: detail,
-          accept: "Remove",
-          is_destructive: true,
-        ) {
-          await Server.sizes.remove(year, @decision.seen)
+    <div class="row-buttons">
+      <IconButton icon={icons.pencil} label="Edit {size.name}" on.click={@is_editing = true}/>
+      <IconButton
+        icon={icons.trash}
+        label="Remove {size.name}"
+        on.click={
+          detail = "It will be taken out of every district's draft for {year}."
+          if await dialog.confirm(
+            "Remove {size.name}?",
+            detail: detail,
+            accept: "Remove",
+            is_destructive: true,
+          ) {
+            await Server.sizes.remove(year, @decision.seen)
+          }
         }
-      }
-    />
+      />
+    </div>
   }
   if @is_editing {
     <SupplyDialog year={year} size={size} on.close={@is_editing = false}/>
