@@ -2,7 +2,7 @@
 // `orders.show`. This calls none of the code that works it out, whose mistakes it would then share.
 import ./invariants { is_valid }
 import ./order_sheet { Basis, Order, OrderLine }
-import ./plan { District, Plan, TransformerSize }
+import ./plan { District, Group, Plan, TransformerSize }
 import ./request { Line, Needs, Request }
 import ./rules { inside }
 import ./state { State }
@@ -66,20 +66,17 @@ proof fn counts_once_if_listed(
 
 // ## What they add up to
 
-pub spec fn is_order_for(
-  order: Order,
-  sizes: [TransformerSize],
-  shares: [(District, Needs)],
-) -> Bool {
+pub spec fn is_order_for(order: Order, plan: Plan, shares: [(District, Needs)]) -> Bool {
   order.counted_districts == shares.size
     and has_right_totals(order)
-    and order.lines.size == sizes.size
-    and every i, size in sizes { is_line_for(order.lines[i], size, shares) }
+    and order.lines.size == plan.sizes.size
+    and every i, size in plan.sizes { is_line_for(order.lines[i], size, plan.groups, shares) }
 }
 
 pub spec fn is_line_for(
   line: OrderLine,
   size: TransformerSize,
+  groups: [Group],
   shares: [(District, Needs)],
 ) -> Bool {
   units = line.units
@@ -88,7 +85,7 @@ pub spec fn is_line_for(
     and line.stock == size.stock
     and units.planned == shares.sum(it => planned(it.1, size))
     and units.spares == shares.sum(it => spares(it.1, size))
-    and is_largest_storm(units.reserve, size, shares)
+    and is_largest_storm(units.reserve, size, groups, shares)
     and units.order == max(0, units.planned + units.reserve - size.stock)
     and units.separate == max(0, units.planned + units.spares - size.stock)
     and units.order <= units.separate
@@ -104,18 +101,29 @@ spec fn has_right_totals(order: Order) -> Bool {
     and order.separate_cost.units == order.cost.units + order.savings.units
 }
 
-spec fn is_largest_storm(reserve: Int, size: TransformerSize, shares: [(District, Needs)]) -> Bool {
-  if shares.is_empty() { return reserve == 0 }
-  (every hit in shares { storm_spares(hit.0, size, shares) <= reserve })
-    and (any hit in shares { storm_spares(hit.0, size, shares) == reserve })
+// A storm hits one group, or one district that's in none.
+spec fn is_largest_storm(
+  reserve: Int,
+  size: TransformerSize,
+  groups: [Group],
+  shares: [(District, Needs)],
+) -> Bool {
+  covers_all = reserve >= 0
+    and (every group in groups { storm_spares(group.id, size, shares) <= reserve })
+    and (every it in shares { it.0.group_ids.size > 0 or spares(it.1, size) <= reserve })
+  is_needed = reserve == 0
+    or (any group in groups { storm_spares(group.id, size, shares) == reserve })
+    or (any it in shares { it.0.group_ids.size == 0 and spares(it.1, size) == reserve })
+  covers_all and is_needed
 }
 
-// A storm that hits a district hits the rest of its group too, if it's in one.
-pub spec fn storm_spares(hit: District, size: TransformerSize, shares: [(District, Needs)]) -> Int {
-  shares.sum(it => {
-    is_hit_too = it.0.group_id == hit.group_id and (hit.group_id is not none or it.0.id == hit.id)
-    if is_hit_too { spares(it.1, size) } else { 0 }
-  })
+// A district's spares count in full in each of its groups.
+pub spec fn storm_spares(
+  group_id: Text,
+  size: TransformerSize,
+  shares: [(District, Needs)],
+) -> Int {
+  shares.sum(it => if it.0.group_ids.has(group_id) { spares(it.1, size) } else { 0 })
 }
 
 pub spec fn planned(needs: Needs, size: TransformerSize) -> Int {
@@ -142,7 +150,7 @@ pub proof fn no_accepted_need_drops_out(
   asked: Line,
 ) {
   require is_valid(db) and identical(db.plans.row(year), some(plan))
-  require is_order_for(order, plan.sizes, saved_shares(db, year, plan.districts, :accepted))
+  require is_order_for(order, plan, saved_shares(db, year, plan.districts, :accepted))
   require identical(inside(db.requests.row((year, district_id))), some(request))
   require request.status is :accepted and request.needs.lines.has(asked)
   require asked.planned + asked.spares > 0
@@ -158,16 +166,21 @@ pub proof fn no_accepted_need_drops_out(
   prove planned(request.needs, size) == asked.planned
     and spares(request.needs, size) == asked.spares
   share_at = shares.find((district, request.needs)) else return
-  covers_share(order.lines[size_at], size, shares, share_at)
+  covers_share(order.lines[size_at], size, plan.groups, shares, share_at)
 }
 
 proof fn covers_share(
   line: OrderLine,
   size: TransformerSize,
+  groups: [Group],
   shares: [(District, Needs)],
   at: Int,
 ) {
-  require is_line_for(line, size, shares) and 0 <= at < shares.size
+  require is_line_for(line, size, groups, shares) and 0 <= at < shares.size
+  require every id in shares[at].0.group_ids {
+    any group in groups { group.id == id }
+  }
+
   claim line.stock + line.units.order >= planned(shares[at].1, size) + spares(shares[at].1, size)
 
   prove line.units.planned >= planned(shares[at].1, size)

@@ -16,7 +16,7 @@ pub data Card { key district_id: Text, name: Text, group_id: Text?, spares: Int?
 pub data Board { groups: List<ListedGroup>, cards: List<Card> }
 
 fn listed(plan: Plan, group: Group) -> ListedGroup {
-  members = plan.districts.filter(district => district.group_id == group.id)
+  members = plan.districts.filter(district => district.group_ids.has(group.id))
   ListedGroup {
     id: group.id,
     name: group.name,
@@ -31,7 +31,7 @@ export query board(officer: Staff, db: State, year: Int) -> Board {
     Card {
       district_id: district.id,
       name: district.name,
-      group_id: district.group_id,
+      group_id: district.group_ids.first(),
       spares: if is_handed_in(request) {
         request?.needs.lines.sum(line => Int(line.spares))
       } else {
@@ -79,10 +79,7 @@ export mutation remove(officer: Staff, edit db: State, year: Int, seen: Seen<Lis
   var plan = access.plan_to_change(db, officer, year)
   seen.check_unchanged(listed(plan, plan.groups[plan.group_position(id)]))
   plan.groups.retain(group => group.id != id)
-  for edit district in plan.districts {
-    if district.group_id == id { district.group_id = none }
-  }
-
+  for edit district in plan.districts { district.group_ids.retain(other => other != id) }
   db.plans.put(year, plan)
 }
 
@@ -96,6 +93,11 @@ export mutation place(
 ) {
   var plan = access.plan_to_change(db, officer, year)
   if group_id is some(id) { _ = plan.group_position(id) }
-  plan.districts[plan.district_position(district_id)].group_id = group_id
+  plan.districts[plan.district_position(district_id)].group_ids = if group_id is some(id) {
+    [id]
+  } else {
+    []
+  }
+
   db.plans.put(year, plan)
 }

@@ -2,7 +2,7 @@
 //
 // `is_valid` says it of the whole store, for proofs. The other functions test the rows that have
 // changed, and `State.invariants` applies them.
-import ./plan { Plan }
+import ./plan { max_groups_per_district, Plan }
 import ./request { Request }
 import ./rules { inside }
 import ./state { State }
@@ -10,6 +10,7 @@ import ./state { State }
 pub spec fn is_valid(db: State) -> Bool {
   every_plan(db, has_no_repeats)
     and every_plan(db, has_its_groups)
+    and every_plan(db, has_few_groups_each)
     and every_request(db, has_distinct_lines)
     and every_request(db, is_planned)
     and every_request(db, is_reviewed_if_final)
@@ -55,10 +56,17 @@ fn are_distinct<T, K: Equal + Owned>(items: [T], key: fn(T) -> K) -> Bool {
   }
 }
 
-// A group that isn't listed could set a reserve, and be missing from the chart that explains it.
+// A district whose only group isn't listed would have no storm, so its spares wouldn't be covered.
 pub fn has_its_groups(plan: Plan) -> Bool {
   plan.districts.all(district => {
-    district.group_id is none or plan.groups.any(group => group.id == district.group_id)
+    district.group_ids.all(id => plan.groups.any(group => group.id == id))
+  })
+}
+
+pub fn has_few_groups_each(plan: Plan) -> Bool {
+  plan.districts.all(district => {
+    district.group_ids.size <= max_groups_per_district
+      and are_distinct(district.group_ids, id => Text(id))
   })
 }
 

@@ -2,7 +2,7 @@
 import ../share/transformers { Usd }
 import ./brief
 import ./plan { District, Plan, TransformerSize }
-import ./pooling { Ask, Pooled, Zone }
+import ./pooling { Ask, Pooled, Track }
 import ./request { Needs, Request, Status }
 
 // The real order has only the accepted requests. A preview adds those that are waiting for review.
@@ -45,7 +45,7 @@ pub data Order {
 
 // `requests` is by district id.
 pub fn work_out(plan: Plan, requests: Map<Text, Request>, basis: Basis) -> Order {
-  claim brief.is_order_for(result, plan.sizes, shares(plan.districts, requests, basis))
+  claim brief.is_order_for(result, plan, shares(plan.districts, requests, basis))
 
   var counted = List<(District, Needs)>(), left_out = List<LeftOut>()
   for at, district in plan.districts {
@@ -59,7 +59,8 @@ pub fn work_out(plan: Plan, requests: Map<Text, Request>, basis: Basis) -> Order
     }
   }
 
-  lines = plan.sizes.map(size => order_line(plan, size, counted))
+  tracks = tracks_of(plan, counted)
+  lines = plan.sizes.map(size => order_line(plan, size, counted, tracks))
   (cost, savings) = (lines.sum(line => line.cost), lines.sum(line => line.savings))
   Order {
     lines,
@@ -82,28 +83,31 @@ pub spec fn shares(
   districts.flat_map(district => brief.share(district, requests.get(district.id), basis))
 }
 
+fn tracks_of(plan: Plan, counted: [(District, Needs)]) -> List<Track> {
+  plan.groups.map(group => Track {
+    group_id: group.id,
+    hits: counted.map(((district, _)) => district.group_ids.has(group.id)),
+  })
+}
+
 fn ask(district: District, needs: Needs, size: TransformerSize) -> Ask {
-  claim result.district_id == district.id and result.group_id == district.group_id
+  claim result.group_ids == district.group_ids
   claim result.planned == brief.planned(needs, size) and result.spares == brief.spares(needs, size)
 
   line = needs.line(size.id)
-  Ask {
-    district_id: district.id,
-    group_id: district.group_id,
-    planned: line.planned,
-    spares: line.spares,
-  }
+  Ask { group_ids: district.group_ids, planned: line.planned, spares: line.spares }
 }
 
-fn order_line(plan: Plan, size: TransformerSize, counted: [(District, Needs)]) -> OrderLine {
-  claim brief.is_line_for(result, size, counted)
+fn order_line(
+  plan: Plan,
+  size: TransformerSize,
+  counted: [(District, Needs)],
+  tracks: [Track],
+) -> OrderLine {
+  claim brief.is_line_for(result, size, plan.groups, counted)
 
   asks = counted.map(((district, needs)) => ask(district, needs, size))
-  prove every i in 0..asks.size {
-    pooling.storm_needs(asks[i], asks) == brief.storm_spares(counted[i].0, size, counted)
-  }
-
-  units = pooling.pool(asks, size.stock)
+  units = pooling.pool(asks, tracks, size.stock)
   OrderLine {
     size_id: size.id,
     name: size.rating.label(),
@@ -112,25 +116,30 @@ fn order_line(plan: Plan, size: TransformerSize, counted: [(District, Needs)]) -
     units,
     cost: size.price * units.order,
     savings: size.price * (units.separate - units.order),
-    zones: zone_needs(plan, asks),
+    zones: zone_needs(plan, counted, tracks, asks),
   }
 }
 
-fn zone_needs(plan: Plan, asks: [Ask]) -> List<ZoneNeed> {
+fn zone_needs(
+  plan: Plan,
+  counted: [(District, Needs)],
+  tracks: [Track],
+  asks: [Ask],
+) -> List<ZoneNeed> {
   var needs = List<ZoneNeed>()
-  for (zone, name) in zones(plan) {
-    spares = pooling.spares_in(zone, asks)
+  for at, group in plan.groups {
+    spares = pooling.spares_in(tracks[at], asks)
     if spares > 0 {
-      needs.push(ZoneNeed { name, is_group: zone is :group(_), spares })
+      needs.push(ZoneNeed { name: group.name, is_group: true, spares })
+    }
+  }
+
+  for at, (district, _) in counted {
+    spares = asks[at].spares
+    if district.group_ids.is_empty() and spares > 0 {
+      needs.push(ZoneNeed { name: district.name, is_group: false, spares })
     }
   }
 
   needs.sorted_by(need => -need.spares)
-}
-
-// Everything that one storm could hit, with its name.
-fn zones(plan: Plan) -> List<(Zone, Text)> {
-  on_their_own = plan.districts.filter(district => district.group_id is none)
-  plan.groups.map(group => (Zone.group(group.id), Text(group.name)))
-    + on_their_own.map(district => (Zone.alone(district.id), Text(district.name)))
 }

@@ -1,14 +1,13 @@
-// Compares the order with a slow model, which tries a storm on each district in turn.
+// Compares the order with a slow model, which tries a storm on each group and district in turn.
 import ../share/transformers { Rating }
 import ./plan { Group }
 import ./request { Line, Needs, Stamp }
 import ./years { day }
 
 type Few = Int where 0 <= it <= 12
-type GroupNumber = Int where 0 <= it <= 2
 type SizeNumber = Int where 0 <= it <= 1
 
-data Sample { group: GroupNumber?, status: Status?, planned: [Few; 2], spares: [Few; 2] }
+data Sample { is_in: [Bool; 3], status: Status?, planned: [Few; 2], spares: [Few; 2] }
 
 const prices: [Usd; 2] = [2000.25, 3500]
 
@@ -25,7 +24,7 @@ fn plan_for(samples: [Sample], stock: [Few; 2]) -> Plan {
       District {
         id: "{i}",
         name: "District {i}",
-        group_id: samples[i].group.map(number => Text("{number}")),
+        group_ids: [0, 1, 2].filter(group => samples[i].is_in[group]).map(group => Text("{group}")),
       }
     }),
     groups: List.filled_by(3, i => Group { id: "{i}", name: "Group {i}" }),
@@ -45,18 +44,17 @@ fn requests_for(samples: [Sample]) -> Map<Text, Request> {
   requests
 }
 
+// The spares that each storm would call for: three groups', and those of the districts in none.
+fn storms(samples: [Sample], size: SizeNumber) -> List<Int> {
+  [0, 1, 2].map(group => samples.filter(it => it.is_in[group]).sum(it => Int(it.spares[size])))
+    + samples.filter(it => not it.is_in.has(true)).map(it => Int(it.spares[size]))
+}
+
 // Buys one transformer at a time, until no storm leaves anyone short.
 fn least_order(samples: [Sample], size: SizeNumber, stock: Int) -> Int {
   var bought = 0
-  for struck, center in samples {
-    var needed = 0
-    for number, sample in samples {
-      needed += sample.planned[size]
-      is_hit = number == struck or (center.group is not none and sample.group == center.group)
-      if is_hit { needed += sample.spares[size] }
-    }
-
-    while stock + bought < needed { bought += 1 }
+  for spares in storms(samples, size) {
+    while stock + bought < samples.sum(it => Int(it.planned[size])) + spares { bought += 1 }
   }
 
   bought
@@ -83,10 +81,20 @@ test "the order is the least that covers any one storm" (
   expect order.separate_cost == prices[0] * separate[0] + prices[1] * separate[1]
   expect order.savings == order.separate_cost - order.cost
 
-  for line in order.lines {
+  for size, line in order.lines {
     expect (line.zones.first()?.spares else 0) == line.units.reserve
-    expect line.zones.sum(zone => zone.spares) == line.units.spares
+    expect line.zones.map(zone => zone.spares)
+      == storms(counted, size).filter(spares => spares > 0).sorted().reversed()
   }
+}
+
+test "a district on its own isn't taken for a group that has the same id" {
+  samples = [
+    Sample { is_in: [false, false, false], status: :accepted, planned: [0, 0], spares: [4, 0] },
+    Sample { is_in: [true, false, false], status: :accepted, planned: [0, 0], spares: [5, 0] },
+  ]
+
+  expect work_out(plan_for(samples, [0, 0]), requests_for(samples), :accepted).units == 5
 }
 
 test "the largest year that's allowed, at the highest prices, still adds up" {

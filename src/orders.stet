@@ -6,7 +6,7 @@ import ./access { Overview }
 import ./account { Byline, byline }
 import ./brief
 import ./order_sheet { Basis, Order }
-import ./plan { District, Plan }
+import ./plan { Plan }
 import ./pooling { Pooled }
 import ./request { Stamp }
 import ./roles { Role }
@@ -15,9 +15,11 @@ import ./state { State }
 
 // What an officer agrees to in making an order final: each size's sum, and each district's part in
 // it. The revisions stand for the requests' figures, which could be too many to send back.
-pub data Terms { items: List<Item>, parts: List<DistrictPart> }
+// `groups` has those that aren't empty.
+pub data Terms { items: List<Item>, parts: List<DistrictPart>, groups: List<NamedGroup> }
 pub data Item { name: Text, price: Usd, stock: Int, units: Pooled }
-pub data DistrictPart { id: Text, district: Text, group: Text?, revision: Int? }
+pub data DistrictPart { id: Text, district: Text, group_ids: List<Text>, revision: Int? }
+pub data NamedGroup { id: Text, name: Text }
 
 fn terms(overview: Overview, order: Order) -> Terms {
   Overview { plan, requests } = overview
@@ -31,14 +33,17 @@ fn terms(overview: Overview, order: Order) -> Terms {
     parts: plan.districts.map(district => DistrictPart {
       id: district.id,
       district: district.name,
-      group: plan.groups.first_where(group => group.id == district.group_id)?.name,
+      group_ids: district.group_ids,
       revision: requests.get(district.id)?.revision(),
     }),
+    groups: plan.groups
+      .filter(group => plan.districts.any(district => district.group_ids.has(group.id)))
+      .map(group => NamedGroup { id: group.id, name: group.name }),
   }
 }
 
 // If the terms are still the same, so are each size's figures, and each district has the name, the
-// group and the request that it had.
+// groups and the request that it had. Those groups have the same names.
 pub proof fn same_terms_hide_no_change(
   seen: Overview,
   seen_order: Order,
@@ -59,13 +64,17 @@ pub proof fn same_terms_hide_no_change(
       was = seen.plan.districts[i]
       district.id == was.id
         and district.name == was.name
-        and group_name(now.plan, district) == group_name(seen.plan, was)
+        and district.group_ids == was.group_ids
         and now.requests.get(district.id)?.history.size == seen.requests.get(was.id)?.history.size
     }
+
+  claim every group in now.plan.groups {
+    is_empty(now.plan, group.id) or seen.plan.groups.has(group)
+  }
 }
 
-spec fn group_name(plan: Plan, district: District) -> Text? {
-  plan.groups.first_where(group => group.id == district.group_id)?.name
+spec fn is_empty(plan: Plan, group_id: Text) -> Bool {
+  every district in plan.districts { not district.group_ids.has(group_id) }
 }
 
 // Only an officer gets `terms`. `sign_off` says who made the order final, if anyone has.
@@ -76,11 +85,7 @@ export query show(user: User, db: State, year: Int, basis: Basis) -> ShownOrder?
   // The order that's sent is the brief's, for the plan and the requests that are saved.
   claim if succeeds and result is some(shown) {
     db.plans.row(year) is some(plan)
-      and brief.is_order_for(
-        shown.order,
-        plan.sizes,
-        brief.saved_shares(db, year, plan.districts, basis),
-      )
+      and brief.is_order_for(shown.order, plan, brief.saved_shares(db, year, plan.districts, basis))
   }
 
   // An officer gets it for any year that has been started.
@@ -99,20 +104,29 @@ export query show(user: User, db: State, year: Int, basis: Basis) -> ShownOrder?
   }
 }
 
-// Whether terms have the saved plan's sizes and districts, and the saved requests' revisions.
+// Whether terms have the saved plan's sizes, districts and groups, and the saved requests'
+// revisions.
 spec fn are_current(seen: Terms, db: State, year: Int) -> Bool {
   plan = db.plans.row(year) else return false
   has_sizes = seen.items.size == plan.sizes.size and every i, size in plan.sizes {
     seen.items[i].price == size.price and seen.items[i].stock == size.stock
   }
 
-  has_sizes and seen.parts.size == plan.districts.size and every i, district in plan.districts {
-    part = seen.parts[i]
-    part.id == district.id
-      and part.district == district.name
-      and part.group == group_name(plan, district)
-      and part.revision == inside(db.requests.row((year, district.id)))?.history.size
+  has_groups = every group in plan.groups {
+    is_empty(plan, group.id)
+      or any it in seen.groups { it.id == group.id and it.name == group.name }
   }
+
+  has_sizes
+    and has_groups
+    and seen.parts.size == plan.districts.size
+    and every i, district in plan.districts {
+      part = seen.parts[i]
+      part.id == district.id
+        and part.district == district.name
+        and part.group_ids == district.group_ids
+        and part.revision == inside(db.requests.row((year, district.id)))?.history.size
+    }
 }
 
 export mutation make_final(

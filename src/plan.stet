@@ -4,6 +4,7 @@ import calls
 import time
 import unicode
 import server/saved_state { Tx }
+import server/store
 import ../share/transformers { Price, Rating, Stock }
 import ./request { Stamp }
 
@@ -11,14 +12,30 @@ import ./request { Stamp }
 pub const max_sizes = 100
 pub const max_districts = 200
 pub const max_groups = 200
+pub const max_groups_per_district = 20
 
 pub type Name = Text
   where not it.is_blank() and it.char_count() <= 60, "Enter a name of up to 60 characters."
 
 pub data TransformerSize { id: Text, rating: Rating, price: Price, stock: Stock }
 
-// A district keeps its id from year to year.
-pub data District { id: Text, name: Name, group_id: Text? = none }
+// A district keeps its id from year to year. It's on its own if it has no `group_ids`.
+pub data District { id: Text, name: Name, group_ids: List<Text> = [] }
+
+pub District is store.Row {
+  version = 2
+  fn upgrade(take old: DistrictV1) -> District {
+    District {
+      id: old.id,
+      name: old.name,
+      group_ids: if old.group_id is some(id) { [id] } else { [] },
+    }
+  }
+}
+
+// How a district was saved while it could only be in one group.
+data DistrictV1 { id: Text, name: Name, group_id: Text? = none }
+pub DistrictV1 is store.Row
 
 pub data Group { id: Text, name: Name }
 

@@ -2,18 +2,22 @@
 import ../share/transformers { Stock }
 import ./request { Count }
 
-// What one district asks for. `group_id` is none if it's in no storm group.
-pub data Ask { district_id: Text, group_id: Text?, planned: Count, spares: Count }
+// What one district asks for. It's on its own if it has no `group_ids`.
+pub data Ask { group_ids: [Text], planned: Count, spares: Count }
 
-// What one storm can hit: a whole group, or else a district on its own.
-pub type Zone = group(Text) | alone(Text)
+// A storm group, and whether its storm hits each ask in turn. That's the same for every size, so
+// it's only looked up once.
+pub data Track { group_id: Text, hits: List<Bool> }
 
-pub fn Ask.zone(self) -> Zone {
-  if @group_id is some(id) { :group(id) } else { :alone(@district_id) }
-}
+pub fn spares_in(track: Track, asks: [Ask]) -> Int {
+  claim result == storm_needs(track, asks)
 
-pub fn spares_in(zone: Zone, asks: [Ask]) -> Int {
-  asks.sum(ask => if ask.zone() == zone { Int(ask.spares) } else { 0 })
+  var spares = 0
+  for at, ask in asks {
+    if track.hits[at] { spares += ask.spares }
+  }
+
+  spares
 }
 
 pub data Pooled {
@@ -24,16 +28,15 @@ pub data Pooled {
   separate: Int,  // the order if every district had spares of its own
 }
 
-pub fn pool(asks: [Ask], stock: Stock) -> Pooled {
+pub fn pool(asks: [Ask], tracks: [Track], stock: Stock) -> Pooled {
   // The order is all planned installations plus the largest group's spares, less stock, and never
   // below zero.
   claim result.planned == asks.sum(ask => Int(ask.planned))
-  claim every ask in asks { storm_needs(ask, asks) <= result.reserve }
-  claim if asks.is_empty() {
-    result.reserve == 0
-  } else {
-    any ask in asks { storm_needs(ask, asks) == result.reserve }
-  }
+  claim every track in tracks { storm_needs(track, asks) <= result.reserve }
+  claim every ask in asks { ask.group_ids.size > 0 or ask.spares <= result.reserve }
+  claim result.reserve == 0
+    or (any track in tracks { storm_needs(track, asks) == result.reserve })
+    or (any ask in asks { ask.group_ids.size == 0 and ask.spares == result.reserve })
 
   claim result.order == max(0, result.planned + result.reserve - stock)
 
@@ -43,15 +46,17 @@ pub fn pool(asks: [Ask], stock: Stock) -> Pooled {
 
   // Wherever a storm hits, there's enough for it and for all the planned work. And pooling never
   // buys more than going without it would.
-  claim every hit in asks {
-    stock + result.order >= asks.sum(ask => Int(ask.planned)) + storm_needs(hit, asks)
-  }
-
+  spec left_for_storms = stock + result.order - asks.sum(ask => Int(ask.planned))
+  claim every track in tracks { left_for_storms >= storm_needs(track, asks) }
+  claim every ask in asks { ask.group_ids.size > 0 or left_for_storms >= ask.spares }
   claim 0 <= result.order <= result.separate
 
   planned = asks.sum(ask => Int(ask.planned))
   spares = asks.sum(ask => Int(ask.spares))
-  reserve = asks.map(ask => spares_in(ask.zone(), asks)).max() else 0
+  neediest_group = tracks.map(track => spares_in(track, asks)).max() else 0
+  neediest_alone =
+    asks.map(ask => if ask.group_ids.is_empty() { Int(ask.spares) } else { 0 }).max() else 0
+  reserve = max(neediest_group, neediest_alone)
   Pooled {
     planned,
     spares,
@@ -61,16 +66,8 @@ pub fn pool(asks: [Ask], stock: Stock) -> Pooled {
   }
 }
 
-// The spares that are needed when a storm hits one district, and with it the rest of its group.
-// This is for the claims, so it doesn't use Zone, whose mistakes it would then share.
-pub spec fn storm_needs(hit: Ask, asks: [Ask]) -> Int {
-  asks.sum(ask => {
-    is_hit_too = if hit.group_id is none {
-      ask.group_id is none and ask.district_id == hit.district_id
-    } else {
-      ask.group_id == hit.group_id
-    }
-
-    if is_hit_too { Int(ask.spares) } else { 0 }
-  })
+// The spares that are needed when a storm hits a group. This is for the claims.
+pub spec fn storm_needs(track: Track, asks: [Ask]) -> Int {
+  range_list(0, asks.size)
+    .sum(at => if track.hits.get(at) == true { Int(asks[at].spares) } else { 0 })
 }

@@ -274,14 +274,25 @@ test "a plan lists nothing twice" {
   expect is_saved == (repeated == "nothing")
 }
 
-test "a district's group exists" {
-  rule = "group exists"
+test "a district's groups exist" {
+  rule = "groups exist"
   var db = sample()
-  expect not allows_plan(rule, db, plan => { plan.districts[1].group_id = "gulf" })
+  expect not allows_plan(rule, db, plan => { plan.districts[1].group_ids = ["gulf"] })
   change_plan(edit db, plan => plan.groups.push(gulf))
-  expect allows_plan(rule, db, plan => { plan.districts[1].group_id = "gulf" })
-  change_plan(edit db, plan => { plan.districts[1].group_id = "gulf" })
+  expect allows_plan(rule, db, plan => { plan.districts[1].group_ids = ["gulf"] })
+  change_plan(edit db, plan => { plan.districts[1].group_ids = ["gulf"] })
   expect not allows_plan(rule, db, plan => plan.groups.clear())
+  expect not allows_plan(rule, db, plan => plan.districts[1].group_ids.push("north"))
+}
+
+test "a district is in at most 20 groups, once each" {
+  rule = "at most 20 groups"
+  var db = sample()
+  ids = List.filled_by(21, i => Text("{i}"))
+  change_plan(edit db, plan => { plan.groups = ids.map(id => Group { id, name: id }) })
+  expect allows_plan(rule, db, plan => { plan.districts[1].group_ids = ids[..20] })
+  expect not allows_plan(rule, db, plan => { plan.districts[1].group_ids = ids })
+  expect not allows_plan(rule, db, plan => { plan.districts[1].group_ids = ["0", "1", "0"] })
 }
 
 test "a request has no size twice" {

@@ -117,7 +117,10 @@ pub State is saved_state.Stored {
     checks.guard_rule("a plan lists nothing twice", has_no_repeats)
 
     has_its_groups = plans_pass(before, after, invariants.has_its_groups)
-    checks.guard_rule("a district's group exists", has_its_groups)
+    checks.guard_rule("a district's groups exist", has_its_groups)
+
+    has_few_groups_each = plans_pass(before, after, invariants.has_few_groups_each)
+    checks.guard_rule("a district is in at most 20 groups, once each", has_few_groups_each)
 
     is_planned = requests_pass(before, after, invariants.is_planned)
     checks.guard_rule("what a request asks for stays in the plan", is_planned)
@@ -132,6 +135,7 @@ pub State is saved_state.Stored {
     proved require if checks.have_passed() {
       has_no_repeats
         and has_its_groups
+        and has_few_groups_each
         and is_planned
         and has_distinct_lines
         and is_reviewed_if_final

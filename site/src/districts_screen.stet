@@ -73,14 +73,23 @@ view DistrictButtons(year: Int, district: ListedDistrict, is_open: Bool) {
 
   if is_open {
     <div class="row-buttons">
-      <IconButton icon={icons.pencil} label="Rename {district.name}" on.click={@is_renaming = true}/>
+      <IconButton
+        icon={icons.pencil}
+        label="Rename {district.name}"
+        on.click={@is_renaming = true}
+      />
       <IconButton
         icon={icons.trash}
         label="Remove {district.name}"
         on.click={
           question = "Remove {district.name}?"
           detail = "Its draft will be deleted, and its engineers will have no district."
-          if await dialog.confirm(question, detail: detail, accept: "Remove", is_destructive: true) {
+          if await dialog.confirm(
+            question,
+            detail: detail,
+            accept: "Remove",
+            is_destructive: true,
+          ) {
             await Server.districts.remove(year, @decision.seen)
           }
         }
