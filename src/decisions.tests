@@ -66,7 +66,7 @@ test "every decision is stopped once by a change, even if its button was gone fo
       }
       :reopen => reopen_order(officer)
       :remove_district => officer.send(Server.people.set_district(ann.user_id, bo.district_id))
-      :remove_group => officer.send(Server.groups.place(ann.district_id, 2028, gulf))
+      :remove_group => officer.send(Server.groups.regroup(2028, ann.district_id, none, gulf))
     })
 
     if is_locked_meanwhile {

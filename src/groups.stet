@@ -1,8 +1,10 @@
-// Storm groups, each of which has districts that one storm could hit together.
+// Storm groups, each of which has districts that one storm could hit together. A district may be
+// in several.
 import calls { Edit, Seen }
 import server/backend { Staff, Tx }
+import ../share/grouping { regrouped }
 import ./access { Overview }
-import ./plan { Group, max_groups, Plan, unused_name }
+import ./plan { Group, max_groups, max_groups_per_district, Plan, unused_name }
 import ./request { is_handed_in }
 import ./state { State }
 
@@ -11,7 +13,7 @@ pub type Name = plan.Name
 pub data ListedGroup { key id: Text, name: Name, district_ids: List<Text> }
 
 // `spares` adds up every size, and is none unless the district's request is handed in.
-pub data Card { key district_id: Text, name: Text, group_id: Text?, spares: Int? }
+pub data Card { key district_id: Text, name: Text, group_ids: List<Text>, spares: Int? }
 
 pub data Board { groups: List<ListedGroup>, cards: List<Card> }
 
@@ -31,7 +33,7 @@ export query board(officer: Staff, db: State, year: Int) -> Board {
     Card {
       district_id: district.id,
       name: district.name,
-      group_id: district.group_ids.first(),
+      group_ids: district.group_ids,
       spares: if is_handed_in(request) {
         request?.needs.lines.sum(line => Int(line.spares))
       } else {
@@ -83,21 +85,24 @@ export mutation remove(officer: Staff, edit db: State, year: Int, seen: Seen<Lis
   db.plans.put(year, plan)
 }
 
-// Moves a district to a group, or with none, out of any.
-export mutation place(
+// Takes a district out of one group and puts it in another, or with none, does just one of those.
+// The page sends the change and not the whole list, so that a colleague's changes stay.
+export mutation regroup(
   officer: Staff,
   edit db: State,
-  district_id: Text,
   year: Int,
-  group_id: Text?,
+  district_id: Text,
+  from: Text?,
+  to: Text?,
 ) {
   var plan = access.plan_to_change(db, officer, year)
-  if group_id is some(id) { _ = plan.group_position(id) }
-  plan.districts[plan.district_position(district_id)].group_ids = if group_id is some(id) {
-    [id]
-  } else {
-    []
+  if to is some(id) { _ = plan.group_position(id) }
+  at = plan.district_position(district_id)
+  group_ids = regrouped(plan.districts[at].group_ids, from, to)
+  if group_ids.size > max_groups_per_district {
+    fail calls.invalid("A district can be in {max_groups_per_district} groups at most.")
   }
 
+  plan.districts[at].group_ids = group_ids
   db.plans.put(year, plan)
 }

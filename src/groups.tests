@@ -1,9 +1,11 @@
 import tasks
 import test_tabs { BrowserTab, css }
-import server/scenarios { TestClient }
+import server/scenarios { stored_rows, TestClient, wait }
 import ./districts { add_district }
 import ./main { play }
 import ./review { return_to }
+import ./shore { shore }
+import ./sizes { table_rows }
 import ./utility { engineer, small_utility, Utility }
 
 with scenarios
@@ -11,8 +13,16 @@ with scenarios
 // Adds a group of these districts to 2028, and returns its id.
 pub fn add_group(officer: TestClient, name: Name, district_ids: [Text]) -> Text {
   id = officer.send(Server.groups.add(2028, name))
-  for district_id in district_ids { officer.send(Server.groups.place(district_id, 2028, id)) }
+  for district_id in district_ids {
+    officer.send(Server.groups.regroup(2028, district_id, none, id))
+  }
+
   id
+}
+
+pub fn remove_group(officer: TestClient, id: Str) {
+  group = officer.send(Server.groups.board(2028)).groups.first_where(it => it.id == id) else never
+  officer.send(Server.groups.remove(2028, Seen.of(group)))
 }
 
 fn columns(tab: BrowserTab) -> List<Text> {
@@ -37,8 +47,8 @@ test "an officer groups districts by dragging and by menu, and breaks the group 
     tab.type("New group", "Gulf")
     tab.click("Add group")
     tab.drag(css("strong", text: "Coast"), css("ul[aria-label=Gulf]"))
-    tab.click("Choose a group for Bay")
-    tab.click(css("[role=menuitemradio]", text: "Gulf"))
+    tab.click("Choose groups for Bay")
+    tab.click(css("[role=menuitemcheckbox]", text: "Gulf"))
     tab.reload()
     expect columns(tab) == ["On their own: Hills", "Gulf: Bay, Coast"]
     expect tab.is_visible("2 districts, 8 spares")
@@ -62,13 +72,13 @@ test "a screen that's behind can't use a removed group, or remove one that has g
     expect add_group(officer, "gulf", []) fails e
       and e.message == "The name gulf is already in use."
     while_empty = Seen.of(officer.send(Server.groups.board(2028)).groups[0])
-    officer.send(Server.groups.place(ann.district_id, 2028, gulf))
+    officer.send(Server.groups.regroup(2028, ann.district_id, none, gulf))
     expect officer.send(Server.groups.remove(2028, while_empty)) fails e
       and e.code == "changed_elsewhere"
 
-    officer.send(Server.groups.place(ann.district_id, 2028, none))
+    officer.send(Server.groups.regroup(2028, ann.district_id, gulf, none))
     officer.send(Server.groups.remove(2028, while_empty))
-    expect officer.send(Server.groups.place(ann.district_id, 2028, gulf)) fails e
+    expect officer.send(Server.groups.regroup(2028, ann.district_id, none, gulf)) fails e
       and e.message == "That group has been removed."
   })
 }
@@ -78,8 +88,171 @@ test "moves that are made at once are all kept" {
     simulate(only: [], () => {
       Utility { officer, ann, bo } = small_utility()
       (gulf, ids) = (add_group(officer, "Gulf", []), [ann.district_id, bo.district_id])
-      _ = tasks.map_index(2, i => officer.post_call(Server.groups.place(ids[i], 2028, gulf)))
+      _ = tasks.map_index(
+        2,
+        i => officer.post_call(Server.groups.regroup(2028, ids[i], none, gulf)),
+      )
       expect officer.send(Server.groups.board(2028)).groups[0].district_ids == ids
+    })
+  })
+}
+
+// ## Several groups
+
+fn card(district: Str, group: Str) -> Text {
+  css("ul[aria-label='{group}'] strong", text: district)
+}
+
+fn column(group: Str) -> Text { css("ul[aria-label='{group}']") }
+
+fn menu(district: Str, group: Str) -> Text {
+  css("ul[aria-label='{group}'] [aria-label='Choose groups for {district}']")
+}
+
+fn choice(group: Str) -> Text { css("[role=menuitemcheckbox]", text: group) }
+
+test "a district has a card in each of its groups, and counts in each" with test_tabs {
+  play(() => {
+    tab = shore().officer.open_tab("/years/2028/groups")
+    expect columns(tab)
+      == ["On their own: ", "West: Ash, Bay", "Middle: Bay, Cove", "East: Cove, Dune"]
+    expect tab.texts(css(".also"))
+      == ["Also in Middle", "Also in West", "Also in East", "Also in Middle"]
+
+    tab.click("Order")
+    expect tab.texts(css(".bar-name")) == ["West", "Middle", "East"]
+    expect tab.texts(css(".bar-count")) == ["16", "15", "14"]
+    expect table_rows(tab)[0] == "25 kVA pole-mount | 10 | 16 | 3 | 23 | $46,000 | 37 | $28,000"
+  })
+}
+
+test "a card's menu adds its district to a group, and takes it out of one" with test_tabs {
+  play(() => {
+    year = shore()
+    tab = year.officer.open_tab("/years/2028/groups")
+    is_by_touch = each(false, true)
+    for target in [menu("Ash", "West"), choice("Middle")] {
+      if is_by_touch { tab.tap(target) } else { tab.click(target) }
+    }
+
+    expect tab.texts(css(".summary dd"))[..2] == ["$64,000", "32 transformers"]
+    before = stored_rows("plans")
+    year.regroup(year.ash, to: year.middle)
+    year.regroup(year.ash, from: year.east)
+    year.regroup(year.ash, from: year.west, to: year.west)
+    expect stored_rows("plans") == before
+
+    if is_by_touch { tab.tap(choice("West")) } else { tab.click(choice("West")) }
+    expect columns(tab)
+      == ["On their own: ", "West: Bay", "Middle: Ash, Bay, Cove", "East: Cove, Dune"]
+    expect year.order().units == 32
+  })
+}
+
+test "the keyboard adds, takes out and drags, and keeps its place" with test_tabs {
+  play(() => {
+    tab = shore().officer.open_tab("/years/2028/groups")
+    tab.press_in(menu("Bay", "West"), "enter")
+    for key in ["end", "enter"] { tab.press(key) }
+    expect tab.has_text(column("West"), "Also in Middle, East")
+    for key in ["home", "enter"] { tab.press(key) }
+    expect tab.texts(css(".zone:focus h2")) == ["West"]
+
+    tab.press_in("Move Dune", "space")
+    for key in ["left", "left", "space"] { tab.press(key) }
+    expect tab.is_focused(menu("Dune", "West"))
+    tab.reload()
+    expect columns(tab)
+      == ["On their own: ", "West: Ash, Dune", "Middle: Bay, Cove", "East: Bay, Cove"]
+  })
+}
+
+test "a drag moves a district out of that card's group alone" with test_tabs {
+  play(() => {
+    year = shore()
+    tab = year.officer.open_tab("/years/2028/groups")
+    tab.resize(1600, 900)
+    tab.drag(card("Bay", "West"), column("East"))
+    expect year.bars() == ["East 20", "Middle 15", "West 10"] and year.order().units == 27
+    tab.drag(card("Bay", "Middle"), column("East"))
+    expect year.bars() == ["East 20", "West 10", "Middle 9"]
+    expect columns(tab) == ["On their own: ", "West: Ash", "Middle: Cove", "East: Bay, Cove, Dune"]
+
+    tab.drag(card("Cove", "East"), column("On their own"))
+    tab.drag(card("Ash", "West"), column("On their own"))
+    expect columns(tab) == ["On their own: Ash", "West: ", "Middle: Cove", "East: Bay, Dune"]
+    expect year.bars() == ["East 11", "Ash 10", "Middle 9"]
+  })
+}
+
+test "a 21st group is refused, but a district that has 20 can be moved" with test_tabs {
+  play(() => {
+    year = shore()
+    year.regroup(year.bay, from: year.west, to: year.east)
+    year.regroup(year.bay, from: year.middle, to: year.east)
+    for number in 1..=19 {
+      _ = add_group(year.officer, "Track {number}", [year.bay.district_id])
+    }
+
+    last = add_group(year.officer, "Last", [])
+
+    refusal = "A district can be in 20 groups at most."
+    tab = year.officer.open_tab("/years/2028/groups")
+    tab.click(menu("Bay", "East"))
+    tab.click(choice("Last"))
+    expect tab.screen().contains(refusal) and not tab.is_visible(card("Bay", "Last"))
+
+    // These are from a screen that's behind.
+    year.regroup(year.bay, to: year.east)
+    expect year.regroup(year.bay, from: year.west, to: last) fails e and e.message == refusal
+
+    year.regroup(year.bay, from: year.east, to: last)
+    tab.reload()
+    expect tab.is_visible(card("Bay", "Last")) and not tab.is_visible(card("Bay", "East"))
+    expect tab.count(css("strong", text: "Bay")) == 20
+  })
+}
+
+test "a move into a removed group leaves the district where it was" {
+  play(() => {
+    year = shore()
+    remove_group(year.officer, year.east)
+    expect year.regroup(year.bay, from: year.west, to: year.east) fails e
+      and e.message == "That group has been removed."
+    expect year.bars() == ["West 16", "Middle 15", "Dune 5"]
+  })
+}
+
+test "changes that are on their way all show, and keep a group that a colleague has added"
+    with test_tabs {
+  play(() => {
+    year = shore()
+    tab = year.officer.open_tab("/years/2028/groups")
+    tab.set_network(:offline)
+    year.regroup(year.ash, to: year.east)
+    tab.click(menu("Ash", "West"))
+    tab.click(choice("Middle"))
+    tab.click(choice("West"))
+    expect columns(tab)[1..3] == ["West: Bay", "Middle: Ash, Bay, Cove"]
+
+    tab.set_network(:ok)
+    wait(20s)
+    expect columns(tab)[1..] == ["West: Bay", "Middle: Ash, Bay, Cove", "East: Ash, Cove, Dune"]
+  })
+}
+
+test "groups that are added to a district at once are all kept, up to its limit" {
+  play(() => {
+    simulate(only: [], () => {
+      Utility { officer, ann, .. } = small_utility()
+      for number in 1..=18 { _ = add_group(officer, "Track {number}", [ann.district_id]) }
+      ids = ["A", "B", "C"].map(name => add_group(officer, name, []))
+      statuses = tasks.map_index(3, i => {
+        officer.post_call(Server.groups.regroup(2028, ann.district_id, none, ids[i])).status()
+      })
+
+      expect statuses.sorted() == [200, 200, 400]
+      expect officer.send(Server.groups.board(2028)).cards[0].group_ids.size == 20
     })
   })
 }

@@ -183,13 +183,14 @@ test "the server refuses every change to a final year, even after a restart" {
     start([])
 
     refusal = "The order for 2028 is final, so nothing in that year can change."
+    gulf = copy officer.send(Server.groups.board(2028)).groups[0].id
     later = Edit.of(day("2027-04-30"), day("2027-05-30"))
     expect bo.hand_in([(1, 1)]) fails e and e.message == refusal
     expect bo.save(bo.fill_in([(1, 1)])) fails e and e.message == refusal
     expect return_to(officer, ann) fails e and e.message == refusal
     expect add_size(officer, 75, 4000) fails e and e.message == refusal
     expect add_district(officer, "Ridge") fails e and e.message == refusal
-    expect officer.send(Server.groups.place(ann.district_id, 2028, none)) fails e
+    expect officer.send(Server.groups.regroup(2028, ann.district_id, gulf, none)) fails e
       and e.message == refusal
     expect officer.send(Server.years.set_due(2028, later)) fails e and e.message == refusal
   })

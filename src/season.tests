@@ -9,7 +9,7 @@ import ./order_sheet { Basis, Order }
 import ./orders { agreed, ShownOrder }
 import ./request { Needs }
 import ./review
-import ./season_model { Kind, Model, Place, Shelf, Step, Wanted, Who }
+import ./season_model { Kind, Model, Place, Shelf, Step, Storm, Wanted, Who }
 import ./sizes { ListedSize, Supply }
 import ./utility { Engineer, engineer, small_utility, Utility }
 import ./years { day }
@@ -32,11 +32,11 @@ fn Season.new() -> Season {
   Utility { officer, ann, bo } = small_utility()
   cy = engineer("cy", add_district(officer, "Valley"))
   gulf = add_group(officer, "Gulf", [ann.district_id, bo.district_id])
-  north = add_group(officer, "North", [])
+  north = add_group(officer, "North", [bo.district_id])
   Season {
     size_ids: officer.send(Server.sizes.list(2028)).map(size => Text(size.id)) + ["unlisted"],
     district_ids: ["unlisted", ann.district_id, bo.district_id, cy.district_id],
-    group_ids: [gulf, north],
+    group_ids: [gulf, north, "unlisted"],
     last_read: officer.send(Server.orders.show(2028, :accepted)) else never,
     engineers: [ann, bo, cy],
     officer,
@@ -61,6 +61,8 @@ fn Season.size(self, kind: Kind) -> ListedSize {
   @officer.send(Server.sizes.list(@year)).first_where(it => it.id == id)
     else ListedSize { id, name: "Gone", supply: Supply { price: 1, stock: 0 } }
 }
+
+fn Season.group_id(self, storm: Storm?) -> Text? { storm.map(it => Text(@group_ids[Int(it)])) }
 
 fn supply(shelf: Shelf) -> Supply { Supply { price: Usd.units(shelf.cents), stock: shelf.stock } }
 
@@ -112,9 +114,9 @@ fn Season.perform(edit self, step: Step) {
         else ListedGroup { id, name: "Gone", district_ids: [] }
       @officer.send(Server.groups.remove(@year, Seen.of(listed)))
     }
-    :group(place, storm) => {
-      group_id = storm.map(it => Text(@group_ids[Int(it)]))
-      @officer.send(Server.groups.place(@district_ids[Int(place)], @year, group_id))
+    :regroup(place, from, to) => {
+      (from_id, to_id) = (@group_id(from), @group_id(to))
+      @officer.send(Server.groups.regroup(@year, @district_ids[Int(place)], from_id, to_id))
     }
     :move(who, place) => {
       district_id = place.map(it => Text(@district_ids[Int(it)]))

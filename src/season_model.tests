@@ -17,6 +17,7 @@ pub table Place | title: Str {
 pub table Storm | title: Str {
   gulf          | "Gulf"
   north         | "North"
+  south         | "South"
 }
 
 pub table Kind | kva: Int {
@@ -43,7 +44,7 @@ pub type Step =
   | remove_district(Place)
   | add_group(Storm)
   | remove_group(Storm)
-  | group(Place, Storm?)
+  | regroup(Place, Storm?, Storm?)  // from one, and to another
   | move(Who, Place?)
   | look    // The officer reads the order.
   | finish  // They make final what they last read.
@@ -56,7 +57,7 @@ pub type Refusal = invalid | not_found | forbidden
 data District {
   since: Int = 0,
   number: Int = 0,  // tells it from one that it replaced in the same year
-  group: Storm? = none,
+  is_in: [Bool; 3] = [false, false, false],
   status: Status? = none,
   changes: Int = 0,
   wanted: [Wanted; 3] = [Wanted {}, Wanted {}, Wanted {}],
@@ -71,11 +72,11 @@ pub type Year {
   ],
   districts: [District?; 4] = [
     none,
-    District { group: :gulf },
-    District { group: :gulf },
+    District { is_in: [true, false, false] },
+    District { is_in: [true, true, false] },
     District {},
   ],
-  groups: [Bool; 2] = [true, true],
+  groups: [Bool; 3] = [true, true, false],
   pub is_final: Bool = false,
 }
 
@@ -131,10 +132,7 @@ pub fn Model.apply(edit self, step: Step) {
       year.groups[Int(storm)] = true
     }
     :remove_group(storm) => year.remove_group(storm)
-    :group(place, group) => {
-      if group is some(storm) { need(year.groups[Int(storm)], :not_found) }
-      year.districts[Int(place)] = District { ..year.district(place), group }
-    }
+    :regroup(place, from, to) => year.regroup(place, from, to)
     :move(who, to) => {
       if to is some(place) { need(year.districts[Int(place)] is not none, :invalid) }
       @postings[Int(who)] = to
@@ -211,25 +209,36 @@ fn Year.remove_size(edit self, kind: Kind) {
   }
 }
 
+fn Year.regroup(edit self, place: Place, from: Storm?, to: Storm?) {
+  var district = @district(place)
+  if from is some(storm) { district.is_in[Int(storm)] = false }
+  if to is some(storm) {
+    need(@groups[Int(storm)], :not_found)
+    district.is_in[Int(storm)] = true
+  }
+
+  @districts[Int(place)] = district
+}
+
 fn Year.remove_group(edit self, storm: Storm) {
   need(@groups[Int(storm)], :not_found)
   @groups[Int(storm)] = false
   for edit listed in @districts {
-    if edit listed is some(district) and district.group == storm { district.group = none }
+    if edit listed is some(district) { district.is_in[Int(storm)] = false }
   }
 }
 
 fn Year.reads_as(self, other: Year) -> Bool {
   @shelves == other.shelves
-    and @districts.map(it => (it?.number, it?.group, it?.changes))
-      == other.districts.map(it => (it?.number, it?.group, it?.changes))
+    and @districts.map(it => (it?.number, it?.is_in, it?.changes))
+      == other.districts.map(it => (it?.number, it?.is_in, it?.changes))
 }
 
 fn Year.next(self) -> Year {
   var next = Year { ..self, is_final: false }
   for edit shelf in next.shelves { shelf = shelf.map(it => Shelf { ..it, stock: 0 }) }
   for edit listed in next.districts {
-    listed = listed.map(it => District { since: it.since, group: it.group })
+    listed = listed.map(it => District { since: it.since, is_in: it.is_in })
   }
 
   next
@@ -264,21 +273,22 @@ pub fn Year.order(self, basis: Basis) -> Order {
 }
 
 fn line_for(kind: Kind, shelf: Shelf, counted: [(Place, District)]) -> OrderLine {
-  var planned = 0, by_name = Map<Text, ZoneNeed>()
+  var planned = 0, spares = 0, by_name = Map<Text, ZoneNeed>()
   for (place, district) in counted {
-    name = Text(district.group?.title else place.title)
-    edit zone = by_name.get_or_insert(name, ZoneNeed {
-      name,
-      is_group: district.group is not none,
-      spares: 0,
-    })
+    groups = Storm.all.filter(storm => district.is_in[Int(storm)]).map(storm => Text(storm.title))
+    is_group = not groups.is_empty()
+    names: List<Text> = if is_group { groups } else { [place.title] }
+    for name in names {
+      edit zone = by_name.get_or_insert(name, ZoneNeed { name, is_group, spares: 0 })
+      zone.spares += district.wanted[Int(kind)].spares
+    }
 
-    zone.spares += district.wanted[Int(kind)].spares
     planned += district.wanted[Int(kind)].planned
+    spares += district.wanted[Int(kind)].spares
   }
 
   zones = by_name.values().filter(zone => zone.spares > 0).sorted_by(zone => zone.name[..])
-  (spares, reserve) = (zones.sum(it => it.spares), zones.map(it => it.spares).max() else 0)
+  reserve = zones.map(it => it.spares).max() else 0
   order = max(0, planned + reserve - shelf.stock)
   separate = max(0, planned + spares - shelf.stock)
   OrderLine {

@@ -1,50 +1,89 @@
-// A board with a column for each storm group, and a card for each district.
+// A board with a column for each storm group, and a card for each district in each of its groups.
 import calls
 import icons { Icon }
 import extra/sortable
 import widgets/dialog
 import widgets/menus
+import ../../share/grouping { regrouped }
 import ../../src/groups { Board, Card, ListedGroup }
 import ./layout { IconButton }
 import ./name_forms { RenameDialog }
 
-// A move shows while it's being saved, and goes back if it's refused.
-fn shown_group(card: Card) -> Text? {
-  match Server.groups.place.pending_for(card.district_id) {
-    some(pending) => pending.group_id
-    none => card.group_id
+// A district's card in one column. `others` names the rest of its groups.
+data Seat { card: Card, group_id: Text?, others: Text }
+
+// A change shows while it's being saved, and goes back if it's refused.
+fn as_shown(year: Int, take card: Card) -> Card {
+  for call in Server.groups.regroup.pending {
+    if call.args.year == year and call.args.district_id == card.district_id {
+      card.group_ids = regrouped(card.group_ids, call.args.from, call.args.to)
+    }
   }
+
+  card
 }
 
+// The seats in each column. The first has the districts that are in no group.
+fn seats(groups: [ListedGroup], cards: [Card]) -> List<List<Seat>> {
+  var lists = List.filled(groups.size + 1, List<Seat>())
+  for card in cards {
+    own = List.filled_by(groups.size, at => at).filter(at => card.group_ids.has(groups[at].id))
+    if own.is_empty() { lists[0].push(Seat { card, group_id: none, others: "" }) }
+    for at in own {
+      others = own.filter(other => other != at).map(other => groups[other].name).join(", ")
+      lists[at + 1].push(Seat { card, group_id: groups[at].id, others })
+    }
+  }
+
+  lists
+}
+
+fn menu_id(district_id: Str, group_id: Text?) -> HtmlName { "groups-{district_id}-{group_id else ""}" }
+
 pub view GroupBoard(year: Int, saved: Board, is_open: Bool) {
-  // The first column has the districts that are in no group.
   live column_ids: List<Text?> = [none] + saved.groups.map(group => some(Text(group.id)))
-  live lists = @column_ids.map(id => saved.cards.filter(card => shown_group(card) == id))
+  live lists = seats(saved.groups, saved.cards.map(card => as_shown(year, card)))
   live board = sortable.board(
     @lists,
-    card => card.district_id,
-    card => card.name,
-    on.move: Server.groups.place(value.id, year, @column_ids[value.to.list]),
+    seat => (Text(seat.card.district_id), seat.group_id),
+    seat => seat.card.name,
+    on.move: drop(value.id.0, value.id.1, @column_ids[value.to.list]),
   )
+
+  fn drop(district_id: Text, from: Text?, to: Text?) {
+    if from == to { return }
+    Server.groups.regroup(year, district_id, from, to)
+
+    // To the board it's a new card, so the focus wouldn't follow it.
+    Window.focus(menu_id(district_id, to))
+  }
 
   <div class="board">
     for at, id in @column_ids key id else "" {
       group: read ListedGroup? = saved.groups.first_where(it => it.id == id)
-      <div class="zone" class.ungrouped={id is none}>
+      // A column takes the focus when the card that had it leaves.
+      <div class="zone" class.ungrouped={id is none} tabindex="-1">
         if group is some(found) {
-          <GroupHeader year={year} group={found} cards={@lists[at]} is_open={is_open}/>
+          <GroupHeader
+            year={year}
+            group={found}
+            cards={@lists[at].map(seat => seat.card)}
+            is_open={is_open}
+          />
         } else {
           <header><hgroup><h2>"On their own"</h2><p>"Each is a group of one"</p></hgroup></header>
         }
         if is_open {
           <sortable.Column board={@board} index={at} label={group?.name else "On their own"}>
-            view row(card) {
-              <DistrictCard year={year} card={card} choices={saved.groups}/>
+            view row(seat) {
+              <DistrictCard year={year} seat={seat} choices={saved.groups}/>
             }
           </sortable.Column>
         } else {
           <ul class="list">
-            for card in @lists[at] { <li><DistrictLabel card={card}/></li> }
+            for seat in @lists[at] key seat.card.district_id {
+              <li><DistrictLabel seat={seat}/></li>
+            }
           </ul>
         }
       </div>
@@ -52,30 +91,34 @@ pub view GroupBoard(year: Int, saved: Board, is_open: Bool) {
   </div>
 }
 
-view DistrictLabel(card: Card) {
+view DistrictLabel(seat: Seat) {
   <div class="district">
-    <strong>{card.name}</strong>
-    <small class="muted">{card.spares?.with_noun("spare", "spares") else "No figures yet"}</small>
+    <strong>{seat.card.name}</strong>
+    <small class="muted">
+      {seat.card.spares?.with_noun("spare", "spares") else "No figures yet"}
+    </small>
+    if not seat.others.is_empty() { <small class="also">"Also in {seat.others}"</small> }
   </div>
 }
 
-view DistrictCard(year: Int, card: Card, choices: List<ListedGroup>) {
-  <DistrictLabel card={card}/>
-  <menus.Menu class="ghost icon small" aria-label="Choose a group for {card.name}">
-    view label() { <Icon name={icons.arrow_right_left}/> }
-    <menus.RadioItem
-      checked={card.group_id is none}
-      on.click={Server.groups.place(card.district_id, year, none)}
-    >
-      "On its own"
-    </menus.RadioItem>
+view DistrictCard(year: Int, seat: Seat, choices: List<ListedGroup>) {
+  <DistrictLabel seat={seat}/>
+  <menus.Menu id={menu_id(seat.card.district_id, seat.group_id)} disabled={choices.is_empty()} class="ghost icon small" aria-label="Choose groups for {seat.card.name}">
+    view label() { <Icon name={icons.list_checks}/> }
     for group in choices {
-      <menus.RadioItem
-        checked={card.group_id == group.id}
-        on.click={Server.groups.place(card.district_id, year, group.id)}
+      is_in = seat.card.group_ids.has(group.id)
+      <menus.CheckboxItem
+        checked={is_in}
+        on.click={
+          if is_in {
+            Server.groups.regroup(year, seat.card.district_id, group.id, none)
+          } else {
+            Server.groups.regroup(year, seat.card.district_id, none, group.id)
+          }
+        }
       >
         {group.name}
-      </menus.RadioItem>
+      </menus.CheckboxItem>
     }
   </menus.Menu>
 }

@@ -19,7 +19,9 @@ view GroupsScreen(year: Int) at "/years/{year}/groups" in YearShell {
     <hgroup>
       <h1>"Storm groups"</h1>
       <p>
-        if @is_open { "Drag together the districts that one storm could hit. " }
+        if @is_open {
+          "Make a group for each storm track. Drag a card to move its district, or use its menu to put it in several. "
+        }
         "The reserve covers a whole group at once."
       </p>
     </hgroup>
