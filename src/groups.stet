@@ -76,10 +76,21 @@ fn names_besides(plan: Plan, id: Str) -> List<Text> {
   plan.groups.filter(group => group.id != id).map(group => Text(group.name))
 }
 
-export mutation remove(officer: Staff, edit db: State, year: Int, seen: Seen<ListedGroup>) {
+// `left_alone` has the districts that the officer was told would be on their own. It isn't part of
+// the ListedGroup, or removing one group would look like a colleague's change to the next.
+export mutation remove(
+  officer: Staff,
+  edit db: State,
+  year: Int,
+  seen: Seen<ListedGroup>,
+  left_alone: Seen<List<Text>>,
+) {
   id = seen.value.id
   var plan = access.plan_to_change(db, officer, year)
   seen.check_unchanged(listed(plan, plan.groups[plan.group_position(id)]))
+  only_here = plan.districts.filter(district => district.group_ids == [id])
+  left_alone.check_unchanged(only_here.map(district => Text(district.name)))
+
   plan.groups.retain(group => group.id != id)
   for edit district in plan.districts { district.group_ids.retain(other => other != id) }
   db.plans.put(year, plan)

@@ -20,9 +20,12 @@ pub fn add_group(officer: TestClient, name: Name, district_ids: [Text]) -> Text 
   id
 }
 
-pub fn remove_group(officer: TestClient, id: Str) {
-  group = officer.send(Server.groups.board(2028)).groups.first_where(it => it.id == id) else never
-  officer.send(Server.groups.remove(2028, Seen.of(group)))
+pub fn remove_group(officer: TestClient, id: Text, year: Int = 2028) {
+  board = officer.send(Server.groups.board(year))
+  group = board.groups.first_where(it => it.id == id)
+    else ListedGroup { id, name: "Gone", district_ids: [] }
+  left_alone = board.cards.filter(card => card.group_ids == [id]).map(card => Text(card.name))
+  officer.send(Server.groups.remove(year, Seen.of(group), Seen.of(left_alone)))
 }
 
 fn columns(tab: BrowserTab) -> List<Text> {
@@ -60,6 +63,7 @@ test "an officer groups districts by dragging and by menu, and breaks the group 
     tab.type("Name", "Hurricanes")
     tab.click("Save")
     tab.click("Remove Hurricanes")
+    expect tab.has_text(css("dialog"), "These will be left on their own: Bay, Coast, Hills.")
     tab.click("Remove")
     expect columns(tab) == ["On their own: Bay, Coast, Hills"]
   })
@@ -71,13 +75,14 @@ test "a screen that's behind can't use a removed group, or remove one that has g
     gulf = add_group(officer, "Gulf", [])
     expect add_group(officer, "gulf", []) fails e
       and e.message == "The name gulf is already in use."
+    nobody = Seen.of(List<Text>())
     while_empty = Seen.of(officer.send(Server.groups.board(2028)).groups[0])
     officer.send(Server.groups.regroup(2028, ann.district_id, none, gulf))
-    expect officer.send(Server.groups.remove(2028, while_empty)) fails e
+    expect officer.send(Server.groups.remove(2028, while_empty, nobody)) fails e
       and e.code == "changed_elsewhere"
 
     officer.send(Server.groups.regroup(2028, ann.district_id, gulf, none))
-    officer.send(Server.groups.remove(2028, while_empty))
+    officer.send(Server.groups.remove(2028, while_empty, nobody))
     expect officer.send(Server.groups.regroup(2028, ann.district_id, none, gulf)) fails e
       and e.message == "That group has been removed."
   })
@@ -254,5 +259,64 @@ test "groups that are added to a district at once are all kept, up to its limit"
       expect statuses.sorted() == [200, 200, 400]
       expect officer.send(Server.groups.board(2028)).cards[0].group_ids.size == 20
     })
+  })
+}
+
+// ## Removing
+
+test "removing a group names those that it leaves on their own, and the rest keep their groups"
+    with test_tabs {
+  play(() => {
+    year = shore()
+    tab = year.officer.open_tab("/years/2028/groups")
+    tab.click("Remove Middle")
+    expect tab.is_visible("No district will be left on its own. The reserve may shrink.")
+    tab.click("Cancel")
+    tab.click("Remove West")
+    expect tab.is_visible("Ash will be left on its own. The reserve may shrink.")
+    tab.click("Remove")
+    expect year.bars() == ["Middle 15", "East 14", "Ash 10"]
+    expect tab.texts(css(".summary dd"))[..2] == ["$44,000", "22 transformers"]
+
+    // Their own change doesn't stop the next.
+    tab.click("Remove Middle")
+    expect tab.is_visible("Bay will be left on its own. The reserve may shrink.")
+    tab.click("Remove")
+    expect columns(tab) == ["On their own: Ash, Bay", "East: Cove, Dune"]
+  })
+}
+
+test "a group isn't removed if that would leave someone on their own who wasn't named"
+    with test_tabs {
+  play(() => {
+    year = shore()
+    tab = year.officer.open_tab("/years/2028/groups")
+    tab.click("Remove West")
+    year.regroup(year.bay, from: year.middle)
+    wait(2s)
+    tab.click("Remove")
+    expect columns(tab)[1] == "West: Ash, Bay"
+
+    tab.click("Remove West")
+    expect tab.has_text(css("dialog"), "These will be left on their own: Ash, Bay.")
+    tab.click("Remove")
+    expect columns(tab)[0] == "On their own: Ash, Bay"
+  })
+}
+
+test "removing a district takes it out of every group" with test_tabs {
+  play(() => {
+    year = shore()
+    eddy = add_district(year.officer, "Eddy")
+    for id in [year.west, year.east] {
+      year.officer.send(Server.groups.regroup(2028, eddy, none, id))
+    }
+
+    tab = year.officer.open_tab("/years/2028/districts")
+    tab.click("Remove Eddy")
+    tab.click("Remove")
+    tab.click("Groups")
+    expect columns(tab)
+      == ["On their own: ", "West: Ash, Bay", "Middle: Bay, Cove", "East: Cove, Dune"]
   })
 }

@@ -3,7 +3,7 @@ import calls { Edit, Seen }
 import server/scenarios { TestClient }
 import ../share/transformers { Kva, Rating, Usd }
 import ./districts { add_district, ListedDistrict }
-import ./groups { add_group, ListedGroup }
+import ./groups { add_group, remove_group }
 import ./main { play }
 import ./order_sheet { Basis, Order }
 import ./orders { agreed, ShownOrder }
@@ -108,12 +108,7 @@ fn Season.perform(edit self, step: Step) {
     }
     :add_group(storm) =>
       @group_ids[Int(storm)] = @officer.send(Server.groups.add(@year, storm.title))
-    :remove_group(storm) => {
-      id = @group_ids[Int(storm)]
-      listed = @officer.send(Server.groups.board(@year)).groups.first_where(it => it.id == id)
-        else ListedGroup { id, name: "Gone", district_ids: [] }
-      @officer.send(Server.groups.remove(@year, Seen.of(listed)))
-    }
+    :remove_group(storm) => remove_group(@officer, @group_ids[Int(storm)], @year)
     :regroup(place, from, to) => {
       (from_id, to_id) = (@group_id(from), @group_id(to))
       @officer.send(Server.groups.regroup(@year, @district_ids[Int(place)], from_id, to_id))

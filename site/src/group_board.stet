@@ -1,5 +1,5 @@
 // A board with a column for each storm group, and a card for each district in each of its groups.
-import calls
+import calls { Seen }
 import icons { Icon }
 import extra/sortable
 import widgets/dialog
@@ -123,6 +123,16 @@ view DistrictCard(year: Int, seat: Seat, choices: List<ListedGroup>) {
   </menus.Menu>
 }
 
+fn removal_warning(left_alone: [Text]) -> Text {
+  who = match left_alone {
+    [] => "No district will be left on its own."
+    [name] => "{name} will be left on its own."
+    else => "These will be left on their own: {left_alone.join(", ")}."
+  }
+
+  "{who} The reserve may shrink."
+}
+
 view GroupHeader(year: Int, group: ListedGroup, cards: List<Card>, is_open: Bool) {
   live decision = calls.deciding_on(group)
   live spares = cards.sum(card => card.spares else 0)
@@ -142,14 +152,14 @@ view GroupHeader(year: Int, group: ListedGroup, cards: List<Card>, is_open: Bool
           icon={icons.trash}
           label="Remove {group.name}"
           on.click={
-            detail = "Its districts will be on their own, so the reserve may shrink."
+            left_alone = cards.filter(card => card.group_ids.size == 1).map(card => Text(card.name))
             if await dialog.confirm(
               "Remove {group.name}?",
-              detail: detail,
+              detail: removal_warning(left_alone),
               accept: "Remove",
               is_destructive: true,
             ) {
-              await Server.groups.remove(year, @decision.seen)
+              await Server.groups.remove(year, @decision.seen, Seen.of(left_alone))
             }
           }
         />
