@@ -114,6 +114,8 @@ export mutation regroup(
     fail calls.invalid("A district can be in {max_groups_per_district} groups at most.")
   }
 
+  if group_ids == plan.districts[at].group_ids { return }
   plan.districts[at].group_ids = group_ids
+  plan.districts[at].regroupings += 1
   db.plans.put(year, plan)
 }

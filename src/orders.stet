@@ -18,7 +18,15 @@ import ./state { State }
 // `groups` has those that aren't empty.
 pub data Terms { items: List<Item>, parts: List<DistrictPart>, groups: List<NamedGroup> }
 pub data Item { name: Text, price: Usd, stock: Int, units: Pooled }
-pub data DistrictPart { id: Text, district: Text, group_ids: List<Text>, revision: Int? }
+
+pub data DistrictPart {
+  id: Text,
+  district: Text,
+  group_ids: List<Text>,
+  regroupings: Int,
+  revision: Int?,
+}
+
 pub data NamedGroup { id: Text, name: Text }
 
 fn terms(overview: Overview, order: Order) -> Terms {
@@ -34,6 +42,7 @@ fn terms(overview: Overview, order: Order) -> Terms {
       id: district.id,
       district: district.name,
       group_ids: district.group_ids,
+      regroupings: district.regroupings,
       revision: requests.get(district.id)?.revision(),
     }),
     groups: plan.groups
@@ -65,6 +74,7 @@ pub proof fn same_terms_hide_no_change(
       district.id == was.id
         and district.name == was.name
         and district.group_ids == was.group_ids
+        and district.regroupings == was.regroupings
         and now.requests.get(district.id)?.history.size == seen.requests.get(was.id)?.history.size
     }
 
@@ -125,6 +135,7 @@ spec fn are_current(seen: Terms, db: State, year: Int) -> Bool {
       part.id == district.id
         and part.district == district.name
         and part.group_ids == district.group_ids
+        and part.regroupings == district.regroupings
         and part.revision == inside(db.requests.row((year, district.id)))?.history.size
     }
 }

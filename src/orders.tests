@@ -4,9 +4,11 @@ import test_tabs { css }
 import server/scenarios { becomes_true, kill, start, TestClient, wait }
 import ../share/transformers { Kva }
 import ./districts { add_district }
-import ./groups { add_group }
+import ./groups { add_group, remove_group }
 import ./main { play }
+import ./people { invited }
 import ./review { accept_from, return_to }
+import ./shore { shore }
 import ./sizes { add_size, Supply, table_rows }
 import ./utility { Engineer, engineer, small_utility, Utility }
 import ./years { day, started }
@@ -264,6 +266,77 @@ test "an order isn't made final after a change to its stock, its groups or who n
     expect shown_to(officer).order.cost == seen.order.cost
     expect officer.send(Server.orders.make_final(2028, agreed(seen))) fails e
       and e.code == "changed_elsewhere"
+  })
+}
+
+// Nor does any of these, since West still sets the reserve.
+type QuietRegrouping = join | leave | move | leave_and_return | remove | remake | rename
+
+test "any change to a district's groups stops an order from being made final" {
+  play(() => {
+    year = shore()
+    (officer, spare) = (copy year.officer, add_group(year.officer, "Spare", []))
+    seen = shown_to(officer)
+    match each(QuietRegrouping.all) {
+      :join => year.regroup(year.cove, to: spare)
+      :leave => year.regroup(year.cove, from: year.east)
+      :move => year.regroup(year.cove, from: year.east, to: spare)
+      :leave_and_return => {
+        year.regroup(year.dune, from: year.east)
+        year.regroup(year.dune, to: year.east)
+      }
+      :remove => remove_group(officer, year.middle)
+      :remake => {
+        remove_group(officer, year.east)
+        _ = add_group(officer, "East", [year.cove.district_id, year.dune.district_id])
+      }
+      :rename => _ = officer.send(Server.groups.rename(2028, year.middle, Edit.of("Middle", "Mid")))
+    }
+
+    expect shown_to(officer).order.cost == seen.order.cost
+    expect officer.send(Server.orders.make_final(2028, agreed(seen))) fails e
+      and e.code == "changed_elsewhere"
+    finish_order(officer)
+  })
+}
+
+test "an empty group, or adding a district where it is, doesn't stop an order from being made final" {
+  play(() => {
+    year = shore()
+    seen = shown_to(year.officer)
+    _ = add_group(year.officer, "Spare", [])
+    year.regroup(year.bay, to: year.west)
+    year.regroup(year.bay, from: year.east)
+    year.officer.send(Server.orders.make_final(2028, agreed(seen)))
+    expect shown_to(year.officer).sign_off is not none
+  })
+}
+
+test "a colleague's regrouping stops Make final once, and the next year keeps the groups"
+    with test_tabs {
+  play(() => {
+    year = shore()
+    tab = invited("olga", :officer).0.open_tab("/years/2028/order")
+    year.regroup(year.dune, from: year.east)
+    wait(2s)
+    for is_second in [false, true] {
+      tab.click("Make final")
+      expect tab.has_text(css("dialog"), "It's for 23 transformers, at $46,000.")
+      tab.click("Make it final")
+      expect (shown_to(year.officer).sign_off is not none) == is_second
+      wait(2s)
+    }
+
+    expect year.regroup(year.dune, to: year.east) fails e
+      and e.message == "The order for 2028 is final, so nothing in that year can change."
+
+    final = (shown_to(year.officer), year.officer.send(Server.groups.board(2028)))
+    year.officer.send(Server.years.start_next(2028, day("2028-04-30")))
+    expect year.officer.send(Server.groups.board(2029)).cards.map(card => card.group_ids)
+      == [[year.west], [year.west, year.middle], [year.middle, year.east], []]
+    year.officer.send(Server.groups.regroup(2029, year.dune.district_id, none, year.east))
+    expect year.officer.send(Server.groups.board(2029)).cards[3].group_ids == [year.east]
+    expect (shown_to(year.officer), year.officer.send(Server.groups.board(2028))) == final
   })
 }
 

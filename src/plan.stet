@@ -20,7 +20,12 @@ pub type Name = Text
 pub data TransformerSize { id: Text, rating: Rating, price: Price, stock: Stock }
 
 // A district keeps its id from year to year. It's on its own if it has no `group_ids`.
-pub data District { id: Text, name: Name, group_ids: List<Text> = [] }
+pub data District {
+  id: Text,
+  name: Name,
+  group_ids: List<Text> = [],
+  regroupings: Int = 0,  // counts its moves, so that even one that has been undone is noticed
+}
 
 pub District is store.Row {
   version = 2

@@ -59,7 +59,7 @@ data District {
   number: Int = 0,  // tells it from one that it replaced in the same year
   is_in: [Bool; 3] = [false, false, false],
   status: Status? = none,
-  changes: Int = 0,
+  changes: Int = 0,  // to its request or its groups
   wanted: [Wanted; 3] = [Wanted {}, Wanted {}, Wanted {}],
 }
 
@@ -217,6 +217,7 @@ fn Year.regroup(edit self, place: Place, from: Storm?, to: Storm?) {
     district.is_in[Int(storm)] = true
   }
 
+  if district.is_in != @district(place).is_in { district.changes += 1 }
   @districts[Int(place)] = district
 }
 
