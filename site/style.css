@@ -98,6 +98,7 @@ fieldset[name=code] { display: contents }
 .zone-buttons { display: flex }
 .zone h2 { font-size: 1rem }
 .zone hgroup p { font-size: .85rem }
+.adds strong { color: var(--foreground); font-variant-numeric: tabular-nums }
 .zone ul { min-height: 5rem }
 .district { display: grid; flex: 1; min-width: 0; overflow-wrap: anywhere }
 

@@ -3,7 +3,9 @@
 import calls { Edit, Seen }
 import server/backend { Staff, Tx }
 import ../share/grouping { regrouped }
+import ../share/transformers { Usd }
 import ./access { Overview }
+import ./order_sheet
 import ./plan { Group, max_groups, max_groups_per_district, Plan, unused_name }
 import ./request { is_handed_in }
 import ./state { State }
@@ -15,7 +17,9 @@ pub data ListedGroup { key id: Text, name: Name, district_ids: List<Text> }
 // `spares` adds up every size, and is none unless the district's request is handed in.
 pub data Card { key district_id: Text, name: Text, group_ids: List<Text>, spares: Int? }
 
-pub data Board { groups: List<ListedGroup>, cards: List<Card> }
+// `added_costs` has what each group in turn adds to the order, counting the requests that are
+// waiting for review.
+pub data Board { groups: List<ListedGroup>, added_costs: List<Usd>, cards: List<Card> }
 
 fn listed(plan: Plan, group: Group) -> ListedGroup {
   members = plan.districts.filter(district => district.group_ids.has(group.id))
@@ -42,7 +46,11 @@ export query board(officer: Staff, db: State, year: Int) -> Board {
     }
   })
 
-  Board { groups: plan.groups.map(group => listed(plan, group)), cards }
+  Board {
+    groups: plan.groups.map(group => listed(plan, group)),
+    added_costs: order_sheet.added_costs(plan, requests, :preview),
+    cards,
+  }
 }
 
 export mutation add(officer: Staff, edit db: State, edit tx: Tx, year: Int, name: Name) -> Text {

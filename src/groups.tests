@@ -3,9 +3,10 @@ import test_tabs { BrowserTab, css }
 import server/scenarios { stored_rows, TestClient, wait }
 import ./districts { add_district }
 import ./main { play }
-import ./review { return_to }
+import ./orders { finish_order }
+import ./review { accept_from, return_to }
 import ./shore { shore }
-import ./sizes { table_rows }
+import ./sizes { add_size, table_rows }
 import ./utility { engineer, small_utility, Utility }
 
 with scenarios
@@ -114,6 +115,8 @@ fn menu(district: Str, group: Str) -> Text {
   css("ul[aria-label='{group}'] [aria-label='Choose groups for {district}']")
 }
 
+fn adds(tab: BrowserTab) -> List<Text> { tab.texts(css(".adds strong")) }
+
 fn choice(group: Str) -> Text { css("[role=menuitemcheckbox]", text: group) }
 
 test "a district has a card in each of its groups, and counts in each" with test_tabs {
@@ -123,6 +126,10 @@ test "a district has a card in each of its groups, and counts in each" with test
       == ["On their own: ", "West: Ash, Bay", "Middle: Bay, Cove", "East: Cove, Dune"]
     expect tab.texts(css(".also"))
       == ["Also in Middle", "Also in West", "Also in East", "Also in Middle"]
+    expect tab.texts(css(".adds"))
+      == ["Adds $2,000 to the order", "Adds $0 to the order", "Adds $0 to the order"]
+    expect tab.screen().contains("would fall if that group alone were removed")
+      and tab.screen().contains("needn't add up")
 
     tab.click("Order")
     expect tab.texts(css(".bar-name")) == ["West", "Middle", "East"]
@@ -141,6 +148,7 @@ test "a card's menu adds its district to a group, and takes it out of one" with 
     }
 
     expect tab.texts(css(".summary dd"))[..2] == ["$64,000", "32 transformers"]
+    expect adds(tab) == ["$0", "$18,000", "$0"]
     before = stored_rows("plans")
     year.regroup(year.ash, to: year.middle)
     year.regroup(year.ash, from: year.east)
@@ -150,7 +158,7 @@ test "a card's menu adds its district to a group, and takes it out of one" with 
     if is_by_touch { tab.tap(choice("West")) } else { tab.click(choice("West")) }
     expect columns(tab)
       == ["On their own: ", "West: Bay", "Middle: Ash, Bay, Cove", "East: Cove, Dune"]
-    expect year.order().units == 32
+    expect year.order().units == 32 and adds(tab) == ["$0", "$22,000", "$0"]
   })
 }
 
@@ -259,6 +267,41 @@ test "groups that are added to a district at once are all kept, up to its limit"
       expect statuses.sorted() == [200, 200, 400]
       expect officer.send(Server.groups.board(2028)).cards[0].group_ids.size == 20
     })
+  })
+}
+
+// ## What a group adds
+
+test "what a group adds counts a request that's waiting, and groups that tie add nothing"
+    with test_tabs {
+  play(() => {
+    year = shore()
+    return_to(year.officer, year.dune)
+    year.dune.hand_in([(3, 7)])
+    expect year.order().units == 20 and year.bars() == ["West 16", "Middle 15", "East 9"]
+    expect year.order(:preview).units == 23
+    expect year.bars(:preview) == ["West 16", "East 16", "Middle 15"]
+    expect adds(year.officer.open_tab("/years/2028/groups")) == ["$0", "$0", "$0"]
+  })
+}
+
+test "what a group adds is over all sizes and after stock, and shows in a final year"
+    with test_tabs {
+  play(() => {
+    year = shore()
+    _ = add_size(year.officer, 50, 3500, stock: 6)
+    for (author, small) in [(copy year.cove, (1, 9)), (copy year.dune, (3, 5))] {
+      return_to(year.officer, author)
+      author.hand_in([small, (0, 4)])
+      accept_from(year.officer, author)
+    }
+
+    order = year.order()
+    expect order.lines[1].units.reserve == 8 and order.lines[1].units.order == 2
+    expect order.units == 25 and order.cost == 53_000
+    if each(false, true) { finish_order(year.officer) }
+    tab = year.officer.open_tab("/years/2028/groups")
+    expect adds(tab) == ["$2,000", "$0", "$7,000"] and tab.count(css(".also")) == 4
   })
 }
 

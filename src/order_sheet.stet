@@ -47,18 +47,7 @@ pub data Order {
 pub fn work_out(plan: Plan, requests: Map<Text, Request>, basis: Basis) -> Order {
   claim brief.is_order_for(result, plan, shares(plan.districts, requests, basis))
 
-  var counted = List<(District, Needs)>(), left_out = List<LeftOut>()
-  for at, district in plan.districts {
-    invariant counted == shares(plan.districts[..at], requests, basis)
-
-    found = requests.get(district.id)
-    if found is some(request) and counts(basis, request.status) {
-      counted.push((district, request.needs))
-    } else {
-      left_out.push(LeftOut { district: district.name, status: found?.status })
-    }
-  }
-
+  (counted, left_out) = sort_out(plan, requests, basis)
   tracks = tracks_of(plan, counted)
   lines = plan.sizes.map(size => order_line(plan, size, counted, tracks))
   (cost, savings) = (lines.sum(line => line.cost), lines.sum(line => line.savings))
@@ -72,6 +61,41 @@ pub fn work_out(plan: Plan, requests: Map<Text, Request>, basis: Basis) -> Order
     counted_districts: counted.size,
     left_out,
   }
+}
+
+// For each of the plan's groups, how far the order's cost would fall if it alone were removed.
+pub fn added_costs(plan: Plan, requests: Map<Text, Request>, basis: Basis) -> List<Usd> {
+  counted = sort_out(plan, requests, basis).0
+  tracks = tracks_of(plan, counted)
+  by_size = plan.sizes.map(size => {
+    asks = counted.map(((district, needs)) => ask(district, needs, size))
+    pooling.added_units(asks, tracks, size.stock).map(units => size.price * units)
+  })
+
+  List.filled_by(tracks.size, at => by_size.sum(costs => costs[at]))
+}
+
+// Parts the districts whose requests count from those that are left out.
+fn sort_out(
+  plan: Plan,
+  requests: Map<Text, Request>,
+  basis: Basis,
+) -> (List<(District, Needs)>, List<LeftOut>) {
+  claim result.0 == shares(plan.districts, requests, basis)
+
+  var counted = List<(District, Needs)>(), left_out = List<LeftOut>()
+  for at, district in plan.districts {
+    invariant counted == shares(plan.districts[..at], requests, basis)
+
+    found = requests.get(district.id)
+    if found is some(request) and counts(basis, request.status) {
+      counted.push((district, request.needs))
+    } else {
+      left_out.push(LeftOut { district: district.name, status: found?.status })
+    }
+  }
+
+  (counted, left_out)
 }
 
 // The districts whose requests count, with their needs.

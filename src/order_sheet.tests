@@ -88,6 +88,21 @@ test "the order is the least that covers any one storm" (
   }
 }
 
+test "a group adds just what the order would cost less without it" (
+  samples: List<Sample>,
+  stock: [Few; 2],
+  basis: Basis,
+) {
+  (plan, requests) = (plan_for(samples, stock), requests_for(samples))
+  savings = [0, 1, 2].map(group => {
+    var rest = samples.map(sample => copy sample)
+    for edit sample in rest { sample.is_in[group] = false }
+    work_out(plan, requests, basis).cost - work_out(plan_for(rest, stock), requests, basis).cost
+  })
+
+  expect added_costs(plan, requests, basis) == savings
+}
+
 test "a district on its own isn't taken for a group that has the same id" {
   samples = [
     Sample { is_in: [false, false, false], status: :accepted, planned: [0, 0], spares: [4, 0] },

@@ -66,6 +66,23 @@ pub fn pool(asks: [Ask], tracks: [Track], stock: Stock) -> Pooled {
   }
 }
 
+// For each group, how many fewer would be ordered if it alone were removed.
+pub fn added_units(asks: [Ask], tracks: [Track], stock: Stock) -> List<Int> {
+  units = pool(asks, tracks, stock)
+  needs = tracks.map(track => (track.group_id[..], spares_in(track, asks)))
+  needs.map(((id, spares)) => {
+    if spares < units.reserve { return 0 }
+    units.order - max(0, units.planned + reserve_without(id, needs, asks) - stock)
+  })
+}
+
+// `needs` has each group's id and spares. A district whose only group is removed is on its own.
+fn reserve_without(removed: Str, needs: [(Str, Int)], asks: [Ask]) -> Int {
+  groups = needs.map(((id, spares)) => if id == removed { 0 } else { spares })
+  alone = asks.map(ask => if ask.group_ids.all(id => id == removed) { Int(ask.spares) } else { 0 })
+  max(groups.max() else 0, alone.max() else 0)
+}
+
 // The spares that are needed when a storm hits a group. This is for the claims.
 pub spec fn storm_needs(track: Track, asks: [Ask]) -> Int {
   range_list(0, asks.size)

@@ -142,7 +142,8 @@ fn as_modeled(take order: Order) -> Order {
   order
 }
 
-// Compares the whole of every year's order, who may see it, and what's shown as last year's.
+// Compares the whole of every year's order, what its groups add, who may see it, and what's shown
+// as last year's.
 fn Season.compare(self, model: Model) {
   for who in Who.all {
     sheet = @engineers[Int(who)].client.send(Server.worksheet.open(@year))
@@ -157,6 +158,10 @@ fn Season.compare(self, model: Model) {
     shown = @shown(2028 + at)
     expect as_modeled(shown.order) == year.order(:accepted)
     expect (shown.sign_off is not none) == year.is_final
+    board = @officer.send(Server.groups.board(2028 + at))
+    added =
+      List.filled_by(board.groups.size, i => (Text(board.groups[i].name), board.added_costs[i]))
+    expect Map.of(added, it => copy it) == year.added_costs()
     for who in Who.all {
       seen = @engineers[Int(who)].client.send(Server.orders.show(2028 + at, :accepted))
       expect seen

@@ -273,6 +273,15 @@ pub fn Year.order(self, basis: Basis) -> Order {
   }
 }
 
+// What each group adds, by its name, which is found by removing it.
+pub fn Year.added_costs(self) -> Map<Text, Usd> {
+  Map.of(Storm.all.filter(storm => @groups[Int(storm)]), storm => {
+    var without = copy self
+    without.remove_group(storm)
+    (Text(storm.title), @order(:preview).cost - without.order(:preview).cost)
+  })
+}
+
 fn line_for(kind: Kind, shelf: Shelf, counted: [(Place, District)]) -> OrderLine {
   var planned = 0, spares = 0, by_name = Map<Text, ZoneNeed>()
   for (place, district) in counted {

@@ -6,6 +6,8 @@ import widgets/dialog
 import widgets/menus
 import ../../share/grouping { regrouped }
 import ../../src/groups { Board, Card, ListedGroup }
+import ../../src/order_sheet { Order }
+import ./figures { dollars }
 import ./layout { IconButton }
 import ./name_forms { RenameDialog }
 
@@ -40,7 +42,7 @@ fn seats(groups: [ListedGroup], cards: [Card]) -> List<List<Seat>> {
 
 fn menu_id(district_id: Str, group_id: Text?) -> HtmlName { "groups-{district_id}-{group_id else ""}" }
 
-pub view GroupBoard(year: Int, saved: Board, is_open: Bool) {
+pub view GroupBoard(year: Int, saved: Board, order: Order, is_open: Bool) {
   live column_ids: List<Text?> = [none] + saved.groups.map(group => some(Text(group.id)))
   live lists = seats(saved.groups, saved.cards.map(card => as_shown(year, card)))
   live board = sortable.board(
@@ -66,7 +68,7 @@ pub view GroupBoard(year: Int, saved: Board, is_open: Bool) {
         if group is some(found) {
           <GroupHeader
             year={year}
-            group={found}
+            group={found} added_cost={dollars(saved.added_costs[at - 1], order)}
             cards={@lists[at].map(seat => seat.card)}
             is_open={is_open}
           />
@@ -133,7 +135,7 @@ fn removal_warning(left_alone: [Text]) -> Text {
   "{who} The reserve may shrink."
 }
 
-view GroupHeader(year: Int, group: ListedGroup, cards: List<Card>, is_open: Bool) {
+view GroupHeader(year: Int, group: ListedGroup, added_cost: Str, cards: List<Card>, is_open: Bool) {
   live decision = calls.deciding_on(group)
   live spares = cards.sum(card => card.spares else 0)
   var is_renaming = false
@@ -144,6 +146,7 @@ view GroupHeader(year: Int, group: ListedGroup, cards: List<Card>, is_open: Bool
       <p>
         "{cards.size.with_noun("district", "districts")}, {@spares.with_noun("spare", "spares")}"
       </p>
+      <p class="adds">"Adds " <strong>{added_cost}</strong> " to the order"</p>
     </hgroup>
     if is_open {
       <div class="zone-buttons">

@@ -37,9 +37,14 @@ view GroupsScreen(year: Int) at "/years/{year}/groups" in YearShell {
     <Blank icon={icons.cloud_lightning} title="There are no districts to group">
       <a href="/years/{year}/districts">"Add the districts first"</a>
     </Blank>
-  } else {
-    <GroupBoard year={year} saved={@saved} is_open={@is_open}/>
-    if @is_open and @preview?.order is some(order) and order.counted_districts > 0 {
+  } else if @preview?.order is some(order) {
+    if not @saved.groups.is_empty() {
+      <p class="muted">
+        "What a group adds is how far the order's cost would fall if that group alone were removed, over all sizes and after stock. It counts the requests that are waiting for review too. The groups' figures needn't add up, since another group may need nearly as much."
+      </p>
+    }
+    <GroupBoard year={year} saved={@saved} order={order} is_open={@is_open}/>
+    if @is_open and order.counted_districts > 0 {
       <section>
         <hgroup>
           <h2>"The order with these groups"</h2>
