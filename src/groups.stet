@@ -5,8 +5,9 @@ import server/backend { Staff, Tx }
 import ../share/grouping { regrouped }
 import ../share/transformers { Usd }
 import ./access { Overview }
+import ./invariants { has_its_groups }
 import ./order_sheet
-import ./plan { Group, max_groups, max_groups_per_district, Plan, unused_name }
+import ./plan { District, Group, max_groups, max_groups_per_district, Plan, unused_name }
 import ./request { is_handed_in }
 import ./state { State }
 
@@ -94,14 +95,32 @@ export mutation remove(
   left_alone: Seen<List<Text>>,
 ) {
   id = seen.value.id
-  var plan = access.plan_to_change(db, officer, year)
+  plan = access.plan_to_change(db, officer, year)
   seen.check_unchanged(listed(plan, plan.groups[plan.group_position(id)]))
   only_here = plan.districts.filter(district => district.group_ids == [id])
   left_alone.check_unchanged(only_here.map(district => Text(district.name)))
 
-  plan.groups.retain(group => group.id != id)
-  for edit district in plan.districts { district.group_ids.retain(other => other != id) }
-  db.plans.put(year, plan)
+  db.plans.put(year, without_group(plan, id))
+}
+
+fn without_group(plan: Plan, id: Text) -> Plan {
+  claim if has_its_groups(plan) { has_its_groups(result) }
+
+  groups = plan.groups.filter(group => group.id != id)
+  districts = plan.districts.map(district => District {
+    ..district,
+    group_ids: regrouped(district.group_ids, id, none),
+  })
+
+  prove every group in plan.groups {
+    group.id == id or any kept in groups { kept.id == group.id }
+  }
+
+  prove every i, district in districts {
+    every other in district.group_ids { other != id and plan.districts[i].group_ids.has(other) }
+  }
+
+  Plan { ..plan, groups, districts }
 }
 
 // Takes a district out of one group and puts it in another, or with none, does just one of those.

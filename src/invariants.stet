@@ -64,6 +64,10 @@ pub fn has_its_groups(plan: Plan) -> Bool {
 }
 
 pub fn has_few_groups_each(plan: Plan) -> Bool {
+  claim result == every district in plan.districts {
+    district.group_ids.size <= 20 and district.group_ids.all_distinct(id => id)
+  }
+
   plan.districts.all(district => {
     district.group_ids.size <= max_groups_per_district
       and are_distinct(district.group_ids, id => Text(id))

@@ -108,10 +108,19 @@ pub spec fn shares(
 }
 
 fn tracks_of(plan: Plan, counted: [(District, Needs)]) -> List<Track> {
+  claim are_tracks_of(result, plan, counted)
+
   plan.groups.map(group => Track {
     group_id: group.id,
     hits: counted.map(((district, _)) => district.group_ids.has(group.id)),
   })
+}
+
+spec fn are_tracks_of(tracks: [Track], plan: Plan, counted: [(District, Needs)]) -> Bool {
+  tracks.size == plan.groups.size and every i, group in plan.groups {
+    tracks[i].group_id == group.id
+      and tracks[i].hits == counted.map(it => it.0.group_ids.has(group.id))
+  }
 }
 
 fn ask(district: District, needs: Needs, size: TransformerSize) -> Ask {
@@ -128,9 +137,14 @@ fn order_line(
   counted: [(District, Needs)],
   tracks: [Track],
 ) -> OrderLine {
+  proved require are_tracks_of(tracks, plan, counted)
   claim brief.is_line_for(result, size, plan.groups, counted)
 
   asks = counted.map(((district, needs)) => ask(district, needs, size))
+  prove every i, group in plan.groups {
+    pooling.storm_needs(tracks[i], asks) == brief.storm_spares(group.id, size, counted)
+  }
+
   units = pooling.pool(asks, tracks, size.stock)
   OrderLine {
     size_id: size.id,

@@ -40,7 +40,9 @@ fn seats(groups: [ListedGroup], cards: [Card]) -> List<List<Seat>> {
   lists
 }
 
-fn menu_id(district_id: Str, group_id: Text?) -> HtmlName { "groups-{district_id}-{group_id else ""}" }
+fn menu_id(district_id: Str, group_id: Text?) -> HtmlName {
+  "groups-{district_id}-{group_id else ""}"
+}
 
 pub view GroupBoard(year: Int, saved: Board, order: Order, is_open: Bool) {
   live column_ids: List<Text?> = [none] + saved.groups.map(group => some(Text(group.id)))
@@ -68,7 +70,8 @@ pub view GroupBoard(year: Int, saved: Board, order: Order, is_open: Bool) {
         if group is some(found) {
           <GroupHeader
             year={year}
-            group={found} added_cost={dollars(saved.added_costs[at - 1], order)}
+            group={found}
+            added_cost={dollars(saved.added_costs[at - 1], order)}
             cards={@lists[at].map(seat => seat.card)}
             is_open={is_open}
           />
@@ -105,7 +108,12 @@ view DistrictLabel(seat: Seat) {
 
 view DistrictCard(year: Int, seat: Seat, choices: List<ListedGroup>) {
   <DistrictLabel seat={seat}/>
-  <menus.Menu id={menu_id(seat.card.district_id, seat.group_id)} disabled={choices.is_empty()} class="ghost icon small" aria-label="Choose groups for {seat.card.name}">
+  <menus.Menu
+    id={menu_id(seat.card.district_id, seat.group_id)}
+    disabled={choices.is_empty()}
+    class="ghost icon small"
+    aria-label="Choose groups for {seat.card.name}"
+  >
     view label() { <Icon name={icons.list_checks}/> }
     for group in choices {
       is_in = seat.card.group_ids.has(group.id)
@@ -162,6 +170,7 @@ view GroupHeader(year: Int, group: ListedGroup, added_cost: Str, cards: List<Car
               accept: "Remove",
               is_destructive: true,
             ) {
+              // allow(unchecked-edit): these are the names that the dialog has just shown.
               await Server.groups.remove(year, @decision.seen, Seen.of(left_alone))
             }
           }
