@@ -5,9 +5,11 @@ import server/backend { Staff, Tx }
 import ../share/grouping { regrouped }
 import ../share/transformers { Usd }
 import ./access { Overview }
+import ./brief
 import ./invariants { has_its_groups }
 import ./order_sheet
 import ./plan { District, Group, max_groups, max_groups_per_district, Plan, unused_name }
+import ./removal
 import ./request { is_handed_in }
 import ./state { State }
 
@@ -32,7 +34,24 @@ fn listed(plan: Plan, group: Group) -> ListedGroup {
 }
 
 export query board(officer: Staff, db: State, year: Int) -> Board {
+  // What each group is said to add is for the saved plan, and the requests that a preview counts.
+  claim if succeeds {
+    db.plans.row(year) is some(plan)
+      and result.groups.size == plan.groups.size
+      and result.added_costs.size == plan.groups.size
+      and every i, group in plan.groups {
+        result.groups[i].id == group.id
+          and result.added_costs[i].units == removal.added_cost(
+            group.id,
+            plan,
+            brief.saved_shares(db, year, plan.districts, :preview),
+          )
+      }
+  }
+
   Overview { plan, requests } = access.officers_overview(db, officer, year)
+  prove order_sheet.shares(plan.districts, requests, :preview)
+    == brief.saved_shares(db, year, plan.districts, :preview)
   cards = plan.districts.map(district => {
     request = requests.get(district.id)
     Card {
@@ -94,6 +113,14 @@ export mutation remove(
   seen: Seen<ListedGroup>,
   left_alone: Seen<List<Text>>,
 ) {
+  claim if succeeds {
+    (old db).plans.row(year) is some(before)
+      and db.plans.row(year) is some(after)
+      and removal.is_without(after, before, seen.value.id)
+  }
+
+  claim identical(db.requests, (old db).requests)
+
   id = seen.value.id
   plan = access.plan_to_change(db, officer, year)
   seen.check_unchanged(listed(plan, plan.groups[plan.group_position(id)]))
@@ -104,6 +131,7 @@ export mutation remove(
 }
 
 fn without_group(plan: Plan, id: Text) -> Plan {
+  claim removal.is_without(result, plan, id)
   claim if has_its_groups(plan) { has_its_groups(result) }
 
   groups = plan.groups.filter(group => group.id != id)

@@ -3,6 +3,7 @@ import ../share/transformers { Usd }
 import ./brief
 import ./plan { District, Plan, TransformerSize }
 import ./pooling { Ask, Pooled, Track }
+import ./removal
 import ./request { Needs, Request, Status }
 
 // The real order has only the accepted requests. A preview adds those that are waiting for review.
@@ -65,14 +66,48 @@ pub fn work_out(plan: Plan, requests: Map<Text, Request>, basis: Basis) -> Order
 
 // For each of the plan's groups, how far the order's cost would fall if it alone were removed.
 pub fn added_costs(plan: Plan, requests: Map<Text, Request>, basis: Basis) -> List<Usd> {
+  claim result.size == plan.groups.size and every i, group in plan.groups {
+    result[i].units == removal.added_cost(group.id, plan, shares(plan.districts, requests, basis))
+  }
+
   counted = sort_out(plan, requests, basis).0
   tracks = tracks_of(plan, counted)
-  by_size = plan.sizes.map(size => {
-    asks = counted.map(((district, needs)) => ask(district, needs, size))
-    pooling.added_units(asks, tracks, size.stock).map(units => size.price * units)
-  })
+  by_size = plan.sizes.map(size => added_costs_of(plan, size, counted, tracks))
+  prove every i, group in plan.groups {
+    by_size.sum(costs => costs[i].units) == removal.added_cost(group.id, plan, counted)
+  }
 
   List.filled_by(tracks.size, at => by_size.sum(costs => costs[at]))
+}
+
+fn added_costs_of(
+  plan: Plan,
+  size: TransformerSize,
+  counted: [(District, Needs)],
+  tracks: [Track],
+) -> List<Usd> {
+  proved require are_tracks_of(tracks, plan, counted)
+  claim result.size == plan.groups.size and every i, group in plan.groups {
+    result[i].units == size.price.units * removal.added_units(group.id, size, plan.groups, counted)
+  }
+
+  asks = counted.map(((district, needs)) => ask(district, needs, size))
+  prove every i, group in plan.groups {
+    pooling.storm_needs(tracks[i], asks) == brief.storm_spares(group.id, size, counted)
+  }
+
+  prove every id: Text? {
+    pooling.reserve_needed(id, asks, tracks)
+      == removal.reserve_without(id, size, plan.groups, counted)
+  }
+
+  prove asks.sum(it => Int(it.planned)) == counted.sum(it => brief.planned(it.1, size))
+  added = pooling.added_units(asks, tracks, size.stock)
+  prove every i, group in plan.groups {
+    added[i] == removal.added_units(group.id, size, plan.groups, counted)
+  }
+
+  added.map(units => size.price * units)
 }
 
 // Parts the districts whose requests count from those that are left out.

@@ -1,5 +1,6 @@
 // The arithmetic of pooling spares, for one size of transformer.
 import ../share/transformers { Stock }
+import ./removal { largest }
 import ./request { Count }
 
 // What one district asks for. It's on its own if it has no `group_ids`.
@@ -68,11 +69,22 @@ pub fn pool(asks: [Ask], tracks: [Track], stock: Stock) -> Pooled {
 
 // For each group, how many fewer would be ordered if it alone were removed.
 pub fn added_units(asks: [Ask], tracks: [Track], stock: Stock) -> List<Int> {
+  spec short = asks.sum(ask => Int(ask.planned)) - stock
+  claim result.size == tracks.size and every i, track in tracks {
+    result[i]
+      == max(0, short + reserve_needed(none, asks, tracks))
+        - max(0, short + reserve_needed(track.group_id, asks, tracks))
+  }
+
   units = pool(asks, tracks, stock)
   needs = tracks.map(track => (track.group_id[..], spares_in(track, asks)))
-  needs.map(((id, spares)) => {
-    if spares < units.reserve { return 0 }
-    units.order - max(0, units.planned + reserve_without(id, needs, asks) - stock)
+  prove units.reserve == reserve_needed(none, asks, tracks)
+  prove every track in tracks {
+    reserve_without(track.group_id, needs, asks) == reserve_needed(track.group_id, asks, tracks)
+  }
+
+  tracks.map(track => {
+    units.order - max(0, units.planned + reserve_without(track.group_id, needs, asks) - stock)
   })
 }
 
@@ -87,4 +99,11 @@ fn reserve_without(removed: Str, needs: [(Str, Int)], asks: [Ask]) -> Int {
 pub spec fn storm_needs(track: Track, asks: [Ask]) -> Int {
   range_list(0, asks.size)
     .sum(at => if track.hits.get(at) == true { Int(asks[at].spares) } else { 0 })
+}
+
+// The reserve if a group, or else none, is left out. This is for the claims too.
+pub spec fn reserve_needed(removed: Text?, asks: [Ask], tracks: [Track]) -> Int {
+  storms = tracks.map(track => if track.group_id == removed { 0 } else { storm_needs(track, asks) })
+  alone = asks.map(ask => if ask.group_ids.all(id => id == removed) { Int(ask.spares) } else { 0 })
+  max(largest(storms), largest(alone))
 }
