@@ -138,6 +138,32 @@ pub spec fn spares(needs: Needs, size: TransformerSize) -> Int {
 
 // ## The harm that it rules out
 
+// However the groups overlap, a storm in any that a district is in leaves enough for all the
+// planned work. And if anything is ordered, some storm would use every last one.
+pub proof fn covers_any_storm_and_no_more(
+  db: State,
+  year: Int,
+  plan: Plan,
+  size: TransformerSize,
+  line: OrderLine,
+  shares: [(District, Needs)],
+) {
+  require is_valid(db) and identical(db.plans.row(year), some(plan))
+  require is_line_for(line, size, plan.groups, shares)
+
+  spec for_storms = size.stock + line.units.order - shares.sum(it => planned(it.1, size))
+  claim every district in plan.districts {
+    every id in district.group_ids { for_storms >= storm_spares(id, size, shares) }
+  }
+
+  claim line.units.order == 0
+    or for_storms == 0
+    or (any group in plan.groups { for_storms == storm_spares(group.id, size, shares) })
+    or (any it in shares {
+      it.0.group_ids.size == 0 and for_storms == spares(it.1, size)
+    })
+}
+
 // Whatever an accepted request asks for has a line in the order, and the stock and the order cover
 // it.
 pub proof fn no_accepted_need_drops_out(

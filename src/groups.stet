@@ -161,6 +161,18 @@ export mutation regroup(
   from: Text?,
   to: Text?,
 ) {
+  // Both halves happen, and nothing else changes anyone's groups.
+  claim if succeeds {
+    (old db).plans.row(year) is some(before)
+      and db.plans.row(year) is some(after)
+      and after.districts.size == before.districts.size
+      and any at in 0..after.districts.size {
+        after.districts[at].id == district_id
+          and has_moved(after.districts[at], before.districts[at], from, to)
+          and every i, other in after.districts { i == at or other == before.districts[i] }
+      }
+  }
+
   var plan = access.plan_to_change(db, officer, year)
   if to is some(id) { _ = plan.group_position(id) }
   at = plan.district_position(district_id)
@@ -173,4 +185,11 @@ export mutation regroup(
   plan.districts[at].group_ids = group_ids
   plan.districts[at].regroupings += 1
   db.plans.put(year, plan)
+}
+
+spec fn has_moved(after: District, before: District, from: Text?, to: Text?) -> Bool {
+  every id: Text {
+    after.group_ids.has(id)
+      == if id == to { true } else if id == from { false } else { before.group_ids.has(id) }
+  }
 }

@@ -30,6 +30,8 @@ pub data District {
 pub District is store.Row {
   version = 2
   fn upgrade(take old: DistrictV1) -> District {
+    claim every id: Text { result.group_ids.has(id) == (id == old.group_id) }
+
     District {
       id: old.id,
       name: old.name,
