@@ -177,6 +177,10 @@ test "the keyboard adds, takes out and drags, and keeps its place" with test_tab
     tab.reload()
     expect columns(tab)
       == ["On their own: ", "West: Ash, Dune", "Middle: Bay, Cove", "East: Bay, Cove"]
+
+    tab.press_in("Move Ash", "space")
+    for key in ["left", "space"] { tab.press(key) }
+    expect tab.is_focused(menu("Ash", "On their own"))
   })
 }
 

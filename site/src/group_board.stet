@@ -59,7 +59,8 @@ pub view GroupBoard(year: Int, saved: Board, order: Order, is_open: Bool) {
     Server.groups.regroup(year, district_id, from, to)
 
     // To the board it's a new card, so the focus wouldn't follow it.
-    Window.focus(menu_id(district_id, to))
+    has_landed = to is not none or @lists[0].any(seat => seat.card.district_id == district_id)
+    if has_landed { Window.focus(menu_id(district_id, to)) }
   }
 
   <div class="board">
