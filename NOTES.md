@@ -1,7 +1,7 @@
 # Notes
 
 ## Open questions about the spec
-There are none.
+- **Should handing in this year's request show an engineer the other districts' figures for a last year that's closed to them?** The ticket on last year's figures makes no exception. But a year only opens to a district whose own request for it is handed in, and the ticket doesn't lift that rule. So if a district handed in nothing last year, had its request returned for good, or is new, its engineers get blanks for last year, and a line that says why.
 
 ## Rules that must always hold
 ### Who may see and do what
@@ -39,9 +39,19 @@ Nothing in the app stops either of these.
 - A draft names who last saved it, and a final order who made it final.
 - Only an officer changes a year's sizes, stock, districts, groups or due date, or who works in which district.
 
+### Last year's figures
+- Any figure that's shown as last year's is exactly what that district had accepted in the year just before.
+- Last year's figures never change this year's request or order.
+- They're part of last year's requests, so an engineer only sees another district's if their own district's request for last year is handed in, as well as this year's.
+
 ## Other rules that a user would notice
 - The due date is a reminder. A late request is still taken, until the order is final. A due date can't be set to a day that has passed.
 - Each year is sealed by itself. Handing in one year's request opens only that year, and a year in which a district handed in nothing stays closed to its engineers.
+- Last year's figures are under each size, on the form and on a request that has been handed in. That request also has last year's two totals beside its own.
+- The list of requests has last year's totals in two columns that can be sorted, even for a district that hasn't handed in this year. The first year has no such columns.
+- Last year's figures are blank if the district had no accepted request in the year just before, whatever it had earlier. An accepted request for nothing shows zeros.
+- A renamed district keeps last year's figures. One that's removed and added again is a new district, and has none.
+- Sizes are matched with last year's by rating and mounting, and one that last year didn't list shows zeros. Last year's totals are of that whole request, including sizes that have since been removed.
 - A request for nothing can be handed in, since a district may need nothing.
 - If something changes while an officer has it on the screen, their next press to accept, return, remove, reopen or make it final is stopped once, so that they can read it again.
 - Returning a request takes a reason, which only officers and that district see. An accepted request can still be returned.
@@ -59,4 +69,5 @@ Nothing in the app stops either of these.
 - An order can be made final without the districts that haven't handed in, or whose requests were returned. The officer is told which those are.
 - The first year is this one or one of the next two. Each later year follows a final order, and starts with the same sizes and prices, and the same districts in the same groups, but with no stock, which has to be counted again.
 - A final order can be reopened until the next year is started.
+- At 390 pixels wide, a request and the list of requests don't scroll sideways, and the pencils and trash cans on Stock, Districts and Groups are 44 pixels square.
 - Prices are in US dollars. A year has at most 100 sizes, 200 districts and 200 groups, and a district asks for at most 9,999 of a size for each purpose.
