@@ -95,7 +95,6 @@ fieldset[name=code] { display: contents }
 .zone.ungrouped { border: 1px dashed var(--input); background: none }
 .zone > header { display: flex; align-items: start; gap: 0 }
 .zone hgroup { flex: 1; min-width: 0; overflow-wrap: anywhere }
-.zone-buttons { display: flex }
 .zone h2 { font-size: 1rem }
 .zone hgroup p { font-size: .85rem }
 .adds strong { color: var(--foreground); font-variant-numeric: tabular-nums }

@@ -158,7 +158,7 @@ view GroupHeader(year: Int, group: ListedGroup, added_cost: Str, cards: List<Car
       <p class="adds">"Adds " <strong>{added_cost}</strong> " to the order"</p>
     </hgroup>
     if is_open {
-      <div class="zone-buttons">
+      <div class="row-buttons">
         <IconButton icon={icons.pencil} label="Rename {group.name}" on.click={@is_renaming = true}/>
         <IconButton
           icon={icons.trash}
