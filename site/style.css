@@ -70,6 +70,7 @@ fieldset[name=code] { display: contents }
 .totals dt { font-weight: 600; color: var(--foreground) }
 .totals dd { font-size: 1.5rem; font-weight: 650; font-variant-numeric: tabular-nums }
 .totals small { grid-column: 1 / -1; color: var(--muted-foreground) }
+.totals .last-year { text-align: end; font-variant-numeric: tabular-nums }
 .is-handed_in { --tone: var(--planned) }
 .is-accepted { --tone: var(--success) }
 .is-returned { --tone: var(--spares) }

@@ -3,6 +3,7 @@
 import calls
 import server/backend { Staff, User }
 import server/private_rows
+import ./last_year { LastYear }
 import ./plan { Plan }
 import ./request { is_handed_in, Request, SavedDraft }
 import ./roles { Role }
@@ -109,6 +110,15 @@ pub fn request_to_review(db: State, officer: Staff, year: Int, district_id: Str)
   _ = plan_to_change(db, officer, year)
   request(db, User.of_staff(officer), year, district_id)
     else fail calls.not_found("That district hasn't handed in a request.")
+}
+
+// What a district had accepted in the year before `year`, if anything. Each year is sealed by
+// itself, so handing in this year's request doesn't open it.
+pub fn year_before(db: State, user: User, year: Int, district_id: Str) -> LastYear? {
+  if not sees_other_districts(db, user, year - 1) { return none }
+  found = try request(db, user, year - 1, district_id)
+  if found.status is not :accepted { return none }
+  LastYear { sizes: try db.plans.read(year - 1, plan => copy plan.sizes), needs: found.needs }
 }
 
 // A year's plan, and its requests by district id.

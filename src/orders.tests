@@ -129,16 +129,16 @@ test "the order downloads as a spreadsheet" with test_tabs {
 
 // ## Making it final
 
-fn shown_to(officer: TestClient) -> ShownOrder {
-  officer.send(Server.orders.show(2028, :accepted)) else panic("an officer sees the order")
+fn shown_to(officer: TestClient, year: Int = 2028) -> ShownOrder {
+  officer.send(Server.orders.show(year, :accepted)) else panic("an officer sees the order")
 }
 
 pub fn agreed(shown: ShownOrder) -> Seen<Terms> {
   Seen.of(shown.terms else panic("an officer gets the terms"))
 }
 
-pub fn finish_order(officer: TestClient) {
-  officer.send(Server.orders.make_final(2028, agreed(shown_to(officer))))
+pub fn finish_order(officer: TestClient, year: Int = 2028) {
+  officer.send(Server.orders.make_final(year, agreed(shown_to(officer, year))))
 }
 
 pub fn reopen_order(officer: TestClient) {

@@ -2,8 +2,9 @@
 import server/backend { User }
 import ./access
 import ./account { Byline, byline }
+import ./last_year { LastYear, Totals }
 import ./plan { Plan }
-import ./request { Event, Request, Status }
+import ./request { Event, Line, Request, Status }
 import ./state { State }
 
 // The earlier figures are those that were handed in the time before.
@@ -14,6 +15,7 @@ pub data ShownLine {
   spares: Int,
   earlier_planned: Int?,
   earlier_spares: Int?,
+  last_year: Line?,
 }
 
 // `status` is the one that the event gave the request. Only a return has a reason.
@@ -24,11 +26,12 @@ pub data ShownRequest {
   status: Status,
   revision: Int,
   lines: List<ShownLine>,
+  last_year: Totals?,
   note: Text,
   history: List<ShownEvent>,
 }
 
-pub fn show(db: State, plan: Plan, request: Request) -> ShownRequest {
+pub fn show(db: State, plan: Plan, request: Request, last_year: LastYear?) -> ShownRequest {
   earlier_needs = request.earlier_needs()
   lines = plan.sizes.map(size => {
     (line, earlier) = (request.needs.line(size.id), earlier_needs?.line(size.id))
@@ -39,6 +42,7 @@ pub fn show(db: State, plan: Plan, request: Request) -> ShownRequest {
       spares: line.spares,
       earlier_planned: earlier?.planned,
       earlier_spares: earlier?.spares,
+      last_year: last_year?.line_for(size),
     }
   })
 
@@ -47,6 +51,7 @@ pub fn show(db: State, plan: Plan, request: Request) -> ShownRequest {
     status: request.status,
     revision: request.revision(),
     lines,
+    last_year: last_year?.totals(),
     note: request.needs.note,
     history,
   }
@@ -67,9 +72,10 @@ pub data DistrictRequest { district: Text, request: ShownRequest? }
 // Gives none until the user may see other districts' requests.
 export query one(user: User, db: State, year: Int, district_id: Text) -> DistrictRequest? {
   overview = try access.overview(db, user, year)
+  last_year = access.year_before(db, user, year, district_id)
   DistrictRequest {
     district: overview.plan.district_name(district_id),
-    request: overview.requests.get(district_id).map(request => show(db, overview.plan, request)),
+    request: overview.requests.get(district_id).map(it => show(db, overview.plan, it, last_year)),
   }
 }
 

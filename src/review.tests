@@ -9,18 +9,18 @@ import ./utility { Engineer, small_utility, Utility }
 
 with scenarios
 
-fn shown_to(reader: TestClient, engineer: Engineer) -> ShownRequest {
-  reader.send(Server.requests.one(2028, engineer.district_id))?.request else panic("it's handed in")
+fn shown_to(reader: TestClient, engineer: Engineer, year: Int = 2028) -> ShownRequest {
+  reader.send(Server.requests.one(year, engineer.district_id))?.request else panic("it's handed in")
 }
 
-pub fn accept_from(officer: TestClient, engineer: Engineer) {
-  revision = Seen.of(shown_to(officer, engineer).revision)
-  officer.send(Server.review.accept(2028, engineer.district_id, revision))
+pub fn accept_from(officer: TestClient, engineer: Engineer, year: Int = 2028) {
+  revision = Seen.of(shown_to(officer, engineer, year).revision)
+  officer.send(Server.review.accept(year, engineer.district_id, revision))
 }
 
-pub fn return_to(officer: TestClient, engineer: Engineer) {
-  revision = Seen.of(shown_to(officer, engineer).revision)
-  officer.send(Server.review.send_back(2028, engineer.district_id, revision, "Too many spares."))
+pub fn return_to(officer: TestClient, engineer: Engineer, year: Int = 2028) {
+  revision = Seen.of(shown_to(officer, engineer, year).revision)
+  officer.send(Server.review.send_back(year, engineer.district_id, revision, "Too many spares."))
 }
 
 test "a request is returned, corrected and accepted" with test_tabs {

@@ -5,7 +5,6 @@ import server/backend { Tx, User }
 import server/private_rows { Private }
 import ./access
 import ./account { Byline, byline }
-import ./plan { Plan, TransformerSize }
 import ./request { Event, is_handed_in, Line, Needs, Request, SavedDraft, Stamp }
 import ./requests { ShownRequest }
 import ./state { State }
@@ -28,7 +27,7 @@ export query open(user: User, db: State, year: Int) -> Worksheet? {
   district_id = try access.own_district(db, user, year)
   plan = access.plan_for_engineer(db, user, year, district_id)
   draft = access.draft(db, user, year, district_id)
-  last_year = accepted(db, user, year - 1)
+  last_year = access.year_before(db, user, year, district_id)
   Worksheet {
     district_id,
     district: plan.district_name(district_id),
@@ -40,24 +39,9 @@ export query open(user: User, db: State, year: Int) -> Worksheet? {
     }),
     needs: draft.needs.fitted_to(plan),
     saved: draft.saved.map(stamp => byline(db, stamp)),
-    request: access.request(db, user, year, district_id).map(it => requests.show(db, plan, it)),
+    request: access.request(db, user, year, district_id)
+      .map(it => requests.show(db, plan, it, last_year)),
   }
-}
-
-// What the user's district had accepted in some year, and that year's plan.
-data Accepted { plan: Plan, needs: Needs }
-
-fn accepted(db: State, user: User, year: Int) -> Accepted? {
-  district_id = try access.own_district(db, user, year)
-  request = try access.request(db, user, year, district_id)
-  if request.status is not :accepted { return none }
-  Accepted { plan: access.plan_for_engineer(db, user, year, district_id), needs: request.needs }
-}
-
-// This goes by the rating, since a size that's removed and listed again gets a new id.
-fn Accepted.line_for(self, size: TransformerSize) -> Line {
-  same = @plan.sizes.first_where(it => it.rating == size.rating)
-  @needs.line(same?.id else size.id)
 }
 
 // The page names the district, so that someone who has been moved can't fill in the wrong one's.

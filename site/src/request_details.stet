@@ -3,7 +3,7 @@ import fields
 import icons
 import locale
 import extra/data_table
-import ../../src/request { Status }
+import ../../src/request { Line, Status }
 import ../../src/requests { ShownEvent, ShownLine, ShownRequest }
 import ./layout { Blank }
 import ./tables { one_page }
@@ -25,15 +25,33 @@ pub view RequestDetails(request: ShownRequest) {
         <div>
           <dt class="key planned">"Planned installations"</dt>
           <dd>{request.lines.sum(line => line.planned).with_commas()}</dd>
+          <LastYearsTotal count={request.last_year?.planned}/>
         </div>
         <div>
           <dt class="key spares">"Storm spares"</dt>
           <dd>{request.lines.sum(line => line.spares).with_commas()}</dd>
+          <LastYearsTotal count={request.last_year?.spares}/>
         </div>
       </dl>
       if not request.note.is_blank() { <blockquote class="note">{request.note}</blockquote> }
       if not request.history.is_empty() { <History events={request.history}/> }
     </div>
+  </div>
+}
+
+view LastYearsTotal(count: Int?) {
+  if count is some(total) { <small class="last-year">"Last year: {total.with_commas()}"</small> }
+}
+
+// A size's name, over what the district had accepted of it last year.
+pub view SizeName(name: Str, last_year: Line?) {
+  <div class="size-name">
+    {name}
+    if last_year is some(line) {
+      <small class="muted">
+        "Last year: {line.planned.with_commas()} planned, {line.spares.with_noun("spare", "spares")}"
+      </small>
+    }
   </div>
 }
 
@@ -54,7 +72,7 @@ view LineTable(lines: List<ShownLine>) {
       match field {
         "line.planned" => <Figure count={row.line.planned} earlier={row.line.earlier_planned}/>
         "line.spares" => <Figure count={row.line.spares} earlier={row.line.earlier_spares}/>
-        else => "{row.line.name}"
+        else => <SizeName name={row.line.name} last_year={row.line.last_year}/>
       }
     }
   </data_table.Table>

@@ -10,6 +10,7 @@ import widgets/relative_time { RelativeTime }
 import widgets/toasts
 import ../../src/request { Count, Line, Needs }
 import ../../src/worksheet { Worksheet }
+import ./request_details { SizeName }
 import ./tables { one_page }
 
 type Intent = save | hand_in
@@ -91,19 +92,14 @@ pub view WorksheetForm(year: Int, sheet: Worksheet) {
   </form>
 }
 
-data CountRow { size_id: Text, name: Text, last_year: Text }
+data CountRow { size_id: Text, name: Text, last_year: Line? }
 CountRow is fields.Fields
-
-fn describe(last_year: Line?) -> Text {
-  line = last_year else return ""
-  "Last year: {line.planned.with_commas()} planned, {line.spares.with_noun("spare", "spares")}"
-}
 
 view CountTable(sheet: Worksheet, edit needs: Draft<Needs>) {
   live rows = sheet.sizes.map(size => CountRow {
     size_id: size.id,
     name: size.name,
-    last_year: describe(size.last_year),
+    last_year: size.last_year,
   })
 
   live columns = [
@@ -120,7 +116,7 @@ view CountTable(sheet: Worksheet, edit needs: Draft<Needs>) {
       match field {
         "planned" => <CountField label="Planned {row.name}" count={edit @needs.lines[at].planned}/>
         "spares" => <CountField label="Spares {row.name}" count={edit @needs.lines[at].spares}/>
-        else => <div class="size-name">{row.name} <small class="muted">{row.last_year}</small></div>
+        else => <SizeName name={row.name} last_year={row.last_year}/>
       }
     }
   </data_table.Table>

@@ -1,0 +1,139 @@
+import calls { Seen }
+import test_tabs { BrowserTab, css }
+import server/scenarios { TestClient }
+import ../share/transformers { Rating }
+import ./districts { add_district }
+import ./main { play }
+import ./orders { finish_order }
+import ./review { accept_from, return_to }
+import ./sizes { add_size, Supply, table_rows }
+import ./utility { Engineer, engineer }
+import ./years { day, started }
+
+with scenarios
+
+pub data TwoYears {
+  officer: TestClient,
+  ash: Engineer,
+  bay: Engineer,
+  cove: Engineer,
+  dune: Engineer,
+}
+
+// 2029 has just been started. These are the planned units and the spares of 2028, the first year.
+//
+//   district  25 kVA  50 kVA  status
+//   Ash       4, 10   2, 3    accepted
+//   Bay       2, 6    0, 0    accepted
+//   Cove      0, 0    0, 0    accepted
+//   Dune      3, 5    0, 0    returned
+pub fn two_years() -> TwoYears {
+  officer = started()
+  _ = (add_size(officer, 25, 2000), add_size(officer, 50, 3500))
+  ash = handed_in(officer, "Ash", [(4, 10), (2, 3)])
+  bay = handed_in(officer, "Bay", [(2, 6), (0, 0)])
+  cove = handed_in(officer, "Cove", [(0, 0), (0, 0)])
+  dune = handed_in(officer, "Dune", [(3, 5), (0, 0)])
+  for author in [copy ash, copy bay, copy cove] { accept_from(officer, author) }
+  return_to(officer, dune)
+  finish_order(officer)
+  officer.send(Server.years.start_next(2028, day("2028-04-30")))
+  TwoYears { officer, ash, bay, cove, dune }
+}
+
+fn handed_in(officer: TestClient, district: Text, counts: [(Int, Int)]) -> Engineer {
+  author = engineer(district.lower_ascii(), add_district(officer, district))
+  author.hand_in(counts)
+  author
+}
+
+fn after_ash_hands_in() -> TwoYears {
+  years = two_years()
+  years.ash.hand_in([(5, 18), (2, 3)], year: 2029)
+  years
+}
+
+fn open_request(reader: TestClient, author: Engineer, year: Int = 2029) -> BrowserTab {
+  reader.open_tab("/years/{year}/requests/{author.district_id}")
+}
+
+fn totals(tab: BrowserTab) -> List<Text> { tab.texts(css(".totals :is(dd, small)")) }
+
+fn expect_ashs_request(tab: BrowserTab) {
+  expect table_rows(tab) == [
+    "25 kVA pole-mount Last year: 4 planned, 10 spares | 5 | 18",
+    "50 kVA pole-mount Last year: 2 planned, 3 spares | 2 | 3",
+  ]
+  expect totals(tab) == ["7", "Last year: 6", "21", "Last year: 13"]
+}
+
+// ## A request
+
+test "an officer and the district's engineer see last year's figures beside a request"
+    with test_tabs {
+  play(() => {
+    TwoYears { officer, ash, .. } = after_ash_hands_in()
+    expect_ashs_request(open_request(officer, ash))
+    expect_ashs_request(ash.client.open_tab("/years/2029/ours"))
+  })
+}
+
+test "a request shows nothing for last year in the first year, or if none was accepted"
+    with test_tabs {
+  play(() => {
+    TwoYears { officer, ash, dune, .. } = two_years()
+    dune.hand_in([(4, 10), (2, 3)], year: 2029)
+    (author, year) = each((ash, 2028), (dune, 2029))
+    for tab in [open_request(officer, author, year), author.client.open_tab("/years/{year}/ours")] {
+      expect table_rows(tab) == ["25 kVA pole-mount | 4 | 10", "50 kVA pole-mount | 2 | 3"]
+      expect totals(tab) == ["6", "13"] and not tab.screen().contains("Last year")
+    }
+  })
+}
+
+test "an accepted request for nothing shows zeros" with test_tabs {
+  play(() => {
+    TwoYears { officer, cove, .. } = two_years()
+    cove.hand_in([(1, 2), (0, 0)], year: 2029)
+    tab = open_request(officer, cove)
+    expect table_rows(tab)[0] == "25 kVA pole-mount Last year: 0 planned, 0 spares | 1 | 2"
+    expect totals(tab) == ["1", "Last year: 0", "2", "Last year: 0"]
+  })
+}
+
+test "sizes are matched by rating and mounting, and the totals keep a size that was removed"
+    with test_tabs {
+  play(() => {
+    TwoYears { officer, ash, .. } = two_years()
+    supply = Supply { price: 4000, stock: 0 }
+    officer.send(Server.sizes.remove(2029, Seen.of(officer.send(Server.sizes.list(2029))[1])))
+    _ = officer.send(Server.sizes.add(2029, Rating { kva: 75, mounting: :pole }, supply))
+    ash.hand_in([(5, 18), (1, 1)], year: 2029)
+    tab = open_request(officer, ash)
+    expect table_rows(tab) == [
+      "25 kVA pole-mount Last year: 4 planned, 10 spares | 5 | 18",
+      "75 kVA pole-mount Last year: 0 planned, 0 spares | 1 | 1",
+    ]
+    expect totals(tab) == ["6", "Last year: 6", "19", "Last year: 13"]
+
+    _ = officer.send(Server.sizes.add(2029, Rating { kva: 50, mounting: :pole }, supply))
+    _ = officer.send(Server.sizes.add(2029, Rating { kva: 25, mounting: :pad }, supply))
+    tab.reload()
+    expect table_rows(tab)[1] == "50 kVA pole-mount Last year: 2 planned, 3 spares | 0 | 0"
+    expect table_rows(tab)[3] == "25 kVA pad-mount Last year: 0 planned, 0 spares | 0 | 0"
+    expect totals(tab) == ["6", "Last year: 6", "19", "Last year: 13"]
+  })
+}
+
+test "a request that's handed in again is marked against the last hand-in, and not last year"
+    with test_tabs {
+  play(() => {
+    TwoYears { officer, ash, .. } = after_ash_hands_in()
+    return_to(officer, ash, 2029)
+    ash.hand_in([(5, 12), (2, 3)], year: 2029)
+    expect table_rows(open_request(officer, ash)) == [
+      "25 kVA pole-mount Last year: 4 planned, 10 spares | 5 | was 18 12",
+      "50 kVA pole-mount Last year: 2 planned, 3 spares | 2 | 3",
+    ]
+  })
+}
