@@ -83,6 +83,8 @@ fieldset[name=code] { display: contents }
 }
 .standings { margin-bottom: 1rem }
 .standings > div { border-top: 4px solid var(--tone, var(--border)) }
+/* Last year's two headings wrap, so that all seven columns fit a small laptop. */
+.standing-table thead th:nth-child(n + 6) :is(button, span) { height: auto; white-space: normal; text-align: end }
 .back { display: inline-flex; align-items: center; gap: .35rem; margin-bottom: .5rem; font-size: .9rem; text-decoration: none }
 .first-steps { display: grid; gap: .5rem; margin-top: .75rem; text-align: start }
 

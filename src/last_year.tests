@@ -1,4 +1,4 @@
-import calls { Seen }
+import calls { Edit, Seen }
 import test_tabs { BrowserTab, css }
 import server/scenarios { TestClient }
 import ../share/transformers { Rating }
@@ -9,6 +9,7 @@ import ./review { accept_from, return_to }
 import ./sizes { add_size, Supply, table_rows }
 import ./utility { Engineer, engineer }
 import ./years { day, started }
+import ./requests
 
 with scenarios
 
@@ -135,5 +136,87 @@ test "a request that's handed in again is marked against the last hand-in, and n
       "25 kVA pole-mount Last year: 4 planned, 10 spares | 5 | was 18 12",
       "50 kVA pole-mount Last year: 2 planned, 3 spares | 2 | 3",
     ]
+  })
+}
+
+// ## The list
+
+fn headings(tab: BrowserTab) -> List<Text> { tab.texts(css("thead th")) }
+
+// Each district's name, and what's in last year's two columns.
+fn last_years_columns(tab: BrowserTab) -> List<Text> {
+  expect headings(tab)[5..] == ["Planned last year", "Spares last year"]
+  List.filled_by(tab.count(css("tbody tr")), row => {
+    cells = tab.texts(css("tbody tr:nth-of-type({row + 1}) > *"))
+    "{cells[0]}: {cells[5]}/{cells[6]}"
+  })
+}
+
+const as_accepted: List<Text> = ["Ash: 6/13", "Bay: 2/6", "Cove: 0/0", "Dune: /"]
+
+test "the list has last year's totals, even for a district that hasn't handed in" with test_tabs {
+  play(() => {
+    tab = after_ash_hands_in().officer.open_tab("/years/2029")
+    expect last_years_columns(tab) == as_accepted
+    expect table_rows(tab)[0] == "Ash | Waiting for review | Mar 1, 2027 | 7 | 21 | 6 | 13"
+  })
+}
+
+test "last year's columns sort by number, with the blanks last" with test_tabs {
+  play(() => {
+    tab = after_ash_hands_in().officer.open_tab("/years/2029")
+    column = each("Planned last year", "Spares last year")
+    tab.click(column)
+    expect last_years_columns(tab) == ["Cove: 0/0", "Bay: 2/6", "Ash: 6/13", "Dune: /"]
+    tab.click(column)
+    expect last_years_columns(tab) == as_accepted
+  })
+}
+
+test "the first year's list has no columns for last year" with test_tabs {
+  play(() => {
+    tab = after_ash_hands_in().officer.open_tab("/years/2029")
+    tab.click("Spares last year")
+    tab.click("Year 2029")
+    tab.click("2028 (final)")
+    expect headings(tab) == ["District", "Status", "Handed in", "Planned", "Spares"]
+    tab.resize(390, 800)
+    expect tab.texts(css("option")).any(choice => choice.contains("Spares"))
+    expect not tab.texts(css("option")).any(choice => choice.contains("last year"))
+  })
+}
+
+test "another district's engineer sees last year's figures once they've handed in" with test_tabs {
+  play(() => {
+    TwoYears { ash, bay, .. } = after_ash_hands_in()
+    expect bay.client.send(Server.requests.list(2029)) is none
+    expect bay.client.send(Server.requests.one(2029, ash.district_id)) is none
+    bay.hand_in([(1, 7), (0, 0)], year: 2029)
+    expect_ashs_request(open_request(bay.client, ash))
+    expect last_years_columns(bay.client.open_tab("/years/2029")) == as_accepted
+  })
+}
+
+test "a renamed district keeps its figures, and one that's added again has none" with test_tabs {
+  play(() => {
+    TwoYears { officer, ash, .. } = after_ash_hands_in()
+    _ = officer.send(Server.districts.rename(2029, ash.district_id, Edit.of("Ash", "Alder")))
+    bay = copy officer.send(Server.districts.list(2029))[1]
+    officer.send(Server.districts.remove(2029, Seen.of(bay)))
+    _ = officer.send(Server.districts.add(2029, "Bay"))
+    expect last_years_columns(officer.open_tab("/years/2029"))
+      == ["Alder: 6/13", "Bay: /", "Cove: 0/0", "Dune: /"]
+  })
+}
+
+test "only the year just before counts" with test_tabs {
+  play(() => {
+    TwoYears { officer, ash, .. } = after_ash_hands_in()
+    accept_from(officer, ash, 2029)
+    finish_order(officer, 2029)
+    officer.send(Server.years.start_next(2029, day("2029-04-30")))
+    expect last_years_columns(officer.open_tab("/years/2030"))
+      == ["Ash: 7/21", "Bay: /", "Cove: /", "Dune: /"]
+    expect last_years_columns(officer.open_tab("/years/2029")) == as_accepted
   })
 }

@@ -79,7 +79,7 @@ export query one(user: User, db: State, year: Int, district_id: Text) -> Distric
   }
 }
 
-// Where a district stands. All but its name are none if it hasn't handed in a request.
+// Where a district stands. This year's fields are none if it hasn't handed in a request.
 pub data Standing {
   district_id: Text,
   district: Text,
@@ -87,6 +87,7 @@ pub data Standing {
   planned: Int?,
   spares: Int?,
   handed_in_at: Moment?,
+  last_year: Totals?,
 }
 
 // Gives none until the user may see other districts' requests.
@@ -102,6 +103,7 @@ export query list(user: User, db: State, year: Int) -> List<Standing>? {
       planned: needs?.lines.sum(line => Int(line.planned)),
       spares: needs?.lines.sum(line => Int(line.spares)),
       handed_in_at: request?.handed_in.at,
+      last_year: access.year_before(db, user, year, district.id)?.totals(),
     }
   })
 }

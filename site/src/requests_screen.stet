@@ -1,7 +1,7 @@
 // Where each district's request stands.
 import fields
 import icons
-import extra/data_table
+import extra/data_table { Column }
 import ../../src/request { Status }
 import ../../src/requests { Standing }
 import ../../src/years
@@ -21,6 +21,7 @@ view RequestsScreen(year: Int) at "/years/{year}" in YearShell {
   <title>"Requests for {year}"</title>
 
   shown = @home.years.first_where(it => it.number == year) else return
+  has_last_year = @home.years.any(it => it.number == year - 1)
 
   <header>
     <hgroup>
@@ -35,7 +36,7 @@ view RequestsScreen(year: Int) at "/years/{year}" in YearShell {
     some(standings) if standings.is_empty() => <FirstSteps year={year}/>
     some(standings) => {
       <Progress standings={standings}/>
-      <StandingTable year={year} standings={standings}/>
+      <StandingTable year={year} standings={standings} has_last_year={has_last_year}/>
     }
   }
   if @is_moving_due {
@@ -71,18 +72,25 @@ view Progress(standings: List<Standing>) {
 data StandingRow { standing: Standing }
 StandingRow is fields.Fields
 
-view StandingTable(year: Int, standings: List<Standing>) {
+view StandingTable(year: Int, standings: List<Standing>, has_last_year: Bool) {
   live rows = standings.map(standing => StandingRow { standing })
-  live columns = [
+  live this_years_columns = [
     data_table.column("standing.district", "District"),
     data_table.column("standing.status", "Status", cell_class: "card-top"),
     data_table.column("standing.handed_in_at", "Handed in"),
     data_table.column("standing.planned", "Planned"),
     data_table.column("standing.spares", "Spares"),
   ]
+  live last_years_columns: List<Column> = [
+    data_table.column("standing.last_year.planned", "Planned last year"),
+    data_table.column("standing.last_year.spares", "Spares last year"),
+  ]
+
+  // A column that's only hidden would still be offered under "Sort by" on a phone.
+  live columns = @this_years_columns + if has_last_year { @last_years_columns } else { [] }
   live page = one_page(@rows, row => row.standing.district_id, @columns)
 
-  <data_table.Table table={@page.table} label="Requests">
+  <data_table.Table table={@page.table} label="Requests" class="standing-table">
     view cell(row, field) {
       standing = row.standing
       match field {
