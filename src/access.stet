@@ -121,6 +121,11 @@ pub fn year_before(db: State, user: User, year: Int, district_id: Str) -> LastYe
   LastYear { sizes: try db.plans.read(year - 1, plan => copy plan.sizes), needs: found.needs }
 }
 
+// Whether there was a year before this one, whose figures the user may not see.
+pub fn is_year_before_sealed(db: State, user: User, year: Int) -> Bool {
+  db.plans.has(year) and db.plans.has(year - 1) and not sees_other_districts(db, user, year - 1)
+}
+
 // A year's plan, and its requests by district id.
 pub data Overview { plan: Plan, requests: Map<Text, Request> }
 

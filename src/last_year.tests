@@ -10,6 +10,7 @@ import ./sizes { add_size, Supply, table_rows }
 import ./utility { Engineer, engineer }
 import ./years { day, started }
 import ./requests
+import ./people
 
 with scenarios
 
@@ -152,6 +153,9 @@ fn last_years_columns(tab: BrowserTab) -> List<Text> {
   })
 }
 
+const why_hidden =
+  "Last year's figures are hidden, since your district has no request handed in for 2028."
+
 const as_accepted: List<Text> = ["Ash: 6/13", "Bay: 2/6", "Cove: 0/0", "Dune: /"]
 
 test "the list has last year's totals, even for a district that hasn't handed in" with test_tabs {
@@ -193,7 +197,8 @@ test "another district's engineer sees last year's figures once they've handed i
     expect bay.client.send(Server.requests.one(2029, ash.district_id)) is none
     bay.hand_in([(1, 7), (0, 0)], year: 2029)
     expect_ashs_request(open_request(bay.client, ash))
-    expect last_years_columns(bay.client.open_tab("/years/2029")) == as_accepted
+    list = bay.client.open_tab("/years/2029")
+    expect last_years_columns(list) == as_accepted and not list.is_visible(why_hidden)
   })
 }
 
@@ -218,5 +223,35 @@ test "only the year just before counts" with test_tabs {
     expect last_years_columns(officer.open_tab("/years/2030"))
       == ["Ash: 7/21", "Bay: /", "Cove: /", "Dune: /"]
     expect last_years_columns(officer.open_tab("/years/2029")) == as_accepted
+  })
+}
+
+// ## A year that's sealed
+
+test "an engineer who had no request handed in last year gets no figures for it, and is told why"
+    with test_tabs {
+  play(() => {
+    TwoYears { officer, ash, bay, dune, .. } = after_ash_hands_in()
+
+    // Dune's request was returned. Bay's engineer did see 2028, but has moved to a new district.
+    elm = officer.send(Server.districts.add(2029, "Elm"))
+    officer.send(Server.people.set_district(bay.user_id, elm))
+    reader = each(dune, Engineer { ..bay, district_id: elm })
+    reader.hand_in([(1, 1), (0, 0)], year: 2029)
+    tab = reader.client.open_tab("/years/2029")
+    expect last_years_columns(tab) == ["Ash: /", "Bay: /", "Cove: /", "Dune: /", "Elm: /"]
+    expect tab.is_visible(why_hidden)
+    tab.click("Ash")
+    expect table_rows(tab) == ["25 kVA pole-mount | 5 | 18", "50 kVA pole-mount | 2 | 3"]
+    expect totals(tab) == ["7", "21"] and tab.is_visible(why_hidden)
+    expect not open_request(officer, ash).is_visible(why_hidden)
+  })
+}
+
+test "nothing is said to be hidden in the first year, or in one that hasn't been started" {
+  play(() => {
+    dune = two_years().dune
+    year = each(2028, 2030, Int.min_value())
+    expect not dune.client.send(Server.requests.is_last_year_sealed(year))
   })
 }

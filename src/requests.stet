@@ -107,3 +107,8 @@ export query list(user: User, db: State, year: Int) -> List<Standing>? {
     }
   })
 }
+
+// If it is, the page says so, since a blank would otherwise mean that nothing was accepted.
+export query is_last_year_sealed(user: User, db: State, year: Int) -> Bool {
+  access.is_year_before_sealed(db, user, year)
+}

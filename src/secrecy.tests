@@ -103,6 +103,29 @@ test "handing in this year's request doesn't open a year that Bo missed" {
   })
 }
 
+test "handing in this year's request doesn't open a year in which Bo's request was returned" {
+  set_time_limit(5m)
+  two_worlds.run(play, worlds => {
+    Utility { officer, ann, bo } = small_utility()
+    bo.hand_in([(1, 1)])
+    return_to(officer, bo)
+    _ = worlds.secretly(owner: ann.client, outsiders: [bo.client], () => {
+      ann.hand_in([(4, 6)])
+      officer.post_call(Server.review.accept(2028, ann.district_id, Seen.of(1)))
+    })
+
+    finish_order(officer)
+    officer.send(Server.years.start_next(2028, day("2028-04-30")))
+    ann.hand_in([(5, 7)], year: 2029)
+    _ = bo.client.post_call(
+      Server.worksheet.save(2029, bo.district_id, bo.fill_in([(2, 2)], year: 2029))
+    )
+    bo.hand_in([(1, 1)], year: 2029)
+    _ = bo.client.send(Server.requests.list(2029))
+    _ = bo.client.send(Server.requests.one(2029, ann.district_id))
+  })
+}
+
 test "another district can't tell why a request was returned" {
   set_time_limit(5m)
   two_worlds.run(play, worlds => {

@@ -1,6 +1,6 @@
 // A request that has been handed in.
 import fields
-import icons
+import icons { Icon }
 import locale
 import extra/data_table
 import ../../src/request { Line, Status }
@@ -112,4 +112,11 @@ pub view Sealed(year: Int) {
     </p>
     <a class="button primary" href="/years/{year}/ours">"Go to our request"</a>
   </Blank>
+}
+
+pub view LastYearSealed(year: Int) {
+  <p class="locked">
+    <Icon name={icons.lock}/>
+    "Last year's figures are hidden, since your district has no request handed in for {year - 1}."
+  </p>
 }

@@ -3,7 +3,7 @@ import icons { Icon }
 import ../../src/requests
 import ../../src/years
 import ./layout { Blank }
-import ./request_details { RequestDetails, Sealed, StatusBadge }
+import ./request_details { LastYearSealed, RequestDetails, Sealed, StatusBadge }
 import ./review_buttons { ReviewButtons }
 import ./shell { YearShell }
 
@@ -14,6 +14,7 @@ view RequestScreen(
   live found = await Server.requests.one(year, district_id)
   live home = await Server.years.home()
   live is_open = await Server.years.is_open(year)
+  live is_last_year_sealed = await Server.requests.is_last_year_sealed(year)
 
   if @found is some(shown) {
     <title>"{shown.district}'s request"</title>
@@ -28,6 +29,7 @@ view RequestScreen(
       }
     </header>
     if shown.request is some(request) {
+      if @is_last_year_sealed { <LastYearSealed year={year}/> }
       <RequestDetails request={request}/>
     } else {
       <Blank icon={icons.hourglass} title="Nothing has been handed in">

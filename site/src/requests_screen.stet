@@ -8,7 +8,7 @@ import ../../src/years
 import ./due { DueDate, DueDateDialog }
 import ./figures { day_of }
 import ./layout { Blank }
-import ./request_details { Sealed, StatusBadge }
+import ./request_details { LastYearSealed, Sealed, StatusBadge }
 import ./shell { YearShell }
 import ./tables { one_page }
 
@@ -16,6 +16,7 @@ view RequestsScreen(year: Int) at "/years/{year}" in YearShell {
   live home = await Server.years.home()
   live found = await Server.requests.list(year)
   live is_open = await Server.years.is_open(year)
+  live is_last_year_sealed = await Server.requests.is_last_year_sealed(year)
   var is_moving_due = false
 
   <title>"Requests for {year}"</title>
@@ -36,6 +37,7 @@ view RequestsScreen(year: Int) at "/years/{year}" in YearShell {
     some(standings) if standings.is_empty() => <FirstSteps year={year}/>
     some(standings) => {
       <Progress standings={standings}/>
+      if @is_last_year_sealed { <LastYearSealed year={year}/> }
       <StandingTable year={year} standings={standings} has_last_year={has_last_year}/>
     }
   }
