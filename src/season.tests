@@ -9,7 +9,7 @@ import ./order_sheet { Basis, Order }
 import ./orders { agreed, ShownOrder }
 import ./request { Needs }
 import ./review
-import ./season_model { Kind, Model, Place, Shelf, Step, Storm, Wanted, Who }
+import ./season_model { Comparison, Few, Kind, Model, Place, Shelf, Step, Storm, Wanted, Who }
 import ./sizes { ListedSize, Supply }
 import ./utility { Engineer, engineer, small_utility, Utility }
 import ./years { day }
@@ -142,6 +142,20 @@ fn as_modeled(take order: Order) -> Order {
   order
 }
 
+fn Season.comparisons(self, reader: TestClient) -> List<Comparison>? {
+  standings = try reader.send(Server.requests.list(@year))
+  standings.map(standing => {
+    request = reader.send(Server.requests.one(@year, standing.district_id))?.request
+    if request is some(shown) { expect shown.last_year == standing.last_year }
+    Comparison {
+      totals: standing.last_year.map(it => (it.planned, it.spares)),
+      by_size: request?.lines.map(line => {
+        line.last_year.map(it => Wanted { planned: Few(it.planned), spares: Few(it.spares) })
+      }),
+    }
+  })
+}
+
 // Compares the whole of every year's order, what its groups add, who may see it, and what's shown
 // as last year's.
 fn Season.compare(self, model: Model) {
@@ -151,8 +165,10 @@ fn Season.compare(self, model: Model) {
       sheet?.sizes.map(size => size.last_year.map(line => (Int(line.planned), Int(line.spares))))
     expect shown == model.last_years_figures(who)
       ?.map(it => it.map(wanted => (Int(wanted.planned), Int(wanted.spares))))
+    expect @comparisons(@engineers[Int(who)].client) == model.comparisons(who)
   }
 
+  expect @comparisons(@officer) == model.comparisons(none)
   expect as_modeled(@shown(@year, :preview).order) == model.years.last()?.order(:preview)
   for at, year in model.years {
     shown = @shown(2028 + at)
@@ -244,5 +260,33 @@ test "a season in which a district is replaced by one of the same name before th
     var season = Season(), model = Model()
     for step in steps { season.play(edit model, step) }
     expect season.shown(2028).sign_off is none
+  })
+}
+
+test "three seasons in which sizes, districts and engineers change between the years"
+    with scenarios {
+  shelf = Shelf { cents: 100, stock: 0 }
+  rising = [
+    Wanted { planned: 1, spares: 2 },
+    Wanted { planned: 3, spares: 4 },
+    Wanted { planned: 5, spares: 6 },
+  ]
+
+  steps: List<Step> = [
+    :hand_in(:ann, rising), :hand_in(:bo, rising), :hand_in(:cy, rising),
+    :accept(:coast), :accept(:hills), :accept(:valley), :send_back(:hills),
+    :look, :finish, :start_next,
+    :remove_size(:medium), :add_size(:large, shelf), :remove_district(:valley),
+    :add_district(:valley), :move(:cy, :valley),
+    :hand_in(:ann, rising), :hand_in(:bo, rising), :hand_in(:cy, rising), :add_size(:medium, shelf),
+    :send_back(:coast), :accept(:hills), :accept(:valley), :look, :finish, :start_next,
+    :hand_in(:ann, rising), :hand_in(:bo, rising), :move(:ann, :valley), :hand_in(:ann, rising),
+  ]
+
+  play(() => {
+    var season = Season(), model = Model()
+    for step in steps { season.play(edit model, step) }
+    expect season.comparisons(season.officer)?.map(it => it.totals)
+      == [none, some((6, 8)), some((6, 8))]
   })
 }

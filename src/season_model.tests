@@ -160,15 +160,42 @@ pub fn Model.is_open_to(self, who: Who, at: Int) -> Bool {
   own.since <= at and @years[at].districts[Int(place)]?.is_handed_in() == true
 }
 
+// What a district had accepted in the year before the newest, of every size.
+fn Model.accepted_last_year(self, place: Place) -> [Wanted; 3]? {
+  newest = @years.size - 1
+  if @years[newest].districts[Int(place)]?.since == newest { return none }
+  earlier = try @years[newest - 1].districts[Int(place)]
+  if earlier.status == :accepted { earlier.wanted } else { none }
+}
+
+fn Model.of_listed_sizes(self, wanted: [Wanted; 3]?) -> List<Wanted?> {
+  Kind.all
+    .filter(kind => @years.last()?.shelves[Int(kind)] is not none)
+    .map(kind => wanted.map(all => all[Int(kind)]))
+}
+
 // What an engineer's district had accepted in the year before the newest, for each size that's
 // listed now. It's none if they have no district.
 pub fn Model.last_years_figures(self, who: Who) -> List<Wanted?>? {
-  (place, newest) = (try @postings[Int(who)], @years.size - 1)
-  is_new = @years[newest].districts[Int(place)]?.since == newest
-  earlier: District? = if is_new { none } else { @years[newest - 1].districts[Int(place)] }
-  Kind.all
-    .filter(kind => @years[newest].shelves[Int(kind)] is not none)
-    .map(kind => if earlier?.status == :accepted { earlier?.wanted[Int(kind)] } else { none })
+  @of_listed_sizes(@accepted_last_year(try @postings[Int(who)]))
+}
+
+// What's shown as last year's for one district. `by_size` is none until it has handed in.
+pub data Comparison { totals: (Int, Int)?, by_size: List<Wanted?>? }
+
+// Those of each district in the newest year, as an engineer sees them, or with none an officer.
+pub fn Model.comparisons(self, reader: Who?) -> List<Comparison>? {
+  newest = @years.size - 1
+  if reader is some(who) and not @is_open_to(who, newest) { return none }
+  is_sealed = reader is some(who) and newest > 0 and not @is_open_to(who, newest - 1)
+  Place.all.filter_map(place => {
+    district = try @years[newest].districts[Int(place)]
+    wanted: [Wanted; 3]? = if is_sealed { none } else { @accepted_last_year(place) }
+    Comparison {
+      totals: wanted.map(all => (all.sum(it => Int(it.planned)), all.sum(it => Int(it.spares)))),
+      by_size: district.status.map(_ => @of_listed_sizes(wanted)),
+    }
+  })
 }
 
 fn District.is_handed_in(self) -> Bool { @status is some(:handed_in) | some(:accepted) }
