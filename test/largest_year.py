@@ -1,5 +1,6 @@
 #!/usr/bin/env python3
-"""Regroups, shows and makes final the largest year that's allowed, on the built server."""
+"""Regroups, shows and makes final the largest year that's allowed, on the built server, and then
+shows its figures beside those of a second one."""
 import datetime, email, http.client, json, os, queue, socketserver, subprocess, threading, time, uuid
 
 SIZES, DISTRICTS, GROUPS, GROUPS_EACH = 100, 200, 200, 20
@@ -41,8 +42,8 @@ class Client:
         self.cookie = reply.getheader("set-cookie", self.cookie).split(";")[0]
         return json.loads(body) if body else None
 
-    def in_year(self, export, **arguments):
-        return self.call(export, year=YEAR, **arguments)
+    def in_year(self, export, year=YEAR, **arguments):
+        return self.call(export, year=year, **arguments)
 
 
 def signed_in(name):
@@ -78,25 +79,46 @@ def plan_largest_year(officer):
     return districts, groups
 
 
-def accept_largest_requests(officer, districts):
-    """One engineer is moved to each district in turn."""
+def invited_engineer(officer):
+    """Returns her client and her id."""
     officer.call("people/invite", name="Ann", email="ann@example.com", role="engineer")
     code = mails.get(timeout=60).splitlines()[0].split("#")[-1]
     Client().call("reset/set_password", code=code, password="a-password")
-    ann = signed_in("ann")
     [ann_id] = [it["id"] for it in officer.call("people/list") if it["email"] == "ann@example.com"]
+    return signed_in("ann"), ann_id
+
+
+def accept_requests(officer, ann, ann_id, districts, year, count):
+    """One engineer is moved to each district in turn."""
     for district in districts:
         officer.call("people/set_district", id=ann_id, district_id=district)
-        blank = ann.in_year("worksheet/open")["needs"]
-        lines = [{**line, "planned": COUNT, "spares": COUNT} for line in blank["lines"]]
+        blank = ann.in_year("worksheet/open", year)["needs"]
+        lines = [{**line, "planned": count, "spares": count} for line in blank["lines"]]
         change = {"was": blank, "now": {**blank, "lines": lines}}
-        ann.in_year("worksheet/hand_in", district_id=district, change=change)
-        officer.in_year("review/accept", district_id=district, revision=1)
+        ann.in_year("worksheet/hand_in", year, district_id=district, change=change)
+        officer.in_year("review/accept", year, district_id=district, revision=1)
+
+
+def check_next_year(officer, ann, ann_id, districts):
+    year = YEAR + 1
+    officer.call("years/start_next", finished=YEAR, due=f"{year}-12-31")
+    accept_requests(officer, ann, ann_id, districts, year, COUNT - 1)
+    totals = {"planned": SIZES * COUNT, "spares": SIZES * COUNT}
+    requests = [ann.in_year("worksheet/open", year)["request"]]
+    for reader in officer, ann:
+        standings = reader.in_year("requests/list", year)
+        assert [it["last_year"] for it in standings] == [totals] * DISTRICTS
+        requests.append(reader.in_year("requests/one", year, district_id=districts[0])["request"])
+    for request in requests:
+        assert request["last_year"] == totals
+        spares = [(line["spares"], line["last_year"]["spares"]) for line in request["lines"]]
+        assert spares == [(COUNT - 1, COUNT)] * SIZES
 
 
 def check(officer):
     districts, groups = plan_largest_year(officer)
-    accept_largest_requests(officer, districts)
+    ann, ann_id = invited_engineer(officer)
+    accept_requests(officer, ann, ann_id, districts, YEAR, COUNT)
     assert officer.in_year("groups/board")["added_costs"] == [0] * GROUPS
 
     # The move gives one group a 21st district, so it alone sets every reserve.
@@ -111,6 +133,7 @@ def check(officer):
     officer.in_year("orders/make_final", seen=seen["terms"])
     final = officer.in_year("orders/show", basis="accepted")
     assert final["sign_off"] and final["order"] == seen["order"]
+    check_next_year(officer, ann, ann_id, districts)
 
 
 relay = socketserver.ThreadingTCPServer(("127.0.0.1", 0), Relay)
