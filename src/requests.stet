@@ -1,9 +1,11 @@
 // Requests that have been handed in, as people read them.
 import server/backend { User }
-import ./access
+import ./access { Overview }
 import ./account { Byline, byline }
+import ./comparison
+import ./invariants { is_valid }
 import ./last_year { LastYear, Totals }
-import ./plan { Plan }
+import ./plan { District, Plan }
 import ./request { Event, Line, Request, Status }
 import ./state { State }
 
@@ -71,6 +73,11 @@ pub data DistrictRequest { district: Text, request: ShownRequest? }
 
 // Gives none until the user may see other districts' requests.
 export query one(user: User, db: State, year: Int, district_id: Text) -> DistrictRequest? {
+  // It has the saved request's figures, beside just those that were accepted last year.
+  claim if succeeds and is_valid(db) and result?.request is some(shown) {
+    comparison.is_request(shown, db, user, year, district_id)
+  }
+
   overview = try access.overview(db, user, year)
   last_year = access.year_before(db, user, year, district_id)
   DistrictRequest {
@@ -92,20 +99,37 @@ pub data Standing {
 
 // Gives none until the user may see other districts' requests.
 export query list(user: User, db: State, year: Int) -> List<Standing>? {
+  // Each district has a row with its own totals for last year, whether or not it has handed in.
+  claim if succeeds and is_valid(db) and result is some(rows) {
+    db.plans.row(year) is some(plan)
+      and rows.size == plan.districts.size
+      and every i, district in plan.districts {
+        rows[i].district == district.name
+          and comparison.are_totals(rows[i].last_year, db, user, year, district.id)
+      }
+  }
+
   overview = try access.overview(db, user, year)
-  overview.plan.districts.map(district => {
-    request = overview.requests.get(district.id)
-    needs = request?.needs.fitted_to(overview.plan)
-    Standing {
-      district_id: district.id,
-      district: district.name,
-      status: request?.status,
-      planned: needs?.lines.sum(line => Int(line.planned)),
-      spares: needs?.lines.sum(line => Int(line.spares)),
-      handed_in_at: request?.handed_in.at,
-      last_year: access.year_before(db, user, year, district.id)?.totals(),
-    }
-  })
+  overview.plan.districts.map(district => standing(db, user, year, overview, district))
+}
+
+fn standing(db: State, user: User, year: Int, overview: Overview, district: District) -> Standing {
+  claim if succeeds and is_valid(db) {
+    result.district == district.name
+      and comparison.are_totals(result.last_year, db, user, year, district.id)
+  }
+
+  request = overview.requests.get(district.id)
+  needs = request?.needs.fitted_to(overview.plan)
+  Standing {
+    district_id: district.id,
+    district: district.name,
+    status: request?.status,
+    planned: needs?.lines.sum(line => Int(line.planned)),
+    spares: needs?.lines.sum(line => Int(line.spares)),
+    handed_in_at: request?.handed_in.at,
+    last_year: access.year_before(db, user, year, district.id)?.totals(),
+  }
 }
 
 // If it is, the page says so, since a blank would otherwise mean that nothing was accepted.

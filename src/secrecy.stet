@@ -37,14 +37,23 @@ fn Secret.is_own(self, db: State, user: User) -> Bool {
   user.role < Role.officer.rank() and db.postings.get(user.id) == @district_id
 }
 
-// Another district's request may only show in its own year, and only to an officer or to an
-// engineer whose request for that year is handed in. Its draft never may.
-fn Secret.may_show_in(self, year: Int, db: State, user: User) -> Bool {
-  if @is_own(db, user) { return true }
-  if @row is :draft(_) or @year != year { return false }
+fn is_open_to(user: User, db: State, year: Int) -> Bool {
   if user.role >= Role.officer.rank() { return true }
   own_id = db.postings.get(user.id) else return false
   inside(db.requests.get((year, own_id)))?.status is some(:handed_in) | some(:accepted)
+}
+
+// A row may only count in its own year. Another district's request then shows only to an officer or
+// to an engineer whose request for that year is handed in, and its draft never does.
+fn Secret.may_show_in(self, year: Int, db: State, user: User) -> Bool {
+  @year == year and (@is_own(db, user) or (@row is :request(_) and is_open_to(user, db, year)))
+}
+
+// A request may also show as last year's, but only to someone who may see it in its own year, and
+// to whom this year is open too.
+fn Secret.may_show_beside(self, year: Int, db: State, user: User) -> Bool {
+  is_last_years = @row is :request(_) and @year < year and @year + 1 == year
+  is_last_years and @may_show_in(@year, db, user) and is_open_to(user, db, year)
 }
 
 type Outcome<T, E> = replied(T) | refused(E)
@@ -67,6 +76,7 @@ pub fn list_keeps(secret: Secret, db: State, user: User, year: Int) -> ProofOnly
   claim result
 
   if secret.may_show_in(year, db, user) { return proof_only(true) }
+  if secret.may_show_beside(year, db, user) { return proof_only(true) }
   secret.is_kept_by(db, world => requests.list(user, world, year))
 }
 
@@ -80,6 +90,7 @@ pub fn request_keeps(
   claim result
 
   if secret.may_show_in(year, db, user) { return proof_only(true) }
+  if secret.may_show_beside(year, db, user) { return proof_only(true) }
   secret.is_kept_by(db, world => requests.one(user, world, year, district_id))
 }
 
@@ -105,12 +116,29 @@ pub fn years_keep(secret: Secret, db: State, user: User, year: Int) -> ProofOnly
   secret.is_kept_by(db, world => (years.home(user, world), years.is_open(user, world, year)))
 }
 
+pub fn sealing_keeps(secret: Secret, db: State, user: User, year: Int) -> ProofOnly<Bool>
+    fails nothing {
+  claim result
+
+  if secret.is_own(db, user) { return proof_only(true) }
+  secret.is_kept_by(db, world => requests.is_last_year_sealed(user, world, year))
+}
+
 pub fn worksheet_keeps(secret: Secret, db: State, user: User, year: Int) -> ProofOnly<Bool>
     fails nothing {
   claim result
 
   if secret.is_own(db, user) { return proof_only(true) }
   secret.is_kept_by(db, world => worksheet.open(user, world, year))
+}
+
+// Last year's figures are only beside the form, and never in its fields.
+pub fn form_keeps(secret: Secret, db: State, user: User, year: Int) -> ProofOnly<Bool>
+    fails nothing {
+  claim result
+
+  if secret.is_own(db, user) and secret.year == year { return proof_only(true) }
+  secret.is_kept_by(db, world => worksheet.open(user, world, year)?.needs)
 }
 
 // The last two also compare the rows that the call leaves, so the secret can't be copied there.
@@ -125,7 +153,7 @@ pub fn saving_keeps(
 ) -> ProofOnly<Bool> fails nothing {
   claim result
 
-  if secret.is_own(db, user) { return proof_only(true) }
+  if secret.is_own(db, user) and secret.year == year { return proof_only(true) }
   secret.is_kept_by(db, world => {
     reply = worksheet.save(user, edit world, edit tx, year, district_id, change)
     (reply, world.drafts.get((year, district_id)), world.requests.get((year, district_id)))
@@ -143,7 +171,7 @@ pub fn handing_in_keeps(
 ) -> ProofOnly<Bool> fails nothing {
   claim result
 
-  if secret.is_own(db, user) { return proof_only(true) }
+  if secret.is_own(db, user) and secret.year == year { return proof_only(true) }
   secret.is_kept_by(db, world => {
     reply = worksheet.hand_in(user, edit world, edit tx, year, district_id, change)
     (reply, world.drafts.get((year, district_id)), world.requests.get((year, district_id)))

@@ -5,6 +5,8 @@ import server/backend { Tx, User }
 import server/private_rows { Private }
 import ./access
 import ./account { Byline, byline }
+import ./comparison
+import ./invariants { is_valid }
 import ./request { Event, is_handed_in, Line, Needs, Request, SavedDraft, Stamp }
 import ./requests { ShownRequest }
 import ./state { State }
@@ -24,6 +26,21 @@ pub data Worksheet {
 
 // Gives none to someone who has no district in that year.
 export query open(user: User, db: State, year: Int) -> Worksheet? {
+  // The form, and the request once it's handed in, have the district's own figures for last year.
+  claim if succeeds and is_valid(db) and result is some(sheet) {
+    db.plans.row(year) is some(plan)
+      and db.postings.row(user.id) == sheet.district_id
+      and sheet.sizes.size == plan.sizes.size
+      and every i, size in plan.sizes {
+        sheet.sizes[i].id == size.id
+          and comparison.is_line(sheet.sizes[i].last_year, size, db, user, year, sheet.district_id)
+      }
+  }
+
+  claim if succeeds and is_valid(db) and result is some(sheet) and sheet.request is some(shown) {
+    comparison.is_request(shown, db, user, year, sheet.district_id)
+  }
+
   district_id = try access.own_district(db, user, year)
   plan = access.plan_for_engineer(db, user, year, district_id)
   draft = access.draft(db, user, year, district_id)

@@ -40,7 +40,9 @@ pub view RequestDetails(request: ShownRequest) {
 }
 
 view LastYearsTotal(count: Int?) {
-  if count is some(total) { <small class="last-year">"Last year: {total.with_commas()}"</small> }
+  if count is some(total) {
+    <small class="last-year">"Last year: {total.with_commas()}"</small>
+  }
 }
 
 // A size's name, over what the district had accepted of it last year.
