@@ -1,6 +1,6 @@
 # Spares We Can Share
 
-A web app for a utility's yearly transformer order. Each district's engineers hand in their planned installations and the spares that they'd want after a bad storm. A procurement officer accepts or returns each request, and groups the districts that one storm could hit together. Storm tracks overlap, so a district may be in up to 20 groups. The app sizes one shared reserve for the neediest group, takes off the stock on hand, and shows the order, what it saves and what each group adds to it.
+A web app for a utility's yearly transformer order. Each district's engineers hand in their planned installations and the spares that they'd want after a bad storm. A procurement officer accepts or returns each request, and groups the districts that one storm could hit together. Storm tracks overlap, so a district may be in up to 20 groups. The app sizes one shared reserve for the neediest group, takes off the stock on hand, and shows the order, what it saves and what each group adds to it. Each request is shown beside what its district had accepted the year before.
 
 NOTES.md has the rules.
 
@@ -27,9 +27,14 @@ Anyone can also join with a code that's mailed to them, unless share/joining.ste
 - The amount that the server says a group adds is exactly what the preview's cost would fall by if that group were removed, and removing it leaves its districts in their other groups (src/groups.stet, src/removal.stet). Which districts the confirmation names is only tested.
 - When the server regroups a district, that leaves the one group and joins the other, and keeps the rest. No other district in that year's plan changes. That a refused change saves nothing is only tested.
 - A district that was saved before groups could overlap is converted to one in just the group that it had (src/plan.stet). That an order which was final then keeps its figures is only tested, on data that the last release wrote (src/upgrade.tests).
+- The figures that the server sends as last year's are exactly those of that district's accepted request in the year just before, on the form, on a request and in the list (src/comparison.stet).
+  - Sizes are matched by rating and mounting, one that wasn't listed has zeros, and the totals are of that whole request.
+  - They're left out just when there was no such request, or that year is sealed to the caller.
+  - That a renamed district keeps them, that one which is added again has none, and that the first year has no columns for them, is only tested.
+- Last year's requests don't change this year's. The order, what's in the form's fields, and what saving or handing in stores all stay the same if any request or draft of another year is added, changed or removed (src/secrecy.stet). The figures that are sent for each size of a request are the saved ones. This year's totals in the list are only tested.
 - These replies and refusals stay the same if another district's request or draft is added, changed or removed (src/secrecy.stet):
-  - The list of years, the worksheet, saving and handing in, always. The draft and the request that those last two save stay the same too.
-  - A year's list of requests, any one request and the order, unless it's a request for that same year, and the caller is an officer or their own request for that year is handed in.
+  - The list of years, whether last year is sealed, the worksheet, saving and handing in, always. The draft and the request that those last two save stay the same too.
+  - A year's list of requests, any one request and the order, unless it's a request for that same year, and the caller is an officer or their own request for that year is handed in. The list and a request may also show last year's requests, if the caller is an officer or their own requests for both years are handed in.
   - That the officers' other routes don't give away a draft, and that the routes for accounts give away nothing, is only tested. How long a reply takes isn't checked.
 - The function that reads a saved draft gives it only to that district's engineers. The one that reads a request gives an engineer another district's only while their own is handed in, and without its history (src/access.stet). The compiler checks that no query looks inside either kind of row except through those two, or the yes-or-no test of whether one's own request is handed in.
 - The server accepts or returns a request only at the revision that the officer's page sent. It makes an order final only if the page sent the saved prices and stock, and each district's name, groups, count of moves and revision, with those groups' names (src/review.stet, src/orders.stet). That the page sends what the officer had read, and that each move is counted, is only tested.
@@ -51,12 +56,12 @@ The proofs are about calls that return. They take Stet's word for how its store 
 
 **Checked on every call, but not proved:** the id that the store gives a new size, district or group isn't in the plan already. The proof that ids differ rests on that check.
 
-**Only tested:** that allowed actions succeed and save what was asked, that names differ within a plan, everything that the page shows, and what happens with an outdated screen, two people acting at once, a lost reply or a crash. That includes the figures that are shown for a request, and that a disabled engineer has no district. src/season.tests plays random years, in which sizes, districts and groups come and go and engineers move. After each step it compares the refusal, every year's whole order, what its groups add, who may see it and last year's figures with a model.
+**Only tested:** that allowed actions succeed and save what was asked, that names differ within a plan, everything that the page shows, and what happens with an outdated screen, two people acting at once, a lost reply or a crash. That includes the "was" marks on a request, and that a disabled engineer has no district. src/season.tests plays random years, in which sizes, districts and groups come and go and engineers move. After each step it compares the refusal, every year's whole order, what its groups add, who may see it and last year's figures with a model.
 
 ## Finding your way
-- src/ is the server. Start with plan.stet, request.stet and pooling.stet, and then state.stet, rules.stet, invariants.stet and access.stet. brief.stet, removal.stet and secrecy.stet are only for proofs. The files that routes.stet lists have the queries and mutations.
+- src/ is the server. Start with plan.stet, request.stet and pooling.stet, and then state.stet, rules.stet, invariants.stet and access.stet. brief.stet, comparison.stet, removal.stet and secrecy.stet are only for proofs. The files that routes.stet lists have the queries and mutations.
 - site/ is the page, which starts in site/src/app.stet. share/ has what both sides use.
-- The .tests files are the tests. `stet test --scripts` also starts the built server, opens its page in Chromium, and plays the largest year on it, which takes Python 3.
+- The .tests files are the tests. `stet test --scripts` also starts the built server, opens its page in Chromium, and plays two of the largest years on it, which takes Python 3.
 
 The page uses Stet's look, data tables, sortable board, dialogs, menus and toasts. It leaves out the data table's grid, which saves cell by cell and hides that a cell can be edited, since a request is one form that's handed in whole. It leaves out the combobox too, since a select suits one choice from a short list of districts. A card's groups are ticked in a menu, and not in its MultiSelect, which reports the whole list and would put a field on each of up to 4,000 cards. Stet has no part for charts, so the bars are plain CSS.
 
