@@ -17,46 +17,56 @@ Open http://127.0.0.1:8081 and sign in as that admin, who can do all that an off
 Anyone can also join with a code that's mailed to them, unless share/joining.stet says otherwise, but they see no requests until an officer gives them a district. Officers are trusted with that: nothing stops one from giving a district to a second account of their own, or to someone who has seen the other requests. Admins give out roles, and can demote or disable each other.
 
 ## What's proved, and what's tested
+The proofs are about the server. What the page shows, prints, downloads and sends to the server is only tested, and REVIEWS.md lists the bugs that have been found there.
+
 **Proved**
-- The order that `orders.show` sends is the brief's, for the saved plan and requests (src/brief.stet). An officer gets one for any year that has been started.
+- **The order** follows SPEC.md, for the saved plan and requests (src/brief.stet). An officer gets one for any year that has been started.
   - Each accepted request counts exactly once, with its own figures and its district's groups, and no other does. A preview adds those that are waiting for review.
   - For each size, the order is all planned installations plus the largest group's spares, less that size's stock, and never below zero. A district's spares count in full in each of its groups, and it's a group of its own only if it's in none.
   - Whatever an accepted request asks for has a line. The stock and the order cover all planned installations and a storm in any one group, with nothing ordered beyond that, and the order is never more than buying separately.
   - Each line's cost is its price times the units ordered, and its savings are its price times the units that pooling saves. The totals add up the lines.
-  - The sizes' names, the chart's bars and the list of districts that are left out are only tested.
-- The amount that the server says a group adds is exactly what the preview's cost would fall by if that group were removed, and removing it leaves its districts in their other groups (src/groups.stet, src/removal.stet). Which districts the confirmation names is only tested.
-- When the server regroups a district, that leaves the one group and joins the other, and keeps the rest. No other district in that year's plan changes. That a refused change saves nothing is only tested.
-- A district that was saved before groups could overlap is converted to one in just the group that it had (src/plan.stet). That an order which was final then keeps its figures is only tested, on data that the last release wrote (src/upgrade.tests).
-- The figures that the server sends as last year's are exactly those of that district's accepted request in the year just before, on the form, on a request and in the list (src/comparison.stet).
+  - The chart's bars and the list of districts that are left out are only tested.
+- **What a group adds** is exactly what the preview's cost would fall by if that group were removed. Removing it leaves its districts in their other groups (src/groups.stet, src/removal.stet).
+- **Moving a district** takes it out of one group and puts it in another, as the page asked, and keeps its other groups. No other district in that year's plan changes.
+- **Data from before groups could overlap** keeps each district in just the group that it had (src/plan.stet). That an order which was final then keeps its figures is only tested (src/upgrade.tests).
+- **Last year's figures** are exactly those of that district's accepted request in the year just before, on the form, on a request and in the list (src/comparison.stet).
   - Sizes are matched by rating and mounting, one that wasn't listed has zeros, and the totals are of that whole request.
-  - They're left out just when there was no such request, or that year is sealed to the caller.
-  - That a renamed district keeps them, that one which is added again has none, and that the first year has no columns for them, is only tested.
-- Last year's requests don't change this year's. The order, what's in the form's fields, and what saving or handing in stores all stay the same if any request or draft of another year is added, changed or removed (src/secrecy.stet). The figures that are sent for each size of a request are the saved ones. This year's totals in the list are only tested.
-- These replies and refusals stay the same if another district's request or draft is added, changed or removed (src/secrecy.stet):
-  - The list of years, whether last year is sealed, the worksheet, saving and handing in, always. The draft and the request that those last two save stay the same too.
-  - A year's list of requests, any one request and the order, unless it's a request for that same year, and the caller is an officer or their own request for that year is handed in. The list and a request may also show last year's requests, if the caller is an officer or their own requests for both years are handed in.
-  - That the officers' other routes don't give away a draft, and that the routes for accounts give away nothing, is only tested. How long a reply takes isn't checked.
-- The function that reads a saved draft gives it only to that district's engineers. The one that reads a request gives an engineer another district's only while their own is handed in, and without its history (src/access.stet). The compiler checks that no query looks inside either kind of row except through those two, or the yes-or-no test of whether one's own request is handed in.
-- The server accepts or returns a request only at the revision that the officer's page sent. It makes an order final only if the page sent the saved prices and stock, and each district's name, groups, count of moves and revision, with those groups' names (src/review.stet, src/orders.stet). That the page sends what the officer had read, and that each move is counted, is only tested.
-- These hold for every mutation, including any that's added later (src/rules.stet):
-  - Only an officer or an admin changes a year's plan, or says who works where.
-  - Only an officer or an admin sets someone else's name.
+  - They're left out only if there was no such request, or the reader is an engineer whose own district has no request handed in for that year.
+  - Another year's requests and drafts never change this year's order, what's in the form's fields, or what saving or handing in stores (src/secrecy.stet).
+  - That a renamed district keeps them, and that one which is added again has none, is only tested.
+- **A request's figures** for each size are the saved ones. This year's totals in the list are only tested.
+- **Drafts and requests stay sealed** (src/secrecy.stet, src/access.stet). That covers every reply and refusal from the list of years, the form, saving, handing in, the list of requests, a request and the order.
+  - None of those tells anyone outside a district anything about its draft.
+  - None tells an engineer anything about another district's request until their own for that year is handed in, or while their own is returned. To see it as last year's, they need both years' handed in.
+  - An engineer never gets another district's history, which has the reasons for returning its request.
+  - That the other calls, such as those for groups and accounts, give nothing away is only tested. How long a reply takes isn't checked.
+- **Accepting, returning and making final** are refused from an outdated screen (src/review.stet, src/orders.stet).
+  - A request is only accepted or returned if it hasn't changed since the version that the page names.
+  - An order is only made final if the page sent the current prices, stock, districts, their groups and the versions of their requests. That a move between groups stops it even after being undone is only tested.
+- **Who may change what** holds for every change that the server makes, including any that's added later (src/rules.stet). An admin counts as an officer.
+  - Only an officer changes a year's plan, says who works where, or sets someone else's name.
   - Only a district's engineers change its draft or hand in its request. A draft also goes when its district is removed.
   - Engineers can't change a request that's handed in, unless it's returned.
-  - Only an officer or an admin accepts or returns a request, which leaves its figures alone. Nobody accepts one that they handed in.
-  - A request's history is only added to. Each change adds one event, which has the new status, any figures that were handed in, the caller and the time.
-  - A draft that's saved, or an order that's made final, is stamped with the caller and the time.
+  - Only an officer accepts or returns a request, which leaves its figures alone. Nobody accepts one that they handed in.
+  - A request's history is only added to. Each change adds one event, which has the new status, any figures that were handed in, who did it and when.
+  - A saved draft says who saved it and when, and a final order who made it final and when.
   - While an order is final, its year's plan, drafts and requests don't change. It can only be reopened, and not once the next year is started.
-- No mutation can make any of these false, and a release won't start on saved rows that break one (src/invariants.stet):
-  - A plan has no two sizes with the same id or rating, and no two districts or groups with the same id. A district's groups are in its plan. It has at most 20, and none twice.
+- **The saved data stays consistent.** No change can make any of these false, and the server won't start on data that breaks one (src/invariants.stet).
+  - A plan has no two sizes with the same id, or the same rating and mounting, and no two districts or groups with the same id. A district's groups are in its plan. It has at most 20, and none twice.
   - A request has no size twice. Its district is in its year's plan, and so is each size that it asks for, unless it has been returned.
   - No request is waiting for review in a year whose order is final.
 
-The proofs are about calls that return. They take Stet's word for how its store keeps rows, and for who is signed in. They're about accounts and the districts that those have now, so they don't stop one person from having two accounts, or from remembering what they saw before a move.
+The proofs don't rule out a call that crashes. They take Stet's word for how its store keeps rows, and for who is signed in. They go by the role and the district that an account has now, so they don't stop one person from having two accounts, or from remembering what they saw before a move.
 
 **Checked on every call, but not proved:** the id that the store gives a new size, district or group isn't in the plan already. The proof that ids differ rests on that check.
 
-**Only tested:** that allowed actions succeed and save what was asked, that names differ within a plan, everything that the page shows, and what happens with an outdated screen, two people acting at once, a lost reply or a crash. That includes the "was" marks on a request, and that a disabled engineer has no district. src/season.tests plays random years, in which sizes, districts and groups come and go and engineers move. After each step it compares the refusal, every year's whole order, what its groups add, who may see it and last year's figures with a model.
+**Only tested,** besides the page and the gaps above:
+- Only an admin gives out roles, which every rule about officers relies on. A disabled engineer has no district.
+- An allowed action succeeds and saves what was asked, such as the figures that an engineer hands in or the price that an officer enters. A refused one saves nothing.
+- Each size is shown under the right name, a request's "was" marks are right, and no two districts or groups in a year have the same name.
+- What happens with two people acting at once, a lost reply, a crash, or any other outdated screen.
+
+src/season.tests plays random years, in which sizes, districts and groups come and go and engineers move. After each step it compares the refusal, every year's whole order, what its groups add, who may see it and last year's figures with a model.
 
 ## Finding your way
 - src/ is the server. Start with plan.stet, request.stet and pooling.stet, and then state.stet, rules.stet, invariants.stet and access.stet. brief.stet, comparison.stet, removal.stet and secrecy.stet are only for proofs. The files that routes.stet lists have the queries and mutations.
