@@ -41,3 +41,39 @@ I tried each of these. They look deliberate, or README.md or NOTES.md names them
 - **A size that's added late counts as zero for districts that have handed in.** The order doesn't say that they were never asked.
 - **Removing a size and listing it again forgets this year's figures for it.** A saved draft's 8 spares became 0. A returned request for 2 planned and 3 spares, handed in again with 0 and 3, was marked "was 0" beside the unchanged 3, with no mark on the drop from 2. Last year's figures do survive this.
 - **A district whose request was returned for good last year sees nobody's figures for that year,** even after handing in. This is the open question in NOTES.md.
+
+## 2027-01-09, a second review, at de141e6
+
+I looked where the first review didn't, and found three more bugs, all on the page. The code hasn't changed since then, so bugs 1 to 4 are still open. The server gave no wrong order, leak or panic.
+
+### What I tried
+- **The page, on the built server in Chromium:** dragging by mouse and by finger, a card's menu on a slow or dropped connection, dialogs whose rows move, Back under a confirmation, and typing before the script has loaded. Also being moved, demoted or signed out with a screen open, two people on one device, prices typed in four locales, 100 sizes from the form through to the CSV, and nearly 200 people.
+- **Accounts and mail:** disabled and withdrawn invitations, joining while invited, odd addresses, 200 invitations in a row, and a relay that refuses or hangs on some of them. Good addresses weren't held up.
+- **The store:** 21 callers at once, who handed in, decided, regrouped, made final and reopened, through four kills. Every acknowledged hand-in and decision was saved once, each final order was the one that had been shown, and the order at the end matched my own sum. A second server on the same folder waits, and a data file that's cut short is refused.
+- **In scenes:** tabs left open for days, sorting the list, and random steps in two tabs.
+
+### Bugs, worst first
+**5. A card that's dropped on a group's name goes to the column above that group.** Seen in Chromium, by mouse and by finger. It takes no colleague and no slow connection.
+- Input: the districts and groups of `shore()` in src/shore.tests. Open Groups at 1280 by 800, where East is in the second row. Drag Ash from West, and let go with the card inside East's box, over the word "East".
+- Right: Ash is in East, and the order is $62,000, or else nothing changes. NOTES.md says that dragging a card "puts it where it's dropped, or else does neither".
+- Seen: Ash is taken out of West and saved in no group, and the order shrinks from $46,000 to $44,000. There's no message. The only sign before the drop is an empty slot under "On their own".
+- At 390 pixels the same drop saves Ash in Middle, for $64,000, and a drop on "Middle" leaves it in West. It works on a name in the first row, and lower down in East's box.
+- Letting go away from the board, as someone might to give up, also saves a move. Over the side bar Ash left West for no group, and over the text above the board it went to Middle.
+
+**6. A tab that's left open keeps the old count of days until requests are due.** Seen in a scene.
+- Input: `small_utility()`, on March 1, with requests due on March 3. Ann opens her form, and leaves the tab in the background for three days. She comes back, types a figure and saves the draft.
+- Right: "Was due Mar 3, 2027", in red, as a new tab shows.
+- Seen: "Due Mar 3, 2027, in 2 days", on her form and on an officer's open list. When the date is then moved to that day, March 4, both tabs take the new date and say "Due Mar 4, 2027, in 3 days". A reload puts it right. An engineer who goes by the count may hand in late, and the order can be made final without them.
+
+**7. Make final isn't stopped by a change that came while the preview was on.** Seen in Chromium.
+- Input: `shore()`, with Dune's request returned and handed in again. On Order, switch on "Include those waiting for review", which shows $46,000. A colleague accepts Dune's request, and changes the stock from 3 to 20. Switch the preview off, and press Make final, then Make it final.
+- Right: that press is stopped once, as it is if the preview was never on. NOTES.md says "If something changes while an officer has it on the screen, their next press to accept, return, remove, reopen or make it final is stopped once".
+- Seen: the order is made final at the first press, at $12,000. The screen and the confirmation do have the new total, but nothing says that it has changed.
+
+### For the owner to decide
+I tried each of these. They may be deliberate, but they could hurt someone.
+- **An admin's invitations outlive them.** One invited another address as an admin, and was then disabled. The link still worked, and made a new admin. Until it's used, People does list the invitation.
+- **Anyone who joins can take any name, and no screen corrects one once they've joined.** A stranger joined as "Admin", which is also the first admin's name for good. A request's history, a final order and Districts show only names.
+- **A final year's Districts screen shows today's engineers.** Removing Cove from 2029 made 2028 say that Cove has "No engineer yet". Its engineer lost sight of their own accepted request for 2028, and was told that an officer can give them a district, but giving them Cove is refused.
+- **Names that differ only in their spaces count as different.** "North Shore" was added three times, with one space, two, and a no-break space. Districts shows three rows that look the same.
+- **An officer isn't told when an invitation can't be sent.** Inviting an address that the relay refuses succeeds, and so does inviting josé@example.com through a relay that only takes ASCII. Only the server's log says that it gave up.
