@@ -29,7 +29,7 @@ pub fn remove_group(officer: TestClient, id: Text, year: Int = 2028) {
   officer.send(Server.groups.remove(year, Seen.of(group), Seen.of(left_alone)))
 }
 
-fn columns(tab: BrowserTab) -> List<Text> {
+pub fn columns(tab: BrowserTab) -> List<Text> {
   names = tab.texts(css(".zone h2"))
   List.filled_by(names.size, i => {
     "{names[i]}: {tab.texts(css(".zone:nth-of-type({i + 1}) .district strong")).join(", ")}"
@@ -105,7 +105,7 @@ test "moves that are made at once are all kept" {
 
 // ## Several groups
 
-fn card(district: Str, group: Str) -> Text {
+pub fn card(district: Str, group: Str) -> Text {
   css("ul[aria-label='{group}'] strong", text: district)
 }
 
