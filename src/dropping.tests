@@ -1,9 +1,9 @@
 // A drop puts a district only where the officer chose, or changes nothing.
-import test_tabs { BrowserTab, css }
+import test_tabs { BoundingBox, BrowserTab, css }
 import server/scenarios { wait }
 import ./groups { card, columns }
 import ./main { play }
-import ./shore { shore }
+import ./shore { Shore, shore }
 
 with scenarios, test_tabs
 
@@ -33,6 +33,10 @@ fn heading(group: Str) -> Text { css(".zone h2", text: group) }
 fn zone(number: Int) -> Text { css(".zone:nth-of-type({number})") }
 
 fn total(tab: BrowserTab) -> List<Text> { tab.texts(css(".summary dd"))[..2] }
+
+fn groups_of_ash(year: Shore) -> List<Text> {
+  year.officer.send(Server.groups.board(2028)).cards[0].group_ids
+}
 
 // ## Where it's let go
 
@@ -71,5 +75,63 @@ test "a card that's let go outside every box stays, and one on \"On their own\" 
     pointer.move(tab, heading("On their own"))
     pointer.let_go(tab)
     expect columns(tab)[0] == "On their own: Ash" and total(tab) == ["$44,000", "22 transformers"]
+  })
+}
+
+// The points that are 4 pixels inside and outside each of a box's corners.
+fn near_corners(box: BoundingBox) -> List<(F64, F64)> {
+  [4.0, -4.0].flat_map(inset => {
+    [box.x + inset, box.x + box.width - inset].flat_map(x => {
+      [(x, box.y + inset), (x, box.y + box.height - inset)]
+    })
+  })
+}
+
+fn is_inside(box: BoundingBox, x: F64, y: F64) -> Bool {
+  box.x <= x <= box.x + box.width and box.y <= y <= box.y + box.height
+}
+
+test "wherever a card is let go, it's saved in the box that was there, or else stays" {
+  set_time_limit(5m)
+  play(() => {
+    (width, pointer) = (each(1280, 390), each(Pointer.all))
+    year = shore()
+    group_ids: List<Text?> = [none, year.west, year.middle, year.east]
+    tab = year.officer.open_tab("/years/2028/groups")
+    tab.resize(width, 2000)
+    boxes = tab.bounding_boxes(css(".zone"))
+    anywhere = List.filled_by(12, _ => (F64(Random.below(width)), F64(100 + Random.below(1300))))
+    for (x, y) in boxes.flat_map(near_corners) + anywhere {
+      pointer.lift(tab, card("Ash", "West"))
+      pointer.move(tab, css("html"), x, y)
+      wait(100ms)
+      pointer.let_go(tab)
+      chosen = group_ids[boxes.find_where(box => is_inside(box, x, y)) else 1]
+      expect (x, y, groups_of_ash(year)) == (x, y, [chosen].filter_map(id => id))
+      year.regroup(year.ash, from: chosen, to: year.west)
+      wait(2s)
+    }
+  })
+}
+
+test "a tap on a card's handle and then on any part of a box puts the card there" {
+  set_time_limit(3m)
+  play(() => {
+    year = shore()
+    tab = year.officer.open_tab("/years/2028/groups")
+    is_by_touch = each(false, true)
+    for (place, group_ids) in [
+      (css("h1"), [year.west]),
+      (heading("East"), [year.east]),
+      (card("Bay", "Middle"), [year.middle]),
+      (heading("Middle"), [year.middle]),
+    ] {
+      for target in ["Move Ash", place] {
+        if is_by_touch { tab.tap(target) } else { tab.click(target) }
+        wait(1s)
+      }
+
+      expect groups_of_ash(year) == group_ids and tab.count(css("[aria-pressed=true]")) == 0
+    }
   })
 }
