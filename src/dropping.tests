@@ -1,7 +1,7 @@
 // A drop puts a district only where the officer chose, or changes nothing.
 import test_tabs { BoundingBox, BrowserTab, css }
 import server/scenarios { wait }
-import ./groups { card, columns }
+import ./groups { add_group, card, columns, remove_group }
 import ./main { play }
 import ./shore { Shore, shore }
 
@@ -133,5 +133,46 @@ test "a tap on a card's handle and then on any part of a box puts the card there
 
       expect groups_of_ash(year) == group_ids and tab.count(css("[aria-pressed=true]")) == 0
     }
+  })
+}
+
+// ## While a colleague changes the groups
+
+fn with_empty_groups() -> (Shore, Text) {
+  year = shore()
+  north = add_group(year.officer, "North", [])
+  _ = add_group(year.officer, "South", [])
+  (year, north)
+}
+
+fn lift_over_east(tab: BrowserTab) {
+  tab.press_in("Move Ash", "space")
+  for key in ["right", "right"] { tab.press(key) }
+}
+
+test "a card that's held over a group which is removed stays, and the officer is told" {
+  play(() => {
+    year = with_empty_groups().0
+    tab = year.officer.open_tab("/years/2028/groups")
+    lift_over_east(tab)
+    remove_group(year.officer, year.east)
+    wait(2s)
+    tab.press("space")
+    expect columns(tab)[1..] == ["West: Ash, Bay", "Middle: Bay, Cove", "North: ", "South: "]
+    expect total(tab) == ["$46,000", "23 transformers"]
+    expect tab.has_text(css(".toast"), "Ash wasn't moved, since East has been removed.")
+  })
+}
+
+test "a card that's held over a group lands there, though another is removed" {
+  play(() => {
+    year = with_empty_groups().0
+    tab = year.officer.open_tab("/years/2028/groups")
+    lift_over_east(tab)
+    remove_group(year.officer, year.middle)
+    wait(2s)
+    tab.press("space")
+    expect columns(tab)[1..] == ["West: Bay", "East: Ash, Cove, Dune", "North: ", "South: "]
+    expect total(tab) == ["$62,000", "31 transformers"]
   })
 }
