@@ -1,6 +1,6 @@
 // A drop puts a district only where the officer chose, or changes nothing.
 import test_tabs { BoundingBox, BrowserTab, css }
-import server/scenarios { wait }
+import server/scenarios { stored_rows, wait }
 import ./groups { add_group, card, columns, remove_group }
 import ./main { play }
 import ./shore { Shore, shore }
@@ -174,5 +174,72 @@ test "a card that's held over a group lands there, though another is removed" {
     tab.press("space")
     expect columns(tab)[1..] == ["West: Bay", "East: Ash, Cove, Dune", "North: ", "South: "]
     expect total(tab) == ["$62,000", "31 transformers"]
+  })
+}
+
+// `crowd` makes West's box taller, which moves the boxes below it.
+type Meanwhile = remove_own | remove_between | remove_chosen | remove_later | add | crowd
+
+fn Meanwhile.happen(self, year: Shore, north: Text) {
+  match self {
+    :remove_own => remove_group(year.officer, year.west)
+    :remove_between => remove_group(year.officer, year.middle)
+    :remove_chosen => remove_group(year.officer, year.east)
+    :remove_later => remove_group(year.officer, north)
+    :add => _ = add_group(year.officer, "Inland", [])
+    :crowd => {
+      for district in [copy year.cove, copy year.dune] { year.regroup(district, to: year.west) }
+    }
+  }
+
+  wait(2s)
+}
+
+// Whatever happened meanwhile, Ash is in East, or nothing was saved and the officer is told.
+fn expect_east_or_told(year: Shore, tab: BrowserTab, drop: fn()) {
+  before = stored_rows("plans")
+  drop()
+  wait(1s)
+  if tab.count(css(".toast"), showing: "Ash wasn't moved") == 1 {
+    expect stored_rows("plans") == before
+  } else {
+    expect groups_of_ash(year) == [year.east]
+  }
+}
+
+test "a card that's held by its handle lands where it was meant to, or the officer is told" {
+  set_time_limit(5m)
+  play(() => {
+    (change, is_by_tap) = (each(Meanwhile.all), each(false, true))
+    if is_by_tap and change is :remove_chosen { return }  // There's no East to tap.
+    (year, north) = with_empty_groups()
+    tab = year.officer.open_tab("/years/2028/groups")
+    if is_by_tap { tab.tap("Move Ash") } else { lift_over_east(tab) }
+    change.happen(year, north)
+    expect_east_or_told(year, tab, () => {
+      if is_by_tap { tab.tap(heading("East")) } else { tab.press("space") }
+    })
+  })
+}
+
+test "a card that's being dragged lands where it was meant to, or the officer is told" {
+  set_time_limit(5m)
+  play(() => {
+    (change, (pointer, width)) =
+      (each(Meanwhile.all), each((Pointer.mouse, 1280), (Pointer.finger, 390)))
+
+    (year, north) = with_empty_groups()
+    tab = year.officer.open_tab("/years/2028/groups")
+    tab.resize(width, 800)
+    pointer.lift(tab, card("Ash", "West"))
+    pointer.move(tab, heading("East"))
+    word = tab.bounding_box(heading("East"))
+    change.happen(year, north)
+    expect_east_or_told(year, tab, () => {
+      // A hand shakes a little as it lets go.
+      page = tab.bounding_box(css("html"))
+      pointer.move(tab, css("html"), word.x - page.x + 11.0, word.y - page.y + 11.0)
+      pointer.let_go(tab)
+    })
   })
 }
