@@ -1,7 +1,7 @@
 # Notes
 
 ## Open questions about the spec
-- **Should handing in this year's request show an engineer the other districts' figures for a last year that's closed to them?** The ticket on last year's figures makes no exception. But a year only opens to a district whose own request for it is handed in, and the ticket doesn't lift that rule. So if a district handed in nothing last year, had its request returned for good, or is new, its engineers get blanks for last year, and a line that says why.
+None.
 
 ## Rules that must always hold
 ### Who may see and do what
@@ -42,7 +42,7 @@ Nothing in the app stops either of these.
 ### Last year's figures
 - Any figure that's shown as last year's is exactly what that district had accepted in the year just before.
 - Last year's figures never change this year's request or order.
-- They're part of last year's requests, so an engineer only sees another district's if their own district's request for last year is handed in, as well as this year's.
+- They're part of last year's requests, so an engineer only sees another district's if their own district's request for last year is handed in, as well as this year's. Otherwise they get blanks, and a line that says why.
 
 ## Other rules that a user would notice
 - The due date is a reminder. A late request is still taken, until the order is final. A due date can't be set to a day that has passed.
