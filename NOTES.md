@@ -28,6 +28,9 @@ Nothing in the app stops either of these.
 - A year's plan lists no size, district or group twice. A district is in at most 20 groups, each of which the plan lists, and is in none twice.
 - While an order is final, nothing in its year changes, and it keeps every figure, even across a new release. It can't be made final while a request is waiting for review.
 
+### Storm groups
+- A drop puts a district only where the officer chose, or changes nothing.
+
 ### Requests
 - Until their own district's request is handed in, an engineer learns nothing of another district's: not its figures, its status or any total that includes it.
 - A returned request isn't handed in. Its engineers lose sight of the other districts until they hand it in again, though they may remember what they saw.
@@ -62,6 +65,7 @@ Nothing in the app stops either of these.
 - On the Groups screen, a district has a card in each of its groups, which names its other groups. It's under "On their own" only while it's in none.
 - A card's menu adds its district to a group or takes it out of one, and its other groups stay, even one that a colleague has just added. Adding it where it is, or taking it out of where it isn't, changes nothing.
 - Dragging a card takes the district out of that card's group and puts it where it's dropped, or else does neither. Dropped on "On their own", it only leaves. A change into a group that has been removed is refused, and so is one into a 21st group, with a message that gives the limit.
+- By mouse or finger, a drop counts for the box that the pointer is in, heading included, and that box is outlined. Letting go outside every box changes nothing. A card can also be lifted by its handle, and then moved by the left and right arrows, or by a tap on a box.
 - Removing a storm group leaves its districts in their other groups. The confirmation names those that will be left on their own, and the removal is refused if that's no longer true of just those.
 - Each group shows the dollars that it adds to the order, in a final year too. The groups' figures needn't add up to anything, and the screen says so.
 - Within a year, no two sizes are the same, and no two districts or groups have the same name, whatever its capitals.

@@ -73,7 +73,7 @@ src/season.tests plays random years, in which sizes, districts and groups come a
 - site/ is the page, which starts in site/src/app.stet. share/ has what both sides use.
 - The .tests files are the tests. `stet test --scripts` also starts the built server, opens its page in Chromium, and plays two of the largest years on it, which takes Python 3.
 
-The page uses Stet's look, data tables, sortable board, dialogs, menus and toasts. It leaves out the data table's grid, which saves cell by cell and hides that a cell can be edited, since a request is one form that's handed in whole. It leaves out the combobox too, since a select suits one choice from a short list of districts. A card's groups are ticked in a menu, and not in its MultiSelect, which reports the whole list and would put a field on each of up to 4,000 cards. Stet has no part for charts, so the bars are plain CSS.
+The page uses Stet's look, data tables, dragging, dialogs, menus and toasts. It leaves out the sortable board, which drops a card in the nearest list wherever it's let go, knows a list only by its position, and moves the boxes under the pointer as it makes room. So site/src/card_mover.stet moves cards on extra/sortable/dragging. It leaves out the data table's grid, which saves cell by cell and hides that a cell can be edited, since a request is one form that's handed in whole. It leaves out the combobox too, since a select suits one choice from a short list of districts. A card's groups are ticked in a menu, and not in its MultiSelect, which reports the whole list and would put a field on each of up to 4,000 cards. Stet has no part for charts, so the bars are plain CSS.
 
 ## Putting it online
 Stet's pages are experimental, and `stet doc KNOWN.pages` lists their known bugs.

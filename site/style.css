@@ -102,6 +102,22 @@ fieldset[name=code] { display: contents }
 .zone hgroup p { font-size: .85rem }
 .adds strong { color: var(--foreground); font-variant-numeric: tabular-nums }
 .zone ul { min-height: 5rem }
+.zone.chosen { outline: 2px solid var(--primary-text); outline-offset: -1px }
+.cards { display: grid; align-content: start; gap: .5rem; margin: 0; padding: 0; list-style: none }
+.movable {
+  display: flex; align-items: center; gap: .4rem; margin: 0; padding: .3rem .6rem .3rem .35rem;
+  border: 1px solid var(--border); border-radius: var(--radius); background: var(--card);
+  cursor: grab; user-select: none; -webkit-user-select: none; -webkit-touch-callout: none;
+}
+.movable > .handle { cursor: inherit; touch-action: none }
+.movable.held { border: 1px dashed var(--primary-text); background: none }
+.movable.dragged {
+  position: fixed; z-index: 100; max-width: 15rem; margin: 0; padding: .75rem; translate: -1.25rem -50%;
+  box-shadow: 0 .4rem 1rem rgb(0 0 0 / .25); pointer-events: none;
+}
+.holding, .holding .movable { cursor: grabbing }
+/* While a card is held, a tap on a box's buttons is a tap on the box. */
+.holding button:not(.handle) { pointer-events: none }
 .district { display: grid; flex: 1; min-width: 0; overflow-wrap: anywhere }
 
 /* ## The order */

@@ -1,6 +1,6 @@
 // A drop puts a district only where the officer chose, or changes nothing.
 import test_tabs { BoundingBox, BrowserTab, css }
-import server/scenarios { stored_rows, wait }
+import server/scenarios { becomes_true, stored_rows, wait }
 import ./groups { add_group, card, columns, remove_group }
 import ./main { play }
 import ./shore { Shore, shore }
@@ -28,6 +28,22 @@ fn Pointer.let_go(self, tab: BrowserTab) {
   if self is :mouse { tab.pointer_up() } else { tab.finger_up() }
 }
 
+// A point is in pixels from the window's top left corner.
+fn Pointer.move_in_window(self, tab: BrowserTab, x: F64, y: F64) {
+  @move(tab, css("html"), x, y - tab.bounding_box(css("html")).y)
+}
+
+// Rests at the foot of the window until the page has scrolled to the group's name, and goes there.
+fn Pointer.move_to_name(self, tab: BrowserTab, group: Str) {
+  if tab.bounding_box(heading(group)).y > 600.0 {
+    @move_in_window(tab, 200.0, 795.0)
+    expect becomes_true(10s, () => tab.bounding_box(heading(group)).y <= 600.0)
+    @move_in_window(tab, 200.0, 400.0)
+  }
+
+  @move(tab, heading(group))
+}
+
 fn heading(group: Str) -> Text { css(".zone h2", text: group) }
 
 fn zone(number: Int) -> Text { css(".zone:nth-of-type({number})") }
@@ -47,7 +63,7 @@ test "a card that's let go on a group's name joins that group" {
     tab = shore().officer.open_tab("/years/2028/groups")
     tab.resize(width, 800)
     pointer.lift(tab, card("Ash", "West"))
-    pointer.move(tab, heading(group))
+    pointer.move_to_name(tab, group)
     pointer.let_go(tab)
     if group == "East" {
       expect columns(tab)[1..] == ["West: Bay", "Middle: Bay, Cove", "East: Ash, Cove, Dune"]
@@ -98,18 +114,18 @@ test "wherever a card is let go, it's saved in the box that was there, or else s
     year = shore()
     group_ids: List<Text?> = [none, year.west, year.middle, year.east]
     tab = year.officer.open_tab("/years/2028/groups")
-    tab.resize(width, 2000)
+    tab.resize(width, 1600)
+    tab.set_frame_rate(10)
     boxes = tab.bounding_boxes(css(".zone"))
     anywhere = List.filled_by(12, _ => (F64(Random.below(width)), F64(100 + Random.below(1300))))
     for (x, y) in boxes.flat_map(near_corners) + anywhere {
       pointer.lift(tab, card("Ash", "West"))
       pointer.move(tab, css("html"), x, y)
-      wait(100ms)
       pointer.let_go(tab)
       chosen = group_ids[boxes.find_where(box => is_inside(box, x, y)) else 1]
       expect (x, y, groups_of_ash(year)) == (x, y, [chosen].filter_map(id => id))
       year.regroup(year.ash, from: chosen, to: year.west)
-      wait(2s)
+      expect becomes_true(5s, () => tab.is_visible(card("Ash", "West")))
     }
   })
 }
@@ -133,6 +149,61 @@ test "a tap on a card's handle and then on any part of a box puts the card there
 
       expect groups_of_ash(year) == group_ids and tab.count(css("[aria-pressed=true]")) == 0
     }
+  })
+}
+
+test "Escape, Tab or a touch that's interrupted puts a held card back" {
+  set_time_limit(3m)
+  play(() => {
+    year = shore()
+    tab = year.officer.open_tab("/years/2028/groups")
+    for key in ["escape", "tab"] {
+      lift_over_east(tab)
+      expect tab.texts(css(".chosen h2")) == ["East"]
+      expect tab.texts(css(".board [role=status]")) == ["Ash is over East."]
+      tab.press(key)
+      expect tab.texts(css(".board [role=status]")) == ["Canceled. Ash wasn't moved."]
+    }
+
+    for pointer in Pointer.all {
+      pointer.lift(tab, card("Ash", "West"))
+      pointer.move(tab, heading("East"))
+      expect tab.texts(css(".chosen h2")) == ["East"] and tab.texts(css(".dragged")) == ["Ash"]
+      if pointer is :mouse {
+        tab.press("escape")
+        tab.pointer_up()
+      } else {
+        tab.cancel_touch()
+      }
+
+      expect tab.count(css(".chosen, .dragged, .held")) == 0
+    }
+
+    expect groups_of_ash(year) == [year.west]
+  })
+}
+
+test "a card is dragged by its handle at once, and not from its open menu" {
+  play(() => {
+    pointer = each(Pointer.all)
+    year = shore()
+    tab = year.officer.open_tab("/years/2028/groups")
+    tab.click("Choose groups for Ash")
+    pointer.lift(tab, css("[role=menuitemcheckbox]", text: "Middle"))
+    pointer.move(tab, heading("East"))
+    pointer.let_go(tab)
+    expect groups_of_ash(year) == [year.west]
+
+    tab.press("escape")
+    if pointer is :mouse {
+      pointer.lift(tab, "Move Ash")
+    } else {
+      tab.finger_down("Move Ash", 8.0, 8.0)
+    }
+
+    pointer.move(tab, heading("East"))
+    pointer.let_go(tab)
+    expect groups_of_ash(year) == [year.east] and tab.count(css(".held")) == 0
   })
 }
 
@@ -232,13 +303,12 @@ test "a card that's being dragged lands where it was meant to, or the officer is
     tab = year.officer.open_tab("/years/2028/groups")
     tab.resize(width, 800)
     pointer.lift(tab, card("Ash", "West"))
-    pointer.move(tab, heading("East"))
+    pointer.move_to_name(tab, "East")
     word = tab.bounding_box(heading("East"))
     change.happen(year, north)
     expect_east_or_told(year, tab, () => {
       // A hand shakes a little as it lets go.
-      page = tab.bounding_box(css("html"))
-      pointer.move(tab, css("html"), word.x - page.x + 11.0, word.y - page.y + 11.0)
+      pointer.move_in_window(tab, word.x + 11.0, word.y + 11.0)
       pointer.let_go(tab)
     })
   })

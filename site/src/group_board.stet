@@ -1,18 +1,22 @@
 // A board with a column for each storm group, and a card for each district in each of its groups.
 import calls { Seen }
 import icons { Icon }
-import extra/sortable
 import widgets/dialog
 import widgets/menus
 import ../../share/grouping { regrouped }
 import ../../src/groups { Board, Card, ListedGroup }
 import ../../src/order_sheet { Order }
+import ./card_mover { DropZone, HeldCard, Movable, MovableCard, Zone }
 import ./figures { dollars }
 import ./layout { IconButton }
 import ./name_forms { RenameDialog }
 
 // A district's card in one column. `others` names the rest of its groups.
 data Seat { card: Card, group_id: Text?, others: Text }
+
+fn Seat.movable(self) -> Movable {
+  Movable { district_id: @card.district_id, name: @card.name, group_id: @group_id }
+}
 
 // A change shows while it's being saved, and goes back if it's refused.
 fn as_shown(year: Int, take card: Card) -> Card {
@@ -45,29 +49,24 @@ fn menu_id(district_id: Str, group_id: Text?) -> HtmlName {
 }
 
 pub view GroupBoard(year: Int, saved: Board, order: Order, is_open: Bool) {
-  live column_ids: List<Text?> = [none] + saved.groups.map(group => some(Text(group.id)))
+  live zones = [Zone { group_id: none, name: "On their own" }]
+    + saved.groups.map(group => Zone { group_id: group.id, name: group.name })
   live lists = seats(saved.groups, saved.cards.map(card => as_shown(year, card)))
-  live board = sortable.board(
-    @lists,
-    seat => (Text(seat.card.district_id), seat.group_id),
-    seat => seat.card.name,
-    on.move: drop(value.id.0, value.id.1, @column_ids[value.to.list]),
-  )
+  live moving = card_mover.mover(@zones, on.move: drop(value.district_id, value.from, value.to))
 
   fn drop(district_id: Text, from: Text?, to: Text?) {
     if from == to { return }
     Server.groups.regroup(year, district_id, from, to)
 
-    // To the board it's a new card, so the focus wouldn't follow it.
+    // It's drawn as a new card, so the focus wouldn't follow it.
     has_landed = to is not none or @lists[0].any(seat => seat.card.district_id == district_id)
     if has_landed { Window.focus(menu_id(district_id, to)) }
   }
 
-  <div class="board">
-    for at, id in @column_ids key id else "" {
-      group: read ListedGroup? = saved.groups.first_where(it => it.id == id)
-      // A column takes the focus when the card that had it leaves.
-      <div class="zone" class.ungrouped={id is none} tabindex="-1">
+  <div class="board" class.holding={@moving.held is not none}>
+    for at, zone in @zones key zone.group_id else "" {
+      group: read ListedGroup? = saved.groups.first_where(it => it.id == zone.group_id)
+      <DropZone moving={@moving} zone={zone}>
         if group is some(found) {
           <GroupHeader
             year={year}
@@ -80,11 +79,13 @@ pub view GroupBoard(year: Int, saved: Board, order: Order, is_open: Bool) {
           <header><hgroup><h2>"On their own"</h2><p>"Each is a group of one"</p></hgroup></header>
         }
         if is_open {
-          <sortable.Column board={@board} index={at} label={group?.name else "On their own"}>
-            view row(seat) {
-              <DistrictCard year={year} seat={seat} choices={saved.groups}/>
+          <ul class="cards" aria-label={zone.name}>
+            for seat in @lists[at] key seat.card.district_id {
+              <MovableCard moving={@moving} card={seat.movable()}>
+                <DistrictCard year={year} seat={seat} choices={saved.groups}/>
+              </MovableCard>
             }
-          </sortable.Column>
+          </ul>
         } else {
           <ul class="list">
             for seat in @lists[at] key seat.card.district_id {
@@ -92,8 +93,9 @@ pub view GroupBoard(year: Int, saved: Board, order: Order, is_open: Bool) {
             }
           </ul>
         }
-      </div>
+      </DropZone>
     }
+    <HeldCard moving={@moving}/>
   </div>
 }
 
