@@ -66,6 +66,7 @@ Nothing in the app stops either of these.
 - A card's menu adds its district to a group or takes it out of one, and its other groups stay, even one that a colleague has just added. Adding it where it is, or taking it out of where it isn't, changes nothing.
 - Dragging a card takes the district out of that card's group and puts it where it's dropped, or else does neither. Dropped on "On their own", it only leaves. A change into a group that has been removed is refused, and so is one into a 21st group, with a message that gives the limit.
 - By mouse or finger, a drop counts for the box that the pointer is in, heading included, and that box is outlined. Letting go outside every box changes nothing. A card can also be lifted by its handle, and then moved by the left and right arrows, or by a tap on a box.
+- A held card stays where it was, and the officer is told, if its chosen group is removed, if the card itself goes, or if a colleague's change slides another box under the pointer. Through any other change it keeps to its chosen group.
 - Removing a storm group leaves its districts in their other groups. The confirmation names those that will be left on their own, and the removal is refused if that's no longer true of just those.
 - Each group shows the dollars that it adds to the order, in a final year too. The groups' figures needn't add up to anything, and the screen says so.
 - Within a year, no two sizes are the same, and no two districts or groups have the same name, whatever its capitals.

@@ -227,7 +227,7 @@ test "a card that's held over a group which is removed stays, and the officer is
     tab = year.officer.open_tab("/years/2028/groups")
     lift_over_east(tab)
     remove_group(year.officer, year.east)
-    wait(2s)
+    expect becomes_true(5s, () => not tab.is_visible(heading("East")))
     tab.press("space")
     expect columns(tab)[1..] == ["West: Ash, Bay", "Middle: Bay, Cove", "North: ", "South: "]
     expect total(tab) == ["$46,000", "23 transformers"]
@@ -241,7 +241,7 @@ test "a card that's held over a group lands there, though another is removed" {
     tab = year.officer.open_tab("/years/2028/groups")
     lift_over_east(tab)
     remove_group(year.officer, year.middle)
-    wait(2s)
+    expect becomes_true(5s, () => not tab.is_visible(heading("Middle")))
     tab.press("space")
     expect columns(tab)[1..] == ["West: Bay", "East: Ash, Cove, Dune", "North: ", "South: "]
     expect total(tab) == ["$62,000", "31 transformers"]
@@ -251,7 +251,9 @@ test "a card that's held over a group lands there, though another is removed" {
 // `crowd` makes West's box taller, which moves the boxes below it.
 type Meanwhile = remove_own | remove_between | remove_chosen | remove_later | add | crowd
 
-fn Meanwhile.happen(self, year: Shore, north: Text) {
+// Waits until the tab has drawn it.
+fn Meanwhile.happen(self, year: Shore, north: Text, tab: BrowserTab) {
+  before = columns(tab)
   match self {
     :remove_own => remove_group(year.officer, year.west)
     :remove_between => remove_group(year.officer, year.middle)
@@ -263,7 +265,7 @@ fn Meanwhile.happen(self, year: Shore, north: Text) {
     }
   }
 
-  wait(2s)
+  expect becomes_true(5s, () => columns(tab) != before)
 }
 
 // Whatever happened meanwhile, Ash is in East, or nothing was saved and the officer is told.
@@ -286,7 +288,7 @@ test "a card that's held by its handle lands where it was meant to, or the offic
     (year, north) = with_empty_groups()
     tab = year.officer.open_tab("/years/2028/groups")
     if is_by_tap { tab.tap("Move Ash") } else { lift_over_east(tab) }
-    change.happen(year, north)
+    change.happen(year, north, tab)
     expect_east_or_told(year, tab, () => {
       if is_by_tap { tab.tap(heading("East")) } else { tab.press("space") }
     })
@@ -302,14 +304,27 @@ test "a card that's being dragged lands where it was meant to, or the officer is
     (year, north) = with_empty_groups()
     tab = year.officer.open_tab("/years/2028/groups")
     tab.resize(width, 800)
+    tab.set_frame_rate(20)
     pointer.lift(tab, card("Ash", "West"))
     pointer.move_to_name(tab, "East")
     word = tab.bounding_box(heading("East"))
-    change.happen(year, north)
+    change.happen(year, north, tab)
     expect_east_or_told(year, tab, () => {
       // A hand shakes a little as it lets go.
       pointer.move_in_window(tab, word.x + 11.0, word.y + 11.0)
       pointer.let_go(tab)
     })
+  })
+}
+
+test "a drag goes on through a change that moves nothing under it" {
+  play(() => {
+    (year, north) = with_empty_groups()
+    tab = year.officer.open_tab("/years/2028/groups")
+    Pointer.mouse.lift(tab, card("Ash", "West"))
+    Pointer.mouse.move(tab, heading("East"))
+    each(Meanwhile.add, Meanwhile.remove_later).happen(year, north, tab)
+    tab.pointer_up()
+    expect groups_of_ash(year) == [year.east] and tab.count(css(".toast")) == 0
   })
 }

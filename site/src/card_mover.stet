@@ -5,6 +5,7 @@ import browser
 import icons { Icon }
 import page
 import extra/sortable/dragging
+import widgets/toasts
 
 // A box on the board. "On their own" has no group.
 pub data Zone { group_id: Text?, name: Text }
@@ -18,7 +19,8 @@ fn Movable.handle_id(self) -> HtmlName { "move-{@district_id}-{@group_id else ""
 
 pub data Move { district_id: Text, from: Text?, to: Text? }
 
-pub helper mover(zones: List<Zone>, on.move: Move) {
+// `cards` has every card that can be moved.
+pub helper mover(zones: List<Zone>, cards: List<Movable>, on.move: Move) {
   pub var held: Movable? = none
 
   // Where a drop would put the held card. It's none while the pointer is outside every box.
@@ -28,7 +30,7 @@ pub helper mover(zones: List<Zone>, on.move: Move) {
   pub var news = ""
 
   live drag = dragging.drag<Movable>(
-    on.lift: lift(value),
+    on.lift: lift_by_pointer(value),
     on.follow: aim(),
     on.drop: drop_in(zone_at_pointer()),
     on.cancel: put_back(),
@@ -41,15 +43,16 @@ pub helper mover(zones: List<Zone>, on.move: Move) {
     @drag.begin(card, handle, on_handle: on_handle)
   }
 
-  fn lift(card: Movable) {
+  fn lift_by_pointer(card: Movable) {
     @held = card
-    @chosen = zones.first_where(zone => zone.group_id == card.group_id)
     @news = "Picked up {card.name}."
+    aim()
   }
 
   pub fn lift_by_handle(card: Movable) {
-    lift(card)
-    @news += " The left and right arrows move it, Space drops it, and Escape cancels."
+    @held = card
+    @chosen = zones.first_where(zone => zone.group_id == card.group_id)
+    @news = "Picked up {card.name}. The left and right arrows move it, Space drops it, and Escape cancels."
     Window.focus(card.handle_id())  // Safari doesn't focus a button that's clicked.
   }
 
@@ -60,9 +63,11 @@ pub helper mover(zones: List<Zone>, on.move: Move) {
 
   fn aim() { @chosen = zone_at_pointer() }
 
+  fn position(group_id: Text?) -> Size? { zones.find_where(zone => zone.group_id == group_id) }
+
   pub fn step(by: Int) {
     card = @held else return
-    at = zones.find_where(zone => zone.group_id == @chosen?.group_id) else return
+    at = position(@chosen?.group_id) else position(card.group_id) else return
     zone = zones.get(at + by) else return
     @chosen = zone
     @news = "{card.name} is over {zone.name}."
@@ -71,8 +76,9 @@ pub helper mover(zones: List<Zone>, on.move: Move) {
 
   pub fn drop_in(place: Zone?) {
     card = @held else return
+    zone = place else return put_back()
+    if position(zone.group_id) is none { return refuse("{zone.name} has been removed") }
     put_back()
-    zone = place else return
     @news = "Dropped {card.name} in {zone.name}."
     on.move(Move { district_id: card.district_id, from: card.group_id, to: zone.group_id })
   }
@@ -83,6 +89,26 @@ pub helper mover(zones: List<Zone>, on.move: Move) {
     @held = none
     @chosen = none
     @news = "Canceled. {card.name} wasn't moved."
+  }
+
+  fn refuse(reason: Str) {
+    card = @held else return
+    put_back()
+    toasts.show("{card.name} wasn't moved, since {reason}.", kind: :warning, duration: 15s)
+  }
+
+  // A colleague's change can take the held card away, or slide another box under the pointer.
+  task watch_board {
+    run while @held is not none
+    restart on zones, cards
+
+    card = @held else return
+    aimed_at = @chosen?.element_id()
+    await next_draw()
+    is_gone = not cards.any(it => it.handle_id() == card.handle_id())
+    if is_gone or (@is_dragging and zone_at_pointer()?.element_id() != aimed_at) {
+      refuse("the groups changed while you held it")
+    }
   }
 
   // The page can scroll under a pointer that's still, so this aims at every frame.

@@ -52,7 +52,8 @@ pub view GroupBoard(year: Int, saved: Board, order: Order, is_open: Bool) {
   live zones = [Zone { group_id: none, name: "On their own" }]
     + saved.groups.map(group => Zone { group_id: group.id, name: group.name })
   live lists = seats(saved.groups, saved.cards.map(card => as_shown(year, card)))
-  live moving = card_mover.mover(@zones, on.move: drop(value.district_id, value.from, value.to))
+  live movable: List<Movable> = if is_open { @lists.flat_map(list => list.map(seat => seat.movable())) } else { [] }
+  live moving = card_mover.mover(@zones, @movable, on.move: drop(value.district_id, value.from, value.to))
 
   fn drop(district_id: Text, from: Text?, to: Text?) {
     if from == to { return }
