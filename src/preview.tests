@@ -1,0 +1,69 @@
+// Figures that count a waiting request are never shown or downloaded as the order, and the accepted
+// order is never called a preview.
+import test_tabs { BrowserTab, css }
+import server/scenarios { becomes_true, wait }
+import ./main { play }
+import ./review { return_to }
+import ./shore { Shore, shore }
+
+with scenarios, test_tabs
+
+const switch = "Include those waiting for review"
+
+fn with_dune_waiting(planned: Int, spares: Int) -> Shore {
+  year = shore()
+  return_to(year.officer, year.dune)
+  year.dune.hand_in([(planned, spares)])
+  year
+}
+
+fn cost(tab: BrowserTab) -> Text { tab.texts(css(".summary .figure"))[0] }
+
+// The file's name, and the units that it orders.
+fn download(tab: BrowserTab) -> (Text, Text) {
+  tab.click("Export")
+  tab.click("Download as CSV")
+  file = tab.downloads().last() else never
+  (file.name, file.text().replace("\"", "").lines()[1].split(',').list()[4])
+}
+
+// ## What the figures are called
+
+test "a preview is still called one until the order has come" {
+  play(() => {
+    tab = with_dune_waiting(100, 200).officer.open_tab("/years/2028/order")
+    tab.click(switch)
+    is_offline = each(true, false)
+    if is_offline {
+      tab.set_network(:offline)
+    } else {
+      tab.set_network(:late_reply(3s), only: "orders/show")
+    }
+
+    tab.click(switch)
+    expect cost(tab) == "$626,000" and tab.texts(css("h1")) == ["Preview of the order for 2028"]
+    expect download(tab) == ("transformers-2028-preview.csv", "313")
+    expect not tab.is_visible("Make final") and not tab.is_checked(switch)
+
+    if is_offline { wait(1m) }
+    tab.set_network(:ok)
+    expect becomes_true(10s, () => cost(tab) == "$40,000")
+    expect tab.texts(css("h1")) == ["Order for 2028"] and tab.is_visible("Make final")
+    expect tab.is_visible("Not counted: Dune (waiting for review).")
+  })
+}
+
+test "the order isn't called a preview before the preview has come" {
+  play(() => {
+    tab = with_dune_waiting(100, 200).officer.open_tab("/years/2028/order")
+    tab.set_network(:offline)
+    tab.click(switch)
+    expect cost(tab) == "$40,000" and tab.texts(css("h1")) == ["Order for 2028"]
+    expect download(tab) == ("transformers-2028-draft.csv", "20")
+
+    wait(1m)
+    tab.set_network(:ok)
+    expect becomes_true(10s, () => cost(tab) == "$626,000")
+    expect tab.texts(css("h1")) == ["Preview of the order for 2028"]
+  })
+}
