@@ -67,3 +67,67 @@ test "the order isn't called a preview before the preview has come" {
     expect tab.texts(css("h1")) == ["Preview of the order for 2028"]
   })
 }
+
+type Step = flip | go_offline | go_online | answer_late | pause | return_or_hand_in
+
+// Dune's request is only ever waiting or returned, so the cost alone says which figures these are.
+fn expect_names_to_fit(tab: BrowserTab) {
+  is_preview = cost(tab) != "$40,000"
+  expect tab.title().starts_with("Preview") == is_preview
+  if is_preview {
+    expect tab.texts(css("h1")) == ["Preview of the order for 2028"] and tab.is_enabled(switch)
+    expect download(tab) == ("transformers-2028-preview.csv", "313")
+    expect not tab.is_visible("Make final")
+  } else {
+    expect tab.texts(css("h1")) == ["Order for 2028"]
+    expect download(tab) == ("transformers-2028-draft.csv", "20")
+  }
+}
+
+test "whatever the switch, the network and colleagues do, the figures are called what they are" (
+  steps: [Step; 8],
+  starts_on: Bool,
+) {
+  set_time_limit(3m)
+  play(() => {
+    year = with_dune_waiting(100, 200)
+    tab = year.officer.open_tab("/years/2028/order?preview={starts_on}")
+    var is_waiting = true
+    for step in steps {
+      match step {
+        :flip => if tab.is_visible(switch) { tab.click(switch) }
+        :go_offline => tab.set_network(:offline)
+        :go_online => tab.set_network(:ok)
+        :answer_late => tab.set_network(:late_reply(3s), only: "orders/show", optional: true)
+        :pause => wait(5s)
+        :return_or_hand_in => {
+          if is_waiting {
+            return_to(year.officer, year.dune)
+          } else {
+            year.dune.hand_in([(100, 200)])
+          }
+
+          is_waiting = not is_waiting
+        }
+      }
+
+      wait(2s)
+      expect_names_to_fit(tab)
+    }
+  })
+}
+
+test "on any screen, figures are called a preview just if they count a waiting request" {
+  play(() => {
+    year = with_dune_waiting(100, 200)
+    (is_waiting, screen) = (each(true, false), each("order?preview=true", "groups"))
+    if not is_waiting { return_to(year.officer, year.dune) }
+    tab = year.officer.open_tab("/years/2028/{screen}")
+    expect cost(tab) == if is_waiting { "$626,000" } else { "$40,000" }
+    if screen == "groups" {
+      expect tab.texts(css("main > section h2"))[0].starts_with("Preview") == is_waiting
+    } else {
+      expect_names_to_fit(tab)
+    }
+  })
+}
