@@ -19,6 +19,7 @@ Nothing in the app stops either of these.
 
 ### The order
 - Only accepted requests count. A switch previews the order with those that are waiting for review, and a preview can't be made final.
+- Figures that count a waiting request are never shown or downloaded as the order, and the accepted order is never called a preview.
 - For each size, the order is all planned installations plus the largest group's spares, less stock, and never below zero. The largest group is the one that asks for the most spares of that size, however few districts it has.
 - A district's spares count in full in each of its groups, and groups that share a district aren't merged. Its planned installations count once. It's a group of its own only if it's in no group.
 - Whichever one group a storm hits, the stock and the order cover its spares and everyone's planned installations. Nothing is ordered beyond that.
@@ -71,6 +72,7 @@ Nothing in the app stops either of these.
 - Each group shows the dollars that it adds to the order, in a final year too. The groups' figures needn't add up to anything, and the screen says so.
 - Within a year, no two sizes are the same, and no two districts or groups have the same name, whatever its capitals.
 - Making an order final is stopped, until the officer has seen it again, by any change to its sizes, prices or stock, to its districts or their names or groups, or to a request, even one that leaves the same number to buy. A change to a district's groups counts even if it has been undone. A new draft, due date or empty group doesn't stop it.
+- The order's heading, its tab's title and its download's name go by the figures that are shown, and not by the switch. So the old figures keep their name until the new ones come, and with no request waiting they're the order even while the switch is on. The total on Groups is headed in the same way. Make final isn't offered over a preview, or while the switch is on.
 - An order can be made final without the districts that haven't handed in, or whose requests were returned. The officer is told which those are.
 - The first year is this one or one of the next two. Each later year follows a final order, and starts with the same sizes and prices, and the same districts in the same groups, but with no stock, which has to be counted again.
 - A final order can be reopened until the next year is started.

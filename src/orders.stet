@@ -87,8 +87,9 @@ spec fn is_empty(plan: Plan, group_id: Text) -> Bool {
   every district in plan.districts { not district.group_ids.has(group_id) }
 }
 
-// Only an officer gets `terms`. `sign_off` says who made the order final, if anyone has.
-pub data ShownOrder { order: Order, terms: Terms?, sign_off: Byline? }
+// `is_preview` says whether the figures count a request that's waiting for review. Only an officer
+// gets `terms`. `sign_off` says who made the order final, if anyone has.
+pub data ShownOrder { order: Order, is_preview: Bool, terms: Terms?, sign_off: Byline? }
 
 // Gives none until the user may see other districts' requests, since the order is made from those.
 export query show(user: User, db: State, year: Int, basis: Basis) -> ShownOrder? {
@@ -96,6 +97,17 @@ export query show(user: User, db: State, year: Int, basis: Basis) -> ShownOrder?
   claim if succeeds and result is some(shown) {
     db.plans.row(year) is some(plan)
       and brief.is_order_for(shown.order, plan, brief.saved_shares(db, year, plan.districts, basis))
+  }
+
+  // It's called a preview only if it counts a waiting request. Otherwise it's the accepted order.
+  claim if succeeds and result is some(shown) and db.plans.row(year) is some(plan) {
+    if shown.is_preview {
+      basis is :preview and any district in plan.districts {
+        inside(db.requests.row((year, district.id)))?.status is some(:handed_in)
+      }
+    } else {
+      brief.is_order_for(shown.order, plan, brief.saved_shares(db, year, plan.districts, :accepted))
+    }
   }
 
   // An officer gets it for any year that has been started.
@@ -107,8 +119,13 @@ export query show(user: User, db: State, year: Int, basis: Basis) -> ShownOrder?
   prove order_sheet.shares(overview.plan.districts, overview.requests, basis)
     == brief.saved_shares(db, year, overview.plan.districts, basis)
   order = order_sheet.work_out(overview.plan, overview.requests, basis)
+  is_preview = basis is :preview and overview.plan.districts.any(district => {
+    overview.requests.get(district.id)?.status is some(:handed_in)
+  })
+
   ShownOrder {
     order,
+    is_preview,
     terms: if access.is_officer(user) { terms(overview, order) } else { none },
     sign_off: overview.plan.sign_off.map(stamp => byline(db, stamp)),
   }

@@ -37,7 +37,8 @@ view GroupsScreen(year: Int) at "/years/{year}/groups" in YearShell {
     <Blank icon={icons.cloud_lightning} title="There are no districts to group">
       <a href="/years/{year}/districts">"Add the districts first"</a>
     </Blank>
-  } else if @preview?.order is some(order) {
+  } else if @preview is some(shown) {
+    order = shown.order
     if not @saved.groups.is_empty() {
       <p class="muted">
         "What a group adds is how far the order's cost would fall if that group alone were removed, over all sizes and after stock. It counts the requests that are waiting for review too. The groups' figures needn't add up, since another group may need nearly as much."
@@ -47,7 +48,7 @@ view GroupsScreen(year: Int) at "/years/{year}/groups" in YearShell {
     if @is_open and order.counted_districts > 0 {
       <section>
         <hgroup>
-          <h2>"The order with these groups"</h2>
+          <h2>if shown.is_preview { "Preview of the order with these groups" } else { "The order with these groups" }</h2>
           <p>"This counts the requests that are waiting for review too."</p>
         </hgroup>
         <OrderSummary order={order}/>

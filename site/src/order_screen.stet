@@ -18,11 +18,11 @@ view OrderScreen(year: Int, edit preview: Bool = false) at "/years/{year}/order"
   live found = await Server.orders.show(year, if @preview { Basis.preview } else { Basis.accepted })
   live home = await Server.years.home()
 
-  <title>"Order for {year}"</title>
+  <title>{heading(year, @found?.is_preview else false)}</title>
   if @found is some(shown) {
-    <OrderHeader year={year} shown={shown} home={@home} is_preview={@preview}/>
+    <OrderHeader year={year} shown={shown} home={@home} wants_preview={@preview}/>
     is_waiting = shown.order.left_out.any(it => it.status is some(:handed_in))
-    if @preview or is_waiting {
+    if @preview or shown.is_preview or is_waiting {
       <label class="screen-only">
         <input type="checkbox" role="switch" checked={edit @preview}/>
         "Include those waiting for review"
@@ -35,12 +35,17 @@ view OrderScreen(year: Int, edit preview: Bool = false) at "/years/{year}/order"
   }
 }
 
-view OrderHeader(year: Int, shown: ShownOrder, home: Home, is_preview: Bool) {
+fn heading(year: Int, is_preview: Bool) -> Text {
+  if is_preview { "Preview of the order for {year}" } else { "Order for {year}" }
+}
+
+// The old figures stay until the switch's have come, so `shown` says what they're called.
+view OrderHeader(year: Int, shown: ShownOrder, home: Home, wants_preview: Bool) {
   live counted = shown.order.counted_districts
   live districts = @counted + shown.order.left_out.size
   live stage = if shown.sign_off is not none {
     "final"
-  } else if is_preview {
+  } else if shown.is_preview {
     "preview"
   } else {
     "draft"
@@ -48,9 +53,7 @@ view OrderHeader(year: Int, shown: ShownOrder, home: Home, is_preview: Bool) {
 
   <header>
     <hgroup>
-      <h1>
-        if is_preview { "Preview of the order for {year}" } else { "Order for {year}" }
-      </h1>
+      <h1>{heading(year, shown.is_preview)}</h1>
       <p class="row">
         if shown.sign_off is some(sign_off) {
           <span class="badge success">
@@ -66,7 +69,7 @@ view OrderHeader(year: Int, shown: ShownOrder, home: Home, is_preview: Bool) {
       if @counted > 0 {
         <ExportMenu order={shown.order} file_name="transformers-{year}-{@stage}.csv"/>
       }
-      if shown.terms is some(terms) and home.years.first()?.number == year and not is_preview {
+      if shown.terms is some(terms) and home.years.first()?.number == year and not shown.is_preview and not wants_preview {
         <SignOffButtons
           year={year}
           order={shown.order}
