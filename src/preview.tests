@@ -1,10 +1,14 @@
 // Figures that count a waiting request are never shown or downloaded as the order, and the accepted
 // order is never called a preview.
+import calls { Edit }
 import test_tabs { BrowserTab, css }
 import server/scenarios { becomes_true, wait }
 import ./main { play }
-import ./review { return_to }
+import ./people { invited }
+import ./review { accept_from, return_to }
 import ./shore { Shore, shore }
+import ./sizes { Supply }
+import ./orders
 
 with scenarios, test_tabs
 
@@ -129,5 +133,50 @@ test "on any screen, figures are called a preview just if they count a waiting r
     } else {
       expect_names_to_fit(tab)
     }
+  })
+}
+
+// ## Making it final afterward
+
+fn set_stock(year: Shore, stock: Int) {
+  size = copy year.officer.send(Server.sizes.list(2028))[0]
+  recount = Edit.of(size.supply, Supply { ..size.supply, stock })
+  _ = year.officer.send(Server.sizes.update(2028, size.id, recount))
+}
+
+// Returns whether the order is then final.
+fn try_to_finish(year: Shore, tab: BrowserTab) -> Bool {
+  tab.click("Make final")
+  tab.click("Make it final")
+  wait(1s)
+  year.officer.send(Server.orders.show(2028, :accepted))?.sign_off is not none
+}
+
+test "a change that came during the preview stops Make final once" {
+  play(() => {
+    year = with_dune_waiting(3, 5)
+    tab = invited("olga", :officer).0.open_tab("/years/2028/order")
+    tab.click(switch)
+    expect cost(tab) == "$46,000"
+    accept_from(year.officer, year.dune)
+    set_stock(year, 20)
+    expect becomes_true(5s, () => cost(tab) == "$12,000")
+    wait(1s)
+    tab.click(switch)
+    expect not try_to_finish(year, tab) and tab.has_text(css("[role=alert]"), "changed")
+    expect try_to_finish(year, tab) and year.order().units == 6 and cost(tab) == "$12,000"
+  })
+}
+
+test "switching the preview, and accepting a request oneself, doesn't stop Make final" {
+  play(() => {
+    year = with_dune_waiting(3, 5)
+    tab = year.officer.open_tab("/years/2028/order")
+    for target in [switch, switch, "Requests", "Dune", "Accept", "Order"] {
+      tab.click(target)
+      wait(1s)
+    }
+
+    expect try_to_finish(year, tab) and cost(tab) == "$46,000"
   })
 }
