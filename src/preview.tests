@@ -2,13 +2,13 @@
 // order is never called a preview.
 import calls { Edit }
 import test_tabs { BrowserTab, css }
-import server/scenarios { becomes_true, wait }
+import server/scenarios { becomes_true, stored_rows, wait }
 import ./main { play }
 import ./people { invited }
 import ./review { accept_from, return_to }
 import ./shore { Shore, shore }
 import ./sizes { Supply }
-import ./orders
+import ./orders { finish_order, reopen_order }
 
 with scenarios, test_tabs
 
@@ -178,5 +178,57 @@ test "switching the preview, and accepting a request oneself, doesn't stop Make 
     }
 
     expect try_to_finish(year, tab) and cost(tab) == "$46,000"
+  })
+}
+
+test "a change stops Make final once, whenever it comes and however the switch is used" {
+  set_time_limit(5m)
+  play(() => {
+    (starts_on, flips_before, is_offline) = (each(false, true), each(0..3), each(false, true))
+    year = with_dune_waiting(3, 5)
+    tab = invited("olga", :officer).0.open_tab("/years/2028/order?preview={starts_on}")
+    for _ in 0..flips_before {
+      tab.click(switch)
+      wait(1s)
+    }
+
+    // Offline, the change only arrives with the figures that the switch asks for.
+    if is_offline { tab.set_network(:offline) }
+    if each(true, false) {
+      accept_from(year.officer, year.dune)
+    } else {
+      return_to(year.officer, year.dune)
+    }
+
+    wait(5s)
+    if tab.is_visible(switch) and tab.is_checked(switch) { tab.click(switch) }
+    tab.set_network(:ok)
+    wait(10s)
+    expect not try_to_finish(year, tab)
+    expect try_to_finish(year, tab)
+  })
+}
+
+test "Reopen is stopped by a change during the preview too, and neither by the switch alone" {
+  play(() => {
+    year = shore()
+    (is_final, is_changed) = (each(false, true), each(false, true))
+    if is_final { finish_order(year.officer) }
+    tab = invited("olga", :officer).0.open_tab("/years/2028/order?preview=true")
+    if is_changed {
+      if is_final { reopen_order(year.officer) }
+      wait(5s)
+      set_stock(year, 20)
+      if is_final { finish_order(year.officer) }
+    }
+
+    wait(5s)
+    tab.click(switch)
+    before = stored_rows("plans")
+    for target in if is_final { ["Reopen", "Reopen it"] } else { ["Make final", "Make it final"] } {
+      tab.click(target)
+    }
+
+    expect (stored_rows("plans") == before) == is_changed
   })
 }
