@@ -57,7 +57,7 @@ Nothing in the app stops either of these.
 - A renamed district keeps last year's figures. One that's removed and added again is a new district, and has none.
 - Sizes are matched with last year's by rating and mounting, and one that last year didn't list shows zeros. Last year's totals are of that whole request, including sizes that have since been removed.
 - A request for nothing can be handed in, since a district may need nothing.
-- If something changes while an officer has it on the screen, their next press to accept, return, remove, reopen or make it final is stopped once, so that they can read it again.
+- If something changes while an officer has it on the screen, their next press to accept, return, remove, reopen or make it final is stopped once, so that they can read it again. That includes a change that comes while the preview is on. Switching the preview alone stops nothing.
 - Returning a request takes a reason, which only officers and that district see. An accepted request can still be returned.
 - An engineer works in one district, and a district may have several engineers, who share its draft. Someone who becomes an officer, or is disabled, stops being their district's engineer, and can't be given a district while that lasts.
 - A size is a rating in kVA and a mounting. Those can't be edited, since that would change what people had asked for. Its price and stock can.
@@ -72,7 +72,7 @@ Nothing in the app stops either of these.
 - Each group shows the dollars that it adds to the order, in a final year too. The groups' figures needn't add up to anything, and the screen says so.
 - Within a year, no two sizes are the same, and no two districts or groups have the same name, whatever its capitals.
 - Making an order final is stopped, until the officer has seen it again, by any change to its sizes, prices or stock, to its districts or their names or groups, or to a request, even one that leaves the same number to buy. A change to a district's groups counts even if it has been undone. A new draft, due date or empty group doesn't stop it.
-- The order's heading, its tab's title and its download's name go by the figures that are shown, and not by the switch. So the old figures keep their name until the new ones come, and with no request waiting they're the order even while the switch is on. The total on Groups is headed in the same way. Make final isn't offered over a preview, or while the switch is on.
+- The order's heading, its tab's title and its download's name go by the figures that are shown, and not by the switch. Switching the preview on leaves the order, under its own name, until the preview comes, and switching it off shows the order at once. With no request waiting, the figures are the order even while the switch is on. The total on Groups is headed in the same way. Make final isn't offered over a preview, or while the switch is on.
 - An order can be made final without the districts that haven't handed in, or whose requests were returned. The officer is told which those are.
 - The first year is this one or one of the next two. Each later year follows a final order, and starts with the same sizes and prices, and the same districts in the same groups, but with no stock, which has to be counted again.
 - A final order can be reopened until the next year is started.

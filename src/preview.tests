@@ -33,7 +33,7 @@ fn download(tab: BrowserTab) -> (Text, Text) {
 
 // ## What the figures are called
 
-test "a preview is still called one until the order has come" {
+test "switching the preview off shows the order, though the server's answer is late" {
   play(() => {
     tab = with_dune_waiting(100, 200).officer.open_tab("/years/2028/order")
     tab.click(switch)
@@ -41,13 +41,13 @@ test "a preview is still called one until the order has come" {
     if is_offline {
       tab.set_network(:offline)
     } else {
-      tab.set_network(:late_reply(3s), only: "orders/show")
+      tab.set_network(:late_reply(3s), only: "orders/show", optional: true)
     }
 
     tab.click(switch)
-    expect cost(tab) == "$626,000" and tab.texts(css("h1")) == ["Preview of the order for 2028"]
-    expect download(tab) == ("transformers-2028-preview.csv", "313")
-    expect not tab.is_visible("Make final") and not tab.is_checked(switch)
+    expect cost(tab) == "$40,000" and tab.texts(css("h1")) == ["Order for 2028"]
+    expect download(tab) == ("transformers-2028-draft.csv", "20")
+    expect tab.is_enabled(switch) and not tab.is_checked(switch)
 
     if is_offline { wait(1m) }
     tab.set_network(:ok)
@@ -60,7 +60,12 @@ test "a preview is still called one until the order has come" {
 test "the order isn't called a preview before the preview has come" {
   play(() => {
     tab = with_dune_waiting(100, 200).officer.open_tab("/years/2028/order")
-    tab.set_network(:offline)
+    if each(true, false) {
+      tab.set_network(:offline)
+    } else {
+      tab.set_network(:late_reply(3s), only: "orders/show")
+    }
+
     tab.click(switch)
     expect cost(tab) == "$40,000" and tab.texts(css("h1")) == ["Order for 2028"]
     expect download(tab) == ("transformers-2028-draft.csv", "20")
@@ -192,7 +197,7 @@ test "a change stops Make final once, whenever it comes and however the switch i
       wait(1s)
     }
 
-    // Offline, the change only arrives with the figures that the switch asks for.
+    // Offline, or with no pause, the switch is used before the change has been drawn.
     if is_offline { tab.set_network(:offline) }
     if each(true, false) {
       accept_from(year.officer, year.dune)
@@ -200,7 +205,7 @@ test "a change stops Make final once, whenever it comes and however the switch i
       return_to(year.officer, year.dune)
     }
 
-    wait(5s)
+    wait(each(0s, 5s))
     if tab.is_visible(switch) and tab.is_checked(switch) { tab.click(switch) }
     tab.set_network(:ok)
     wait(10s)

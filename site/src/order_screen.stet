@@ -15,14 +15,18 @@ import ./shell { YearShell }
 import ./sign_off { SignOffButtons }
 
 view OrderScreen(year: Int, edit preview: Bool = false) at "/years/{year}/order" in YearShell {
-  live found = await Server.orders.show(year, if @preview { Basis.preview } else { Basis.accepted })
+  // The accepted order has a query that the switch leaves alone. A change that came with the
+  // answer to the switch would be taken for the officer's own, and wouldn't stop Make final.
+  live accepted = await Server.orders.show(year, :accepted)
+  live switched = await Server.orders.show(year, if @preview { Basis.preview } else { Basis.accepted })
+  live found = if @preview { @switched } else { @accepted }
   live home = await Server.years.home()
 
   <title>{heading(year, @found?.is_preview else false)}</title>
   if @found is some(shown) {
     <OrderHeader year={year} shown={shown} home={@home} wants_preview={@preview}/>
     is_waiting = shown.order.left_out.any(it => it.status is some(:handed_in))
-    if @preview or shown.is_preview or is_waiting {
+    if @preview or is_waiting {
       <label class="screen-only">
         <input type="checkbox" role="switch" checked={edit @preview}/>
         "Include those waiting for review"
@@ -39,7 +43,7 @@ fn heading(year: Int, is_preview: Bool) -> Text {
   if is_preview { "Preview of the order for {year}" } else { "Order for {year}" }
 }
 
-// The old figures stay until the switch's have come, so `shown` says what they're called.
+// The order stays until its preview has come, so `shown` says what they're called.
 view OrderHeader(year: Int, shown: ShownOrder, home: Home, wants_preview: Bool) {
   live counted = shown.order.counted_districts
   live districts = @counted + shown.order.left_out.size
@@ -69,12 +73,13 @@ view OrderHeader(year: Int, shown: ShownOrder, home: Home, wants_preview: Bool) 
       if @counted > 0 {
         <ExportMenu order={shown.order} file_name="transformers-{year}-{@stage}.csv"/>
       }
-      if shown.terms is some(terms) and home.years.first()?.number == year and not shown.is_preview and not wants_preview {
+      if shown.terms is some(terms) and home.years.first()?.number == year {
         <SignOffButtons
           year={year}
           order={shown.order}
           terms={terms}
           signed_at={shown.sign_off?.at}
+          is_offered={not shown.is_preview and not wants_preview}
         />
       }
     </div>

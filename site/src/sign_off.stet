@@ -11,8 +11,8 @@ import ./figures { dollars }
 import ./layout { Field, FormButtons, FormDialog }
 
 // One view has both decisions, so neither forgets what the officer had read while its button is
-// gone.
-pub view SignOffButtons(year: Int, order: Order, terms: Terms, signed_at: Moment?) {
+// gone. For the same reason, draw it even while its buttons aren't offered.
+pub view SignOffButtons(year: Int, order: Order, terms: Terms, signed_at: Moment?, is_offered: Bool) {
   live finishing = calls.deciding_on(terms)
   live reopening = calls.deciding_on(signed_at)
 
@@ -46,6 +46,7 @@ pub view SignOffButtons(year: Int, order: Order, terms: Terms, signed_at: Moment
     )
   }
 
+  if not is_offered { return }
   if signed_at is none {
     <button
       class="primary"
