@@ -1,0 +1,49 @@
+// The count of days until requests are due keeps up with the reader's calendar.
+import calls { Edit }
+import test_tabs { BrowserTab, css }
+import server/scenarios { becomes_true, TestClient, wait }
+import ./main { play }
+import ./review { return_to }
+import ./shore { shore }
+import ./years { day }
+
+with scenarios, test_tabs
+
+fn move_due(officer: TestClient, from: Str, to: Str) {
+  _ = officer.send(Server.years.set_due(2028, Edit.of(day(from), day(to))))
+}
+
+fn says(tab: BrowserTab, words: Str) -> Bool {
+  tab.texts(css(".due")) == [words]
+    and tab.count(css(".due.danger")) == if words.starts_with("Was") { 1 } else { 0 }
+}
+
+test "tabs that are left open count the days down, and keep what was typed" {
+  set_time_limit(3m)
+  play(() => {
+    year = shore()
+    move_due(year.officer, "2027-04-30", "2027-03-03")
+    return_to(year.officer, year.dune)
+    tabs = [year.dune.client.open_tab("/years/2028/ours"), year.officer.open_tab("/years/2028")]
+    tabs[0].type("Spares 25 kVA pole-mount", "7")
+    expect tabs.all(tab => says(tab, "Due Mar 3, 2027, in 2 days"))
+
+    is_in_front = each(true, false)
+    for words in ["Due Mar 3, 2027, tomorrow", "Due Mar 3, 2027, today", "Was due Mar 3, 2027"] {
+      if not is_in_front {
+        for tab in tabs { tab.hide() }
+      }
+
+      wait(24h, jumps: 4)
+      if not is_in_front {
+        for tab in tabs { tab.show() }
+      }
+
+      expect tabs.all(tab => says(tab, words))
+    }
+
+    move_due(year.officer, "2027-03-03", "2027-03-04")
+    expect becomes_true(5s, () => tabs.all(tab => says(tab, "Due Mar 4, 2027, today")))
+    expect tabs[0].value("Spares 25 kVA pole-mount") == "7"
+  })
+}
