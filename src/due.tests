@@ -1,10 +1,11 @@
 // The count of days until requests are due keeps up with the reader's calendar.
 import calls { Edit }
-import test_tabs { BrowserTab, css }
+import test_tabs { BrowserTab, css, open_blank_tab }
 import server/scenarios { becomes_true, TestClient, wait }
 import ./main { play }
 import ./review { return_to }
 import ./shore { shore }
+import ./utility { small_utility, Utility }
 import ./years { day }
 
 with scenarios, test_tabs
@@ -45,5 +46,33 @@ test "tabs that are left open count the days down, and keep what was typed" {
     move_due(year.officer, "2027-03-03", "2027-03-04")
     expect becomes_true(5s, () => tabs.all(tab => says(tab, "Due Mar 4, 2027, today")))
     expect tabs[0].value("Spares 25 kVA pole-mount") == "7"
+  })
+}
+
+// How long it is from a scene's start, at 09:00 UTC on March 1, to midnight there.
+table Place | zone: Str             | minutes_left: Int {
+  london    | "Europe/London"       | 900
+  seattle   | "America/Los_Angeles" | 1380
+  delhi     | "Asia/Kolkata"        | 570
+  kiribati  | "Pacific/Kiritimati"  | 60
+}
+
+test "every screen's count turns within a minute of the reader's midnight, even offline" {
+  set_time_limit(5m)
+  play(() => {
+    (place, screen, is_offline) = (each(Place.all), each("", "/ours"), each(false, true))
+    Utility { officer, ann, .. } = small_utility()
+    move_due(officer, "2027-04-30", "2027-03-02")
+    open_blank_tab(browser: "there").set_time_zone(place.zone)
+    tab = ann.client.open_tab("/years/2028{screen}", browser: "there")
+    if is_offline { tab.set_network(:offline) }
+    wait(1m * (place.minutes_left - 1), jumps: 4)
+    expect says(tab, "Due Mar 2, 2027, tomorrow")
+    wait(2m)
+    expect says(tab, "Due Mar 2, 2027, today")
+    wait(24h - 2m, jumps: 4)
+    expect says(tab, "Due Mar 2, 2027, today")
+    wait(2m)
+    expect says(tab, "Was due Mar 2, 2027")
   })
 }
