@@ -50,6 +50,7 @@ Nothing in the app stops either of these.
 
 ## Other rules that a user would notice
 - The due date is a reminder. A late request is still taken, until the order is final. A due date can't be set to a day that has passed.
+- The count of days until requests are due goes by the reader's calendar. In a tab that's left open, it's right within a minute of their midnight, or of their coming back to it.
 - Each year is sealed by itself. Handing in one year's request opens only that year, and a year in which a district handed in nothing stays closed to its engineers.
 - Last year's figures are under each size, on the form and on a request that has been handed in. That request also has last year's two totals beside its own.
 - The list of requests has last year's totals in two columns that can be sorted, even for a district that hasn't handed in this year. The first year has no such columns.

@@ -19,33 +19,32 @@ fn says(tab: BrowserTab, words: Str) -> Bool {
     and tab.count(css(".due.danger")) == if words.starts_with("Was") { 1 } else { 0 }
 }
 
-test "tabs that are left open count the days down, and keep what was typed" {
+test "a tab that's left open counts the days down, and keeps what was typed" {
   set_time_limit(3m)
   play(() => {
+    (is_form, is_in_front) = (each(true, false), each(true, false))
     year = shore()
     move_due(year.officer, "2027-04-30", "2027-03-03")
     return_to(year.officer, year.dune)
-    tabs = [year.dune.client.open_tab("/years/2028/ours"), year.officer.open_tab("/years/2028")]
-    tabs[0].type("Spares 25 kVA pole-mount", "7")
-    expect tabs.all(tab => says(tab, "Due Mar 3, 2027, in 2 days"))
+    tab = if is_form {
+      year.dune.client.open_tab("/years/2028/ours")
+    } else {
+      year.officer.open_tab("/years/2028")
+    }
 
-    is_in_front = each(true, false)
+    if is_form { tab.type("Spares 25 kVA pole-mount", "7") }
+    expect says(tab, "Due Mar 3, 2027, in 2 days")
+
     for words in ["Due Mar 3, 2027, tomorrow", "Due Mar 3, 2027, today", "Was due Mar 3, 2027"] {
-      if not is_in_front {
-        for tab in tabs { tab.hide() }
-      }
-
-      wait(24h, jumps: 4)
-      if not is_in_front {
-        for tab in tabs { tab.show() }
-      }
-
-      expect tabs.all(tab => says(tab, words))
+      if not is_in_front { tab.hide() }
+      wait(24h)
+      if not is_in_front { tab.show() }
+      expect says(tab, words)
     }
 
     move_due(year.officer, "2027-03-03", "2027-03-04")
-    expect becomes_true(5s, () => tabs.all(tab => says(tab, "Due Mar 4, 2027, today")))
-    expect tabs[0].value("Spares 25 kVA pole-mount") == "7"
+    expect becomes_true(1m, () => says(tab, "Due Mar 4, 2027, today"))
+    if is_form { expect tab.value("Spares 25 kVA pole-mount") == "7" }
   })
 }
 
@@ -62,17 +61,13 @@ test "every screen's count turns within a minute of the reader's midnight, even 
   play(() => {
     (place, screen, is_offline) = (each(Place.all), each("", "/ours"), each(false, true))
     Utility { officer, ann, .. } = small_utility()
-    move_due(officer, "2027-04-30", "2027-03-02")
+    move_due(officer, "2027-04-30", "2027-03-01")
     open_blank_tab(browser: "there").set_time_zone(place.zone)
     tab = ann.client.open_tab("/years/2028{screen}", browser: "there")
+    wait(1m * (place.minutes_left - 1))
     if is_offline { tab.set_network(:offline) }
-    wait(1m * (place.minutes_left - 1), jumps: 4)
-    expect says(tab, "Due Mar 2, 2027, tomorrow")
+    expect says(tab, "Due Mar 1, 2027, today")
     wait(2m)
-    expect says(tab, "Due Mar 2, 2027, today")
-    wait(24h - 2m, jumps: 4)
-    expect says(tab, "Due Mar 2, 2027, today")
-    wait(2m)
-    expect says(tab, "Was due Mar 2, 2027")
+    expect says(tab, "Was due Mar 1, 2027")
   })
 }

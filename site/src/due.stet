@@ -1,6 +1,7 @@
 // When a year's requests are due.
 import editing { Draft }
 import locale
+import tab
 import time
 import ../../src/years
 import ./layout { Field, FormButtons, FormDialog }
@@ -9,8 +10,18 @@ import ./layout { Field, FormButtons, FormDialog }
 pub fn today() -> time.Date { locale.local_date(Clock.now()) else time.date(Clock.now()) }
 
 pub view DueDate(due: time.Date) {
-  var opened_on = today()
-  live days_left = time.days_between(@opened_on, due)
+  var current_day = today()
+  live days_left = time.days_between(@current_day, due)
+
+  // One long sleep until midnight would run late on a device that sleeps, or changes its zone.
+  task follow_calendar {
+    run while tab.visible
+
+    loop {
+      @current_day = today()
+      await sleep(30s)
+    }
+  }
 
   <span class="due" class.danger={@days_left < 0}>
     match @days_left {
