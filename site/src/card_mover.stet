@@ -143,13 +143,13 @@ pub helper mover(zones: List<Zone>, cards: List<Movable>, on.move: Move) {
 
 // A box that cards can be dropped in. It takes the focus when the card that had it leaves.
 pub view DropZone(moving: mover, zone: Zone, children: view()) {
+  // allow(a11y): the keys choose a box from the card's handle.
   <div
     id={zone.element_id()}
     class="zone"
     class.ungrouped={zone.group_id is none}
     class.chosen={moving.chosen is some(it) and it.group_id == zone.group_id}
     tabindex="-1"
-    // allow(a11y): the keys choose a box from the card's handle.
     on.click={moving.drop_in(zone)}
     on.touchmove={if moving.is_dragging { event.prevent_default() }}
   >
