@@ -3,7 +3,6 @@
 // room for a held card, so what's under the pointer stays there.
 import browser
 import icons { Icon }
-import page
 import extra/sortable/dragging
 import widgets/toasts
 
@@ -16,6 +15,10 @@ pub fn Zone.element_id(self) -> HtmlName { "zone-{@group_id else ""}" }
 pub data Movable { district_id: Text, name: Text, group_id: Text? }
 
 fn Movable.handle_id(self) -> HtmlName { "move-{@district_id}-{@group_id else ""}" }
+
+fn Movable.is_same(self, other: Movable) -> Bool {
+  @district_id == other.district_id and @group_id == other.group_id
+}
 
 pub data Move { district_id: Text, from: Text?, to: Text? }
 
@@ -105,7 +108,7 @@ pub helper mover(zones: List<Zone>, cards: List<Movable>, on.move: Move) {
     card = @held else return
     aimed_at = @chosen?.element_id()
     await next_draw()
-    is_gone = not cards.any(it => it.handle_id() == card.handle_id())
+    is_gone = not cards.any(it => it.is_same(card))
     if is_gone or (@is_dragging and zone_at_pointer()?.element_id() != aimed_at) {
       refuse("the groups changed while you held it")
     }
@@ -158,7 +161,7 @@ pub view DropZone(moving: mover, zone: Zone, children: view()) {
 }
 
 pub view MovableCard(moving: mover, card: Movable, children: view()) {
-  live is_held = moving.held?.handle_id() == card.handle_id()
+  live is_held = moving.held is some(held) and held.is_same(card)
 
   <li
     class="movable"

@@ -52,8 +52,14 @@ pub view GroupBoard(year: Int, saved: Board, order: Order, is_open: Bool) {
   live zones = [Zone { group_id: none, name: "On their own" }]
     + saved.groups.map(group => Zone { group_id: group.id, name: group.name })
   live lists = seats(saved.groups, saved.cards.map(card => as_shown(year, card)))
-  live movable: List<Movable> = if is_open { @lists.flat_map(list => list.map(seat => seat.movable())) } else { [] }
-  live moving = card_mover.mover(@zones, @movable, on.move: drop(value.district_id, value.from, value.to))
+  live movable: List<Movable> = if is_open {
+    @lists.flat_map(list => list.map(seat => seat.movable()))
+  } else {
+    []
+  }
+
+  live moving =
+    card_mover.mover(@zones, @movable, on.move: drop(value.district_id, value.from, value.to))
 
   fn drop(district_id: Text, from: Text?, to: Text?) {
     if from == to { return }
@@ -64,7 +70,7 @@ pub view GroupBoard(year: Int, saved: Board, order: Order, is_open: Bool) {
     if has_landed { Window.focus(menu_id(district_id, to)) }
   }
 
-  <div class="board" class.holding={@moving.held is not none}>
+  <div class="board" class.awaiting-tap={@moving.held is not none and not @moving.is_dragging}>
     for at, zone in @zones key zone.group_id else "" {
       group: read ListedGroup? = saved.groups.first_where(it => it.id == zone.group_id)
       <DropZone moving={@moving} zone={zone}>

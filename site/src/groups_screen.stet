@@ -48,7 +48,13 @@ view GroupsScreen(year: Int) at "/years/{year}/groups" in YearShell {
     if @is_open and order.counted_districts > 0 {
       <section>
         <hgroup>
-          <h2>if shown.is_preview { "Preview of the order with these groups" } else { "The order with these groups" }</h2>
+          <h2>
+            if shown.is_preview {
+              "Preview of the order with these groups"
+            } else {
+              "The order with these groups"
+            }
+          </h2>
           <p>"This counts the requests that are waiting for review too."</p>
         </hgroup>
         <OrderSummary order={order}/>

@@ -18,7 +18,8 @@ view OrderScreen(year: Int, edit preview: Bool = false) at "/years/{year}/order"
   // The accepted order has a query that the switch leaves alone. A change that came with the
   // answer to the switch would be taken for the officer's own, and wouldn't stop Make final.
   live accepted = await Server.orders.show(year, :accepted)
-  live switched = await Server.orders.show(year, if @preview { Basis.preview } else { Basis.accepted })
+  live switched =
+    await Server.orders.show(year, if @preview { Basis.preview } else { Basis.accepted })
   live found = if @preview { @switched } else { @accepted }
   live home = await Server.years.home()
 

@@ -12,7 +12,13 @@ import ./layout { Field, FormButtons, FormDialog }
 
 // One view has both decisions, so neither forgets what the officer had read while its button is
 // gone. For the same reason, draw it even while its buttons aren't offered.
-pub view SignOffButtons(year: Int, order: Order, terms: Terms, signed_at: Moment?, is_offered: Bool) {
+pub view SignOffButtons(
+  year: Int,
+  order: Order,
+  terms: Terms,
+  signed_at: Moment?,
+  is_offered: Bool,
+) {
   live finishing = calls.deciding_on(terms)
   live reopening = calls.deciding_on(signed_at)
 
