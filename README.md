@@ -22,6 +22,7 @@ The proofs are about the server. What the page shows, prints, downloads and send
 **Proved**
 - **The order** follows SPEC.md, for the saved plan and requests (src/brief.stet). An officer gets one for any year that has been started.
   - Each accepted request counts exactly once, with its own figures and its district's groups, and no other does. A preview adds those that are waiting for review.
+  - The server marks figures as a preview only if they count a waiting request, and any that it doesn't mark are the accepted order. That the page heads and names them by that mark is only tested.
   - For each size, the order is all planned installations plus the largest group's spares, less that size's stock, and never below zero. A district's spares count in full in each of its groups, and it's a group of its own only if it's in none.
   - Whatever an accepted request asks for has a line. The stock and the order cover all planned installations and a storm in any one group, with nothing ordered beyond that, and the order is never more than buying separately.
   - Each line's cost is its price times the units ordered, and its savings are its price times the units that pooling saves. The totals add up the lines.
@@ -65,6 +66,8 @@ The proofs don't rule out a call that crashes. They take Stet's word for how its
 - An allowed action succeeds and saves what was asked, such as the figures that an engineer hands in or the price that an officer enters. A refused one saves nothing.
 - Each size is shown under the right name, a request's "was" marks are right, and no two districts or groups in a year have the same name.
 - What happens with two people acting at once, a lost reply, a crash, or any other outdated screen.
+
+src/dropping.tests lets go of cards all over the window, by mouse and by finger, and holds them through a colleague's changes. src/preview.tests uses the preview's switch on a bad connection and before Make final, and src/due.tests leaves tabs open past midnight.
 
 src/season.tests plays random years, in which sizes, districts and groups come and go and engineers move. After each step it compares the refusal, every year's whole order, what its groups add, who may see it and last year's figures with a model.
 

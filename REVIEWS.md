@@ -1,5 +1,7 @@
 # Reviews
 
+Bugs 3 and 4 are still open. The others have been fixed, and the owner has settled the question about last year's figures as it was built.
+
 ## 2027-01-09, at 4179ded
 
 I found four bugs, all on the page. The server gave no wrong order, leak or panic.
