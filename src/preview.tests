@@ -81,15 +81,17 @@ type Step = flip | go_offline | go_online | answer_late | pause | return_or_hand
 
 // Dune's request is only ever waiting or returned, so the cost alone says which figures these are.
 fn expect_names_to_fit(tab: BrowserTab) {
+  // The download is first, since a late answer may come while its menu opens.
+  file = download(tab)
   is_preview = cost(tab) != "$40,000"
   expect tab.title().starts_with("Preview") == is_preview
   if is_preview {
     expect tab.texts(css("h1")) == ["Preview of the order for 2028"] and tab.is_enabled(switch)
-    expect download(tab) == ("transformers-2028-preview.csv", "313")
+    expect file == ("transformers-2028-preview.csv", "313")
     expect not tab.is_visible("Make final")
   } else {
     expect tab.texts(css("h1")) == ["Order for 2028"]
-    expect download(tab) == ("transformers-2028-draft.csv", "20")
+    expect file == ("transformers-2028-draft.csv", "20")
   }
 }
 
