@@ -17,7 +17,7 @@ Open http://127.0.0.1:8081 and sign in as that admin, who can do all that an off
 Anyone can also join with a code that's mailed to them, unless share/joining.stet says otherwise, but they see no requests until an officer gives them a district. Officers are trusted with that: nothing stops one from giving a district to a second account of their own, or to someone who has seen the other requests. Admins give out roles, and can demote or disable each other.
 
 ## What's proved, and what's tested
-The proofs are about the server. What the page shows, prints, downloads and sends to the server is only tested, and REVIEWS.md lists the bugs that have been found there.
+The proofs are about the server. What the page shows, prints, downloads and sends to the server is only tested.
 
 **Proved**
 - **The order** follows SPEC.md, for the saved plan and requests (src/brief.stet). An officer gets one for any year that has been started.
@@ -71,6 +71,31 @@ src/dropping.tests lets go of cards all over the window, by mouse and by finger,
 
 src/season.tests plays random years, in which sizes, districts and groups come and go and engineers move. After each step it compares the refusal, every year's whole order, what its groups add, who may see it and last year's figures with a model.
 
+## Known limits
+**On the page**
+- If sizes are removed and added while an engineer has unsaved typing, their form can leave out a new size, even after a reload. The size appears when they press Save draft or Hand in, which is stopped that once. Nothing is lost.
+- A request scrolls sideways on a phone if its district's name has a long run without a space, as "Springfield/Northampton/Holyoke" does.
+- At 820 to 900 pixels wide, the list of requests has to be scrolled sideways to reach last year's columns.
+- Groups takes over 8 seconds to open in the largest year, which has 200 districts in 20 groups each.
+
+**In who sees what**
+- An officer can write and accept a district's request alone, by giving that district to a second account of their own. That account can read its draft too, and the history names only that account.
+- Someone who has seen a year's requests can then fill in another district's, if an officer moves them there, or if an admin makes an officer an engineer.
+- A district can hand in a request for nothing, read the others, and hand in new figures once an officer returns it.
+- If a district's request was returned and never handed in again, its engineers see nobody's figures for that year, even after handing in the next year's.
+- A final year's Districts screen shows today's engineers. If a district is removed from a later year, its engineers lose sight of its earlier requests, and can't be given it again.
+
+**In the figures**
+- Each year starts with no stock, and nothing checks that it has been counted before the order is made final.
+- A size that's added late counts as zero for the districts that have handed in, and the order doesn't say that they were never asked.
+- Removing a size and listing it again forgets this year's figures for it. Drafts go back to zero, and a request that's handed in again is compared with zero. Last year's figures survive.
+
+**In accounts and names**
+- An admin's invitations still work after that admin is disabled, even one that makes a new admin. People lists each until it's used or withdrawn.
+- Anyone who joins can take any name, even "Admin", and no screen corrects it. A request's history, a final order and Districts show only names.
+- Names that differ only in the spaces inside them count as different, so two districts can look the same.
+- An officer isn't told when an invitation can't be sent. Only the server's log says so.
+
 ## Finding your way
 - src/ is the server. Start with plan.stet, request.stet and pooling.stet, and then state.stet, rules.stet, invariants.stet and access.stet. brief.stet, comparison.stet, removal.stet and secrecy.stet are only for proofs. The files that routes.stet lists have the queries and mutations.
 - site/ is the page, which starts in site/src/app.stet. share/ has what both sides use.
@@ -79,8 +104,6 @@ src/season.tests plays random years, in which sizes, districts and groups come a
 The page uses Stet's look, data tables, dragging, dialogs, menus and toasts. It leaves out the sortable board, which drops a card in the nearest list wherever it's let go, knows a list only by its position, and moves the boxes under the pointer as it makes room. So site/src/card_mover.stet moves cards on extra/sortable/dragging. It leaves out the data table's grid, which saves cell by cell and hides that a cell can be edited, since a request is one form that's handed in whole. It leaves out the combobox too, since a select suits one choice from a short list of districts. A card's groups are ticked in a menu, and not in its MultiSelect, which reports the whole list and would put a field on each of up to 4,000 cards. Stet has no part for charts, so the bars are plain CSS.
 
 ## Putting it online
-Stet's pages are experimental, and `stet doc KNOWN.pages` lists their known bugs.
-
 Take a backup before deploying this over a release from before groups could overlap, which won't start on the data afterward.
 
 For a hosting service, run `stet release --verify --target x86_64-linux-gnu` and then `stet deploy docker`, which adds a Dockerfile and out/backup. Ship everything in out/, and give it these settings. `stet doc DEPLOY BACKUPS` has the rest.
