@@ -3,12 +3,13 @@ import server/scenarios { anonymous }
 import server/two_worlds
 import ./account { joined, signed_in }
 import ./districts { add_district }
+import ./helpers { day }
 import ./main { play }
 import ./people { invited }
 import ./review { accept_from, return_to }
 import ./sizes { add_size }
 import ./utility { engineer }
-import ./years { day, started }
+import ./years { started }
 
 // This fails if a user can see or change what's another's, or use what's only for staff. It finds
 // each export by itself, so only what's meant to be shared is listed here.

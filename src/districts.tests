@@ -1,7 +1,7 @@
 import test_tabs
 import server/scenarios { TestClient }
+import ./helpers { table_rows }
 import ./main { play }
-import ./sizes { table_rows }
 import ./years { started }
 
 with scenarios

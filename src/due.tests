@@ -2,11 +2,12 @@
 import calls { Edit }
 import test_tabs { BrowserTab, css, open_blank_tab }
 import server/scenarios { becomes_true, TestClient, wait }
+import ./helpers { day }
 import ./main { play }
 import ./review { return_to }
 import ./shore { shore }
 import ./utility { small_utility, Utility }
-import ./years { day }
+import ./years
 
 with scenarios, test_tabs
 

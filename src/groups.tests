@@ -2,11 +2,12 @@ import tasks
 import test_tabs { BrowserTab, css }
 import server/scenarios { stored_rows, TestClient, wait }
 import ./districts { add_district }
+import ./helpers { table_rows }
 import ./main { play }
 import ./orders { finish_order }
 import ./review { accept_from, return_to }
 import ./shore { shore }
-import ./sizes { add_size, table_rows }
+import ./sizes { add_size }
 import ./utility { engineer, small_utility, Utility }
 
 with scenarios

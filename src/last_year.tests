@@ -3,12 +3,13 @@ import test_tabs { BrowserTab, css }
 import server/scenarios { TestClient }
 import ../share/transformers { Rating }
 import ./districts { add_district }
+import ./helpers { day, table_rows }
 import ./main { play }
 import ./orders { finish_order }
 import ./review { accept_from, return_to }
-import ./sizes { add_size, Supply, table_rows }
+import ./sizes { add_size, Supply }
 import ./utility { Engineer, engineer }
-import ./years { day, started }
+import ./years { started }
 import ./requests
 import ./people
 

@@ -1,8 +1,8 @@
 // Compares the order with a slow model, which tries a storm on each group and district in turn.
 import ../share/transformers { Rating }
+import ./helpers { day }
 import ./plan { Group }
 import ./request { Line, Needs, Stamp }
-import ./years { day }
 
 type Few = Int where 0 <= it <= 12
 type SizeNumber = Int where 0 <= it <= 1

@@ -5,13 +5,14 @@ import server/scenarios { becomes_true, kill, start, TestClient, wait }
 import ../share/transformers { Kva }
 import ./districts { add_district }
 import ./groups { add_group, remove_group }
+import ./helpers { day, table_rows }
 import ./main { play }
 import ./people { invited }
 import ./review { accept_from, return_to }
 import ./shore { shore }
-import ./sizes { add_size, Supply, table_rows }
+import ./sizes { add_size, Supply }
 import ./utility { Engineer, engineer, small_utility, Utility }
-import ./years { day, started }
+import ./years { started }
 import ./worksheet
 
 with scenarios

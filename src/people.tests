@@ -2,11 +2,11 @@ import test_tabs { open_tab }
 import server/scenarios { TestClient, anonymous, becomes_true, checkpoint, wait }
 import ./account { joined, mailed_code, signed_in }
 import ./districts { add_district }
+import ./helpers { table_rows }
 import ./main { play }
 import ./people
 import ./reset
 import ./roles { Role }
-import ./sizes { table_rows }
 import ./utility { small_utility, Utility }
 import ./years { started }
 

@@ -5,12 +5,13 @@ import server/scenarios
 import ../share/transformers { Rating }
 import ./districts { add_district }
 import ./groups { add_group }
+import ./helpers { day }
 import ./main { play }
 import ./orders { finish_order }
 import ./review { accept_from, return_to }
 import ./sizes { Supply }
 import ./utility { small_utility, Utility }
-import ./years { day }
+import ./years
 
 const long_name = "The very long name of a district by the sea, and the marshes"
 

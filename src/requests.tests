@@ -1,9 +1,9 @@
 import test_tabs { css }
 import server/scenarios { becomes_true }
 import ./districts { add_district }
+import ./helpers { table_rows }
 import ./main { play }
 import ./review { accept_from, return_to }
-import ./sizes { table_rows }
 import ./utility { engineer, small_utility, Utility }
 import ./years { started }
 

@@ -1,10 +1,10 @@
 import tasks
 import test_tabs { css }
 import server/scenarios { becomes_true, TestClient, wait }
+import ./helpers { table_rows }
 import ./main { play }
 import ./people { invited }
 import ./requests { ShownRequest }
-import ./sizes { table_rows }
 import ./utility { Engineer, small_utility, Utility }
 
 with scenarios

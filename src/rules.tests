@@ -2,9 +2,9 @@
 // would notice if a rule were weakened or removed.
 import server/saved_state
 import ../share/transformers { Rating }
+import ./helpers { day }
 import ./plan { District, Group, Plan, TransformerSize }
 import ./request { Event, Line, Needs, Request, SavedDraft, Stamp, Status, Step }
-import ./years { day }
 
 // Ann works in Coast, and Bo in Hills. Olga worked in Coast before she became an officer.
 fn sample() -> State {

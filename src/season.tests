@@ -4,6 +4,7 @@ import server/scenarios { TestClient }
 import ../share/transformers { Kva, Rating, Usd }
 import ./districts { add_district, ListedDistrict }
 import ./groups { add_group, remove_group }
+import ./helpers { day }
 import ./main { play }
 import ./order_sheet { Basis, Order }
 import ./orders { agreed, ShownOrder }
@@ -12,10 +13,10 @@ import ./review
 import ./season_model { Comparison, Few, Kind, Model, Place, Shelf, Step, Storm, Wanted, Who }
 import ./sizes { ListedSize, Supply }
 import ./utility { Engineer, engineer, small_utility, Utility }
-import ./years { day }
 import ./people
 import ./requests
 import ./worksheet
+import ./years
 
 // An id is kept when its row is removed, so a later step acts as a screen that's behind would.
 type Season {

@@ -4,11 +4,11 @@ import calls { Seen }
 import server/scenarios { anonymous }
 import server/two_worlds
 import ./account { joined }
+import ./helpers { day }
 import ./main { play }
 import ./orders { finish_order, reopen_order }
 import ./review { accept_from, return_to }
 import ./utility { small_utility, Utility }
-import ./years { day }
 import ./worksheet
 
 with scenarios

@@ -1,6 +1,7 @@
-import test_tabs { BrowserTab, css }
+import test_tabs { BrowserTab }
 import server/scenarios { TestClient }
 import ../share/transformers { Kva }
+import ./helpers { table_rows }
 import ./main { play }
 import ./years { started }
 
@@ -9,14 +10,6 @@ with scenarios
 // Adds a pole-mounted size to 2028, and returns its id.
 pub fn add_size(officer: TestClient, kva: Kva, price: Price, stock: Stock = 0) -> Text {
   officer.send(Server.sizes.add(2028, Rating { kva, mounting: :pole }, Supply { price, stock }))
-}
-
-// Returns the screen's table as a line for each row, without the cells that are empty.
-pub fn table_rows(tab: BrowserTab) -> List<Text> {
-  List.filled_by(tab.count(css("tbody tr")), row => {
-    cells = tab.texts(css("tbody tr:nth-of-type({row + 1}) > *"))
-    cells.filter(cell => not cell.is_empty()).join(" | ")
-  })
 }
 
 fn add_by_form(tab: BrowserTab, kva: Str, mounting: Str, price: Str, stock: Str) {

@@ -2,9 +2,9 @@
 import test_tabs { css }
 import server/scenarios { anonymous, checkpoint, kill, start, TestClient }
 import ./account { mailed_code, signed_in }
+import ./helpers { table_rows }
 import ./main { play_on }
 import ./orders { reopen_order }
-import ./sizes { table_rows }
 import ./reset
 
 // The last release that had a district in one group at most wrote these. Its one size costs $2,000,

@@ -3,12 +3,13 @@ import tasks
 import test_tabs { css }
 import server/scenarios { becomes_true, kill, start, wait }
 import ./account { joined }
+import ./helpers { day, table_rows }
 import ./main { play }
-import ./sizes { add_size, table_rows }
+import ./sizes { add_size }
 import ./utility { Engineer, engineer, small_utility, Utility }
-import ./years { day }
 import ./people
 import ./districts
+import ./years
 
 with scenarios
 

@@ -4,17 +4,16 @@ import server/scenarios { TestClient, wait }
 import ../share/transformers { Rating }
 import ./account { joined, signed_in }
 import ./groups { add_group }
+import ./helpers { day, table_rows }
 import ./main { play }
 import ./orders { finish_order }
 import ./review { accept_from, return_to }
-import ./sizes { Supply, table_rows }
+import ./sizes { Supply }
 import ./utility { small_utility, Utility }
 import ./requests
 import ./worksheet
 
 with scenarios
-
-pub fn day(text: Str) -> time.Date { time.Date.parse(text) else panic("that's a date") }
 
 // Starts planning for 2028, and returns the admin, who is an officer too. Scenes begin on
 // 2027-03-01.
