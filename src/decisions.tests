@@ -1,6 +1,5 @@
 // A page follows other people's changes, so the server can't tell that an officer hasn't read one.
 // The page has to stop their next press itself.
-import calls { Edit }
 import test_tabs { BrowserTab }
 import server/scenarios { stored_rows, wait }
 import ./groups { add_group }
@@ -8,7 +7,7 @@ import ./main { play }
 import ./orders { finish_order, reopen_order }
 import ./people { invited }
 import ./review { return_to }
-import ./sizes { Supply }
+import ./sizes { change_supply }
 import ./utility { small_utility, Utility }
 
 table Decision    | screen: Str | button: Str {
@@ -59,11 +58,7 @@ test "every decision is stopped once by a change, even if its button was gone fo
 
     meanwhile(() => match decision {
       :accept | :send_back => return_to(officer, ann)
-      :make_final | :remove_size => {
-        size = copy officer.send(Server.sizes.list(2028))[0]
-        recount = Edit.of(size.supply, Supply { ..size.supply, stock: 9 })
-        _ = officer.send(Server.sizes.update(2028, size.id, recount))
-      }
+      :make_final | :remove_size => change_supply(officer, stock: 9)
       :reopen => reopen_order(officer)
       :remove_district => officer.send(Server.people.set_district(ann.user_id, bo.district_id))
       :remove_group => officer.send(Server.groups.regroup(2028, ann.district_id, none, gulf))

@@ -1,19 +1,13 @@
 // The count of days until requests are due keeps up with the reader's calendar.
-import calls { Edit }
 import test_tabs { BrowserTab, css, open_blank_tab }
-import server/scenarios { becomes_true, TestClient, wait }
-import ./helpers { day }
+import server/scenarios { becomes_true, wait }
 import ./main { play }
 import ./review { return_to }
 import ./shore { shore }
 import ./utility { small_utility, Utility }
-import ./years
+import ./years { move_due }
 
 with scenarios, test_tabs
-
-fn move_due(officer: TestClient, from: Str, to: Str) {
-  _ = officer.send(Server.years.set_due(2028, Edit.of(day(from), day(to))))
-}
 
 fn says(tab: BrowserTab, words: Str) -> Bool {
   tab.texts(css(".due")) == [words]

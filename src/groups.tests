@@ -4,8 +4,8 @@ import server/scenarios { stored_rows, TestClient, wait }
 import ./districts { add_district }
 import ./helpers { table_rows }
 import ./main { play }
-import ./orders { finish_order }
-import ./review { accept_from, return_to }
+import ./orders { finish_order, shown_order }
+import ./review { hand_in_again, return_to }
 import ./shore { shore }
 import ./sizes { add_size }
 import ./utility { engineer, small_utility, Utility }
@@ -159,7 +159,7 @@ test "a card's menu adds its district to a group, and takes it out of one" with 
     if is_by_touch { tab.tap(choice("West")) } else { tab.click(choice("West")) }
     expect columns(tab)
       == ["On their own: ", "West: Bay", "Middle: Ash, Bay, Cove", "East: Cove, Dune"]
-    expect year.order().units == 32 and adds(tab) == ["$0", "$22,000", "$0"]
+    expect shown_order(year.officer).order.units == 32 and adds(tab) == ["$0", "$22,000", "$0"]
   })
 }
 
@@ -191,7 +191,8 @@ test "a drag moves a district out of that card's group alone" with test_tabs {
     tab = year.officer.open_tab("/years/2028/groups")
     tab.resize(1600, 900)
     tab.drag(card("Bay", "West"), column("East"))
-    expect year.bars() == ["East 20", "Middle 15", "West 10"] and year.order().units == 27
+    expect year.bars() == ["East 20", "Middle 15", "West 10"]
+      and shown_order(year.officer).order.units == 27
     tab.drag(card("Bay", "Middle"), column("East"))
     expect year.bars() == ["East 20", "West 10", "Middle 9"]
     expect columns(tab) == ["On their own: ", "West: Ash", "Middle: Cove", "East: Bay, Cove, Dune"]
@@ -283,8 +284,9 @@ test "what a group adds counts a request that's waiting, and groups that tie add
     year = shore()
     return_to(year.officer, year.dune)
     year.dune.hand_in([(3, 7)])
-    expect year.order().units == 20 and year.bars() == ["West 16", "Middle 15", "East 9"]
-    expect year.order(:preview).units == 23
+    expect shown_order(year.officer).order.units == 20
+      and year.bars() == ["West 16", "Middle 15", "East 9"]
+    expect shown_order(year.officer, basis: :preview).order.units == 23
     expect year.bars(:preview) == ["West 16", "East 16", "Middle 15"]
     expect adds(year.officer.open_tab("/years/2028/groups")) == ["$0", "$0", "$0"]
   })
@@ -295,13 +297,10 @@ test "what a group adds is over all sizes and after stock, and shows in a final 
   play(() => {
     year = shore()
     _ = add_size(year.officer, 50, 3500, stock: 6)
-    for (author, small) in [(copy year.cove, (1, 9)), (copy year.dune, (3, 5))] {
-      return_to(year.officer, author)
-      author.hand_in([small, (0, 4)])
-      accept_from(year.officer, author)
-    }
+    hand_in_again(year.officer, year.cove, [(1, 9), (0, 4)])
+    hand_in_again(year.officer, year.dune, [(3, 5), (0, 4)])
 
-    order = year.order()
+    order = shown_order(year.officer).order
     expect order.lines[1].units.reserve == 8 and order.lines[1].units.order == 2
     expect order.units == 25 and order.cost == 53_000
     if each(false, true) { finish_order(year.officer) }

@@ -2,16 +2,16 @@ import calls { Edit, Seen }
 import test_tabs { BrowserTab, css }
 import server/scenarios { TestClient }
 import ../share/transformers { Rating }
-import ./districts { add_district }
-import ./helpers { day, table_rows }
+import ./helpers { table_rows }
 import ./main { play }
 import ./orders { finish_order }
 import ./review { accept_from, return_to }
-import ./sizes { add_size, Supply }
-import ./utility { Engineer, engineer }
-import ./years { started }
+import ./sizes { add_size, remove_size, Supply }
+import ./utility { district_with_request, Engineer, engineer }
+import ./years { start_next_year, started }
 import ./requests
 import ./people
+import ./districts
 
 with scenarios
 
@@ -33,21 +33,15 @@ pub data TwoYears {
 pub fn two_years() -> TwoYears {
   officer = started()
   _ = (add_size(officer, 25, 2000), add_size(officer, 50, 3500))
-  ash = handed_in(officer, "Ash", [(4, 10), (2, 3)])
-  bay = handed_in(officer, "Bay", [(2, 6), (0, 0)])
-  cove = handed_in(officer, "Cove", [(0, 0), (0, 0)])
-  dune = handed_in(officer, "Dune", [(3, 5), (0, 0)])
+  ash = district_with_request(officer, "Ash", [(4, 10), (2, 3)])
+  bay = district_with_request(officer, "Bay", [(2, 6), (0, 0)])
+  cove = district_with_request(officer, "Cove", [(0, 0), (0, 0)])
+  dune = district_with_request(officer, "Dune", [(3, 5), (0, 0)])
   for author in [copy ash, copy bay, copy cove] { accept_from(officer, author) }
   return_to(officer, dune)
   finish_order(officer)
-  officer.send(Server.years.start_next(2028, day("2028-04-30")))
+  start_next_year(officer)
   TwoYears { officer, ash, bay, cove, dune }
-}
-
-fn handed_in(officer: TestClient, district: Text, counts: [(Int, Int)]) -> Engineer {
-  author = engineer(district.lower_ascii(), add_district(officer, district))
-  author.hand_in(counts)
-  author
 }
 
 fn after_ash_hands_in() -> TwoYears {
@@ -109,7 +103,7 @@ test "sizes are matched by rating and mounting, and the totals keep a size that 
   play(() => {
     TwoYears { officer, ash, .. } = two_years()
     supply = Supply { price: 4000, stock: 0 }
-    officer.send(Server.sizes.remove(2029, Seen.of(officer.send(Server.sizes.list(2029))[1])))
+    remove_size(officer, at: 1, year: 2029)
     _ = officer.send(Server.sizes.add(2029, Rating { kva: 75, mounting: :pole }, supply))
     ash.hand_in([(5, 18), (1, 1)], year: 2029)
     tab = open_request(officer, ash)
@@ -220,7 +214,7 @@ test "only the year just before counts" with test_tabs {
     TwoYears { officer, ash, .. } = after_ash_hands_in()
     accept_from(officer, ash, 2029)
     finish_order(officer, 2029)
-    officer.send(Server.years.start_next(2029, day("2029-04-30")))
+    start_next_year(officer, finished: 2029)
     expect last_years_columns(officer.open_tab("/years/2030"))
       == ["Ash: 7/21", "Bay: /", "Cove: /", "Dune: /"]
     expect last_years_columns(officer.open_tab("/years/2029")) == as_accepted

@@ -5,17 +5,34 @@ import server/scenarios { becomes_true, kill, start, TestClient, wait }
 import ../share/transformers { Kva }
 import ./districts { add_district }
 import ./groups { add_group, remove_group }
-import ./helpers { day, table_rows }
+import ./helpers { table_rows }
 import ./main { play }
 import ./people { invited }
-import ./review { accept_from, return_to }
+import ./review { accept_from, hand_in_again, return_to }
 import ./shore { shore }
-import ./sizes { add_size, Supply }
-import ./utility { Engineer, engineer, small_utility, Utility }
-import ./years { started }
+import ./sizes { add_size, change_supply }
+import ./utility { engineer, small_utility, Utility }
+import ./years { move_due, start_next_year, started }
 import ./worksheet
 
 with scenarios
+
+pub fn shown_order(officer: TestClient, year: Int = 2028, basis: Basis = :accepted) -> ShownOrder {
+  officer.send(Server.orders.show(year, basis)) else panic("an officer sees the order")
+}
+
+pub fn agreed(shown: ShownOrder) -> Seen<Terms> {
+  Seen.of(shown.terms else panic("an officer gets the terms"))
+}
+
+pub fn finish_order(officer: TestClient, year: Int = 2028) {
+  officer.send(Server.orders.make_final(year, agreed(shown_order(officer, year))))
+}
+
+pub fn reopen_order(officer: TestClient) {
+  signed_at = shown_order(officer).sign_off?.at else panic("the order is final")
+  officer.send(Server.orders.reopen(2028, Seen.of(signed_at)))
+}
 
 // Coast and Hills are the group Gulf, and Valley is on its own. All three are accepted.
 //
@@ -130,23 +147,6 @@ test "the order downloads as a spreadsheet" with test_tabs {
 
 // ## Making it final
 
-fn shown_to(officer: TestClient, year: Int = 2028) -> ShownOrder {
-  officer.send(Server.orders.show(year, :accepted)) else panic("an officer sees the order")
-}
-
-pub fn agreed(shown: ShownOrder) -> Seen<Terms> {
-  Seen.of(shown.terms else panic("an officer gets the terms"))
-}
-
-pub fn finish_order(officer: TestClient, year: Int = 2028) {
-  officer.send(Server.orders.make_final(year, agreed(shown_to(officer, year))))
-}
-
-pub fn reopen_order(officer: TestClient) {
-  signed_at = shown_to(officer).sign_off?.at else panic("the order is final")
-  officer.send(Server.orders.reopen(2028, Seen.of(signed_at)))
-}
-
 test "an officer makes the order final, which locks every screen, and reopens it" with test_tabs {
   play(() => {
     officer = three_accepted().officer
@@ -187,7 +187,6 @@ test "the server refuses every change to a final year, even after a restart" {
 
     refusal = "The order for 2028 is final, so nothing in that year can change."
     gulf = copy officer.send(Server.groups.board(2028)).groups[0].id
-    later = Edit.of(day("2027-04-30"), day("2027-05-30"))
     expect bo.hand_in([(1, 1)]) fails e and e.message == refusal
     expect bo.save(bo.fill_in([(1, 1)])) fails e and e.message == refusal
     expect return_to(officer, ann) fails e and e.message == refusal
@@ -195,7 +194,7 @@ test "the server refuses every change to a final year, even after a restart" {
     expect add_district(officer, "Ridge") fails e and e.message == refusal
     expect officer.send(Server.groups.regroup(2028, ann.district_id, gulf, none)) fails e
       and e.message == refusal
-    expect officer.send(Server.years.set_due(2028, later)) fails e and e.message == refusal
+    expect move_due(officer, "2027-04-30", "2027-05-30") fails e and e.message == refusal
   })
 }
 
@@ -203,7 +202,7 @@ test "an order isn't made final while a request waits, or from a screen that's b
     with test_tabs {
   play(() => {
     Utility { officer, ann, .. } = three_accepted()
-    seen = agreed(shown_to(officer))
+    seen = agreed(shown_order(officer))
     return_to(officer, ann)
     ann.hand_in([(40, 6), (1, 2)])
     refusal = "Coast's request is waiting for review. Accept or return it first."
@@ -215,15 +214,9 @@ test "an order isn't made final while a request waits, or from a screen that's b
     accept_from(officer, ann)
     expect officer.send(Server.orders.make_final(2028, seen)) fails e
       and e.code == "changed_elsewhere"
-    expect ann.client.send(Server.orders.make_final(2028, agreed(shown_to(officer)))) fails e
+    expect ann.client.send(Server.orders.make_final(2028, agreed(shown_order(officer)))) fails e
       and e.kind is :forbidden
   })
-}
-
-fn hand_in_again(officer: TestClient, author: Engineer, counts: [(Int, Int)]) {
-  return_to(officer, author)
-  author.hand_in(counts)
-  accept_from(officer, author)
 }
 
 test "an order isn't made final if its reserve has changed, though it buys just as many" {
@@ -231,9 +224,9 @@ test "an order isn't made final if its reserve has changed, though it buys just 
     Utility { officer, ann, .. } = small_utility()
     ann.hand_in([(4, 6)])
     accept_from(officer, ann)
-    seen = shown_to(officer)
+    seen = shown_order(officer)
     hand_in_again(officer, ann, [(10, 0)])
-    expect shown_to(officer).order.units == seen.order.units
+    expect shown_order(officer).order.units == seen.order.units
     expect officer.send(Server.orders.make_final(2028, agreed(seen))) fails e
       and e.code == "changed_elsewhere"
     finish_order(officer)
@@ -246,13 +239,9 @@ type QuietChange = recount | trade_spares | rename_group | replace_group
 test "an order isn't made final after a change to its stock, its groups or who needs what" {
   play(() => {
     Utility { officer, ann, bo } = three_accepted()
-    seen = shown_to(officer)
+    seen = shown_order(officer)
     match each(QuietChange.all) {
-      :recount => {
-        large = copy officer.send(Server.sizes.list(2028))[1]
-        recount = Edit.of(large.supply, Supply { ..large.supply, stock: 19 })
-        _ = officer.send(Server.sizes.update(2028, large.id, recount))
-      }
+      :recount => change_supply(officer, stock: 19, at: 1)
       :trade_spares => {
         hand_in_again(officer, ann, [(4, 5), (1, 2)])
         hand_in_again(officer, bo, [(2, 6), (0, 4)])
@@ -264,7 +253,7 @@ test "an order isn't made final after a change to its stock, its groups or who n
       :replace_group => _ = add_group(officer, "Inland", [ann.district_id, bo.district_id])
     }
 
-    expect shown_to(officer).order.cost == seen.order.cost
+    expect shown_order(officer).order.cost == seen.order.cost
     expect officer.send(Server.orders.make_final(2028, agreed(seen))) fails e
       and e.code == "changed_elsewhere"
   })
@@ -277,7 +266,7 @@ test "any change to a district's groups stops an order from being made final" {
   play(() => {
     year = shore()
     (officer, spare) = (copy year.officer, add_group(year.officer, "Spare", []))
-    seen = shown_to(officer)
+    seen = shown_order(officer)
     match each(QuietRegrouping.all) {
       :join => year.regroup(year.cove, to: spare)
       :leave => year.regroup(year.cove, from: year.east)
@@ -294,7 +283,7 @@ test "any change to a district's groups stops an order from being made final" {
       :rename => _ = officer.send(Server.groups.rename(2028, year.middle, Edit.of("Middle", "Mid")))
     }
 
-    expect shown_to(officer).order.cost == seen.order.cost
+    expect shown_order(officer).order.cost == seen.order.cost
     expect officer.send(Server.orders.make_final(2028, agreed(seen))) fails e
       and e.code == "changed_elsewhere"
     finish_order(officer)
@@ -304,12 +293,12 @@ test "any change to a district's groups stops an order from being made final" {
 test "an empty group, or adding a district where it is, doesn't stop an order from being made final" {
   play(() => {
     year = shore()
-    seen = shown_to(year.officer)
+    seen = shown_order(year.officer)
     _ = add_group(year.officer, "Spare", [])
     year.regroup(year.bay, to: year.west)
     year.regroup(year.bay, from: year.east)
     year.officer.send(Server.orders.make_final(2028, agreed(seen)))
-    expect shown_to(year.officer).sign_off is not none
+    expect shown_order(year.officer).sign_off is not none
   })
 }
 
@@ -324,20 +313,20 @@ test "a colleague's regrouping stops Make final once, and the next year keeps th
       tab.click("Make final")
       expect tab.has_text(css("dialog"), "It's for 23 transformers, at $46,000.")
       tab.click("Make it final")
-      expect (shown_to(year.officer).sign_off is not none) == is_second
+      expect (shown_order(year.officer).sign_off is not none) == is_second
       wait(2s)
     }
 
     expect year.regroup(year.dune, to: year.east) fails e
       and e.message == "The order for 2028 is final, so nothing in that year can change."
 
-    final = (shown_to(year.officer), year.officer.send(Server.groups.board(2028)))
-    year.officer.send(Server.years.start_next(2028, day("2028-04-30")))
+    final = (shown_order(year.officer), year.officer.send(Server.groups.board(2028)))
+    start_next_year(year.officer)
     expect year.officer.send(Server.groups.board(2029)).cards.map(card => card.group_ids)
       == [[year.west], [year.west, year.middle], [year.middle, year.east], []]
     year.officer.send(Server.groups.regroup(2029, year.dune.district_id, none, year.east))
     expect year.officer.send(Server.groups.board(2029)).cards[3].group_ids == [year.east]
-    expect (shown_to(year.officer), year.officer.send(Server.groups.board(2028))) == final
+    expect (shown_order(year.officer), year.officer.send(Server.groups.board(2028))) == final
   })
 }
 
@@ -352,11 +341,11 @@ test "an order isn't made final if a district that's left out has traded names w
     bo.hand_in([(1, 1)])
     accept_from(officer, ann)
     return_to(officer, bo)
-    seen = shown_to(officer)
+    seen = shown_order(officer)
     rename(officer, ann.district_id, "Coast", "Bay")
     rename(officer, bo.district_id, "Hills", "Coast")
     rename(officer, ann.district_id, "Bay", "Hills")
-    expect shown_to(officer).order.left_out != seen.order.left_out
+    expect shown_order(officer).order.left_out != seen.order.left_out
     expect officer.send(Server.orders.make_final(2028, agreed(seen))) fails e
       and e.code == "changed_elsewhere"
   })
@@ -374,18 +363,18 @@ test "the largest plan's terms aren't too large to send back" {
     ids = List.filled_by(plan.max_districts, i => add_district(officer, "{padding}{i}"))
     _ = add_group(officer, padding, ids)
     finish_order(officer)
-    expect shown_to(officer).sign_off is not none
+    expect shown_order(officer).sign_off is not none
   })
 }
 
 test "a new draft or due date doesn't stop an order from being made final" {
   play(() => {
     Utility { officer, ann, .. } = small_utility()
-    seen = shown_to(officer)
+    seen = shown_order(officer)
     ann.save(ann.fill_in([(4, 6)]))
-    _ = officer.send(Server.years.set_due(2028, Edit.of(day("2027-04-30"), day("2027-05-30"))))
+    move_due(officer, "2027-04-30", "2027-05-30")
     officer.send(Server.orders.make_final(2028, agreed(seen)))
-    expect shown_to(officer).sign_off is not none
+    expect shown_order(officer).sign_off is not none
   })
 }
 
@@ -393,7 +382,7 @@ test "a request that's handed in as the order is made final is never stranded" {
   play(() => {
     simulate(only: [], () => {
       Utility { officer, ann, .. } = small_utility()
-      finishing = Server.orders.make_final(2028, agreed(shown_to(officer)))
+      finishing = Server.orders.make_final(2028, agreed(shown_order(officer)))
       handing_in = Server.worksheet.hand_in(2028, ann.district_id, ann.fill_in([(4, 6)]))
       statuses = tasks.map_index(2, i => {
         if i == 0 {
@@ -412,7 +401,7 @@ test "a Reopen that comes late doesn't undo a newer sign-off" {
   play(() => {
     officer = small_utility().officer
     finish_order(officer)
-    reopening = Server.orders.reopen(2028, Seen.of(shown_to(officer).sign_off?.at else never))
+    reopening = Server.orders.reopen(2028, Seen.of(shown_order(officer).sign_off?.at else never))
     officer.send(reopening)
     expect officer.send(reopening) fails e and e.message == "That order has already been reopened."
     wait(1m)

@@ -5,13 +5,12 @@ import server/scenarios
 import ../share/transformers { Rating }
 import ./districts { add_district }
 import ./groups { add_group }
-import ./helpers { day }
 import ./main { play }
 import ./orders { finish_order }
 import ./review { accept_from, return_to }
 import ./sizes { Supply }
 import ./utility { small_utility, Utility }
-import ./years
+import ./years { start_next_year }
 
 const long_name = "The very long name of a district by the sea, and the marshes"
 
@@ -54,7 +53,7 @@ test "a request and the list fit with last year's figures, the longest names and
     ann.hand_in([(9_999, 9_999); 3])
     accept_from(officer, ann)
     finish_order(officer)
-    officer.send(Server.years.start_next(2028, day("2028-04-30")))
+    start_next_year(officer)
     ann.hand_in([(9_998, 9_998); 3], year: 2029)
     return_to(officer, ann, 2029)
     ann.hand_in([(9_997, 9_997); 3], year: 2029)

@@ -1,14 +1,13 @@
 // Figures that count a waiting request are never shown or downloaded as the order, and the accepted
 // order is never called a preview.
-import calls { Edit }
 import test_tabs { BrowserTab, css }
 import server/scenarios { becomes_true, stored_rows, wait }
 import ./main { play }
 import ./people { invited }
 import ./review { accept_from, return_to }
 import ./shore { Shore, shore }
-import ./sizes { Supply }
-import ./orders { finish_order, reopen_order }
+import ./sizes { change_supply }
+import ./orders { finish_order, reopen_order, shown_order }
 
 with scenarios, test_tabs
 
@@ -145,18 +144,12 @@ test "on any screen, figures are called a preview just if they count a waiting r
 
 // ## Making it final afterward
 
-fn set_stock(year: Shore, stock: Int) {
-  size = copy year.officer.send(Server.sizes.list(2028))[0]
-  recount = Edit.of(size.supply, Supply { ..size.supply, stock })
-  _ = year.officer.send(Server.sizes.update(2028, size.id, recount))
-}
-
 // Returns whether the order is then final.
 fn try_to_finish(year: Shore, tab: BrowserTab) -> Bool {
   tab.click("Make final")
   tab.click("Make it final")
   wait(1s)
-  year.officer.send(Server.orders.show(2028, :accepted))?.sign_off is not none
+  shown_order(year.officer).sign_off is not none
 }
 
 test "a change that came during the preview stops Make final once" {
@@ -166,12 +159,14 @@ test "a change that came during the preview stops Make final once" {
     tab.click(switch)
     expect cost(tab) == "$46,000"
     accept_from(year.officer, year.dune)
-    set_stock(year, 20)
+    change_supply(year.officer, stock: 20)
     expect becomes_true(5s, () => cost(tab) == "$12,000")
     wait(1s)
     tab.click(switch)
     expect not try_to_finish(year, tab) and tab.has_text(css("[role=alert]"), "changed")
-    expect try_to_finish(year, tab) and year.order().units == 6 and cost(tab) == "$12,000"
+    expect try_to_finish(year, tab)
+      and shown_order(year.officer).order.units == 6
+      and cost(tab) == "$12,000"
   })
 }
 
@@ -225,7 +220,7 @@ test "Reopen is stopped by a change during the preview too, and neither by the s
     if is_changed {
       if is_final { reopen_order(year.officer) }
       wait(5s)
-      set_stock(year, 20)
+      change_supply(year.officer, stock: 20)
       if is_final { finish_order(year.officer) }
     }
 

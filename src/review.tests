@@ -9,18 +9,25 @@ import ./utility { Engineer, small_utility, Utility }
 
 with scenarios
 
-fn shown_to(reader: TestClient, engineer: Engineer, year: Int = 2028) -> ShownRequest {
+fn shown_request(reader: TestClient, engineer: Engineer, year: Int = 2028) -> ShownRequest {
   reader.send(Server.requests.one(year, engineer.district_id))?.request else panic("it's handed in")
 }
 
 pub fn accept_from(officer: TestClient, engineer: Engineer, year: Int = 2028) {
-  revision = Seen.of(shown_to(officer, engineer, year).revision)
+  revision = Seen.of(shown_request(officer, engineer, year).revision)
   officer.send(Server.review.accept(year, engineer.district_id, revision))
 }
 
 pub fn return_to(officer: TestClient, engineer: Engineer, year: Int = 2028) {
-  revision = Seen.of(shown_to(officer, engineer, year).revision)
+  revision = Seen.of(shown_request(officer, engineer, year).revision)
   officer.send(Server.review.send_back(year, engineer.district_id, revision, "Too many spares."))
+}
+
+// Returns their request, has them hand in `counts`, and accepts those.
+pub fn hand_in_again(officer: TestClient, author: Engineer, counts: [(Int, Int)]) {
+  return_to(officer, author)
+  author.hand_in(counts)
+  accept_from(officer, author)
 }
 
 test "a request is returned, corrected and accepted" with test_tabs {
@@ -65,7 +72,7 @@ test "changes are shown against the last hand-in, and not the first" {
     }
 
     ann.hand_in([(4, 12)])
-    expect shown_to(officer, ann).lines[0].earlier_spares == 20
+    expect shown_request(officer, ann).lines[0].earlier_spares == 20
   })
 }
 
@@ -80,8 +87,8 @@ test "a returned request closes the others again, and its new draft stays privat
     expect ann.client.send(Server.requests.one(2028, bo.district_id)) is none
 
     ann.save(ann.fill_in([(4, 12)]))
-    expect shown_to(officer, ann).lines[0].spares == 30
-    expect shown_to(bo.client, ann).history.is_empty()
+    expect shown_request(officer, ann).lines[0].spares == 30
+    expect shown_request(bo.client, ann).history.is_empty()
   })
 }
 
@@ -89,7 +96,7 @@ test "a screen that's behind can't accept or return figures that it hasn't shown
   play(() => {
     Utility { officer, ann, .. } = small_utility()
     ann.hand_in([(4, 8)])
-    seen = Seen.of(shown_to(officer, ann).revision)
+    seen = Seen.of(shown_request(officer, ann).revision)
     return_to(officer, ann)
     ann.hand_in([(4, 800)])
     expect officer.send(Server.review.accept(2028, ann.district_id, seen)) fails e
@@ -110,10 +117,10 @@ test "an officer is stopped once if new figures have come in under their eyes" w
     ann.hand_in([(4, 800)])
     wait(2s)
     tab.click("Accept")
-    expect shown_to(officer, ann).status is :handed_in
+    expect shown_request(officer, ann).status is :handed_in
     wait(2s)
     tab.click("Accept")
-    expect shown_to(officer, ann).status is :accepted
+    expect shown_request(officer, ann).status is :accepted
   })
 }
 
@@ -123,7 +130,7 @@ test "if one officer accepts as another returns, just one of them does" {
       Utility { officer, ann, .. } = small_utility()
       (olga, _) = invited("olga", :officer)
       ann.hand_in([(4, 8)])
-      seen = Seen.of(shown_to(officer, ann).revision)
+      seen = Seen.of(shown_request(officer, ann).revision)
       statuses = tasks.map_index(2, i => if i == 0 {
         officer.post_call(Server.review.accept(2028, ann.district_id, seen)).status()
       } else {
@@ -131,7 +138,7 @@ test "if one officer accepts as another returns, just one of them does" {
       })
 
       expect statuses.count(status => status == 200) == 1
-      expect (shown_to(officer, ann).status is :accepted) == (statuses[0] == 200)
+      expect (shown_request(officer, ann).status is :accepted) == (statuses[0] == 200)
     })
   })
 }

@@ -4,19 +4,18 @@ import server/scenarios { TestClient }
 import ../share/transformers { Kva, Rating, Usd }
 import ./districts { add_district, ListedDistrict }
 import ./groups { add_group, remove_group }
-import ./helpers { day }
 import ./main { play }
-import ./order_sheet { Basis, Order }
-import ./orders { agreed, ShownOrder }
+import ./order_sheet { Order }
+import ./orders { agreed, shown_order, ShownOrder }
 import ./request { Needs }
 import ./review
-import ./season_model { Comparison, Few, Kind, Model, Place, Shelf, Step, Storm, Wanted, Who }
+import ./season_model { Comparison, Few, Kind, Model, Shelf, Step, Storm, Wanted, Who }
 import ./sizes { ListedSize, Supply }
 import ./utility { Engineer, engineer, small_utility, Utility }
 import ./people
 import ./requests
 import ./worksheet
-import ./years
+import ./years { start_next_year }
 
 // An id is kept when its row is removed, so a later step acts as a screen that's behind would.
 type Season {
@@ -38,14 +37,10 @@ fn Season.new() -> Season {
     size_ids: officer.send(Server.sizes.list(2028)).map(size => Text(size.id)) + ["unlisted"],
     district_ids: ["unlisted", ann.district_id, bo.district_id, cy.district_id],
     group_ids: [gulf, north, "unlisted"],
-    last_read: officer.send(Server.orders.show(2028, :accepted)) else never,
+    last_read: shown_order(officer),
     engineers: [ann, bo, cy],
     officer,
   }
-}
-
-fn Season.shown(self, year: Int, basis: Basis = :accepted) -> ShownOrder {
-  @officer.send(Server.orders.show(year, basis)) else panic("an officer sees the order")
 }
 
 fn Season.revision(self, district_id: Str) -> Seen<Int> {
@@ -119,16 +114,16 @@ fn Season.perform(edit self, step: Step) {
       @officer.send(Server.people.set_district(@engineers[Int(who)].user_id, district_id))
       if district_id is some(id) { @engineers[Int(who)].district_id = id }
     }
-    :look => @last_read = @shown(@year)
+    :look => @last_read = shown_order(@officer, @year)
     :finish => @officer.send(Server.orders.make_final(@year, agreed(@last_read)))
     :reopen => {
-      signed_at = @shown(@year).sign_off?.at else Moment.epoch()
+      signed_at = shown_order(@officer, @year).sign_off?.at else Moment.epoch()
       @officer.send(Server.orders.reopen(@year, Seen.of(signed_at)))
     }
     :start_next => {
-      @officer.send(Server.years.start_next(@year, day("2028-04-30")))
+      start_next_year(@officer, finished: @year)
       @year += 1
-      @last_read = @shown(@year)
+      @last_read = shown_order(@officer, @year)
     }
   }
 }
@@ -170,9 +165,10 @@ fn Season.compare(self, model: Model) {
   }
 
   expect @comparisons(@officer) == model.comparisons(none)
-  expect as_modeled(@shown(@year, :preview).order) == model.years.last()?.order(:preview)
+  expect as_modeled(shown_order(@officer, @year, :preview).order)
+    == model.years.last()?.order(:preview)
   for at, year in model.years {
-    shown = @shown(2028 + at)
+    shown = shown_order(@officer, 2028 + at)
     expect as_modeled(shown.order) == year.order(:accepted)
     expect (shown.sign_off is not none) == year.is_final
     board = @officer.send(Server.groups.board(2028 + at))
@@ -250,7 +246,7 @@ test "a season with a returned request's size, a district's name used twice, and
   play(() => {
     var season = Season(), model = Model()
     for step in steps { season.play(edit model, step) }
-    expect season.shown(2029, :preview).order.units == 7
+    expect shown_order(season.officer, 2029, :preview).order.units == 7
   })
 }
 
@@ -260,7 +256,7 @@ test "a season in which a district is replaced by one of the same name before th
   play(() => {
     var season = Season(), model = Model()
     for step in steps { season.play(edit model, step) }
-    expect season.shown(2028).sign_off is none
+    expect shown_order(season.officer, 2028).sign_off is none
   })
 }
 

@@ -4,12 +4,12 @@ import calls { Seen }
 import server/scenarios { anonymous }
 import server/two_worlds
 import ./account { joined }
-import ./helpers { day }
 import ./main { play }
 import ./orders { finish_order, reopen_order }
 import ./review { accept_from, return_to }
 import ./utility { small_utility, Utility }
 import ./worksheet
+import ./years { start_next_year }
 
 with scenarios
 
@@ -72,7 +72,7 @@ test "handing in last year's request doesn't open this year's" {
     bo.hand_in([(1, 1)])
     accept_from(officer, bo)
     finish_order(officer)
-    officer.send(Server.years.start_next(2028, day("2028-04-30")))
+    start_next_year(officer)
     handing_in = Server.worksheet.hand_in(2029, ann.district_id, ann.fill_in([(4, 6)], year: 2029))
     _ = worlds.secretly(
       owner: ann.client,
@@ -95,7 +95,7 @@ test "handing in this year's request doesn't open a year that Bo missed" {
     })
 
     finish_order(officer)
-    officer.send(Server.years.start_next(2028, day("2028-04-30")))
+    start_next_year(officer)
     _ = bo.client.post_call(
       Server.worksheet.save(2029, bo.district_id, bo.fill_in([(2, 2)], year: 2029))
     )
@@ -115,7 +115,7 @@ test "handing in this year's request doesn't open a year in which Bo's request w
     })
 
     finish_order(officer)
-    officer.send(Server.years.start_next(2028, day("2028-04-30")))
+    start_next_year(officer)
     ann.hand_in([(5, 7)], year: 2029)
     _ = bo.client.post_call(
       Server.worksheet.save(2029, bo.district_id, bo.fill_in([(2, 2)], year: 2029))

@@ -12,6 +12,23 @@ pub fn add_size(officer: TestClient, kva: Kva, price: Price, stock: Stock = 0) -
   officer.send(Server.sizes.add(2028, Rating { kva, mounting: :pole }, Supply { price, stock }))
 }
 
+// Changes the price or the stock of the size that's listed at `at`.
+pub fn change_supply(
+  officer: TestClient,
+  price: Price? = none,
+  stock: Stock? = none,
+  at: Int = 0,
+  year: Int = 2028,
+) {
+  size = copy officer.send(Server.sizes.list(year))[at]
+  supply = Supply { price: price else size.supply.price, stock: stock else size.supply.stock }
+  _ = officer.send(Server.sizes.update(year, size.id, Edit.of(size.supply, supply)))
+}
+
+pub fn remove_size(officer: TestClient, at: Int, year: Int = 2028) {
+  officer.send(Server.sizes.remove(year, Seen.of(officer.send(Server.sizes.list(year))[at])))
+}
+
 fn add_by_form(tab: BrowserTab, kva: Str, mounting: Str, price: Str, stock: Str) {
   tab.click("Add a size")
   tab.type("Rating in kVA", kva)
@@ -64,10 +81,7 @@ test "a screen that's behind can't undo a recount, or remove what was recounted"
     officer = started()
     id = add_size(officer, 25, 2000, stock: 3)
     seen = copy officer.send(Server.sizes.list(2028))[0]
-    _ = officer.send(Server.sizes.update(2028, id, Edit.of(seen.supply, Supply {
-      price: 2000,
-      stock: 9,
-    })))
+    change_supply(officer, stock: 9)
 
     reprice = Edit.of(seen.supply, Supply { price: 2100, stock: 3 })
     expect officer.send(Server.sizes.update(2028, id, reprice)) fails e

@@ -4,7 +4,7 @@ import server/scenarios { anonymous, checkpoint, kill, start, TestClient }
 import ./account { mailed_code, signed_in }
 import ./helpers { table_rows }
 import ./main { play_on }
-import ./orders { reopen_order }
+import ./orders { reopen_order, shown_order }
 import ./reset
 
 // The last release that had a district in one group at most wrote these. Its one size costs $2,000,
@@ -32,10 +32,10 @@ test "an order that was final before groups could overlap keeps every figure"
     expect tab.texts(css(".bar-count")) == ["15", "10", "5"]
 
     // Reopening saves the plan in its new form.
-    order = officer.send(Server.orders.show(2028, :accepted))?.order
+    order = shown_order(officer).order
     reopen_order(officer)
     kill()
     start([])
-    expect officer.send(Server.orders.show(2028, :accepted))?.order == order
+    expect shown_order(officer).order == order
   })
 }

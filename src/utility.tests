@@ -27,6 +27,13 @@ pub fn engineer(name: Str, district_id: Str) -> Engineer {
   Engineer { client, user_id, district_id }
 }
 
+// Adds a district to 2028, and returns its engineer, who has its name and has handed in `counts`.
+pub fn district_with_request(officer: TestClient, name: Text, counts: [(Int, Int)]) -> Engineer {
+  author = engineer(name.lower_ascii(), add_district(officer, name))
+  author.hand_in(counts)
+  author
+}
+
 pub fn Engineer.draft(self, year: Int = 2028) -> Needs {
   (@client.send(Server.worksheet.open(year)) else panic("they have a district")).needs
 }

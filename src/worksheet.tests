@@ -3,13 +3,13 @@ import tasks
 import test_tabs { css }
 import server/scenarios { becomes_true, kill, start, wait }
 import ./account { joined }
-import ./helpers { day, table_rows }
+import ./helpers { table_rows }
 import ./main { play }
-import ./sizes { add_size }
+import ./sizes { add_size, remove_size }
 import ./utility { Engineer, engineer, small_utility, Utility }
 import ./people
 import ./districts
-import ./years
+import ./years { move_due }
 
 with scenarios
 
@@ -58,7 +58,7 @@ test "a size that's removed meanwhile leaves the form, with what was typed for i
     tab = ann.client.open_tab("/")
     tab.type("Spares 25 kVA pole-mount", "7")
     tab.type("Spares 50 kVA pole-mount", "9")
-    officer.send(Server.sizes.remove(2028, Seen.of(officer.send(Server.sizes.list(2028))[0])))
+    remove_size(officer, at: 0)
     expect becomes_true(5s, () => not tab.is_visible("25 kVA pole-mount"))
     expect tab.texts(css(".totals dd")) == ["0", "9"]
 
@@ -76,7 +76,7 @@ test "a size that's removed before any typing doesn't stop the first save" with 
   play(() => {
     Utility { officer, ann, .. } = small_utility()
     tab = ann.client.open_tab("/")
-    officer.send(Server.sizes.remove(2028, Seen.of(officer.send(Server.sizes.list(2028))[0])))
+    remove_size(officer, at: 0)
     wait(2s)
     tab.type("Spares 50 kVA pole-mount", "9")
     tab.click("Save draft")
@@ -120,7 +120,7 @@ test "a size that's removed leaves the draft, and the other figures stay" {
   play(() => {
     Utility { officer, ann, .. } = small_utility()
     ann.save(ann.fill_in([(4, 6), (1, 2)]))
-    officer.send(Server.sizes.remove(2028, Seen.of(officer.send(Server.sizes.list(2028))[0])))
+    remove_size(officer, at: 0)
     expect ann.draft().lines.map(line => (line.planned, line.spares)) == [(1, 2)]
   })
 }
@@ -203,7 +203,7 @@ test "a request is handed in once, even if the server crashes or its disk fails"
 test "a request is still taken after its due date" {
   play(() => {
     Utility { officer, ann, .. } = small_utility()
-    _ = officer.send(Server.years.set_due(2028, Edit.of(day("2027-04-30"), day("2027-03-01"))))
+    move_due(officer, "2027-04-30", "2027-03-01")
     wait(72h)
     ann.hand_in([(4, 6)])
     expect history_size(ann) == 1

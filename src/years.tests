@@ -6,9 +6,9 @@ import ./account { joined, signed_in }
 import ./groups { add_group }
 import ./helpers { day, table_rows }
 import ./main { play }
-import ./orders { finish_order }
+import ./orders { finish_order, shown_order }
 import ./review { accept_from, return_to }
-import ./sizes { Supply }
+import ./sizes { change_supply }
 import ./utility { small_utility, Utility }
 import ./requests
 import ./worksheet
@@ -21,6 +21,14 @@ pub fn started() -> TestClient {
   officer = signed_in("admin")
   officer.send(Server.years.start_first(2028, day("2027-04-30")))
   officer
+}
+
+pub fn start_next_year(officer: TestClient, finished: Int = 2028) {
+  officer.send(Server.years.start_next(finished, day("{finished}-04-30")))
+}
+
+pub fn move_due(officer: TestClient, from: Str, to: Str) {
+  _ = officer.send(Server.years.set_due(2028, Edit.of(day(from), day(to))))
 }
 
 test "an officer starts the first year, and moves its due date" with test_tabs {
@@ -90,12 +98,7 @@ test "the next year keeps the set-up but not the stock, and the old order stays"
     expect officer.send(Server.groups.board(2029)).groups
       == officer.send(Server.groups.board(2028)).groups
 
-    small = copy officer.send(Server.sizes.list(2029))[0]
-    _ = officer.send(Server.sizes.update(2029, small.id, Edit.of(small.supply, Supply {
-      price: 9000,
-      stock: 1,
-    })))
-
+    change_supply(officer, price: 9000, stock: 1, year: 2029)
     tab.click("Year 2029")
     tab.click("2028 (final)")
     tab.click("Order")
@@ -108,7 +111,7 @@ test "an engineer starts the next year blank and sealed, beside last year's figu
     with test_tabs {
   play(() => {
     Utility { officer, ann, bo } = finished_year()
-    officer.send(Server.years.start_next(2028, day("2028-04-30")))
+    start_next_year(officer)
     tab = ann.client.open_tab("/")
     expect tab.texts(css(".size-name small"))
       == ["Last year: 4 planned, 6 spares", "Last year: 0 planned, 1 spare"]
@@ -122,7 +125,7 @@ test "an engineer starts the next year blank and sealed, beside last year's figu
 test "a size that's removed and listed again still has last year's figures" {
   play(() => {
     Utility { officer, ann, .. } = finished_year()
-    officer.send(Server.years.start_next(2028, day("2028-04-30")))
+    start_next_year(officer)
     small = copy officer.send(Server.sizes.list(2029))[0]
     officer.send(Server.sizes.remove(2029, Seen.of(small)))
     _ = officer.send(Server.sizes.add(2029, Rating { kva: 25, mounting: :pole }, small.supply))
@@ -137,7 +140,7 @@ test "figures that were returned aren't offered as last year's" {
     ann.hand_in([(4, 600)])
     return_to(officer, ann)
     finish_order(officer)
-    officer.send(Server.years.start_next(2028, day("2028-04-30")))
+    start_next_year(officer)
     expect ann.client.send(Server.worksheet.open(2029))?.sizes.all(size => size.last_year is none)
       == true
   })
@@ -146,13 +149,13 @@ test "figures that were returned aren't offered as last year's" {
 test "a year is started once, after a final order, which then stays final" {
   play(() => {
     officer = finished_year().officer
-    signed_at = officer.send(Server.orders.show(2028, :accepted))?.sign_off?.at else never
+    signed_at = shown_order(officer).sign_off?.at else never
     expect officer.send(Server.years.start_next(2028, day("2027-01-01"))) fails e
       and e.message == "That day has passed."
-    officer.send(Server.years.start_next(2028, day("2028-04-30")))
-    expect officer.send(Server.years.start_next(2028, day("2028-04-30"))) fails e
+    start_next_year(officer)
+    expect start_next_year(officer) fails e
       and e.message == "Planning for 2029 has already started."
-    expect officer.send(Server.years.start_next(2029, day("2029-04-30"))) fails e
+    expect start_next_year(officer, finished: 2029) fails e
       and e.message == "Make the order for 2029 final first."
     expect officer.send(Server.orders.reopen(2028, Seen.of(signed_at))) fails e
       and e.message == "Planning for 2029 has started, so this order can't be reopened."
