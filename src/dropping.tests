@@ -1,9 +1,12 @@
 // A drop puts a district only where the officer chose, or changes nothing.
 import test_tabs { BoundingBox, BrowserTab, css }
 import server/scenarios { becomes_true, stored_rows, wait }
-import ./groups { add_group, card, columns, remove_group }
+import ./board { card, cards_in, choice, heading, menu, total, zone, zones }
+import ./groups { add_group, remove_group }
 import ./main { play }
+import ./orders { shown_order }
 import ./shore { Shore, shore }
+import ./utility { small_utility, Utility }
 
 with scenarios, test_tabs
 
@@ -44,14 +47,64 @@ fn Pointer.move_to_name(self, tab: BrowserTab, group: Str) {
   @move(tab, heading(group))
 }
 
-fn heading(group: Str) -> Text { css(".zone h2", text: group) }
-
-fn zone(number: Int) -> Text { css(".zone:nth-of-type({number})") }
-
-fn total(tab: BrowserTab) -> List<Text> { tab.texts(css(".summary dd"))[..2] }
-
 fn groups_of_ash(year: Shore) -> List<Text> {
   year.officer.send(Server.groups.board(2028)).cards[0].group_ids
+}
+
+// ## What a drop does
+
+test "cards are dragged into a new group, and the order follows" {
+  play(() => {
+    Utility { officer, ann, bo } = small_utility()
+    ann.hand_in([(4, 6), (1, 2)])
+    bo.hand_in([(0, 5)])
+    tab = officer.open_tab("/years/2028/groups")
+    tab.type("New group", "Gulf")
+    tab.click("Add group")
+    tab.drag(card("Coast", "On their own"), cards_in("Gulf"))
+    tab.reload()
+    expect zones(tab) == ["On their own: Hills", "Gulf: Coast"]
+
+    tab.drag(card("Hills", "On their own"), cards_in("Gulf"))
+    expect tab.texts(css(".summary .figure")) == ["$24,000", "$24,000", "$0"]
+  })
+}
+
+test "a drag moves a district out of that card's group alone" {
+  play(() => {
+    year = shore()
+    tab = year.officer.open_tab("/years/2028/groups")
+    tab.resize(1600, 900)
+    tab.drag(card("Bay", "West"), cards_in("East"))
+    expect year.bars() == ["East 20", "Middle 15", "West 10"]
+      and shown_order(year.officer).order.units == 27
+    tab.drag(card("Bay", "Middle"), cards_in("East"))
+    expect year.bars() == ["East 20", "West 10", "Middle 9"]
+    expect zones(tab) == ["On their own: ", "West: Ash", "Middle: Cove", "East: Bay, Cove, Dune"]
+
+    tab.drag(card("Cove", "East"), cards_in("On their own"))
+    tab.drag(card("Ash", "West"), cards_in("On their own"))
+    expect zones(tab) == ["On their own: Ash", "West: ", "Middle: Cove", "East: Bay, Dune"]
+    expect year.bars() == ["East 11", "Ash 10", "Middle 9"]
+  })
+}
+
+test "the keyboard drags a card, and keeps its place" {
+  play(() => {
+    year = shore()
+    year.regroup(year.bay, from: year.west, to: year.east)
+    tab = year.officer.open_tab("/years/2028/groups")
+    tab.press_in("Move Dune", "space")
+    for key in ["left", "left", "space"] { tab.press(key) }
+    expect tab.is_focused(menu("Dune", "West"))
+    tab.reload()
+    expect zones(tab)
+      == ["On their own: ", "West: Ash, Dune", "Middle: Bay, Cove", "East: Bay, Cove"]
+
+    tab.press_in("Move Ash", "space")
+    for key in ["left", "space"] { tab.press(key) }
+    expect tab.is_focused(menu("Ash", "On their own"))
+  })
 }
 
 // ## Where it's let go
@@ -66,10 +119,10 @@ test "a card that's let go on a group's name joins that group" {
     pointer.move_to_name(tab, group)
     pointer.let_go(tab)
     if group == "East" {
-      expect columns(tab)[1..] == ["West: Bay", "Middle: Bay, Cove", "East: Ash, Cove, Dune"]
+      expect zones(tab)[1..] == ["West: Bay", "Middle: Bay, Cove", "East: Ash, Cove, Dune"]
       expect total(tab) == ["$62,000", "31 transformers"]
     } else {
-      expect columns(tab)[1..] == ["West: Bay", "Middle: Ash, Bay, Cove", "East: Cove, Dune"]
+      expect zones(tab)[1..] == ["West: Bay", "Middle: Ash, Bay, Cove", "East: Cove, Dune"]
       expect total(tab) == ["$64,000", "32 transformers"]
     }
   })
@@ -84,13 +137,13 @@ test "a card that's let go outside every box stays, and one on \"On their own\" 
       pointer.lift(tab, card("Ash", "West"))
       pointer.move(tab, target, x, 20.0)
       pointer.let_go(tab)
-      expect columns(tab)[1] == "West: Ash, Bay" and total(tab) == ["$46,000", "23 transformers"]
+      expect zones(tab)[1] == "West: Ash, Bay" and total(tab) == ["$46,000", "23 transformers"]
     }
 
     pointer.lift(tab, card("Ash", "West"))
     pointer.move(tab, heading("On their own"))
     pointer.let_go(tab)
-    expect columns(tab)[0] == "On their own: Ash" and total(tab) == ["$44,000", "22 transformers"]
+    expect zones(tab)[0] == "On their own: Ash" and total(tab) == ["$44,000", "22 transformers"]
   })
 }
 
@@ -189,7 +242,7 @@ test "a card is dragged by its handle at once, and not from its open menu" {
     year = shore()
     tab = year.officer.open_tab("/years/2028/groups")
     tab.click("Choose groups for Ash")
-    pointer.lift(tab, css("[role=menuitemcheckbox]", text: "Middle"))
+    pointer.lift(tab, choice("Middle"))
     pointer.move(tab, heading("East"))
     pointer.let_go(tab)
     expect groups_of_ash(year) == [year.west]
@@ -229,7 +282,7 @@ test "a card that's held over a group which is removed stays, and the officer is
     remove_group(year.officer, year.east)
     expect becomes_true(5s, () => not tab.is_visible(heading("East")))
     tab.press("space")
-    expect columns(tab)[1..] == ["West: Ash, Bay", "Middle: Bay, Cove", "North: ", "South: "]
+    expect zones(tab)[1..] == ["West: Ash, Bay", "Middle: Bay, Cove", "North: ", "South: "]
     expect total(tab) == ["$46,000", "23 transformers"]
     expect tab.has_text(css(".toast"), "Ash wasn't moved, since East has been removed.")
   })
@@ -243,7 +296,7 @@ test "a card that's held over a group lands there, though another is removed" {
     remove_group(year.officer, year.middle)
     expect becomes_true(5s, () => not tab.is_visible(heading("Middle")))
     tab.press("space")
-    expect columns(tab)[1..] == ["West: Bay", "East: Ash, Cove, Dune", "North: ", "South: "]
+    expect zones(tab)[1..] == ["West: Bay", "East: Ash, Cove, Dune", "North: ", "South: "]
     expect total(tab) == ["$62,000", "31 transformers"]
   })
 }
@@ -253,7 +306,7 @@ type Meanwhile = remove_own | remove_between | remove_chosen | remove_later | ad
 
 // Waits until the tab has drawn it.
 fn Meanwhile.happen(self, year: Shore, north: Text, tab: BrowserTab) {
-  before = columns(tab)
+  before = zones(tab)
   match self {
     :remove_own => remove_group(year.officer, year.west)
     :remove_between => remove_group(year.officer, year.middle)
@@ -265,7 +318,7 @@ fn Meanwhile.happen(self, year: Shore, north: Text, tab: BrowserTab) {
     }
   }
 
-  expect becomes_true(5s, () => columns(tab) != before)
+  expect becomes_true(5s, () => zones(tab) != before)
 }
 
 // Whatever happened meanwhile, Ash is in East, or nothing was saved and the officer is told.

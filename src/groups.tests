@@ -1,6 +1,7 @@
 import tasks
-import test_tabs { BrowserTab, css }
+import test_tabs { css }
 import server/scenarios { stored_rows, TestClient, wait }
+import ./board { adds, card, cards_in, choice, menu, total, zones }
 import ./districts { add_district }
 import ./helpers { table_rows }
 import ./main { play }
@@ -30,14 +31,7 @@ pub fn remove_group(officer: TestClient, id: Text, year: Int = 2028) {
   officer.send(Server.groups.remove(year, Seen.of(group), Seen.of(left_alone)))
 }
 
-pub fn columns(tab: BrowserTab) -> List<Text> {
-  names = tab.texts(css(".zone h2"))
-  List.filled_by(names.size, i => {
-    "{names[i]}: {tab.texts(css(".zone:nth-of-type({i + 1}) .district strong")).join(", ")}"
-  })
-}
-
-test "an officer groups districts by dragging and by menu, and breaks the group up" with test_tabs {
+test "an officer groups districts by menu, and breaks the group up" with test_tabs {
   play(() => {
     Utility { officer, ann, bo } = small_utility()
     cy = engineer("cy", add_district(officer, "Bay"))
@@ -51,14 +45,17 @@ test "an officer groups districts by dragging and by menu, and breaks the group 
     expect tab.texts(css(".summary .figure")) == ["$14,000", "$24,000", "$10,000"]
     tab.type("New group", "Gulf")
     tab.click("Add group")
-    tab.drag(css("strong", text: "Coast"), css("ul[aria-label=Gulf]"))
-    tab.click("Choose groups for Bay")
-    tab.click(css("[role=menuitemcheckbox]", text: "Gulf"))
+    for district in ["Coast", "Bay"] {
+      tab.click(menu(district, "On their own"))
+      tab.click(choice("Gulf"))
+    }
+
     tab.reload()
-    expect columns(tab) == ["On their own: Hills", "Gulf: Bay, Coast"]
+    expect zones(tab) == ["On their own: Hills", "Gulf: Bay, Coast"]
     expect tab.is_visible("2 districts, 8 spares")
 
-    tab.drag(css("strong", text: "Hills"), css("ul[aria-label=Gulf]"))
+    tab.click(menu("Hills", "On their own"))
+    tab.click(choice("Gulf"))
     expect tab.texts(css(".summary .figure")) == ["$24,000", "$24,000", "$0"]
 
     tab.click("Rename Gulf")
@@ -67,7 +64,7 @@ test "an officer groups districts by dragging and by menu, and breaks the group 
     tab.click("Remove Hurricanes")
     expect tab.has_text(css("dialog"), "These will be left on their own: Bay, Coast, Hills.")
     tab.click("Remove")
-    expect columns(tab) == ["On their own: Bay, Coast, Hills"]
+    expect zones(tab) == ["On their own: Bay, Coast, Hills"]
   })
 }
 
@@ -106,24 +103,10 @@ test "moves that are made at once are all kept" {
 
 // ## Several groups
 
-pub fn card(district: Str, group: Str) -> Text {
-  css("ul[aria-label='{group}'] strong", text: district)
-}
-
-fn column(group: Str) -> Text { css("ul[aria-label='{group}']") }
-
-fn menu(district: Str, group: Str) -> Text {
-  css("ul[aria-label='{group}'] [aria-label='Choose groups for {district}']")
-}
-
-fn adds(tab: BrowserTab) -> List<Text> { tab.texts(css(".adds strong")) }
-
-fn choice(group: Str) -> Text { css("[role=menuitemcheckbox]", text: group) }
-
 test "a district has a card in each of its groups, and counts in each" with test_tabs {
   play(() => {
     tab = shore().officer.open_tab("/years/2028/groups")
-    expect columns(tab)
+    expect zones(tab)
       == ["On their own: ", "West: Ash, Bay", "Middle: Bay, Cove", "East: Cove, Dune"]
     expect tab.texts(css(".also"))
       == ["Also in Middle", "Also in West", "Also in East", "Also in Middle"]
@@ -148,7 +131,7 @@ test "a card's menu adds its district to a group, and takes it out of one" with 
       if is_by_touch { tab.tap(target) } else { tab.click(target) }
     }
 
-    expect tab.texts(css(".summary dd"))[..2] == ["$64,000", "32 transformers"]
+    expect total(tab) == ["$64,000", "32 transformers"]
     expect adds(tab) == ["$0", "$18,000", "$0"]
     before = stored_rows("plans")
     year.regroup(year.ash, to: year.middle)
@@ -157,50 +140,23 @@ test "a card's menu adds its district to a group, and takes it out of one" with 
     expect stored_rows("plans") == before
 
     if is_by_touch { tab.tap(choice("West")) } else { tab.click(choice("West")) }
-    expect columns(tab)
+    expect zones(tab)
       == ["On their own: ", "West: Bay", "Middle: Ash, Bay, Cove", "East: Cove, Dune"]
     expect shown_order(year.officer).order.units == 32 and adds(tab) == ["$0", "$22,000", "$0"]
   })
 }
 
-test "the keyboard adds, takes out and drags, and keeps its place" with test_tabs {
+test "the keyboard adds and takes out, and keeps its place" with test_tabs {
   play(() => {
     tab = shore().officer.open_tab("/years/2028/groups")
     tab.press_in(menu("Bay", "West"), "enter")
     for key in ["end", "enter"] { tab.press(key) }
-    expect tab.has_text(column("West"), "Also in Middle, East")
+    expect tab.has_text(cards_in("West"), "Also in Middle, East")
     for key in ["home", "enter"] { tab.press(key) }
     expect tab.texts(css(".zone:focus h2")) == ["West"]
-
-    tab.press_in("Move Dune", "space")
-    for key in ["left", "left", "space"] { tab.press(key) }
-    expect tab.is_focused(menu("Dune", "West"))
     tab.reload()
-    expect columns(tab)
-      == ["On their own: ", "West: Ash, Dune", "Middle: Bay, Cove", "East: Bay, Cove"]
-
-    tab.press_in("Move Ash", "space")
-    for key in ["left", "space"] { tab.press(key) }
-    expect tab.is_focused(menu("Ash", "On their own"))
-  })
-}
-
-test "a drag moves a district out of that card's group alone" with test_tabs {
-  play(() => {
-    year = shore()
-    tab = year.officer.open_tab("/years/2028/groups")
-    tab.resize(1600, 900)
-    tab.drag(card("Bay", "West"), column("East"))
-    expect year.bars() == ["East 20", "Middle 15", "West 10"]
-      and shown_order(year.officer).order.units == 27
-    tab.drag(card("Bay", "Middle"), column("East"))
-    expect year.bars() == ["East 20", "West 10", "Middle 9"]
-    expect columns(tab) == ["On their own: ", "West: Ash", "Middle: Cove", "East: Bay, Cove, Dune"]
-
-    tab.drag(card("Cove", "East"), column("On their own"))
-    tab.drag(card("Ash", "West"), column("On their own"))
-    expect columns(tab) == ["On their own: Ash", "West: ", "Middle: Cove", "East: Bay, Dune"]
-    expect year.bars() == ["East 11", "Ash 10", "Middle 9"]
+    expect zones(tab)
+      == ["On their own: ", "West: Ash", "Middle: Bay, Cove", "East: Bay, Cove, Dune"]
   })
 }
 
@@ -252,11 +208,11 @@ test "changes that are on their way all show, and keep a group that a colleague 
     tab.click(menu("Ash", "West"))
     tab.click(choice("Middle"))
     tab.click(choice("West"))
-    expect columns(tab)[1..3] == ["West: Bay", "Middle: Ash, Bay, Cove"]
+    expect zones(tab)[1..3] == ["West: Bay", "Middle: Ash, Bay, Cove"]
 
     tab.set_network(:ok)
     wait(20s)
-    expect columns(tab)[1..] == ["West: Bay", "Middle: Ash, Bay, Cove", "East: Ash, Cove, Dune"]
+    expect zones(tab)[1..] == ["West: Bay", "Middle: Ash, Bay, Cove", "East: Ash, Cove, Dune"]
   })
 }
 
@@ -323,13 +279,13 @@ test "removing a group names those that it leaves on their own, and the rest kee
     expect tab.is_visible("Ash will be left on its own. The reserve may shrink.")
     tab.click("Remove")
     expect year.bars() == ["Middle 15", "East 14", "Ash 10"]
-    expect tab.texts(css(".summary dd"))[..2] == ["$44,000", "22 transformers"]
+    expect total(tab) == ["$44,000", "22 transformers"]
 
     // Their own change doesn't stop the next.
     tab.click("Remove Middle")
     expect tab.is_visible("Bay will be left on its own. The reserve may shrink.")
     tab.click("Remove")
-    expect columns(tab) == ["On their own: Ash, Bay", "East: Cove, Dune"]
+    expect zones(tab) == ["On their own: Ash, Bay", "East: Cove, Dune"]
   })
 }
 
@@ -342,12 +298,12 @@ test "a group isn't removed if that would leave someone on their own who wasn't 
     year.regroup(year.bay, from: year.middle)
     wait(2s)
     tab.click("Remove")
-    expect columns(tab)[1] == "West: Ash, Bay"
+    expect zones(tab)[1] == "West: Ash, Bay"
 
     tab.click("Remove West")
     expect tab.has_text(css("dialog"), "These will be left on their own: Ash, Bay.")
     tab.click("Remove")
-    expect columns(tab)[0] == "On their own: Ash, Bay"
+    expect zones(tab)[0] == "On their own: Ash, Bay"
   })
 }
 
@@ -363,7 +319,7 @@ test "removing a district takes it out of every group" with test_tabs {
     tab.click("Remove Eddy")
     tab.click("Remove")
     tab.click("Groups")
-    expect columns(tab)
+    expect zones(tab)
       == ["On their own: ", "West: Ash, Bay", "Middle: Bay, Cove", "East: Cove, Dune"]
   })
 }

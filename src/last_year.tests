@@ -7,11 +7,12 @@ import ./main { play }
 import ./orders { finish_order }
 import ./review { accept_from, return_to }
 import ./sizes { add_size, remove_size, Supply }
-import ./utility { district_with_request, Engineer, engineer }
-import ./years { start_next_year, started }
+import ./utility { district_with_request, Engineer, engineer, small_utility, Utility }
+import ./years { finished_year, start_next_year, started }
 import ./requests
 import ./people
 import ./districts
+import ./worksheet
 
 with scenarios
 
@@ -62,6 +63,47 @@ fn expect_ashs_request(tab: BrowserTab) {
     "50 kVA pole-mount Last year: 2 planned, 3 spares | 2 | 3",
   ]
   expect totals(tab) == ["7", "Last year: 6", "21", "Last year: 13"]
+}
+
+// ## The form
+
+test "an engineer starts the next year blank and sealed, beside last year's figures"
+    with test_tabs {
+  play(() => {
+    Utility { officer, ann, bo } = finished_year()
+    start_next_year(officer)
+    tab = ann.client.open_tab("/")
+    expect tab.texts(css(".size-name small"))
+      == ["Last year: 4 planned, 6 spares", "Last year: 0 planned, 1 spare"]
+    expect tab.value("Spares 25 kVA pole-mount") == "0"
+    expect ann.client.send(Server.requests.list(2029)) is none
+    expect ann.client.send(Server.requests.list(2028)) is not none
+    expect bo.client.send(Server.requests.list(2028)) is none
+  })
+}
+
+test "a size that's removed and listed again still has last year's figures" {
+  play(() => {
+    Utility { officer, ann, .. } = finished_year()
+    start_next_year(officer)
+    small = copy officer.send(Server.sizes.list(2029))[0]
+    officer.send(Server.sizes.remove(2029, Seen.of(small)))
+    _ = officer.send(Server.sizes.add(2029, Rating { kva: 25, mounting: :pole }, small.supply))
+    last_year = ann.client.send(Server.worksheet.open(2029))?.sizes[0].last_year
+    expect last_year?.planned == 4 and last_year?.spares == 6
+  })
+}
+
+test "figures that were returned aren't offered as last year's" {
+  play(() => {
+    Utility { officer, ann, .. } = small_utility()
+    ann.hand_in([(4, 600)])
+    return_to(officer, ann)
+    finish_order(officer)
+    start_next_year(officer)
+    expect ann.client.send(Server.worksheet.open(2029))?.sizes.all(size => size.last_year is none)
+      == true
+  })
 }
 
 // ## A request

@@ -1,17 +1,14 @@
 import calls { Seen }
 import test_tabs { css }
 import server/scenarios { TestClient, wait }
-import ../share/transformers { Rating }
 import ./account { joined, signed_in }
 import ./groups { add_group }
 import ./helpers { day, table_rows }
 import ./main { play }
 import ./orders { finish_order, shown_order }
-import ./review { accept_from, return_to }
+import ./review { accept_from }
 import ./sizes { change_supply }
 import ./utility { small_utility, Utility }
-import ./requests
-import ./worksheet
 
 with scenarios
 
@@ -76,7 +73,7 @@ test "a due date can't be moved into the past, or by an engineer" {
 // ## The next year
 
 // Ann's request for 2028 is accepted, Bo hands in none, and the order is final.
-fn finished_year() -> Utility {
+pub fn finished_year() -> Utility {
   utility = small_utility()
   _ = add_group(utility.officer, "Gulf", [utility.ann.district_id])
   utility.ann.hand_in([(4, 6), (0, 1)])
@@ -104,45 +101,6 @@ test "the next year keeps the set-up but not the stock, and the old order stays"
     tab.click("Order")
     expect table_rows(tab)[0] == "25 kVA pole-mount | 4 | 6 | 3 | 7 | $14,000 | 7 | $0"
     expect not tab.is_visible("Reopen")
-  })
-}
-
-test "an engineer starts the next year blank and sealed, beside last year's figures"
-    with test_tabs {
-  play(() => {
-    Utility { officer, ann, bo } = finished_year()
-    start_next_year(officer)
-    tab = ann.client.open_tab("/")
-    expect tab.texts(css(".size-name small"))
-      == ["Last year: 4 planned, 6 spares", "Last year: 0 planned, 1 spare"]
-    expect tab.value("Spares 25 kVA pole-mount") == "0"
-    expect ann.client.send(Server.requests.list(2029)) is none
-    expect ann.client.send(Server.requests.list(2028)) is not none
-    expect bo.client.send(Server.requests.list(2028)) is none
-  })
-}
-
-test "a size that's removed and listed again still has last year's figures" {
-  play(() => {
-    Utility { officer, ann, .. } = finished_year()
-    start_next_year(officer)
-    small = copy officer.send(Server.sizes.list(2029))[0]
-    officer.send(Server.sizes.remove(2029, Seen.of(small)))
-    _ = officer.send(Server.sizes.add(2029, Rating { kva: 25, mounting: :pole }, small.supply))
-    last_year = ann.client.send(Server.worksheet.open(2029))?.sizes[0].last_year
-    expect last_year?.planned == 4 and last_year?.spares == 6
-  })
-}
-
-test "figures that were returned aren't offered as last year's" {
-  play(() => {
-    Utility { officer, ann, .. } = small_utility()
-    ann.hand_in([(4, 600)])
-    return_to(officer, ann)
-    finish_order(officer)
-    start_next_year(officer)
-    expect ann.client.send(Server.worksheet.open(2029))?.sizes.all(size => size.last_year is none)
-      == true
   })
 }
 
