@@ -80,3 +80,17 @@ test "every decision is stopped once by a change, even if its button was gone fo
     expect stored_rows() != before
   })
 }
+
+test "a removal's confirmation closes if the order is made final, and the officer is told"
+    with scenarios, test_tabs {
+  play(() => {
+    decision = each(Decision.remove_size, :remove_district, :remove_group)
+    officer = small_utility().officer
+    _ = add_group(officer, "Gulf", [])
+    tab = invited("olga", :officer).0.open_tab("/years/2028/{decision.screen}")
+    tab.click(decision.button)
+    meanwhile(() => finish_order(officer))
+    expect not tab.is_visible("Cancel")
+    expect tab.is_visible("This page changed before you could answer “{decision.button}?”")
+  })
+}

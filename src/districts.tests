@@ -1,7 +1,10 @@
-import test_tabs
-import server/scenarios { TestClient }
+import test_tabs { BrowserTab }
+import server/scenarios { becomes_true, TestClient }
 import ./helpers { table_rows }
 import ./main { play }
+import ./people
+import ./shore { shore }
+import ./utility { engineer }
 import ./years { started }
 
 with scenarios
@@ -27,6 +30,29 @@ test "an officer adds, renames and removes districts" with test_tabs {
     tab.click("Remove")
     expect table_rows(tab) == ["Bay | No engineer yet", "coast | No engineer yet"]
   })
+}
+
+test "a district that's removed and added again starts with a blank form" with test_tabs {
+  play(() => {
+    officer = shore().officer
+    author = engineer("elm", add_district(officer, "Elm"))
+    author.save(author.fill_in([(4, 6)], note: "For the harbor."))
+    field = author.client.open_tab("/years/2028/ours")
+    expect form_values(field) == ["4", "6", "For the harbor."]
+
+    office = officer.open_tab("/years/2028/districts")
+    office.click("Remove Elm")
+    office.click("Remove")
+    expect becomes_true(5s, () => field.is_visible("You have no district for 2028"))
+
+    officer.send(Server.people.set_district(author.user_id, add_district(officer, "Elm")))
+    expect becomes_true(5s, () => field.is_visible("Elm's request for 2028"))
+    expect form_values(field) == ["0", "0", ""]
+  })
+}
+
+fn form_values(tab: BrowserTab) -> List<Text> {
+  ["Planned 25 kVA pole-mount", "Spares 25 kVA pole-mount", "Note"].map(label => tab.value(label))
 }
 
 test "two districts can't have the same name, though one can change its capitals" {

@@ -4,7 +4,8 @@ import server/scenarios { becomes_true, stored_rows, wait }
 import ./board { card, cards_in, choice, heading, menu, total, zone, zones }
 import ./groups { add_group, remove_group }
 import ./main { play }
-import ./orders { shown_order }
+import ./orders { finish_order, shown_order }
+import ./people { invited }
 import ./shore { Shore, shore }
 import ./utility { small_utility, Utility }
 
@@ -104,6 +105,18 @@ test "the keyboard drags a card, and keeps its place" {
     tab.press_in("Move Ash", "space")
     for key in ["left", "space"] { tab.press(key) }
     expect tab.is_focused(menu("Ash", "On their own"))
+  })
+}
+
+test "the arrows stop at the first box and at the last" {
+  play(() => {
+    (key, last, cost) = each(("right", "East", "$62,000"), ("left", "On their own", "$44,000"))
+    tab = shore().officer.open_tab("/years/2028/groups")
+    tab.press_in("Move Ash", "space")
+    for _ in 0..5 { tab.press(key) }
+    expect tab.texts(css(".chosen h2")) == [last]
+    tab.press("space")
+    expect total(tab)[0] == cost
   })
 }
 
@@ -298,6 +311,22 @@ test "a card that's held over a group lands there, though another is removed" {
     tab.press("space")
     expect zones(tab)[1..] == ["West: Bay", "East: Ash, Cove, Dune", "North: ", "South: "]
     expect total(tab) == ["$62,000", "31 transformers"]
+  })
+}
+
+test "a card that's held as the order is made final is put back, and the officer is told" {
+  play(() => {
+    year = shore()
+    tab = year.officer.open_tab("/years/2028/groups")
+    lift_over_east(tab)
+    expect tab.texts(css(".chosen h2")) == ["East"] and tab.count(css(".held")) == 1
+    finish_order(invited("olga", :officer).0)
+    expect becomes_true(5s, () => tab.count(css(".toast"), showing: "Ash wasn't moved") == 1)
+    expect tab.count(css(".chosen, .dragged, .held")) == 0
+
+    tab.press("space")
+    expect zones(tab)[1] == "West: Ash, Bay" and groups_of_ash(year) == [year.west]
+    expect shown_order(year.officer).order.cost == 46_000
   })
 }
 

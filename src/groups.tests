@@ -101,6 +101,17 @@ test "moves that are made at once are all kept" {
   })
 }
 
+test "a year has room for two hundred groups" {
+  set_time_limit(2m)
+  play(() => {
+    officer = shore().officer
+    for number in 4..=200 { _ = add_group(officer, "Track {number}", []) }
+    expect add_group(officer, "One more", []) fails e
+      and e.message == "A year can have 200 groups at most."
+    expect shown_order(officer).order.cost == 46_000
+  })
+}
+
 // ## Several groups
 
 test "a district has a card in each of its groups, and counts in each" with test_tabs {

@@ -3,6 +3,7 @@ import tasks
 import test_tabs { css }
 import server/scenarios { becomes_true, kill, start, TestClient, wait }
 import ../share/transformers { Kva }
+import ./board { adds }
 import ./districts { add_district }
 import ./groups { add_group, remove_group }
 import ./helpers { table_rows }
@@ -114,6 +115,17 @@ test "the order is empty until a request is accepted, and sealed until yours is 
   })
 }
 
+test "if a price has cents, so does every amount on Order and on Groups" with test_tabs {
+  play(() => {
+    officer = shore().officer
+    change_supply(officer, price: 2000.50)
+    tab = officer.open_tab("/years/2028/order")
+    expect tab.texts(css(".summary .figure")) == ["$46,011.50", "$74,018.50", "$28,007.00"]
+    tab.click("Groups")
+    expect adds(tab) == ["$2,000.50", "$0.00", "$0.00"]
+  })
+}
+
 test "a chart has the six neediest, and counts the rest" with test_tabs {
   play(() => {
     officer = small_utility().officer
@@ -174,6 +186,23 @@ test "an officer makes the order final, which locks every screen, and reopens it
     tab.click("Reopen")
     tab.click("Reopen it")
     expect becomes_true(5s, () => latecomer.is_visible("Hand in"))
+  })
+}
+
+test "anyone who sees a final order can download it, but only an officer is offered more"
+    with test_tabs {
+  play(() => {
+    year = shore()
+    finish_order(year.officer)
+    (reader, is_officer) = each((copy year.officer, true), (copy year.ash.client, false))
+    tab = reader.open_tab("/years/2028/order")
+    tab.click("Export")
+    tab.click("Download as CSV")
+    [file] = tab.downloads() else never
+    expect file.name == "transformers-2028-final.csv"
+    expect file.text().replace("\"", "").lines()[1..]
+      == ["25 kVA pole-mount,10,16,3,23,2000.00,46000.00,37,28000.00"]
+    expect tab.is_visible("Reopen") == is_officer and tab.is_visible("Plan 2029") == is_officer
   })
 }
 

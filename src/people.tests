@@ -7,8 +7,10 @@ import ./main { play }
 import ./people
 import ./reset
 import ./roles { Role }
+import ./shore { shore }
 import ./utility { small_utility, Utility }
 import ./years { started }
+import ./worksheet
 
 // Returns someone whom the admin has invited, and their account's id.
 pub fn invited(name: Str, role: Role = :engineer, district_id: Text? = none) -> (TestClient, Text) {
@@ -88,6 +90,29 @@ test "an officer gives districts to an invitee and to someone who joined"
     tab.click(test_tabs.role(:option, "No district"))
     tab.click("Districts")
     expect table_rows(tab) == ["Coast | No engineer yet", "Hills | bo"]
+  })
+}
+
+test "an invitation that's withdrawn leaves every screen, ends its link and frees its address"
+    with scenarios, test_tabs {
+  play(() => {
+    (dune, (olga, _)) = (shore().dune, invited("olga", :officer))
+    since = checkpoint()
+    olga.send(Server.people.invite("Eve", "eve@example.com", :engineer, dune.district_id))
+    code = mailed_code("eve", since)
+    tab = olga.open_tab("/years/2028/districts")
+    expect table_rows(tab)[3] == "Dune | dune, Eve"
+
+    tab.click(test_tabs.css("nav a", text: "People"))
+    tab.click("Change eve@example.com")
+    tab.click("Withdraw invitation")
+    expect not tab.screen().contains("eve@example.com")
+    tab.click("Districts")
+    expect table_rows(tab)[3] == "Dune | dune"
+    expect anonymous().send(Server.reset.set_password(code, "a-password")) fails _
+
+    (eve, _) = invited("eve", district_id: dune.district_id)
+    expect eve.send(Server.worksheet.open(2028))?.district == "Dune"
   })
 }
 

@@ -4,6 +4,7 @@ import ./districts { add_district }
 import ./helpers { table_rows }
 import ./main { play }
 import ./review { accept_from, return_to }
+import ./sizes { remove_size }
 import ./utility { engineer, small_utility, Utility }
 import ./years { started }
 
@@ -30,6 +31,19 @@ test "an officer sees what has been handed in, and no drafts" with test_tabs {
     tab.click("Back to the list")
     tab.click("Hills")
     expect tab.is_visible("Nothing has been handed in")
+  })
+}
+
+test "a size that's removed drops out of a returned request's totals" with test_tabs {
+  play(() => {
+    Utility { officer, ann, .. } = small_utility()
+    ann.hand_in([(4, 6), (1, 2)])
+    return_to(officer, ann)
+    remove_size(officer, at: 0)
+    tab = officer.open_tab("/")
+    expect table_rows(tab)[0] == "Coast | Returned | Mar 1, 2027 | 1 | 2"
+    tab.click("Coast")
+    expect tab.texts(css(".totals dd")) == ["1", "2"]
   })
 }
 

@@ -8,8 +8,8 @@ import ./main { play }
 import ./sizes { add_size, remove_size }
 import ./utility { Engineer, engineer, small_utility, Utility }
 import ./people
-import ./districts
-import ./years { move_due }
+import ./districts { add_district }
+import ./years { move_due, started }
 
 with scenarios
 
@@ -129,6 +129,18 @@ test "someone with no district is told how to get one" with test_tabs {
   play(() => {
     _ = small_utility()
     expect joined("cy").open_tab("/").is_visible("You have no district for 2028")
+  })
+}
+
+test "there's no form until a size is listed, and then it comes with no reload" with test_tabs {
+  play(() => {
+    officer = started()
+    tab = engineer("ann", add_district(officer, "Coast")).client.open_tab("/")
+    expect tab.is_visible("There's nothing to ask for yet") and not tab.is_visible("Hand in")
+    _ = add_size(officer, 25, 2000)
+    expect becomes_true(5s, () => tab.is_visible("Hand in"))
+    expect tab.value("Planned 25 kVA pole-mount") == "0"
+      and tab.value("Spares 25 kVA pole-mount") == "0"
   })
 }
 
