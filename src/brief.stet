@@ -1,7 +1,7 @@
 // What the brief says that a year's order is, for the claims on `order_sheet.work_out` and
 // `orders.show`. This calls none of the code that works it out, whose mistakes it would then share.
 import ./invariants { is_valid }
-import ./order_sheet { Basis, Order, OrderLine }
+import ./order_sheet { Basis, Order, OrderLine, Share }
 import ./plan { District, Group, Plan, TransformerSize }
 import ./request { Line, Needs, Request }
 import ./rules { inside }
@@ -10,20 +10,28 @@ import ./state { State }
 // ## Which requests count
 
 // What a district brings to the order: its needs if its request counts, and otherwise nothing.
-pub spec fn share(district: District, request: Request?, basis: Basis) -> [(District, Needs)] {
-  if request is some(it) and is_counted(it, basis) { [(district, it.needs)] } else { [] }
+spec fn share(district: District, request: Request?, basis: Basis) -> [Share] {
+  if request is some(it) and is_counted(it, basis) {
+    [Share { district, needs: it.needs }]
+  } else {
+    []
+  }
 }
 
 spec fn is_counted(request: Request, basis: Basis) -> Bool {
   request.status is :accepted or (request.status is :handed_in and basis is :preview)
 }
 
-pub spec fn saved_shares(
-  db: State,
-  year: Int,
+// `requests` is by district id.
+pub spec fn shares_of(
   districts: [District],
+  requests: Map<Text, Request>,
   basis: Basis,
-) -> [(District, Needs)] {
+) -> [Share] {
+  districts.flat_map(district => share(district, requests.get(district.id), basis))
+}
+
+pub spec fn saved_shares(db: State, year: Int, districts: [District], basis: Basis) -> [Share] {
   districts.flat_map(
     district => share(district, inside(db.requests.row((year, district.id))), basis)
   )
@@ -37,7 +45,7 @@ spec fn should_count(db: State, year: Int, district_id: Text, basis: Basis) -> B
 pub proof fn each_request_counts_once(db: State, year: Int, district_id: Text, basis: Basis) {
   require is_valid(db)
   claim if db.plans.row(year) is some(plan) {
-    saved_shares(db, year, plan.districts, basis).count(it => it.0.id == district_id)
+    saved_shares(db, year, plan.districts, basis).count(it => it.district.id == district_id)
       == if should_count(db, year, district_id, basis) { 1 } else { 0 }
   }
 
@@ -56,7 +64,7 @@ proof fn counts_once_if_listed(
   require districts.all_distinct(it => it.id)
 
   spec is_listed = any district in districts { district.id == district_id }
-  claim saved_shares(db, year, districts, basis).count(it => it.0.id == district_id)
+  claim saved_shares(db, year, districts, basis).count(it => it.district.id == district_id)
     == if should_count(db, year, district_id, basis) and is_listed { 1 } else { 0 }
 
   if districts.size > 0 {
@@ -66,7 +74,7 @@ proof fn counts_once_if_listed(
 
 // ## What they add up to
 
-pub spec fn is_order_for(order: Order, plan: Plan, shares: [(District, Needs)]) -> Bool {
+pub spec fn is_order_for(order: Order, plan: Plan, shares: [Share]) -> Bool {
   order.counted_districts == shares.size
     and has_right_totals(order)
     and order.lines.size == plan.sizes.size
@@ -77,14 +85,14 @@ pub spec fn is_line_for(
   line: OrderLine,
   size: TransformerSize,
   groups: [Group],
-  shares: [(District, Needs)],
+  shares: [Share],
 ) -> Bool {
   units = line.units
   line.size_id == size.id
     and line.price == size.price
     and line.stock == size.stock
-    and units.planned == shares.sum(it => planned(it.1, size))
-    and units.spares == shares.sum(it => spares(it.1, size))
+    and units.planned == shares.sum(it => planned(it.needs, size))
+    and units.spares == shares.sum(it => spares(it.needs, size))
     and is_largest_storm(units.reserve, size, groups, shares)
     and units.order == max(0, units.planned + units.reserve - size.stock)
     and units.separate == max(0, units.planned + units.spares - size.stock)
@@ -106,24 +114,26 @@ spec fn is_largest_storm(
   reserve: Int,
   size: TransformerSize,
   groups: [Group],
-  shares: [(District, Needs)],
+  shares: [Share],
 ) -> Bool {
   covers_all = reserve >= 0
     and (every group in groups { storm_spares(group.id, size, shares) <= reserve })
-    and (every it in shares { it.0.group_ids.size > 0 or spares(it.1, size) <= reserve })
+    and (every it in shares {
+      it.district.group_ids.size > 0 or spares(it.needs, size) <= reserve
+    })
+
   is_needed = reserve == 0
     or (any group in groups { storm_spares(group.id, size, shares) == reserve })
-    or (any it in shares { it.0.group_ids.size == 0 and spares(it.1, size) == reserve })
+    or (any it in shares {
+      it.district.group_ids.size == 0 and spares(it.needs, size) == reserve
+    })
+
   covers_all and is_needed
 }
 
 // A district's spares count in full in each of its groups.
-pub spec fn storm_spares(
-  group_id: Text,
-  size: TransformerSize,
-  shares: [(District, Needs)],
-) -> Int {
-  shares.sum(it => if it.0.group_ids.has(group_id) { spares(it.1, size) } else { 0 })
+pub spec fn storm_spares(group_id: Text, size: TransformerSize, shares: [Share]) -> Int {
+  shares.sum(it => if it.district.group_ids.has(group_id) { spares(it.needs, size) } else { 0 })
 }
 
 pub spec fn planned(needs: Needs, size: TransformerSize) -> Int {
@@ -146,12 +156,12 @@ pub proof fn covers_any_storm_and_no_more(
   plan: Plan,
   size: TransformerSize,
   line: OrderLine,
-  shares: [(District, Needs)],
+  shares: [Share],
 ) {
   require is_valid(db) and identical(db.plans.row(year), some(plan))
   require is_line_for(line, size, plan.groups, shares)
 
-  spec for_storms = size.stock + line.units.order - shares.sum(it => planned(it.1, size))
+  spec for_storms = size.stock + line.units.order - shares.sum(it => planned(it.needs, size))
   claim every district in plan.districts {
     every id in district.group_ids { for_storms >= storm_spares(id, size, shares) }
   }
@@ -160,7 +170,7 @@ pub proof fn covers_any_storm_and_no_more(
     or for_storms == 0
     or (any group in plan.groups { for_storms == storm_spares(group.id, size, shares) })
     or (any it in shares {
-      it.0.group_ids.size == 0 and for_storms == spares(it.1, size)
+      it.district.group_ids.size == 0 and for_storms == spares(it.needs, size)
     })
 }
 
@@ -188,10 +198,10 @@ pub proof fn no_accepted_need_drops_out(
   district_at = plan.districts.find_where(it => it.id == district_id) else return
   size_at = plan.sizes.find_where(it => it.id == asked.size_id) else return
   (district, size) = (plan.districts[district_at], plan.sizes[size_at])
-  prove shares.has((district, request.needs))
+  prove shares.has(Share { district, needs: request.needs })
   prove planned(request.needs, size) == asked.planned
     and spares(request.needs, size) == asked.spares
-  share_at = shares.find((district, request.needs)) else return
+  share_at = shares.find(Share { district, needs: request.needs }) else return
   covers_share(order.lines[size_at], size, plan.groups, shares, share_at)
 }
 
@@ -199,15 +209,16 @@ proof fn covers_share(
   line: OrderLine,
   size: TransformerSize,
   groups: [Group],
-  shares: [(District, Needs)],
+  shares: [Share],
   at: Int,
 ) {
   require is_line_for(line, size, groups, shares) and 0 <= at < shares.size
-  require every id in shares[at].0.group_ids {
+  require every id in shares[at].district.group_ids {
     any group in groups { group.id == id }
   }
 
-  claim line.stock + line.units.order >= planned(shares[at].1, size) + spares(shares[at].1, size)
+  claim line.stock + line.units.order
+    >= planned(shares[at].needs, size) + spares(shares[at].needs, size)
 
-  prove line.units.planned >= planned(shares[at].1, size)
+  prove line.units.planned >= planned(shares[at].needs, size)
 }

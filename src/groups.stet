@@ -50,7 +50,7 @@ export query board(officer: Staff, db: State, year: Int) -> Board {
   }
 
   Overview { plan, requests } = access.officers_overview(db, officer, year)
-  prove order_sheet.shares(plan.districts, requests, :preview)
+  prove brief.shares_of(plan.districts, requests, :preview)
     == brief.saved_shares(db, year, plan.districts, :preview)
   cards = plan.districts.map(district => {
     request = requests.get(district.id)

@@ -15,6 +15,9 @@ table counts(basis: Basis, status: Status) -> Bool {
   _        | _          => false
 }
 
+// A district whose request counts, and what that asks for.
+pub data Share { district: District, needs: Needs }
+
 // The spares of one size that a storm group, or a district on its own, asks for.
 pub data ZoneNeed { name: Text, is_group: Bool, spares: Int }
 
@@ -46,11 +49,11 @@ pub data Order {
 
 // `requests` is by district id.
 pub fn work_out(plan: Plan, requests: Map<Text, Request>, basis: Basis) -> Order {
-  claim brief.is_order_for(result, plan, shares(plan.districts, requests, basis))
+  claim brief.is_order_for(result, plan, brief.shares_of(plan.districts, requests, basis))
 
-  (counted, left_out) = sort_out(plan, requests, basis)
-  tracks = tracks_of(plan, counted)
-  lines = plan.sizes.map(size => order_line(plan, size, counted, tracks))
+  (shares, left_out) = sort_out(plan, requests, basis)
+  tracks = tracks_of(plan, shares)
+  lines = plan.sizes.map(size => order_line(plan, size, shares, tracks))
   (cost, savings) = (lines.sum(line => line.cost), lines.sum(line => line.savings))
   Order {
     lines,
@@ -59,7 +62,7 @@ pub fn work_out(plan: Plan, requests: Map<Text, Request>, basis: Basis) -> Order
     separate_units: lines.sum(line => line.units.separate),
     separate_cost: cost + savings,
     savings,
-    counted_districts: counted.size,
+    counted_districts: shares.size,
     left_out,
   }
 }
@@ -67,14 +70,15 @@ pub fn work_out(plan: Plan, requests: Map<Text, Request>, basis: Basis) -> Order
 // For each of the plan's groups, how far the order's cost would fall if it alone were removed.
 pub fn added_costs(plan: Plan, requests: Map<Text, Request>, basis: Basis) -> List<Usd> {
   claim result.size == plan.groups.size and every i, group in plan.groups {
-    result[i].units == removal.added_cost(group.id, plan, shares(plan.districts, requests, basis))
+    result[i].units
+      == removal.added_cost(group.id, plan, brief.shares_of(plan.districts, requests, basis))
   }
 
-  counted = sort_out(plan, requests, basis).0
-  tracks = tracks_of(plan, counted)
-  by_size = plan.sizes.map(size => added_costs_of(plan, size, counted, tracks))
+  shares = sort_out(plan, requests, basis).0
+  tracks = tracks_of(plan, shares)
+  by_size = plan.sizes.map(size => added_costs_of(plan, size, shares, tracks))
   prove every i, group in plan.groups {
-    by_size.sum(costs => costs[i].units) == removal.added_cost(group.id, plan, counted)
+    by_size.sum(costs => costs[i].units) == removal.added_cost(group.id, plan, shares)
   }
 
   List.filled_by(tracks.size, at => by_size.sum(costs => costs[at]))
@@ -83,28 +87,28 @@ pub fn added_costs(plan: Plan, requests: Map<Text, Request>, basis: Basis) -> Li
 fn added_costs_of(
   plan: Plan,
   size: TransformerSize,
-  counted: [(District, Needs)],
+  shares: [Share],
   tracks: [Track],
 ) -> List<Usd> {
-  proved require are_tracks_of(tracks, plan, counted)
+  proved require are_tracks_of(tracks, plan, shares)
   claim result.size == plan.groups.size and every i, group in plan.groups {
-    result[i].units == size.price.units * removal.added_units(group.id, size, plan.groups, counted)
+    result[i].units == size.price.units * removal.added_units(group.id, size, plan.groups, shares)
   }
 
-  asks = counted.map(((district, needs)) => ask(district, needs, size))
+  asks = shares.map(share => ask(share, size))
   prove every i, group in plan.groups {
-    pooling.storm_needs(tracks[i], asks) == brief.storm_spares(group.id, size, counted)
+    pooling.storm_needs(tracks[i], asks) == brief.storm_spares(group.id, size, shares)
   }
 
   prove every id: Text? {
     pooling.reserve_needed(id, asks, tracks)
-      == removal.reserve_without(id, size, plan.groups, counted)
+      == removal.reserve_without(id, size, plan.groups, shares)
   }
 
-  prove asks.sum(it => Int(it.planned)) == counted.sum(it => brief.planned(it.1, size))
+  prove asks.sum(it => Int(it.planned)) == shares.sum(it => brief.planned(it.needs, size))
   added = pooling.added_units(asks, tracks, size.stock)
   prove every i, group in plan.groups {
-    added[i] == removal.added_units(group.id, size, plan.groups, counted)
+    added[i] == removal.added_units(group.id, size, plan.groups, shares)
   }
 
   added.map(units => size.price * units)
@@ -115,69 +119,56 @@ fn sort_out(
   plan: Plan,
   requests: Map<Text, Request>,
   basis: Basis,
-) -> (List<(District, Needs)>, List<LeftOut>) {
-  claim result.0 == shares(plan.districts, requests, basis)
+) -> (List<Share>, List<LeftOut>) {
+  claim result.0 == brief.shares_of(plan.districts, requests, basis)
 
-  var counted = List<(District, Needs)>(), left_out = List<LeftOut>()
+  var shares = List<Share>(), left_out = List<LeftOut>()
   for at, district in plan.districts {
-    invariant counted == shares(plan.districts[..at], requests, basis)
+    invariant shares == brief.shares_of(plan.districts[..at], requests, basis)
 
     found = requests.get(district.id)
     if found is some(request) and counts(basis, request.status) {
-      counted.push((district, request.needs))
+      shares.push(Share { district, needs: request.needs })
     } else {
       left_out.push(LeftOut { district: district.name, status: found?.status })
     }
   }
 
-  (counted, left_out)
+  (shares, left_out)
 }
 
-// The districts whose requests count, with their needs.
-pub spec fn shares(
-  districts: [District],
-  requests: Map<Text, Request>,
-  basis: Basis,
-) -> [(District, Needs)] {
-  districts.flat_map(district => brief.share(district, requests.get(district.id), basis))
-}
-
-fn tracks_of(plan: Plan, counted: [(District, Needs)]) -> List<Track> {
-  claim are_tracks_of(result, plan, counted)
+fn tracks_of(plan: Plan, shares: [Share]) -> List<Track> {
+  claim are_tracks_of(result, plan, shares)
 
   plan.groups.map(group => Track {
     group_id: group.id,
-    hits: counted.map(((district, _)) => district.group_ids.has(group.id)),
+    hits: shares.map(share => share.district.group_ids.has(group.id)),
   })
 }
 
-spec fn are_tracks_of(tracks: [Track], plan: Plan, counted: [(District, Needs)]) -> Bool {
+spec fn are_tracks_of(tracks: [Track], plan: Plan, shares: [Share]) -> Bool {
   tracks.size == plan.groups.size and every i, group in plan.groups {
     tracks[i].group_id == group.id
-      and tracks[i].hits == counted.map(it => it.0.group_ids.has(group.id))
+      and tracks[i].hits == shares.map(it => it.district.group_ids.has(group.id))
   }
 }
 
-fn ask(district: District, needs: Needs, size: TransformerSize) -> Ask {
-  claim result.group_ids == district.group_ids
-  claim result.planned == brief.planned(needs, size) and result.spares == brief.spares(needs, size)
+fn ask(share: Share, size: TransformerSize) -> Ask {
+  claim result.group_ids == share.district.group_ids
+  claim result.planned == brief.planned(share.needs, size)
+    and result.spares == brief.spares(share.needs, size)
 
-  line = needs.line(size.id)
-  Ask { group_ids: district.group_ids, planned: line.planned, spares: line.spares }
+  line = share.needs.line(size.id)
+  Ask { group_ids: share.district.group_ids, planned: line.planned, spares: line.spares }
 }
 
-fn order_line(
-  plan: Plan,
-  size: TransformerSize,
-  counted: [(District, Needs)],
-  tracks: [Track],
-) -> OrderLine {
-  proved require are_tracks_of(tracks, plan, counted)
-  claim brief.is_line_for(result, size, plan.groups, counted)
+fn order_line(plan: Plan, size: TransformerSize, shares: [Share], tracks: [Track]) -> OrderLine {
+  proved require are_tracks_of(tracks, plan, shares)
+  claim brief.is_line_for(result, size, plan.groups, shares)
 
-  asks = counted.map(((district, needs)) => ask(district, needs, size))
+  asks = shares.map(share => ask(share, size))
   prove every i, group in plan.groups {
-    pooling.storm_needs(tracks[i], asks) == brief.storm_spares(group.id, size, counted)
+    pooling.storm_needs(tracks[i], asks) == brief.storm_spares(group.id, size, shares)
   }
 
   units = pooling.pool(asks, tracks, size.stock)
@@ -189,16 +180,11 @@ fn order_line(
     units,
     cost: size.price * units.order,
     savings: size.price * (units.separate - units.order),
-    zones: zone_needs(plan, counted, tracks, asks),
+    zones: zone_needs(plan, shares, tracks, asks),
   }
 }
 
-fn zone_needs(
-  plan: Plan,
-  counted: [(District, Needs)],
-  tracks: [Track],
-  asks: [Ask],
-) -> List<ZoneNeed> {
+fn zone_needs(plan: Plan, shares: [Share], tracks: [Track], asks: [Ask]) -> List<ZoneNeed> {
   var needs = List<ZoneNeed>()
   for at, group in plan.groups {
     spares = pooling.spares_in(tracks[at], asks)
@@ -207,7 +193,8 @@ fn zone_needs(
     }
   }
 
-  for at, (district, _) in counted {
+  for at, share in shares {
+    district = share.district
     spares = asks[at].spares
     if district.group_ids.is_empty() and spares > 0 {
       needs.push(ZoneNeed { name: district.name, is_group: false, spares })

@@ -116,7 +116,7 @@ export query show(user: User, db: State, year: Int, basis: Basis) -> ShownOrder?
   }
 
   overview = try access.overview(db, user, year)
-  prove order_sheet.shares(overview.plan.districts, overview.requests, basis)
+  prove brief.shares_of(overview.plan.districts, overview.requests, basis)
     == brief.saved_shares(db, year, overview.plan.districts, basis)
   order = order_sheet.work_out(overview.plan, overview.requests, basis)
   is_preview = basis is :preview and overview.plan.districts.any(district => {

@@ -1,9 +1,8 @@
 // What removing a storm group does to a plan and to its order's cost, for the claims in
 // groups.stet. Like brief.stet, this calls none of the code that works those out.
 import ./brief { is_line_for, is_order_for, planned, saved_shares, spares, storm_spares }
-import ./order_sheet { Basis, Order, OrderLine }
+import ./order_sheet { Basis, Order, OrderLine, Share }
 import ./plan { District, Group, Plan, TransformerSize }
-import ./request { Needs }
 import ./state { State }
 
 // Whether `after` is `before` without one group, whose districts keep their others.
@@ -21,16 +20,11 @@ spec fn has_left(after: District, before: District, removed: Text) -> Bool {
 }
 
 // In cents. `removal_saves_what_the_group_adds` shows that this deserves its name.
-pub spec fn added_cost(id: Text, plan: Plan, shares: [(District, Needs)]) -> Int {
+pub spec fn added_cost(id: Text, plan: Plan, shares: [Share]) -> Int {
   plan.sizes.sum(size => size.price.units * added_units(id, size, plan.groups, shares))
 }
 
-pub spec fn added_units(
-  id: Text,
-  size: TransformerSize,
-  groups: [Group],
-  shares: [(District, Needs)],
-) -> Int {
+pub spec fn added_units(id: Text, size: TransformerSize, groups: [Group], shares: [Share]) -> Int {
   units_without(none, size, groups, shares) - units_without(id, size, groups, shares)
 }
 
@@ -39,11 +33,11 @@ pub spec fn units_without(
   removed: Text?,
   size: TransformerSize,
   groups: [Group],
-  shares: [(District, Needs)],
+  shares: [Share],
 ) -> Int {
   max(
     0,
-    shares.sum(it => planned(it.1, size))
+    shares.sum(it => planned(it.needs, size))
       + reserve_without(removed, size, groups, shares)
       - size.stock,
   )
@@ -53,12 +47,16 @@ pub spec fn reserve_without(
   removed: Text?,
   size: TransformerSize,
   groups: [Group],
-  shares: [(District, Needs)],
+  shares: [Share],
 ) -> Int {
   storms =
     groups.map(group => if group.id == removed { 0 } else { storm_spares(group.id, size, shares) })
-  alone =
-    shares.map(it => if it.0.group_ids.all(id => id == removed) { spares(it.1, size) } else { 0 })
+  alone = shares.map(it => if it.district.group_ids.all(id => id == removed) {
+    spares(it.needs, size)
+  } else {
+    0
+  })
+
   max(largest(storms), largest(alone))
 }
 
@@ -99,9 +97,10 @@ pub proof fn removal_saves_what_the_group_adds(
   }
 }
 
-spec fn have_left(after: [(District, Needs)], before: [(District, Needs)], removed: Text) -> Bool {
-  after.size == before.size
-    and every i, it in after { it.1 == before[i].1 and has_left(it.0, before[i].0, removed) }
+spec fn have_left(after: [Share], before: [Share], removed: Text) -> Bool {
+  after.size == before.size and every i, it in after {
+    it.needs == before[i].needs and has_left(it.district, before[i].district, removed)
+  }
 }
 
 proof fn shares_leave_too(
@@ -126,12 +125,7 @@ proof fn shares_leave_too(
   }
 }
 
-proof fn line_with_all(
-  line: OrderLine,
-  size: TransformerSize,
-  groups: [Group],
-  shares: [(District, Needs)],
-) {
+proof fn line_with_all(line: OrderLine, size: TransformerSize, groups: [Group], shares: [Share]) {
   require is_line_for(line, size, groups, shares)
   claim line.units.order == units_without(none, size, groups, shares)
 
@@ -143,8 +137,8 @@ proof fn line_without(
   size: TransformerSize,
   removed: Text,
   groups: [Group],
-  before: [(District, Needs)],
-  after: [(District, Needs)],
+  before: [Share],
+  after: [Share],
 ) {
   require have_left(after, before, removed)
   require is_line_for(line, size, groups.filter(group => group.id != removed), after)
@@ -156,7 +150,7 @@ proof fn line_without(
   }
 
   prove every i, it in after {
-    (it.0.group_ids.size == 0) == before[i].0.group_ids.all(id => id == removed)
+    (it.district.group_ids.size == 0) == before[i].district.group_ids.all(id => id == removed)
   }
 
   prove line.units.reserve == reserve_without(removed, size, groups, before)
