@@ -2,7 +2,8 @@
 import ../share/transformers { Usd }
 import ./brief
 import ./plan { District, Plan, TransformerSize }
-import ./pooling { Ask, Pooled, Track }
+import ./pooling { Ask, Demand, Pooled, Track }
+import ./pooling_spec
 import ./removal
 import ./request { Needs, Request, Status }
 
@@ -47,6 +48,8 @@ pub data Order {
   left_out: List<LeftOut>,
 }
 
+// ## The order
+
 // `requests` is by district id.
 pub fn work_out(plan: Plan, requests: Map<Text, Request>, basis: Basis) -> Order {
   claim brief.is_order_for(result, plan, brief.shares_of(plan.districts, requests, basis))
@@ -66,6 +69,45 @@ pub fn work_out(plan: Plan, requests: Map<Text, Request>, basis: Basis) -> Order
     left_out,
   }
 }
+
+fn order_line(plan: Plan, size: TransformerSize, shares: [Share], tracks: [Track]) -> OrderLine {
+  proved require pooling_spec.are_tracks_of(tracks, plan, shares)
+  claim brief.is_line_for(result, size, plan.groups, shares)
+
+  demand = demand_for(plan, size, shares, tracks)
+  units = demand.pool(size.stock)
+  OrderLine {
+    size_id: size.id,
+    name: size.rating.label(),
+    price: size.price,
+    stock: size.stock,
+    units,
+    cost: size.price * units.order,
+    savings: size.price * (units.separate - units.order),
+    zones: zone_needs(plan, shares, demand),
+  }
+}
+
+fn zone_needs(plan: Plan, shares: [Share], demand: Demand) -> List<ZoneNeed> {
+  var needs = List<ZoneNeed>()
+  for at, group in plan.groups {
+    spares = demand.groups[at].spares
+    if spares > 0 {
+      needs.push(ZoneNeed { name: group.name, is_group: true, spares })
+    }
+  }
+
+  for at, share in shares {
+    spares = demand.asks[at].spares
+    if share.district.group_ids.is_empty() and spares > 0 {
+      needs.push(ZoneNeed { name: share.district.name, is_group: false, spares })
+    }
+  }
+
+  needs.sorted_by(need => -need.spares)
+}
+
+// ## What each group adds
 
 // For each of the plan's groups, how far the order's cost would fall if it alone were removed.
 pub fn added_costs(plan: Plan, requests: Map<Text, Request>, basis: Basis) -> List<Usd> {
@@ -90,29 +132,27 @@ fn added_costs_of(
   shares: [Share],
   tracks: [Track],
 ) -> List<Usd> {
-  proved require are_tracks_of(tracks, plan, shares)
+  proved require pooling_spec.are_tracks_of(tracks, plan, shares)
   claim result.size == plan.groups.size and every i, group in plan.groups {
     result[i].units == size.price.units * removal.added_units(group.id, size, plan.groups, shares)
   }
 
-  asks = shares.map(share => ask(share, size))
-  prove every i, group in plan.groups {
-    pooling.storm_needs(tracks[i], asks) == brief.storm_spares(group.id, size, shares)
-  }
-
+  demand = demand_for(plan, size, shares, tracks)
   prove every id: Text? {
-    pooling.reserve_needed(id, asks, tracks)
+    pooling_spec.reserve_needed(id, demand)
       == removal.reserve_without(id, size, plan.groups, shares)
   }
 
-  prove asks.sum(it => Int(it.planned)) == shares.sum(it => brief.planned(it.needs, size))
-  added = pooling.added_units(asks, tracks, size.stock)
+  prove demand.asks.sum(it => Int(it.planned)) == shares.sum(it => brief.planned(it.needs, size))
+  saved = demand.units_saved_by_removal(size.stock)
   prove every i, group in plan.groups {
-    added[i] == removal.added_units(group.id, size, plan.groups, shares)
+    saved[i] == removal.added_units(group.id, size, plan.groups, shares)
   }
 
-  added.map(units => size.price * units)
+  saved.map(units => size.price * units)
 }
+
+// ## What both start from
 
 // Parts the districts whose requests count from those that are left out.
 fn sort_out(
@@ -138,7 +178,7 @@ fn sort_out(
 }
 
 fn tracks_of(plan: Plan, shares: [Share]) -> List<Track> {
-  claim are_tracks_of(result, plan, shares)
+  claim pooling_spec.are_tracks_of(result, plan, shares)
 
   plan.groups.map(group => Track {
     group_id: group.id,
@@ -146,11 +186,14 @@ fn tracks_of(plan: Plan, shares: [Share]) -> List<Track> {
   })
 }
 
-spec fn are_tracks_of(tracks: [Track], plan: Plan, shares: [Share]) -> Bool {
-  tracks.size == plan.groups.size and every i, group in plan.groups {
-    tracks[i].group_id == group.id
-      and tracks[i].hits == shares.map(it => it.district.group_ids.has(group.id))
+fn demand_for(plan: Plan, size: TransformerSize, shares: [Share], tracks: [Track]) -> Demand {
+  proved require pooling_spec.are_tracks_of(tracks, plan, shares)
+  claim result.groups.size == plan.groups.size and every i, group in plan.groups {
+    result.groups[i].group_id == group.id
+      and result.groups[i].spares == brief.storm_spares(group.id, size, shares)
   }
+
+  Demand(shares.map(share => ask(share, size)), tracks)
 }
 
 fn ask(share: Share, size: TransformerSize) -> Ask {
@@ -160,46 +203,4 @@ fn ask(share: Share, size: TransformerSize) -> Ask {
 
   line = share.needs.line(size.id)
   Ask { group_ids: share.district.group_ids, planned: line.planned, spares: line.spares }
-}
-
-fn order_line(plan: Plan, size: TransformerSize, shares: [Share], tracks: [Track]) -> OrderLine {
-  proved require are_tracks_of(tracks, plan, shares)
-  claim brief.is_line_for(result, size, plan.groups, shares)
-
-  asks = shares.map(share => ask(share, size))
-  prove every i, group in plan.groups {
-    pooling.storm_needs(tracks[i], asks) == brief.storm_spares(group.id, size, shares)
-  }
-
-  units = pooling.pool(asks, tracks, size.stock)
-  OrderLine {
-    size_id: size.id,
-    name: size.rating.label(),
-    price: size.price,
-    stock: size.stock,
-    units,
-    cost: size.price * units.order,
-    savings: size.price * (units.separate - units.order),
-    zones: zone_needs(plan, shares, tracks, asks),
-  }
-}
-
-fn zone_needs(plan: Plan, shares: [Share], tracks: [Track], asks: [Ask]) -> List<ZoneNeed> {
-  var needs = List<ZoneNeed>()
-  for at, group in plan.groups {
-    spares = pooling.spares_in(tracks[at], asks)
-    if spares > 0 {
-      needs.push(ZoneNeed { name: group.name, is_group: true, spares })
-    }
-  }
-
-  for at, share in shares {
-    district = share.district
-    spares = asks[at].spares
-    if district.group_ids.is_empty() and spares > 0 {
-      needs.push(ZoneNeed { name: district.name, is_group: false, spares })
-    }
-  }
-
-  needs.sorted_by(need => -need.spares)
 }

@@ -12,7 +12,7 @@ fn pooled(rows: [Row], stock: Stock) -> Pooled {
   })
 
   asks = rows.map(row => Ask { group_ids: row.group_ids, planned: row.planned, spares: row.spares })
-  pool(asks, tracks, stock)
+  Demand(asks, tracks).pool(stock)
 }
 
 test "the reserve is for the group that asks for most, and not the one with most districts" {
