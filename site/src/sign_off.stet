@@ -5,7 +5,8 @@ import router
 import widgets/dialog
 import widgets/toasts
 import ../../src/order_sheet { Order }
-import ../../src/orders { Terms }
+import ../../src/orders
+import ../../src/terms { Terms }
 import ../../src/years
 import ./figures { dollars }
 import ./layout { Field, FormButtons, FormDialog }
