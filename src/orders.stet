@@ -1,6 +1,8 @@
 // A year's order, and making it final.
 import calls { Seen }
 import server/backend { Staff, Tx, User }
+import ../share/waiting { waiting_refusal }
+import ./access { Overview }
 import ./account { Byline, byline }
 import ./brief
 import ./order_sheet { Basis, Order }
@@ -10,11 +12,19 @@ import ./roles { Role }
 import ./rules { inside }
 import ./state { State }
 import ./terms { are_current, Terms }
-import ./access
 
-// `is_preview` says whether the figures count a request that's waiting for review. Only an officer
-// gets `terms`. `sign_off` says who made the order final, if anyone has.
-pub data ShownOrder { order: Order, is_preview: Bool, terms: Terms?, sign_off: Byline? }
+pub data ShownOrder {
+  order: Order,
+  waiting: Text?,     // the first district whose request is waiting for review
+  is_preview: Bool,   // whether the figures count such a request
+  terms: Terms?,      // only for an officer
+  sign_off: Byline?,  // who made the order final
+}
+
+fn first_waiting(overview: Overview) -> Text? {
+  Overview { plan, requests } = overview
+  plan.districts.first_where(it => requests.get(it.id)?.status is some(:handed_in))?.name
+}
 
 // Gives none until the user may see other districts' requests, since the order is made from those.
 export query show(user: User, db: State, year: Int, basis: Basis) -> ShownOrder? {
@@ -44,13 +54,11 @@ export query show(user: User, db: State, year: Int, basis: Basis) -> ShownOrder?
   prove brief.shares_of(overview.plan.districts, overview.requests, basis)
     == brief.saved_shares(db, year, overview.plan.districts, basis)
   order = order_sheet.work_out(overview.plan, overview.requests, basis)
-  is_preview = basis is :preview and overview.plan.districts.any(district => {
-    overview.requests.get(district.id)?.status is some(:handed_in)
-  })
-
+  waiting = first_waiting(overview)
   ShownOrder {
     order,
-    is_preview,
+    waiting,
+    is_preview: basis is :preview and waiting is not none,
     terms: if access.is_officer(user) { Terms(overview, order) } else { none },
     sign_off: overview.plan.sign_off.map(stamp => byline(db, stamp)),
   }
@@ -69,13 +77,7 @@ export mutation make_final(
 
   plan = access.plan_to_change(db, officer, year)
   overview = access.officers_overview(db, officer, year)
-  for district in plan.districts {
-    if overview.requests.get(district.id)?.status is some(:handed_in) {
-      fail calls.invalid(
-        "{district.name}'s request is waiting for review. Accept or return it first."
-      )
-    }
-  }
+  if first_waiting(overview) is some(district) { fail calls.invalid(waiting_refusal(district)) }
 
   seen.check_unchanged(Terms(overview, order_sheet.work_out(plan, overview.requests, :accepted)))
   db.plans.put(year, Plan { ..plan, sign_off: Stamp(tx) })

@@ -3,7 +3,7 @@ import icons
 import ../../src/order_sheet { Basis, LeftOut, Order }
 import ../../src/orders { ShownOrder }
 import ../../src/request { Status }
-import ../../src/years { Home }
+import ../../src/years
 import ./figures { day_of }
 import ./layout { Blank }
 import ./order_export { ExportMenu }
@@ -14,20 +14,27 @@ import ./reserve_charts { ReserveCharts }
 import ./shell { YearShell }
 import ./sign_off { SignOffButtons }
 
+// `preview` is the switch. While it's off, the screen has the accepted order, with Make final or
+// Reopen. While it's on, the screen has the latest answer to it, with neither. That answer is the
+// accepted order until the preview has come, so figures are named by their own `is_preview`.
 view OrderScreen(year: Int, edit preview: Bool = false) at "/years/{year}/order" in YearShell {
-  // The accepted order has a query that the switch leaves alone. A change that came with the
-  // answer to the switch would be taken for the officer's own, and wouldn't stop Make final.
+  // These can't be one query. Stet takes whatever is new in the answer to a click for the officer's
+  // own change, so a colleague's change that came in the answer to switching off wouldn't stop Make
+  // final. With a query that the switch leaves alone, the order is also back at once, even offline.
   live accepted = await Server.orders.show(year, :accepted)
-  live switched =
+  live answer_to_switch =
     await Server.orders.show(year, if @preview { Basis.preview } else { Basis.accepted })
-  live found = if @preview { @switched } else { @accepted }
+  live shown = if @preview { @answer_to_switch } else { @accepted }
   live home = await Server.years.home()
 
-  <title>{heading(year, @found?.is_preview else false)}</title>
-  if @found is some(shown) {
-    <OrderHeader year={year} shown={shown} home={@home} wants_preview={@preview}/>
-    is_waiting = shown.order.left_out.any(it => it.status is some(:handed_in))
-    if @preview or is_waiting {
+  <title>{heading(year, @shown?.is_preview else false)}</title>
+  if @shown is some(shown) {
+    <OrderHeader year={year} shown={shown}>
+      if shown.terms is some(terms) and @home.years.first()?.number == year {
+        <SignOffButtons year={year} shown={shown} terms={terms} is_hidden={@preview}/>
+      }
+    </OrderHeader>
+    if @preview or shown.waiting is not none {
       <label class="screen-only">
         <input type="checkbox" role="switch" checked={edit @preview}/>
         "Include those waiting for review"
@@ -44,8 +51,8 @@ fn heading(year: Int, is_preview: Bool) -> Text {
   if is_preview { "Preview of the order for {year}" } else { "Order for {year}" }
 }
 
-// The order stays until its preview has come, so `shown` says what they're called.
-view OrderHeader(year: Int, shown: ShownOrder, home: Home, wants_preview: Bool) {
+// `children` are the buttons that follow Export.
+view OrderHeader(year: Int, shown: ShownOrder, children: view()) {
   live counted = shown.order.counted_districts
   live districts = @counted + shown.order.left_out.size
   live stage = if shown.sign_off is not none {
@@ -74,15 +81,7 @@ view OrderHeader(year: Int, shown: ShownOrder, home: Home, wants_preview: Bool) 
       if @counted > 0 {
         <ExportMenu order={shown.order} file_name="transformers-{year}-{@stage}.csv"/>
       }
-      if shown.terms is some(terms) and home.years.first()?.number == year {
-        <SignOffButtons
-          year={year}
-          order={shown.order}
-          terms={terms}
-          signed_at={shown.sign_off?.at}
-          is_offered={not shown.is_preview and not wants_preview}
-        />
-      }
+      children()
     </div>
   </header>
 }

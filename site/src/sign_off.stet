@@ -4,34 +4,26 @@ import icons { Icon }
 import router
 import widgets/dialog
 import widgets/toasts
-import ../../src/order_sheet { Order }
-import ../../src/orders
+import ../../share/waiting { waiting_refusal }
+import ../../src/orders { ShownOrder }
 import ../../src/terms { Terms }
 import ../../src/years
 import ./figures { dollars }
 import ./layout { Field, FormButtons, FormDialog }
 
 // One view has both decisions, so neither forgets what the officer had read while its button is
-// gone. For the same reason, draw it even while its buttons aren't offered.
-pub view SignOffButtons(
-  year: Int,
-  order: Order,
-  terms: Terms,
-  signed_at: Moment?,
-  is_offered: Bool,
-) {
+// gone. For the same reason, it's hidden with `is_hidden`, and not by leaving it out.
+pub view SignOffButtons(year: Int, shown: ShownOrder, terms: Terms, is_hidden: Bool) {
   live finishing = calls.deciding_on(terms)
-  live reopening = calls.deciding_on(signed_at)
+  live reopening = calls.deciding_on(shown.sign_off?.at)
 
   fn confirm_final() -> Bool {
-    if order.left_out.first_where(it => it.status is some(:handed_in)) is some(waiting) {
-      toasts.show(
-        "{waiting.district}'s request is waiting for review. Accept or return it first.",
-        kind: :warning,
-      )
+    if shown.waiting is some(district) {
+      toasts.show(waiting_refusal(district), kind: :warning)
       return false
     }
 
+    order = shown.order
     var detail = "It's for {order.units.with_noun("transformer", "transformers")}, at {dollars(order.cost, order)}."
     if not order.left_out.is_empty() {
       detail += " It has nothing for {order.left_out.map(it => it.district).join(", ")}."
@@ -53,8 +45,8 @@ pub view SignOffButtons(
     )
   }
 
-  if not is_offered { return }
-  if signed_at is none {
+  if is_hidden { return }
+  if shown.sign_off is none {
     <button
       class="primary"
       on.click={if await confirm_final() { await Server.orders.make_final(year, @finishing.seen) }}
