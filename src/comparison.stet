@@ -2,9 +2,8 @@
 // calls none of the code that finds them, whose mistakes it would then share.
 import server/backend { User }
 import ./brief
-import ./last_year { Totals }
 import ./plan { TransformerSize }
-import ./request { Line, Needs }
+import ./request { Counts, Needs }
 import ./requests { ShownRequest }
 import ./roles { Role }
 import ./rules { inside }
@@ -23,7 +22,7 @@ spec fn is_open_to(db: State, user: User, year: Int) -> Bool {
 }
 
 pub spec fn are_totals(
-  shown: Totals?,
+  shown: Counts?,
   db: State,
   user: User,
   year: Int,
@@ -37,7 +36,7 @@ pub spec fn are_totals(
 
 // `size` is one of this year's.
 pub spec fn is_line(
-  shown: Line?,
+  shown: Counts?,
   size: TransformerSize,
   db: State,
   user: User,
@@ -70,8 +69,8 @@ pub spec fn is_request(
     and every i, size in plan.sizes {
       line = shown.lines[i]
       line.size_id == size.id
-        and line.planned == brief.planned(saved.needs, size)
-        and line.spares == brief.spares(saved.needs, size)
+        and line.counts.planned == brief.planned(saved.needs, size)
+        and line.counts.spares == brief.spares(saved.needs, size)
         and is_line(line.last_year, size, db, user, year, district_id)
     }
 }

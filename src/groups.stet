@@ -58,11 +58,7 @@ export query board(officer: Staff, db: State, year: Int) -> Board {
       district_id: district.id,
       name: district.name,
       group_ids: district.group_ids,
-      spares: if is_handed_in(request) {
-        request?.needs.lines.sum(line => Int(line.spares))
-      } else {
-        none
-      },
+      spares: if is_handed_in(request) { request?.needs.totals().spares } else { none },
     }
   })
 

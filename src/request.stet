@@ -9,6 +9,9 @@ pub type Note = Text where it.char_count() <= 2_000, "Keep the note to 2,000 cha
 pub data Line { key size_id: Text, planned: Count = 0, spares: Count = 0 }
 pub data Needs { lines: List<Line> = [], note: Note = "" }
 
+// A request's figures as they're shown, for one size or for all of them.
+pub data Counts { planned: Int = 0, spares: Int = 0 }
+
 // Who did something, and when.
 pub data Stamp { user_id: Text, at: Moment }
 
@@ -31,6 +34,9 @@ pub data Request { status: Status, needs: Needs, handed_in: Stamp, history: List
 // Every change adds to the history, so this never repeats.
 pub fn Request.revision(self) -> Int { @history.size }
 
+// A returned request may ask for a size that has since been removed, which doesn't count.
+pub fn Request.totals(self, plan: Plan) -> Counts { @needs.fitted_to(plan).totals() }
+
 // What was handed in the time before, if the request has been returned and handed in again.
 pub fn Request.earlier_needs(self) -> Needs? {
   versions =
@@ -48,6 +54,18 @@ pub fn is_handed_in(request: Request?) -> Bool {
 // A size that has no line is one that the district doesn't ask for.
 pub fn Needs.line(self, size_id: Str) -> Line {
   @lines.first_where(line => line.size_id == size_id) else Line { size_id }
+}
+
+pub fn Needs.counts(self, size_id: Str) -> Counts {
+  line = @line(size_id)
+  Counts { planned: line.planned, spares: line.spares }
+}
+
+pub fn Needs.totals(self) -> Counts {
+  Counts {
+    planned: @lines.sum(line => Int(line.planned)),
+    spares: @lines.sum(line => Int(line.spares)),
+  }
 }
 
 // Returns these needs with one line for each of the plan's sizes, in its order.

@@ -4,20 +4,18 @@ import ./access { Overview }
 import ./account { Byline, byline }
 import ./comparison
 import ./invariants { is_valid }
-import ./last_year { LastYear, Totals }
+import ./last_year { LastYear }
 import ./plan { District, Plan }
-import ./request { Event, Line, Request, Status }
+import ./request { Counts, Event, Request, Status }
 import ./state { State }
 
 // The earlier figures are those that were handed in the time before.
 pub data ShownLine {
   size_id: Text,
   name: Text,
-  planned: Int,
-  spares: Int,
-  earlier_planned: Int?,
-  earlier_spares: Int?,
-  last_year: Line?,
+  counts: Counts,
+  earlier: Counts?,
+  last_year: Counts?,
 }
 
 // `status` is the one that the event gave the request. Only a return has a reason.
@@ -28,24 +26,20 @@ pub data ShownRequest {
   status: Status,
   revision: Int,
   lines: List<ShownLine>,
-  last_year: Totals?,
+  totals: Counts,
+  last_year: Counts?,
   note: Text,
   history: List<ShownEvent>,
 }
 
 pub fn show(db: State, plan: Plan, request: Request, last_year: LastYear?) -> ShownRequest {
   earlier_needs = request.earlier_needs()
-  lines = plan.sizes.map(size => {
-    (line, earlier) = (request.needs.line(size.id), earlier_needs?.line(size.id))
-    ShownLine {
-      size_id: size.id,
-      name: size.rating.label(),
-      planned: line.planned,
-      spares: line.spares,
-      earlier_planned: earlier?.planned,
-      earlier_spares: earlier?.spares,
-      last_year: last_year?.line_for(size),
-    }
+  lines = plan.sizes.map(size => ShownLine {
+    size_id: size.id,
+    name: size.rating.label(),
+    counts: request.needs.counts(size.id),
+    earlier: earlier_needs?.counts(size.id),
+    last_year: last_year?.counts(size),
   })
 
   history = request.history.reversed().map(event => show_event(db, event))
@@ -53,6 +47,7 @@ pub fn show(db: State, plan: Plan, request: Request, last_year: LastYear?) -> Sh
     status: request.status,
     revision: request.revision(),
     lines,
+    totals: request.totals(plan),
     last_year: last_year?.totals(),
     note: request.needs.note,
     history,
@@ -91,10 +86,9 @@ pub data Standing {
   district_id: Text,
   district: Text,
   status: Status?,
-  planned: Int?,
-  spares: Int?,
+  totals: Counts?,
   handed_in_at: Moment?,
-  last_year: Totals?,
+  last_year: Counts?,
 }
 
 // Gives none until the user may see other districts' requests.
@@ -120,13 +114,11 @@ fn standing(db: State, user: User, year: Int, overview: Overview, district: Dist
   }
 
   request = overview.requests.get(district.id)
-  needs = request?.needs.fitted_to(overview.plan)
   Standing {
     district_id: district.id,
     district: district.name,
     status: request?.status,
-    planned: needs?.lines.sum(line => Int(line.planned)),
-    spares: needs?.lines.sum(line => Int(line.spares)),
+    totals: request?.totals(overview.plan),
     handed_in_at: request?.handed_in.at,
     last_year: access.year_before(db, user, year, district.id)?.totals(),
   }

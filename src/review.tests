@@ -72,7 +72,7 @@ test "changes are shown against the last hand-in, and not the first" {
     }
 
     ann.hand_in([(4, 12)])
-    expect shown_request(officer, ann).lines[0].earlier_spares == 20
+    expect shown_request(officer, ann).lines[0].earlier?.spares == 20
   })
 }
 
@@ -87,7 +87,7 @@ test "a returned request closes the others again, and its new draft stays privat
     expect ann.client.send(Server.requests.one(2028, bo.district_id)) is none
 
     ann.save(ann.fill_in([(4, 12)]))
-    expect shown_request(officer, ann).lines[0].spares == 30
+    expect shown_request(officer, ann).lines[0].counts.spares == 30
     expect shown_request(bo.client, ann).history.is_empty()
   })
 }

@@ -7,12 +7,12 @@ import ./access
 import ./account { Byline, byline }
 import ./comparison
 import ./invariants { is_valid }
-import ./request { Event, is_handed_in, Line, Needs, Request, SavedDraft, Stamp }
+import ./request { Counts, Event, is_handed_in, Needs, Request, SavedDraft, Stamp }
 import ./requests { ShownRequest }
 import ./state { State }
 
 // `last_year` is what the district had accepted for this size in the year before.
-pub data OfferedSize { id: Text, name: Text, last_year: Line? }
+pub data OfferedSize { id: Text, name: Text, last_year: Counts? }
 
 pub data Worksheet {
   district_id: Text,
@@ -52,7 +52,7 @@ export query open(user: User, db: State, year: Int) -> Worksheet? {
     sizes: plan.sizes.map(size => OfferedSize {
       id: size.id,
       name: size.rating.label(),
-      last_year: last_year?.line_for(size),
+      last_year: last_year?.counts(size),
     }),
     needs: draft.needs.fitted_to(plan),
     saved: draft.saved.map(stamp => byline(db, stamp)),

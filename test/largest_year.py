@@ -111,7 +111,7 @@ def check_next_year(officer, ann, ann_id, districts):
         requests.append(reader.in_year("requests/one", year, district_id=districts[0])["request"])
     for request in requests:
         assert request["last_year"] == totals
-        spares = [(line["spares"], line["last_year"]["spares"]) for line in request["lines"]]
+        spares = [(line["counts"]["spares"], line["last_year"]["spares"]) for line in request["lines"]]
         assert spares == [(COUNT - 1, COUNT)] * SIZES
 
 

@@ -3,7 +3,7 @@ import fields
 import icons { Icon }
 import locale
 import extra/data_table
-import ../../src/request { Line, Status }
+import ../../src/request { Counts, Status }
 import ../../src/requests { ShownEvent, ShownLine, ShownRequest }
 import ./layout { Blank }
 import ./tables { one_page }
@@ -24,13 +24,11 @@ pub view RequestDetails(request: ShownRequest) {
       <dl class="totals">
         <div>
           <dt class="key planned">"Planned installations"</dt>
-          <dd>{request.lines.sum(line => line.planned).with_commas()}</dd>
-          <LastYearsTotal count={request.last_year?.planned}/>
+          <Total count={request.totals.planned} last_year={request.last_year?.planned}/>
         </div>
         <div>
           <dt class="key spares">"Storm spares"</dt>
-          <dd>{request.lines.sum(line => line.spares).with_commas()}</dd>
-          <LastYearsTotal count={request.last_year?.spares}/>
+          <Total count={request.totals.spares} last_year={request.last_year?.spares}/>
         </div>
       </dl>
       if not request.note.is_blank() { <blockquote class="note">{request.note}</blockquote> }
@@ -39,19 +37,20 @@ pub view RequestDetails(request: ShownRequest) {
   </div>
 }
 
-view LastYearsTotal(count: Int?) {
-  if count is some(total) {
+view Total(count: Int, last_year: Int?) {
+  <dd>{count.with_commas()}</dd>
+  if last_year is some(total) {
     <small class="last-year">"Last year: {total.with_commas()}"</small>
   }
 }
 
 // A size's name, over what the district had accepted of it last year.
-pub view SizeName(name: Str, last_year: Line?) {
+pub view SizeName(name: Str, last_year: Counts?) {
   <div class="size-name">
     {name}
-    if last_year is some(line) {
+    if last_year is some(counts) {
       <small class="muted">
-        "Last year: {line.planned.with_commas()} planned, {line.spares.with_noun("spare", "spares")}"
+        "Last year: {counts.planned.with_commas()} planned, {counts.spares.with_noun("spare", "spares")}"
       </small>
     }
   </div>
@@ -64,17 +63,21 @@ view LineTable(lines: List<ShownLine>) {
   live rows = lines.map(line => LineRow { line })
   live columns = [
     data_table.column("line.name", "Size", sortable: false),
-    data_table.column("line.planned", "Planned"),
-    data_table.column("line.spares", "Spares"),
+    data_table.column("line.counts.planned", "Planned"),
+    data_table.column("line.counts.spares", "Spares"),
   ]
   live page = one_page(@rows, row => row.line.size_id, @columns)
 
   <data_table.Table table={@page.table} label="Transformers requested" cards={false}>
     view cell(row, field) {
+      line = row.line
       match field {
-        "line.planned" => <Figure count={row.line.planned} earlier={row.line.earlier_planned}/>
-        "line.spares" => <Figure count={row.line.spares} earlier={row.line.earlier_spares}/>
-        else => <SizeName name={row.line.name} last_year={row.line.last_year}/>
+        "line.counts.planned" => <Figure
+          count={line.counts.planned}
+          earlier={line.earlier?.planned}
+        />
+        "line.counts.spares" => <Figure count={line.counts.spares} earlier={line.earlier?.spares}/>
+        else => <SizeName name={line.name} last_year={line.last_year}/>
       }
     }
   </data_table.Table>

@@ -80,8 +80,8 @@ view StandingTable(year: Int, standings: List<Standing>, has_last_year: Bool) {
     data_table.column("standing.district", "District"),
     data_table.column("standing.status", "Status", cell_class: "card-top"),
     data_table.column("standing.handed_in_at", "Handed in"),
-    data_table.column("standing.planned", "Planned"),
-    data_table.column("standing.spares", "Spares"),
+    data_table.column("standing.totals.planned", "Planned"),
+    data_table.column("standing.totals.spares", "Spares"),
   ]
   live last_years_columns: List<Column> = [
     data_table.column("standing.last_year.planned", "Planned last year"),

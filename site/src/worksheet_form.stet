@@ -8,7 +8,7 @@ import extra/data_table
 import widgets/dialog
 import widgets/relative_time { RelativeTime }
 import widgets/toasts
-import ../../src/request { Count, Line, Needs }
+import ../../src/request { Count, Counts, Needs }
 import ../../src/worksheet { Worksheet }
 import ./request_details { SizeName }
 import ./tables { one_page }
@@ -92,7 +92,7 @@ pub view WorksheetForm(year: Int, sheet: Worksheet) {
   </form>
 }
 
-data CountRow { size_id: Text, name: Text, last_year: Line? }
+data CountRow { size_id: Text, name: Text, last_year: Counts? }
 CountRow is fields.Fields
 
 view CountTable(sheet: Worksheet, edit needs: Draft<Needs>) {
