@@ -115,7 +115,7 @@ fieldset[name=code] { display: contents }
   position: fixed; z-index: 100; max-width: 15rem; margin: 0; padding: .75rem; translate: -1.25rem -50%;
   box-shadow: 0 .4rem 1rem rgb(0 0 0 / .25); pointer-events: none;
 }
-/* While a card is held by its handle, a tap on a box's buttons is a tap on the box. */
+/* While a card is held by its handle, a tap on a zone's buttons is a tap on the zone. */
 .awaiting-tap button:not(.handle) { pointer-events: none }
 .district { display: grid; flex: 1; min-width: 0; overflow-wrap: anywhere }
 

@@ -49,7 +49,7 @@ fn Pointer.move_to_name(self, tab: BrowserTab, group: Str) {
 }
 
 fn groups_of_ash(year: Shore) -> List<Text> {
-  year.officer.send(Server.groups.board(2028)).cards[0].group_ids
+  year.officer.send(Server.groups.board(2028)).districts[0].group_ids
 }
 
 // ## What a drop does

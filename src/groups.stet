@@ -15,14 +15,16 @@ import ./state { State }
 
 pub type Name = plan.Name
 
+// What an officer decides on in removing a group.
 pub data ListedGroup { key id: Text, name: Name, district_ids: List<Text> }
 
-// `spares` adds up every size, and is none unless the district's request is handed in.
-pub data Card { key district_id: Text, name: Text, group_ids: List<Text>, spares: Int? }
+// `added_cost` is what it adds to the order, counting the requests that are waiting for review.
+pub data BoardGroup { listed: ListedGroup, added_cost: Usd }
 
-// `added_costs` has what each group in turn adds to the order, counting the requests that are
-// waiting for review.
-pub data Board { groups: List<ListedGroup>, added_costs: List<Usd>, cards: List<Card> }
+// `spares` adds up every size, and is none unless the district's request is handed in.
+pub data BoardDistrict { key id: Text, name: Text, group_ids: List<Text>, spares: Int? }
+
+pub data Board { groups: List<BoardGroup>, districts: List<BoardDistrict> }
 
 fn listed(plan: Plan, group: Group) -> ListedGroup {
   members = plan.districts.filter(district => district.group_ids.has(group.id))
@@ -38,10 +40,9 @@ export query board(officer: Staff, db: State, year: Int) -> Board {
   claim if succeeds {
     db.plans.row(year) is some(plan)
       and result.groups.size == plan.groups.size
-      and result.added_costs.size == plan.groups.size
       and every i, group in plan.groups {
-        result.groups[i].id == group.id
-          and result.added_costs[i].units == removal.added_cost(
+        result.groups[i].listed.id == group.id
+          and result.groups[i].added_cost.units == removal.added_cost(
             group.id,
             plan,
             brief.saved_shares(db, year, plan.districts, :preview),
@@ -52,21 +53,23 @@ export query board(officer: Staff, db: State, year: Int) -> Board {
   Overview { plan, requests } = access.officers_overview(db, officer, year)
   prove brief.shares_of(plan.districts, requests, :preview)
     == brief.saved_shares(db, year, plan.districts, :preview)
-  cards = plan.districts.map(district => {
+  added_costs = order_sheet.added_costs(plan, requests, :preview)
+  groups = List.filled_by(plan.groups.size, at => BoardGroup {
+    listed: listed(plan, plan.groups[at]),
+    added_cost: added_costs[at],
+  })
+
+  districts = plan.districts.map(district => {
     request = requests.get(district.id)
-    Card {
-      district_id: district.id,
+    BoardDistrict {
+      id: district.id,
       name: district.name,
       group_ids: district.group_ids,
       spares: if is_handed_in(request) { request?.needs.totals().spares } else { none },
     }
   })
 
-  Board {
-    groups: plan.groups.map(group => listed(plan, group)),
-    added_costs: order_sheet.added_costs(plan, requests, :preview),
-    cards,
-  }
+  Board { groups, districts }
 }
 
 export mutation add(officer: Staff, edit db: State, edit tx: Tx, year: Int, name: Name) -> Text {

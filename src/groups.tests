@@ -25,9 +25,9 @@ pub fn add_group(officer: TestClient, name: Name, district_ids: [Text]) -> Text 
 
 pub fn remove_group(officer: TestClient, id: Text, year: Int = 2028) {
   board = officer.send(Server.groups.board(year))
-  group = board.groups.first_where(it => it.id == id)
+  group = board.groups.first_where(it => it.listed.id == id)?.listed
     else ListedGroup { id, name: "Gone", district_ids: [] }
-  left_alone = board.cards.filter(card => card.group_ids == [id]).map(card => Text(card.name))
+  left_alone = board.districts.filter(it => it.group_ids == [id]).map(it => Text(it.name))
   officer.send(Server.groups.remove(year, Seen.of(group), Seen.of(left_alone)))
 }
 
@@ -75,7 +75,7 @@ test "a screen that's behind can't use a removed group, or remove one that has g
     expect add_group(officer, "gulf", []) fails e
       and e.message == "The name gulf is already in use."
     nobody = Seen.of(List<Text>())
-    while_empty = Seen.of(officer.send(Server.groups.board(2028)).groups[0])
+    while_empty = Seen.of(officer.send(Server.groups.board(2028)).groups[0].listed)
     officer.send(Server.groups.regroup(2028, ann.district_id, none, gulf))
     expect officer.send(Server.groups.remove(2028, while_empty, nobody)) fails e
       and e.code == "changed_elsewhere"
@@ -96,7 +96,7 @@ test "moves that are made at once are all kept" {
         2,
         i => officer.post_call(Server.groups.regroup(2028, ids[i], none, gulf)),
       )
-      expect officer.send(Server.groups.board(2028)).groups[0].district_ids == ids
+      expect officer.send(Server.groups.board(2028)).groups[0].listed.district_ids == ids
     })
   })
 }
@@ -238,7 +238,7 @@ test "groups that are added to a district at once are all kept, up to its limit"
       })
 
       expect statuses.sorted() == [200, 200, 400]
-      expect officer.send(Server.groups.board(2028)).cards[0].group_ids.size == 20
+      expect officer.send(Server.groups.board(2028)).districts[0].group_ids.size == 20
     })
   })
 }

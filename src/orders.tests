@@ -215,7 +215,7 @@ test "the server refuses every change to a final year, even after a restart" {
     start([])
 
     refusal = "The order for 2028 is final, so nothing in that year can change."
-    gulf = copy officer.send(Server.groups.board(2028)).groups[0].id
+    gulf = copy officer.send(Server.groups.board(2028)).groups[0].listed.id
     expect bo.hand_in([(1, 1)]) fails e and e.message == refusal
     expect bo.save(bo.fill_in([(1, 1)])) fails e and e.message == refusal
     expect return_to(officer, ann) fails e and e.message == refusal
@@ -276,7 +276,7 @@ test "an order isn't made final after a change to its stock, its groups or who n
         hand_in_again(officer, bo, [(2, 6), (0, 4)])
       }
       :rename_group => {
-        gulf = copy officer.send(Server.groups.board(2028)).groups[0]
+        gulf = copy officer.send(Server.groups.board(2028)).groups[0].listed
         _ = officer.send(Server.groups.rename(2028, gulf.id, Edit.of("Gulf", "Inland")))
       }
       :replace_group => _ = add_group(officer, "Inland", [ann.district_id, bo.district_id])
@@ -351,10 +351,10 @@ test "a colleague's regrouping stops Make final once, and the next year keeps th
 
     final = (shown_order(year.officer), year.officer.send(Server.groups.board(2028)))
     start_next_year(year.officer)
-    expect year.officer.send(Server.groups.board(2029)).cards.map(card => card.group_ids)
+    expect year.officer.send(Server.groups.board(2029)).districts.map(it => it.group_ids)
       == [[year.west], [year.west, year.middle], [year.middle, year.east], []]
     year.officer.send(Server.groups.regroup(2029, year.dune.district_id, none, year.east))
-    expect year.officer.send(Server.groups.board(2029)).cards[3].group_ids == [year.east]
+    expect year.officer.send(Server.groups.board(2029)).districts[3].group_ids == [year.east]
     expect (shown_order(year.officer), year.officer.send(Server.groups.board(2028))) == final
   })
 }

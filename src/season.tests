@@ -172,9 +172,7 @@ fn Season.compare(self, model: Model) {
     expect as_modeled(shown.order) == year.order(:accepted)
     expect (shown.sign_off is not none) == year.is_final
     board = @officer.send(Server.groups.board(2028 + at))
-    added =
-      List.filled_by(board.groups.size, i => (Text(board.groups[i].name), board.added_costs[i]))
-    expect Map.of(added, it => copy it) == year.added_costs()
+    expect Map.of(board.groups, it => (Text(it.listed.name), it.added_cost)) == year.added_costs()
     for who in Who.all {
       seen = @engineers[Int(who)].client.send(Server.orders.show(2028 + at, :accepted))
       expect seen

@@ -92,8 +92,8 @@ test "the next year keeps the set-up but not the stock, and the old order stays"
     expect tab.address() == "/years/2029/sizes"
     expect table_rows(tab)
       == ["25 kVA pole-mount | $2,000.00 | 0 | $0.00", "50 kVA pole-mount | $3,500.00 | 0 | $0.00"]
-    expect officer.send(Server.groups.board(2029)).groups
-      == officer.send(Server.groups.board(2028)).groups
+    expect officer.send(Server.groups.board(2029)).groups.map(group => group.listed)
+      == officer.send(Server.groups.board(2028)).groups.map(group => group.listed)
 
     change_supply(officer, price: 9000, stock: 1, year: 2029)
     tab.click("Year 2029")

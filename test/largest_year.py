@@ -115,17 +115,21 @@ def check_next_year(officer, ann, ann_id, districts):
         assert spares == [(COUNT - 1, COUNT)] * SIZES
 
 
+def added_costs(officer):
+    return [group["added_cost"] for group in officer.in_year("groups/board")["groups"]]
+
+
 def check(officer):
     districts, groups = plan_largest_year(officer)
     ann, ann_id = invited_engineer(officer)
     accept_requests(officer, ann, ann_id, districts, YEAR, COUNT)
-    assert officer.in_year("groups/board")["added_costs"] == [0] * GROUPS
+    assert added_costs(officer) == [0] * GROUPS
 
     # The move gives one group a 21st district, so it alone sets every reserve.
     joining = {"district_id": districts[0], "to": groups[100]}
     officer.in_year("groups/regroup", status=400, **joining)
     officer.in_year("groups/regroup", **joining, **{"from": groups[0]})
-    added = officer.in_year("groups/board")["added_costs"]
+    added = added_costs(officer)
     assert added == [SIZES * COUNT * PRICE if at == 100 else 0 for at in range(GROUPS)]
 
     seen = officer.in_year("orders/show", basis="accepted")

@@ -33,7 +33,7 @@ view GroupsScreen(year: Int) at "/years/{year}/groups" in YearShell {
       />
     }
   </header>
-  if @saved.cards.is_empty() {
+  if @saved.districts.is_empty() {
     <Blank icon={icons.cloud_lightning} title="There are no districts to group">
       <a href="/years/{year}/districts">"Add the districts first"</a>
     </Blank>
