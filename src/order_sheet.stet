@@ -19,10 +19,10 @@ table counts(basis: Basis, status: Status) -> Bool {
 // A district whose request counts, and what that asks for.
 pub data Share { district: District, needs: Needs }
 
-// The spares of one size that a storm group, or a district on its own, asks for.
-pub data ZoneNeed { name: Text, is_group: Bool, spares: Int }
+// A chart's bar: the spares of one size that a storm group, or a district on its own, asks for.
+pub data Bar { name: Text, is_group: Bool, spares: Int }
 
-// `zones` has those that ask for spares, the neediest first.
+// `bars` has those that ask for spares, the neediest first.
 pub data OrderLine {
   size_id: Text,
   name: Text,
@@ -31,7 +31,7 @@ pub data OrderLine {
   units: Pooled,
   cost: Usd,
   savings: Usd,
-  zones: List<ZoneNeed>,
+  bars: List<Bar>,
 }
 
 // A district whose needs aren't in the order. `status` is none if it has handed in nothing.
@@ -84,27 +84,25 @@ fn order_line(plan: Plan, size: TransformerSize, shares: [Share], tracks: [Track
     units,
     cost: size.price * units.order,
     savings: size.price * (units.separate - units.order),
-    zones: zone_needs(plan, shares, demand),
+    bars: bars_for(plan, shares, demand),
   }
 }
 
-fn zone_needs(plan: Plan, shares: [Share], demand: Demand) -> List<ZoneNeed> {
-  var needs = List<ZoneNeed>()
+fn bars_for(plan: Plan, shares: [Share], demand: Demand) -> List<Bar> {
+  var bars = List<Bar>()
   for at, group in plan.groups {
     spares = demand.groups[at].spares
-    if spares > 0 {
-      needs.push(ZoneNeed { name: group.name, is_group: true, spares })
-    }
+    if spares > 0 { bars.push(Bar { name: group.name, is_group: true, spares }) }
   }
 
   for at, share in shares {
     spares = demand.asks[at].spares
     if share.district.group_ids.is_empty() and spares > 0 {
-      needs.push(ZoneNeed { name: share.district.name, is_group: false, spares })
+      bars.push(Bar { name: share.district.name, is_group: false, spares })
     }
   }
 
-  needs.sorted_by(need => -need.spares)
+  bars.sorted_by(bar => -bar.spares)
 }
 
 // ## What each group adds

@@ -82,8 +82,8 @@ test "the order is the least that covers any one storm" (
   expect order.savings == order.separate_cost - order.cost
 
   for size, line in order.lines {
-    expect (line.zones.first()?.spares else 0) == line.units.reserve
-    expect line.zones.map(zone => zone.spares)
+    expect (line.bars.first()?.spares else 0) == line.units.reserve
+    expect line.bars.map(bar => bar.spares)
       == storms(counted, size).filter(spares => spares > 0).sorted().reversed()
   }
 }

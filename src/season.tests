@@ -130,9 +130,9 @@ fn Season.perform(edit self, step: Step) {
 
 fn as_modeled(take order: Order) -> Order {
   for edit line in order.lines {
-    expect line.zones == line.zones.sorted_by(zone => -zone.spares)
+    expect line.bars == line.bars.sorted_by(bar => -bar.spares)
     line.size_id = ""
-    line.zones.sort_by(zone => zone.name[..])
+    line.bars.sort_by(bar => bar.name[..])
   }
 
   order

@@ -1,6 +1,6 @@
 // A plain model of planning, written from NOTES.md. season.tests compares the server with it.
 import ../share/transformers { Usd }
-import ./order_sheet { Basis, LeftOut, Order, OrderLine, ZoneNeed }
+import ./order_sheet { Bar, Basis, LeftOut, Order, OrderLine }
 import ./pooling { Pooled }
 import ./request { Status }
 
@@ -274,7 +274,7 @@ fn Year.next(self) -> Year {
 
 // ## The order
 
-// Its sizes have no ids, and its zones are in the order of their names.
+// Its sizes have no ids, and its bars are in the order of their names.
 pub fn Year.order(self, basis: Basis) -> Order {
   var counted = List<(Place, District)>(), left_out = List<LeftOut>()
   for place in Place.all {
@@ -310,22 +310,22 @@ pub fn Year.added_costs(self) -> Map<Text, Usd> {
 }
 
 fn line_for(kind: Kind, shelf: Shelf, counted: [(Place, District)]) -> OrderLine {
-  var planned = 0, spares = 0, by_name = Map<Text, ZoneNeed>()
+  var planned = 0, spares = 0, by_name = Map<Text, Bar>()
   for (place, district) in counted {
     groups = Storm.all.filter(storm => district.is_in[Int(storm)]).map(storm => Text(storm.title))
     is_group = not groups.is_empty()
     names: List<Text> = if is_group { groups } else { [place.title] }
     for name in names {
-      edit zone = by_name.get_or_insert(name, ZoneNeed { name, is_group, spares: 0 })
-      zone.spares += district.wanted[Int(kind)].spares
+      edit bar = by_name.get_or_insert(name, Bar { name, is_group, spares: 0 })
+      bar.spares += district.wanted[Int(kind)].spares
     }
 
     planned += district.wanted[Int(kind)].planned
     spares += district.wanted[Int(kind)].spares
   }
 
-  zones = by_name.values().filter(zone => zone.spares > 0).sorted_by(zone => zone.name[..])
-  reserve = zones.map(it => it.spares).max() else 0
+  bars = by_name.values().filter(bar => bar.spares > 0).sorted_by(bar => bar.name[..])
+  reserve = bars.map(it => it.spares).max() else 0
   order = max(0, planned + reserve - shelf.stock)
   separate = max(0, planned + spares - shelf.stock)
   OrderLine {
@@ -336,6 +336,6 @@ fn line_for(kind: Kind, shelf: Shelf, counted: [(Place, District)]) -> OrderLine
     units: Pooled { planned, spares, reserve, order, separate },
     cost: Usd.units(shelf.cents * order),
     savings: Usd.units(shelf.cents * (separate - order)),
-    zones,
+    bars,
   }
 }

@@ -48,5 +48,5 @@ pub fn Shore.regroup(self, district: Engineer, from: Text? = none, to: Text? = n
 // The first size's bars.
 pub fn Shore.bars(self, basis: Basis = :accepted) -> List<Text> {
   line = copy shown_order(@officer, basis: basis).order.lines[0]
-  line.zones.map(zone => Text("{zone.name} {zone.spares}"))
+  line.bars.map(bar => Text("{bar.name} {bar.spares}"))
 }

@@ -1,6 +1,6 @@
 // A chart for each size, which shows whose spares set its reserve.
 import icons { Icon }
-import ../../src/order_sheet { OrderLine, ZoneNeed }
+import ../../src/order_sheet { Bar, OrderLine }
 import ./figures { percent }
 
 const max_bars = 6
@@ -31,24 +31,24 @@ view ReserveChart(line: OrderLine) {
         "A reserve of {line.units.reserve.with_commas()}, for {line.units.spares.with_commas()} asked for"
       </small>
     </figcaption>
-    for i, zone in line.zones[..min(max_bars, line.zones.size)] key i {
-      <Bar zone={zone} reserve={line.units.reserve}/>
+    for i, bar in line.bars[..min(max_bars, line.bars.size)] key i {
+      <ChartBar bar={bar} reserve={line.units.reserve}/>
     }
-    if line.zones.size > max_bars {
-      <small class="muted">"and {line.zones.size - max_bars} more"</small>
+    if line.bars.size > max_bars {
+      <small class="muted">"and {line.bars.size - max_bars} more"</small>
     }
   </figure>
 }
 
-view Bar(zone: ZoneNeed, reserve: Int) {
-  <div class="bar" class.neediest={zone.spares == reserve}>
-    <span class="bar-name" title={zone.name}>
-      <Icon name={if zone.is_group { icons.cloud_lightning } else { icons.map_pin }}/>
-      {zone.name}
+view ChartBar(bar: Bar, reserve: Int) {
+  <div class="bar" class.neediest={bar.spares == reserve}>
+    <span class="bar-name" title={bar.name}>
+      <Icon name={if bar.is_group { icons.cloud_lightning } else { icons.map_pin }}/>
+      {bar.name}
     </span>
     <span class="bar-track">
-      <span style.width="{percent(zone.spares, reserve).round_to(1)}%"></span>
+      <span style.width="{percent(bar.spares, reserve).round_to(1)}%"></span>
     </span>
-    <span class="bar-count">{zone.spares.with_commas()}</span>
+    <span class="bar-count">{bar.spares.with_commas()}</span>
   </div>
 }
