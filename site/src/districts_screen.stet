@@ -3,11 +3,11 @@ import calls
 import fields
 import icons
 import extra/data_table
-import widgets/dialog
 import ../../src/districts { ListedDistrict }
 import ../../src/years
-import ./layout { Blank, IconButton }
+import ./layout { Blank }
 import ./name_forms { NewNameForm, RenameDialog }
+import ./row_buttons { confirm_removal, RowButtons }
 import ./shell { YearShell }
 import ./tables { one_page }
 
@@ -72,29 +72,17 @@ view DistrictButtons(year: Int, district: ListedDistrict, is_open: Bool) {
   var is_renaming = false
 
   if is_open {
-    <div class="row-buttons">
-      <IconButton
-        icon={icons.pencil}
-        label="Rename {district.name}"
-        on.click={@is_renaming = true}
-      />
-      <IconButton
-        icon={icons.trash}
-        label="Remove {district.name}"
-        on.click={
-          question = "Remove {district.name}?"
-          detail = "Its draft will be deleted, and its engineers will have no district."
-          if await dialog.confirm(
-            question,
-            detail: detail,
-            accept: "Remove",
-            is_destructive: true,
-          ) {
-            await Server.districts.remove(year, @decision.seen)
-          }
+    <RowButtons
+      name={district.name}
+      verb="Rename"
+      on.change={@is_renaming = true}
+      on.remove={
+        warning = "Its draft will be deleted, and its engineers will have no district."
+        if await confirm_removal(district.name, warning) {
+          await Server.districts.remove(year, @decision.seen)
         }
-      />
-    </div>
+      }
+    />
   }
   if @is_renaming {
     <RenameDialog

@@ -1,15 +1,14 @@
 // Draws the Groups board, and saves the changes that are made on it.
 import calls { Seen }
 import icons { Icon }
-import widgets/dialog
 import widgets/menus
 import ../../share/grouping { regrouped }
 import ../../src/groups { Board, BoardDistrict, BoardGroup, ListedGroup }
 import ../../src/order_sheet { Order }
 import ./card_mover { DropZone, HeldCard, MovableCard }
 import ./figures { dollars }
-import ./layout { IconButton }
 import ./name_forms { RenameDialog }
+import ./row_buttons { confirm_removal, RowButtons }
 import ./zones { Card, has_card, lay_out }
 
 // A change shows while it's being saved, and goes back if it's refused.
@@ -140,27 +139,19 @@ view GroupHeader(year: Int, group: ListedGroup, added_cost: Str, cards: List<Car
       <p class="adds">"Adds " <strong>{added_cost}</strong> " to the order"</p>
     </hgroup>
     if is_open {
-      <div class="row-buttons">
-        <IconButton icon={icons.pencil} label="Rename {group.name}" on.click={@is_renaming = true}/>
-        <IconButton
-          icon={icons.trash}
-          label="Remove {group.name}"
-          on.click={
-            left_alone = cards
-              .filter(card => card.district.group_ids.size == 1)
-              .map(card => Text(card.district.name))
-            if await dialog.confirm(
-              "Remove {group.name}?",
-              detail: removal_warning(left_alone),
-              accept: "Remove",
-              is_destructive: true,
-            ) {
-              // allow(unchecked-edit): these are the names that the dialog has just shown.
-              await Server.groups.remove(year, @decision.seen, Seen.of(left_alone))
-            }
+      <RowButtons
+        name={group.name}
+        verb="Rename"
+        on.change={@is_renaming = true}
+        on.remove={
+          only_here = cards.filter(card => card.district.group_ids.size == 1)
+          left_alone = only_here.map(card => Text(card.district.name))
+          if await confirm_removal(group.name, removal_warning(left_alone)) {
+            // allow(unchecked-edit): these are the names that the dialog has just shown.
+            await Server.groups.remove(year, @decision.seen, Seen.of(left_alone))
           }
-        />
-      </div>
+        }
+      />
     }
   </header>
   if @is_renaming {

@@ -64,9 +64,3 @@ pub view FormButtons(label: Str, on.cancel) {
     <button class="primary">{label}</button>
   </footer>
 }
-
-pub view IconButton(icon: icons.Drawing, label: Str, ...button) {
-  <button type="button" class="ghost icon small" aria-label={label} title={label} ...>
-    <Icon name={icon}/>
-  </button>
-}

@@ -5,11 +5,11 @@ import fields
 import icons { Icon }
 import locale
 import extra/data_table
-import widgets/dialog
 import ../../share/transformers { Mounting, Usd }
 import ../../src/sizes { ListedSize }
 import ../../src/years
-import ./layout { Blank, Field, FormButtons, FormDialog, IconButton }
+import ./layout { Blank, Field, FormButtons, FormDialog }
+import ./row_buttons { confirm_removal, RowButtons }
 import ./shell { YearShell }
 import ./tables { one_page }
 
@@ -74,24 +74,17 @@ view SizeButtons(year: Int, size: ListedSize, is_open: Bool) {
   var is_editing = false
 
   if is_open {
-    <div class="row-buttons">
-      <IconButton icon={icons.pencil} label="Edit {size.name}" on.click={@is_editing = true}/>
-      <IconButton
-        icon={icons.trash}
-        label="Remove {size.name}"
-        on.click={
-          detail = "It will be taken out of every district's draft for {year}."
-          if await dialog.confirm(
-            "Remove {size.name}?",
-            detail: detail,
-            accept: "Remove",
-            is_destructive: true,
-          ) {
-            await Server.sizes.remove(year, @decision.seen)
-          }
+    <RowButtons
+      name={size.name}
+      verb="Edit"
+      on.change={@is_editing = true}
+      on.remove={
+        warning = "It will be taken out of every district's draft for {year}."
+        if await confirm_removal(size.name, warning) {
+          await Server.sizes.remove(year, @decision.seen)
         }
-      />
-    </div>
+      }
+    />
   }
   if @is_editing {
     <SupplyDialog year={year} size={size} on.close={@is_editing = false}/>
