@@ -9,8 +9,8 @@ import ./layout { Blank }
 import ./order_export { ExportMenu }
 import ./order_summary { OrderSummary }
 import ./order_table { OrderTable }
-import ./request_details { Sealed }
 import ./reserve_charts { ReserveCharts }
+import ./sealed { Sealed }
 import ./shell { YearShell }
 import ./sign_off { SignOffButtons }
 

@@ -44,7 +44,7 @@ view PeopleScreen() at "/people" in Shell {
     view cell(row, field) {
       match field {
         "person.name" => <Identity person={row.person}/>
-        "person.role" => <Standing person={row.person}/>
+        "person.role" => <RoleAndBadges person={row.person}/>
         "district" => if row.person.role is :engineer and not row.person.is_disabled {
           <DistrictSelect person={row.person} districts={@districts}/>
         }
@@ -65,7 +65,7 @@ view Identity(person: Person) {
   </div>
 }
 
-view Standing(person: Person) {
+view RoleAndBadges(person: Person) {
   "{role_title(person.role)} "
   if person.is_invited { <span class="badge">"Invited"</span> }
   if person.is_disabled { <span class="badge danger">"Disabled"</span> }

@@ -1,21 +1,11 @@
 // A request that has been handed in.
 import fields
-import icons { Icon }
 import locale
 import extra/data_table
-import ../../src/request { Counts, Status }
+import ../../src/request { Status }
 import ../../src/requests { ShownEvent, ShownLine, ShownRequest }
-import ./layout { Blank }
+import ./request_labels { SizeName }
 import ./tables { one_page }
-
-pub view StatusBadge(status: Status?) {
-  match status {
-    none => <span class="badge">"Not handed in"</span>
-    some(:handed_in) => <span class="badge primary">"Waiting for review"</span>
-    some(:accepted) => <span class="badge success">"Accepted"</span>
-    some(:returned) => <span class="badge warning">"Returned"</span>
-  }
-}
 
 pub view RequestDetails(request: ShownRequest) {
   <div class="with-aside">
@@ -42,18 +32,6 @@ view Total(count: Int, last_year: Int?) {
   if last_year is some(total) {
     <small class="last-year">"Last year: {total.with_commas()}"</small>
   }
-}
-
-// A size's name, over what the district had accepted of it last year.
-pub view SizeName(name: Str, last_year: Counts?) {
-  <div class="size-name">
-    {name}
-    if last_year is some(counts) {
-      <small class="muted">
-        "Last year: {counts.planned.with_commas()} planned, {counts.spares.with_noun("spare", "spares")}"
-      </small>
-    }
-  </div>
 }
 
 data LineRow { line: ShownLine }
@@ -107,21 +85,4 @@ view History(events: List<ShownEvent>) {
       </li>
     }
   </ol>
-}
-
-// Takes the place of anything that's made from other districts' requests.
-pub view Sealed(year: Int) {
-  <Blank icon={icons.lock} title="Hand in your request first">
-    <p>
-      "The other districts' requests and the order open once yours is handed in, so that every district says what it really needs."
-    </p>
-    <a class="button primary" href="/years/{year}/ours">"Go to our request"</a>
-  </Blank>
-}
-
-pub view LastYearSealed(year: Int) {
-  <p class="locked">
-    <Icon name={icons.lock}/>
-    "Last year's figures are hidden, since your district has no request handed in for {year - 1}."
-  </p>
 }

@@ -3,8 +3,10 @@ import icons { Icon }
 import ../../src/requests
 import ../../src/years
 import ./layout { Blank }
-import ./request_details { LastYearSealed, RequestDetails, Sealed, StatusBadge }
+import ./request_details { RequestDetails }
+import ./request_labels { StatusBadge }
 import ./review_buttons { ReviewButtons }
+import ./sealed { LastYearSealed, Sealed }
 import ./shell { YearShell }
 
 view RequestScreen(

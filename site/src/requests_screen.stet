@@ -8,7 +8,8 @@ import ../../src/years
 import ./due { DueDate, DueDateDialog }
 import ./figures { day_of }
 import ./layout { Blank }
-import ./request_details { LastYearSealed, Sealed, StatusBadge }
+import ./request_labels { StatusBadge }
+import ./sealed { LastYearSealed, Sealed }
 import ./shell { YearShell }
 import ./tables { one_page }
 

@@ -10,7 +10,7 @@ import widgets/relative_time { RelativeTime }
 import widgets/toasts
 import ../../src/request { Count, Counts, Needs }
 import ../../src/worksheet { Worksheet }
-import ./request_details { SizeName }
+import ./request_labels { SizeName }
 import ./tables { one_page }
 
 type Intent = save | hand_in

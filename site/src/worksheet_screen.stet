@@ -4,7 +4,8 @@ import ../../src/worksheet { Worksheet }
 import ../../src/years
 import ./due { DueDate }
 import ./layout { Blank }
-import ./request_details { RequestDetails, StatusBadge }
+import ./request_details { RequestDetails }
+import ./request_labels { StatusBadge }
 import ./shell { YearShell }
 import ./worksheet_form { WorksheetForm }
 
