@@ -1,75 +1,80 @@
 # Spares We Can Share
 
-A web app for a utility's yearly transformer order. Each district's engineers hand in their planned installations and the spares that they'd want after a bad storm. A procurement officer accepts or returns each request, and groups the districts that one storm could hit together. Storm tracks overlap, so a district may be in up to 20 groups. The app sizes one shared reserve for the neediest group, takes off the stock on hand, and shows the order, what it saves and what each group adds to it. Each request is shown beside what its district had accepted the year before.
+This is a web app that works out a utility's yearly order of transformers. One storm can't hit every district, so the districts can share their spares, and the utility can buy fewer.
 
-NOTES.md has the rules.
+Each district's engineers hand in their planned installations and the spares that they'd want after a bad storm. A procurement officer accepts or returns each request, and groups the districts that one storm could hit together. Storm tracks overlap, so a district may be in several groups. The app sizes one shared reserve for the neediest group and takes off the stock on hand. It shows the order, what that saves and what each group adds to it, and it shows each request beside last year's.
 
-## Starting it
-It's written in Stet. Its tests and `stet run --watch` need Node 22.15 or later.
+SPEC.md is the brief, and NOTES.md has the rules.
 
-    ADMIN_EMAIL=you@example.com ADMIN_PASSWORD=a-long-password stet run --watch
-    stet test     # checks the code and runs its tests
-    stet prove    # proves the claims
-    stet accept   # records the stored types, after they change
+## Your first order
+The app is written in Stet. Start it in this folder, wait until it says that it's listening, and leave it running. It saves in data/, so if that's there from an earlier run, move it away to start afresh.
 
-Open http://127.0.0.1:8081 and sign in as that admin, who can do all that an officer can. Start a year, list the sizes and districts, and invite an engineer for each. `stet run` prints the mail that it would send, with each invitation's link.
+    ADMIN_EMAIL=you@example.com ADMIN_PASSWORD=a-long-password stet run
 
-Anyone can also join with a code that's mailed to them, unless share/joining.stet says otherwise, but they see no requests until an officer gives them a district. Officers are trusted with that: nothing stops one from giving a district to a second account of their own, or to someone who has seen the other requests. Admins give out roles, and can demote or disable each other.
+1. Open http://127.0.0.1:8080 and sign in with that address and password. You're an admin, who can do all that an officer can.
+2. Keep the year that's suggested, choose a day in the future for when requests are due, and press **Start planning**.
+3. On **Stock**, press **Add a size**. Add a 25 kVA pole-mount at 2000 dollars each, with 3 on hand.
+4. On **Districts**, add Ash, Bay and Cove.
+5. On **People**, press **Invite someone** once for each engineer in the table below. No mail is sent, but the terminal prints each invitation's link, on a line that says `mail:`.
+6. For each engineer in turn, open their link in a private window, set a password and sign in with it. Enter their two figures, press **Hand in** and confirm. Then sign out.
 
-## What's proved, and what's tested
-The proofs are about the server. What the page shows, prints, downloads and sends to the server is only tested.
+   | Name | Email | District | Planned | Spares |
+   |-|-|-|-|-|
+   | Ann | ann@example.com | Ash | 4 | 10 |
+   | Bo | bo@example.com | Bay | 2 | 6 |
+   | Cy | cy@example.com | Cove | 1 | 9 |
 
-**Proved**
-- **The order** follows SPEC.md, for the saved plan and requests (src/brief.stet). An officer gets one for any year that has been started.
-  - Each accepted request counts exactly once, with its own figures and its district's groups, and no other does. A preview adds those that are waiting for review.
-  - The server marks figures as a preview only if they count a waiting request, and any that it doesn't mark are the accepted order. That the page heads and names them by that mark is only tested.
-  - For each size, the order is all planned installations plus the largest group's spares, less that size's stock, and never below zero. A district's spares count in full in each of its groups, and it's a group of its own only if it's in none.
-  - Whatever an accepted request asks for has a line. The stock and the order cover all planned installations and a storm in any one group, with nothing ordered beyond that, and the order is never more than buying separately.
-  - Each line's cost is its price times the units ordered, and its savings are its price times the units that pooling saves. The totals add up the lines.
-  - The chart's bars and the list of districts that are left out are only tested.
-- **What a group adds** is exactly what the preview's cost would fall by if that group were removed. Removing it leaves its districts in their other groups (src/groups.stet, src/removal.stet).
-- **Moving a district** takes it out of one group and puts it in another, as the page asked, and keeps its other groups. No other district in that year's plan changes.
-- **Data from before groups could overlap** keeps each district in just the group that it had (src/plan.stet). That an order which was final then keeps its figures is only tested (src/upgrade.tests).
-- **Last year's figures** are exactly those of that district's accepted request in the year just before, on the form, on a request and in the list (src/comparison.stet).
-  - Sizes are matched by rating and mounting, one that wasn't listed has zeros, and the totals are of that whole request.
-  - They're left out only if there was no such request, or the reader is an engineer whose own district has no request handed in for that year.
-  - Another year's requests and drafts never change this year's order, what's in the form's fields, or what saving or handing in stores (src/secrecy.stet).
-  - That a renamed district keeps them, and that one which is added again has none, is only tested.
-- **A request's figures** for each size are the saved ones. This year's totals in the list are only tested.
-- **Drafts and requests stay sealed** (src/secrecy.stet, src/access.stet). That covers every reply and refusal from the list of years, the form, saving, handing in, the list of requests, a request and the order.
-  - None of those tells anyone outside a district anything about its draft.
-  - None tells an engineer anything about another district's request until their own for that year is handed in, or while their own is returned. To see it as last year's, they need both years' handed in.
-  - An engineer never gets another district's history, which has the reasons for returning its request.
-  - That the other calls, such as those for groups and accounts, give nothing away is only tested. How long a reply takes isn't checked.
-- **Accepting, returning and making final** are refused from an outdated screen (src/review.stet, src/orders.stet).
-  - A request is only accepted or returned if it hasn't changed since the version that the page names.
-  - An order is only made final if the page sent the current prices, stock, districts, their groups and the versions of their requests. That a move between groups stops it even after being undone is only tested.
-- **Who may change what** holds for every change that the server makes, including any that's added later (src/rules.stet). An admin counts as an officer.
-  - Only an officer changes a year's plan, says who works where, or sets someone else's name.
-  - Only a district's engineers change its draft or hand in its request. A draft also goes when its district is removed.
-  - Engineers can't change a request that's handed in, unless it's returned.
-  - Only an officer accepts or returns a request, which leaves its figures alone. Nobody accepts one that they handed in.
-  - A request's history is only added to. Each change adds one event, which has the new status, any figures that were handed in, who did it and when.
-  - A saved draft says who saved it and when, and a final order who made it final and when.
-  - While an order is final, its year's plan, drafts and requests don't change. It can only be reopened, and not once the next year is started.
-- **The saved data stays consistent.** No change can make any of these false, and the server won't start on data that breaks one (src/invariants.stet).
-  - A plan has no two sizes with the same id, or the same rating and mounting, and no two districts or groups with the same id. A district's groups are in its plan. It has at most 20, and none twice.
-  - A request has no size twice. Its district is in its year's plan, and so is each size that it asks for, unless it has been returned.
-  - No request is waiting for review in a year whose order is final.
+7. Back in your own window, open each district on **Requests**, and press **Accept**.
+8. On **Groups**, add a group called West, and drag Ash and Bay into it. Cove stays on its own.
+9. Open **Order**. It's for **20 transformers, at $40,000**.
 
-The proofs don't rule out a call that crashes. They take Stet's word for how its store keeps rows, and for who is signed in. They go by the role and the district that an account has now, so they don't stop one person from having two accounts, or from remembering what they saw before a move.
+You can check that by hand. The districts plan 4 + 2 + 1 = 7 installations. A storm in West calls for 10 + 6 = 16 spares and one in Cove for 9, so the reserve is 16. With 3 in stock, the order is 7 + 16 − 3 = 20. Buying separately would take 7 + 25 − 3 = 29 transformers, at $58,000, so sharing saves $18,000.
 
-**Checked on every call, but not proved:** the id that the store gives a new size, district or group isn't in the plan already. The proof that ids differ rests on that check.
+**Export** downloads or prints the order, and **Make final** locks the year.
 
-**Only tested,** besides the page and the gaps above:
-- Only an admin gives out roles, which every rule about officers relies on. A disabled engineer has no district.
-- An allowed action succeeds and saves what was asked, such as the figures that an engineer hands in or the price that an officer enters. A refused one saves nothing.
-- Each size is shown under the right name, a request's "was" marks are right, and no two districts or groups in a year have the same name.
-- What happens with two people acting at once, a lost reply, a crash, or any other outdated screen.
+Anyone can also join without an invitation, with a code that's mailed to them, unless share/joining.stet says otherwise. They see no requests until an officer gives them a district. Admins give out roles, and can demote or disable each other.
 
-src/dropping.tests lets go of cards all over the window, by mouse and by finger, and holds them through a colleague's changes. src/preview.tests uses the preview's switch on a bad connection and before Make final, and src/due.tests leaves tabs open past midnight.
+## What's proved
+The proofs are all about the server, and `stet prove` checks them.
 
-src/season.tests plays random years, in which sizes, districts and groups come and go and engineers move. After each step it compares the refusal, every year's whole order, what its groups add, who may see it and last year's figures with a model.
+**The order** follows SPEC.md, and an officer gets one for any year that has been started. Each accepted request counts exactly once, with its saved figures and its district's groups, and no other request does. A district's spares count in full in each of its groups, and it's a group of its own only if it's in none. The stock and the order cover all planned installations and a storm in any one group, and nothing is ordered beyond that. The order is never more than buying separately. Each line's cost and savings are its price times its units, and the totals add up the lines (src/brief.stet).
+
+**A preview** adds the requests that are waiting for review. The server marks figures as a preview only if they count a waiting request, and any that it doesn't mark are the accepted order (src/orders.stet).
+
+**What a group adds** is exactly what the preview's cost would fall by if that group were removed. Removing it leaves its districts in their other groups. Moving a district takes it out of one group and puts it in another, keeps its other groups, and changes no other district (src/groups.stet, src/removal.stet).
+
+**A request** is shown with its saved figures for each size. Last year's figures, on the form, on a request and in the list, are exactly those of that district's accepted request in the year just before. Sizes are matched by rating and mounting, one that wasn't listed then has zeros, and the totals are of that whole request. They're left out only if there was no such request, or if the reader is an engineer whose own district has no request handed in for that year (src/comparison.stet).
+
+**Drafts and requests stay sealed** in every reply and refusal from the list of years, the form, saving, handing in, the list of requests, a request and the order. None of those tells anyone outside a district anything about its draft. None tells an engineer about another district's request unless their own for that year is handed in, and to see it as last year's they need both years' handed in. An engineer never gets another district's history. Another year's requests and drafts never change this year's order, the form's fields, or what saving or handing in stores (src/secrecy.stet, src/access.stet).
+
+**An outdated screen can't decide.** A request is only accepted or returned if it hasn't changed since the version that the page names. An order is only made final if the page sent the current prices, stock, districts and groups, and the current version of each request (src/review.stet, src/terms.stet).
+
+**Who may change what** holds for every change that the server makes, including any that's added later (src/rules.stet).
+- Only an officer changes a year's plan, says who works where, or sets someone else's name.
+- Only a district's engineers change its draft or hand in its request, though a draft also goes when its district is removed. They can't change a request that's handed in, unless it's returned.
+- Only an officer accepts or returns a request, which leaves its figures alone. No account accepts one that it handed in.
+- A request's history is only added to, with one true event for each change. A draft says who saved it and when, and a final order who made it final and when.
+- While an order is final, its year's plan, drafts and requests don't change. It can only be reopened, and not once the next year is started.
+
+**The saved data stays consistent.** No change can make any of these false, and the server won't start on data that breaks one (src/invariants.stet).
+- A plan lists no size, district or group twice. A district is in at most 20 groups, each of which the plan lists, and is in none twice.
+- A request has no size twice. Its district is in its year's plan, and so is each size that it asks for, unless it has been returned.
+- No request is waiting for review in a year whose order is final.
+
+**Data from before groups could overlap** keeps each district in just the group that it had (src/plan.stet).
+
+The proofs don't rule out a call that crashes. They take Stet's word for how its store keeps rows, and for who is signed in, and they go by the role and the district that an account has now. That a new size, district or group gets an unused id is checked on every call, and the proof that ids differ rests on that check.
+
+## What's only tested
+- Everything that the page shows, prints, downloads and sends is only tested. That includes dragging, what the figures are called, and stopping a press once after a change.
+- So are the charts' bars, the list of districts that are left out, the sizes' names, this year's totals for a request, and the "was" marks on one that's handed in again.
+- Tests show that an allowed action succeeds and saves what was asked, and that a refused one saves nothing. They also cover people acting at once, lost replies, crashes and the other outdated screens.
+- Tests show that only an admin gives out roles, which every rule about officers relies on, and that a disabled engineer has no district.
+- Tests show that the calls which the proofs of sealing leave out, such as those for groups and accounts, give nothing away. How long a reply takes isn't checked at all.
+- Tests show that two districts or groups can't take the same name, and that a renamed district keeps last year's figures while one that's added again has none.
+- Tests show that a move between groups stops Make final even after it's undone, and that an order which was final before groups could overlap keeps its figures.
+
+src/season.tests also plays random years, in which sizes, districts, groups and engineers come and go, and compares the server with a plain model after every step.
 
 ## Known limits
 **On the page**
@@ -87,7 +92,7 @@ src/season.tests plays random years, in which sizes, districts and groups come a
 
 **In the figures**
 - Each year starts with no stock, and nothing checks that it has been counted before the order is made final.
-- A size that's added late counts as zero for the districts that have handed in, and the order doesn't say that they were never asked.
+- A size that's added late counts as zero for the districts that have handed in, unless their requests are returned, and the order doesn't say that they were never asked.
 - Removing a size and listing it again forgets this year's figures for it. Drafts go back to zero, and a request that's handed in again is compared with zero. Last year's figures survive.
 
 **In accounts and names**
@@ -97,11 +102,20 @@ src/season.tests plays random years, in which sizes, districts and groups come a
 - An officer isn't told when an invitation can't be sent. Only the server's log says so.
 
 ## Finding your way
-- src/ is the server. Start with plan.stet, request.stet and pooling.stet, and then state.stet, rules.stet, invariants.stet and access.stet. brief.stet, comparison.stet, removal.stet and secrecy.stet are only for proofs. The files that routes.stet lists have the queries and mutations.
-- site/ is the page, which starts in site/src/app.stet. share/ has what both sides use.
-- The .tests files are the tests. `stet test --scripts` also starts the built server, opens its page in Chromium, and plays two of the largest years on it, which takes Python 3.
+The tests and `stet run --watch` need Node 22.15 or later.
 
-The page uses Stet's look, data tables, dragging, dialogs, menus and toasts. It leaves out the sortable board, which drops a card in the nearest list wherever it's let go, knows a list only by its position, and moves the boxes under the pointer as it makes room. So site/src/card_mover.stet moves cards on extra/sortable/dragging. It leaves out the data table's grid, which saves cell by cell and hides that a cell can be edited, since a request is one form that's handed in whole. It leaves out the combobox too, since a select suits one choice from a short list of districts. A card's groups are ticked in a menu, and not in its MultiSelect, which reports the whole list and would put a field on each of up to 4,000 cards. Stet has no part for charts, so the bars are plain CSS.
+    stet run --watch      # serves the page at port 8081, and follows your edits
+    stet test             # checks the code and runs its tests
+    stet test --scripts   # also tries the built server, which takes Chromium and Python 3
+    stet prove            # proves the claims
+    stet accept           # records the stored types, after they change
+
+With `--watch`, a mailed link still names port 8080, so change that to 8081 to open it.
+
+- The server is in src/. Start with plan.stet, request.stet, pooling.stet and order_sheet.stet, and then read state.stet, rules.stet, invariants.stet and access.stet. The files that routes.stet lists have the queries and mutations.
+- brief.stet, comparison.stet, pooling_spec.stet, removal.stet and secrecy.stet are only for proofs.
+- The page is in site/, and starts in site/src/app.stet. share/ has what both sides use.
+- The tests are the .tests files in src/, and the scripts in test/. AGENTS.md says how to add to them.
 
 ## Putting it online
 Take a backup before deploying this over a release from before groups could overlap, which won't start on the data afterward.
