@@ -37,7 +37,7 @@ Anyone can also join without an invitation, with a code that's mailed to them, u
 ## What's proved
 The proofs are all about the server, and `stet prove` checks them.
 
-**The order** follows SPEC.md, and an officer gets one for any year that has been started. Each accepted request counts exactly once, with its saved figures and its district's groups, and no other request does. A district's spares count in full in each of its groups, and it's a group of its own only if it's in none. The stock and the order cover all planned installations and a storm in any one group, and nothing is ordered beyond that. The order is never more than buying separately. Each line's cost and savings are its price times its units, and the totals add up the lines (src/brief.stet).
+**The order** follows SPEC.md, and an officer gets one for any year that has been started. Each accepted request counts exactly once, with its saved figures and its district's groups, and no other request does. A district's spares count in full in each of its groups, and it's a group of its own only if it's in none. The stock and the order cover all planned installations and a storm in any one group, and nothing is ordered beyond that. The order is never more than buying separately. Each line's cost is its price times the units ordered, its savings are its price times the units that pooling saves, and the totals add up the lines (src/brief.stet).
 
 **A preview** adds the requests that are waiting for review. The server marks figures as a preview only if they count a waiting request, and any that it doesn't mark are the accepted order (src/orders.stet).
 
